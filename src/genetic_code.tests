@@ -1,4 +1,5 @@
-const standard_table: [u8] = embed "../tables/standard.txt"
+import ./samples { standard_table }
+
 const plastid_table: [u8] = embed "../tables/plastid.txt"
 
 fn all_codons() -> List<Text> {

@@ -1,0 +1,83 @@
+// Checks that a gene encodes a protein. A protein's residues are its letters without the gaps.
+import ./genetic_code { Code }
+
+// Returns the index of the first residue that the gene doesn't encode, or none if it encodes the
+// whole protein. The index is `residues.size` if the gene goes on with more than a stop codon.
+pub fn first_disagreement(code: Code, gene: [u8], residues: [u8]) -> Size? {
+  claim (result is none) == is_encoded(code, gene, residues)
+  claim if result is some(index) {
+    index <= residues.size
+      and (every earlier in 0..index { agrees_at(code, gene, residues, earlier) })
+      and (index == residues.size or not agrees_at(code, gene, residues, index))
+  }
+
+  shared_count = min(gene.size / 3, residues.size)
+  for index in 0..shared_count {
+    invariant every earlier in 0..index { agrees_at(code, gene, residues, earlier) }
+
+    codon = gene[3 * index..3 * index + 3]
+    if not agrees(code, codon, residues[index], index == 0) { return index }
+  }
+
+  if shared_count < residues.size { return shared_count }
+
+  rest = gene[3 * residues.size..]
+  if rest.is_empty() or (rest.size == 3 and code.translate(rest) == genetic_code.stop) {
+    return none
+  }
+
+  residues.size
+}
+
+fn agrees(code: Code, codon: [u8], residue: u8, is_first: Bool) -> Bool {
+  require codon.size == 3
+
+  letter = code.translate(codon) else return false
+  match residue.upper_ascii() {
+    genetic_code.unknown => letter != genetic_code.stop
+    'M' if is_first and code.is_start(codon) => true
+    capital => capital == letter
+  }
+}
+
+spec fn agrees_at(code: Code, gene: [u8], residues: [u8], index: Int) -> Bool {
+  0 <= index < residues.size
+    and 3 * index + 3 <= gene.size
+    and agrees(code, gene[3 * index..3 * index + 3], residues[index], index == 0)
+}
+
+spec fn is_encoded(code: Code, gene: [u8], residues: [u8]) -> Bool {
+  end = 3 * residues.size
+  (every index in 0..residues.size { agrees_at(code, gene, residues, index) })
+    and (gene.size == end
+      or (gene.size == end + 3 and code.translate(gene[end..]) == genetic_code.stop))
+}
+
+// Says in words what `first_disagreement` found at this index.
+pub fn describe(code: Code, gene: [u8], residues: [u8], index: Size) -> Text {
+  require 3 * index <= gene.size
+
+  rest = gene[3 * index..]
+  residue = residues.get(index)
+    else return "the protein ends after {index.with_noun("residue", "residues")}, but the gene has "
+      + "{rest.size.with_noun("more base", "more bases")}, starting with {shown(rest.first_items(3))}"
+
+  expected = "residue {index + 1} is {shown([residue])}"
+  if rest.size < 3 {
+    return "{expected}, but the gene ends after {gene.size.with_noun("base", "bases")}"
+  }
+
+  meaning = match code.translate(rest[..3]) {
+    none => "isn't in the table"
+    some(genetic_code.stop) => "is a stop"
+    some(genetic_code.unknown) => "is ambiguous"
+    some(letter) => "encodes {Char(letter)}"
+  }
+
+  "{expected}, but {shown(rest[..3])} at bases {3 * index + 1}-{3 * index + 3} {meaning}"
+}
+
+// Spells out any byte that a terminal or a spreadsheet wouldn't show.
+fn shown(letters: [u8]) -> Text {
+  letters.map(byte => if byte is '!'..='~' { "{Char(byte)}" } else { "\\x{byte.hex(2)}" }).join("")
+}

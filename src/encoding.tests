@@ -1,0 +1,52 @@
+import ./samples { standard_code }
+
+fn verdict(gene: [u8], residues: [u8]) -> Text {
+  code = standard_code()
+  index = first_disagreement(code, gene, residues) else return "agrees"
+  describe(code, gene, residues, index)
+}
+
+test "a gene agrees with its translation, in either case" {
+  expect verdict(each("ATGAAAGAT", "augAAagau"), each("MKD", "mKd")) == "agrees"
+  expect verdict("", "") == "agrees"
+}
+
+test "the protein may show the final stop or leave it out" {
+  expect verdict("ATGTAA", each("M", "M*")) == "agrees"
+  expect verdict("ATGTGAAAA", "M*K") == "agrees"
+}
+
+test "a start codon stands for M only at the start" {
+  expect verdict("CTGAAA", each("MK", "LK")) == "agrees"
+  expect verdict("AAACTG", "KM") == "residue 2 is M, but CTG at bases 4-6 encodes L"
+  expect verdict("GTG", "M") == "residue 1 is M, but GTG at bases 1-3 encodes V"
+  expect verdict("CTG", "K") == "residue 1 is K, but CTG at bases 1-3 encodes L"
+}
+
+test "X is any amino acid, and an ambiguous codon has to be sure of any other letter" {
+  expect verdict("NNNGCNGCNAAA", "XAxX") == "agrees"
+  expect verdict("ATN", "I") == "residue 1 is I, but ATN at bases 1-3 is ambiguous"
+  expect verdict("TAG", "X") == "residue 1 is X, but TAG at bases 1-3 is a stop"
+}
+
+test "only the first disagreement is shown" {
+  expect verdict("ATGGATGAT", "MKK") == "residue 2 is K, but GAT at bases 4-6 encodes D"
+  expect verdict("ATGGATG", "MKKK") == "residue 2 is K, but GAT at bases 4-6 encodes D"
+}
+
+test "a gene that's too short or too long disagrees" {
+  expect verdict("ATGAA", "MK") == "residue 2 is K, but the gene ends after 5 bases"
+  expect verdict("ATG", "M*") == "residue 2 is *, but the gene ends after 3 bases"
+  expect verdict("ATGA", "M")
+    == "the protein ends after 1 residue, but the gene has 1 more base, starting with A"
+  expect verdict("ATGAAA", "M")
+    == "the protein ends after 1 residue, but the gene has 3 more bases, starting with AAA"
+  expect verdict("ATGTAATAA", "M")
+    == "the protein ends after 1 residue, but the gene has 6 more bases, starting with TAA"
+}
+
+test "a gap or a stray byte in a gene is never a base" {
+  expect verdict("---", "X") == "residue 1 is X, but --- at bases 1-3 isn't in the table"
+  expect verdict(['A', 0, 255], [27])
+    == `residue 1 is \x1b, but A\x00\xff at bases 1-3 isn't in the table`
+}
