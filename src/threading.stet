@@ -16,6 +16,15 @@ pub data Threading { width: Size, genes: List<Gene>, set_aside: List<SetAside> }
 // The ways that a file of proteins can fail to be an alignment.
 pub type NotAligned = empty | uneven(name: Text, width: Size, first_width: Size)
 
+pub fn NotAligned.message(self) -> Text {
+  match self {
+    :empty => "there are no proteins in it"
+    :uneven(name, width, first_width) => {
+      "the proteins aren't aligned, since {name} has length {width} and the first has {first_width}"
+    }
+  }
+}
+
 type Outcome = threaded(Gene) | rejected(SetAside)
 
 pub fn thread(code: Code, proteins: fasta.Records, genes: fasta.Records) -> Threading {

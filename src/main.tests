@@ -1,0 +1,104 @@
+// These tests run the real main on a simulated machine.
+import server/scenarios {
+  CommandResult, check_all_or_nothing, check_concurrent, read_file, run_command, write_file,
+}
+import ./samples { standard_table }
+
+const command = "proteins genes --table table --out out"
+const proteins = ">a\nMK-F\n>b\nM-DF\n>c\nM--F\n>d\nMK-L\n"
+const genes = ">a rice\nATGAAATTT\n>b\nATGGATTTC\n>c\natgttt\n>d\nATGAAGCTG\n"
+
+fn with_tool(scene: fn()) {
+  scenarios.run(main, autostart: false, files: [("proteins", proteins), ("genes", genes)], () => {
+    write_file("table", standard_table)
+    scene()
+  })
+}
+
+fn refused(exit_code: Int, message: Str) -> CommandResult {
+  CommandResult { exit_code, stderr: "codon-thread: {message}\n" }
+}
+
+test "it writes the genes as their proteins are aligned" with scenarios {
+  with_tool(() => {
+    expect run_command(command) == CommandResult { stderr: "4 genes threaded, 0 set aside\n" }
+    expect read_file("out/codons.fasta")
+      == ">a rice\nATGAAA---TTT\n>b\nATG---GATTTC\n>c\natg------ttt\n>d\nATGAAG---CTG\n"
+    expect read_file("out/set-aside.tsv") == "name\treason\n"
+  })
+}
+
+test "a gene that disagrees is set aside, and the rest are written" with scenarios {
+  with_tool(() => {
+    write_file("genes", genes.replace("ATGAAGCTG", "ATGGATGAT"))
+    reason = "residue 2 is K, but GAT at bases 4-6 encodes D"
+    expect run_command(command) == CommandResult {
+      exit_code: 1,
+      stderr: "set aside d: {reason}\n3 genes threaded, 1 set aside\n",
+    }
+
+    expect read_file("out/codons.fasta")
+      == ">a rice\nATGAAA---TTT\n>b\nATG---GATTTC\n>c\natg------ttt\n"
+    expect read_file("out/set-aside.tsv") == "name\treason\nd\t{reason}\n"
+  })
+}
+
+test "the terminal shows ten that are set aside, and the file has them all" with scenarios {
+  with_tool(() => {
+    write_file("genes", genes + List.filled_by(12, n => ">extra{n}\nATG\n").join(""))
+    expect run_command(command).stderr.lines()[9..] == [
+      "set aside extra9: no protein has this name",
+      "and 2 more, which are in set-aside.tsv",
+      "4 genes threaded, 12 set aside",
+    ]
+    expect read_file("out/set-aside.tsv")?.count("no protein") == 12
+  })
+}
+
+table BadInput | file: Str  | contents: Str  | message: Str {
+  codon_twice  | "table"    | "TTT F\nTTT L" | "table:2: this codon is already in the table"
+  no_header    | "genes"    | "ATG"          | "genes:1: expected a FASTA header, which starts with >"
+  name_twice   | "proteins" | ">a\nM\n>a\nM" | "proteins:3: an earlier sequence has the same name"
+  no_proteins  | "proteins" | ""             | "proteins: there are no proteins in it"
+  uneven       | "proteins" | ">a\nM-\n>b\nM"
+    | "proteins: the proteins aren't aligned, since b has length 1 and the first has 2"
+}
+
+test "input that can't be used is refused, and nothing is written" with scenarios {
+  bad = each(BadInput.all)
+  with_tool(() => {
+    write_file(bad.file, bad.contents)
+    expect run_command(command) == refused(2, bad.message)
+    expect read_file("out/codons.fasta") is none
+  })
+}
+
+test "a missing file or option is refused" with scenarios {
+  with_tool(() => {
+    expect run_command("proteins x -t table -o out") == refused(2, "x: no such file or folder")
+    expect run_command("proteins genes -o out").exit_code == 2
+  })
+}
+
+test "an input or an earlier result is never overwritten" with scenarios {
+  with_tool(() => {
+    write_file("out/codons.fasta", "mine")
+    expect run_command(command)
+      == refused(3, "can't save out: it exists, and isn't an empty folder")
+    expect run_command("proteins genes -t table -o genes")
+      == refused(3, "can't save genes: it exists, and isn't an empty folder")
+    expect read_file("out/codons.fasta") == "mine"
+    expect read_file("genes") == genes
+  })
+}
+
+test "whatever fails, the results are all there or none are" with scenarios {
+  with_tool(() => check_all_or_nothing(command))
+}
+
+test "two runs into one folder don't mix their results" with scenarios {
+  with_tool(() => {
+    write_file("others", ">a\nM-KF\n>b\nMD-F\n>c\nMF--\n>d\nM-KL\n")
+    check_concurrent(command, "others genes --table table --out out", busy: ["busy"])
+  })
+}
