@@ -28,6 +28,19 @@ fn expansion_order(block: u8) -> Order {
   order
 }
 
+const compactions: List<Order> = List.filled_by(256, block => compaction_order(u8(block)))
+
+fn compaction_order(block: u8) -> Order {
+  var order = [gap_lane; vector_bytes], codon = 0
+  for column in 0..block_columns {
+    if (block >> column) & 1 == 0 { continue }
+    for position in 0..3 { order[3 * codon + position] = u8(3 * column + position) }
+    codon += 1
+  }
+
+  order
+}
+
 inline fn shuffle(from: [u8], order: Order, edit to: [u8]) {
   require from.size >= vector_bytes, to.size >= vector_bytes
 
@@ -71,6 +84,22 @@ pub simd fn expand(gene: [u8], filled: Mask) -> List<u8> {
 
   row.truncate(3 * filled.width)
   row
+}
+
+// Returns a row's codons in the kept columns.
+pub simd fn compact(row: [u8], kept: Mask) -> List<u8> {
+  require row.size == 3 * kept.width
+  tested claim result == codons_in(row, kept)
+
+  tail = Tail.of(row)
+  var packed = List.filled(3 * kept.count() + vector_bytes, u8(0)), size: Size = 0
+  for index, block in kept.blocks {
+    shuffle(tail.padded(row, block_bytes * index), compactions[block], edit packed[size..])
+    size += 3 * block.count_ones()
+  }
+
+  packed.truncate(size)
+  packed
 }
 
 // The bases of a row that are in the mask's columns.

@@ -21,14 +21,29 @@ fn plain_expand(gene: [u8], is_filled: [Bool]) -> List<u8> {
   row
 }
 
+fn plain_compact(row: [u8], is_kept: [Bool]) -> List<u8> {
+  var packed = List<u8>()
+  for column, kept in is_kept {
+    if kept { packed.extend(row[3 * column..3 * column + 3]) }
+  }
+
+  packed
+}
+
 fn check_shuffles(is_set: [Bool]) {
   mask = mask_of(is_set)
   gene = distinct_bases(is_set.count(flag => flag))
   expect expand(gene, mask) == plain_expand(gene, is_set)
+  row = distinct_bases(is_set.size)
+  expect compact(row, mask) == plain_compact(row, is_set)
 }
 
 test "each gap of a protein becomes three" {
   expect expand("ATGaaaTAA", columns.filled_by("-M--K*-")) == "---ATG------aaaTAA---".bytes
+}
+
+test "compaction keeps the gaps that are in kept columns" {
+  expect compact("---ATG---aaaTAA", columns.filled_by("-xx-x")) == "ATG---TAA".bytes
 }
 
 test "every byte of a mask is shuffled as the plain version does" {
