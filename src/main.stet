@@ -1,22 +1,28 @@
-// codon-thread PROTEINS GENES --table FILE --out FOLDER
+// codon-thread PROTEINS GENES --table FILE --out FOLDER [--min-occupancy SHARE]
 import cli
 import io
 import system
 import ./fasta
 import ./genetic_code
 import ./outputs
-import ./threading { Threading }
+import ./threading { SetAside }
+import ./trimming { Alignment, Occupancy }
 
-// Spreads genes out to match an alignment of their proteins.
+// Spreads genes out to match an alignment of their proteins, and trims its sparse columns.
 data Options {
-  proteins: cli.File,  // the aligned proteins, in FASTA
-  genes: cli.File,     // their coding sequences under the same names, in FASTA
-  table: cli.File,     // the codon table, with lines such as "TTT F" and "GTG V start"
-  out: cli.File,       // a new or empty folder for the results
+  proteins: cli.File,              // the aligned proteins, in FASTA
+  genes: cli.File,                 // their coding sequences under the same names, in FASTA
+  table: cli.File,                 // the codon table, with lines such as "TTT F" and "GTG V start"
+  out: cli.File,                   // a new or empty folder for the results
+  min_occupancy: Occupancy = 0.5,  // keep a column if this share of the genes fill it, from 0 to 1
 }
 
 Options is cli.Cli {
-  proteins as "PROTEINS", genes as "GENES", table as "-t --table FILE", out as "-o --out FOLDER"
+  proteins as "PROTEINS",
+  genes as "GENES",
+  table as "-t --table FILE",
+  out as "-o --out FOLDER",
+  min_occupancy as "-m --min-occupancy SHARE"
 }
 
 // The ways that a run can fail. Each one holds the message for the user.
@@ -49,12 +55,13 @@ fn run(options: Options) -> u8 {
     fail Failure.bad_input("{options.proteins.text()}: {e.message()}")
   }
 
-  outputs.save(options.out.path(), threaded) catch e {
+  alignment = trimming.trim(threaded, options.min_occupancy)
+  outputs.save(options.out.path(), alignment, threaded.set_aside) catch e {
     reason = if e.code == "exists" { "it exists, and isn't an empty folder" } else { "{e}" }
     fail Failure.not_saved("can't save {options.out.text()}: {reason}")
   }
 
-  print_summary(threaded)
+  print_summary(alignment, threaded.set_aside)
   if threaded.set_aside.is_empty() { 0 } else { 1 }
 }
 
@@ -70,19 +77,18 @@ fn bad_line(file: cli.File, line: Int, message: Str) -> Failure {
   :bad_input("{file.text()}:{line}: {message}")
 }
 
-fn print_summary(threaded: Threading) {
-  for entry in threaded.set_aside.first_items(max_set_aside_shown) {
+fn print_summary(alignment: Alignment, set_aside: [SetAside]) {
+  for entry in set_aside.first_items(max_set_aside_shown) {
     io.print_error("set aside {entry.name.utf8_lossy()}: {entry.reason}")
   }
 
-  not_shown = threaded.set_aside.size - max_set_aside_shown
+  not_shown = set_aside.size - max_set_aside_shown
   if not_shown > 0 {
     io.print_error("and {not_shown} more, which are in set-aside.tsv")
   }
 
-  io.print_error(
-    "{threaded.genes.size.with_noun("gene", "genes")} threaded, {threaded.set_aside.size} set aside"
-  )
+  genes = "{alignment.rows.size.with_noun("gene", "genes")} threaded, {set_aside.size} set aside"
+  io.print_error("{genes}, {alignment.kept.count()} of {alignment.kept.width} codon columns kept")
 }
 
 fn report_error(exit_code: u8, message: Str) -> u8 {

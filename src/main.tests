@@ -19,26 +19,49 @@ fn refused(exit_code: Int, message: Str) -> CommandResult {
   CommandResult { exit_code, stderr: "codon-thread: {message}\n" }
 }
 
-test "it writes the genes as their proteins are aligned" with scenarios {
+test "at an occupancy of 0, it writes the genes as their proteins are aligned" with scenarios {
   with_tool(() => {
-    expect run_command(command) == CommandResult { stderr: "4 genes threaded, 0 set aside\n" }
+    expect run_command("{command} --min-occupancy 0")
+      == CommandResult { stderr: "4 genes threaded, 0 set aside, 4 of 4 codon columns kept\n" }
     expect read_file("out/codons.fasta")
       == ">a rice\nATGAAA---TTT\n>b\nATG---GATTTC\n>c\natg------ttt\n>d\nATGAAG---CTG\n"
     expect read_file("out/set-aside.tsv") == "name\treason\n"
   })
 }
 
-test "a gene that disagrees is set aside, and the rest are written" with scenarios {
+test "by default, it keeps the columns that half of the genes fill" with scenarios {
+  with_tool(() => {
+    expect run_command(command)
+      == CommandResult { stderr: "4 genes threaded, 0 set aside, 3 of 4 codon columns kept\n" }
+    expect read_file("out/codons.fasta")
+      == ">a rice\nATGAAATTT\n>b\nATG---TTC\n>c\natg---ttt\n>d\nATGAAGCTG\n"
+  })
+}
+
+test "an occupancy has to be a number from 0 to 1" with scenarios {
+  with_tool(() => {
+    for share in ["-0.1", "1.01", "50"] {
+      expect run_command("{command} -m {share}")
+        == refused(2, "--min-occupancy: has to be from 0 to 1 (see --help)")
+    }
+
+    expect run_command("{command} -m half") == refused(
+      2,
+      "--min-occupancy has to be a number with at most 16 decimal places (see --help)",
+    )
+  })
+}
+
+test "a gene that disagrees is set aside, and doesn't count toward occupancy" with scenarios {
   with_tool(() => {
     write_file("genes", genes.replace("ATGAAGCTG", "ATGGATGAT"))
     reason = "residue 2 is K, but GAT at bases 4-6 encodes D"
     expect run_command(command) == CommandResult {
       exit_code: 1,
-      stderr: "set aside d: {reason}\n3 genes threaded, 1 set aside\n",
+      stderr: "set aside d: {reason}\n3 genes threaded, 1 set aside, 2 of 4 codon columns kept\n",
     }
 
-    expect read_file("out/codons.fasta")
-      == ">a rice\nATGAAA---TTT\n>b\nATG---GATTTC\n>c\natg------ttt\n"
+    expect read_file("out/codons.fasta") == ">a rice\nATGTTT\n>b\nATGTTC\n>c\natgttt\n"
     expect read_file("out/set-aside.tsv") == "name\treason\nd\t{reason}\n"
   })
 }
@@ -49,7 +72,7 @@ test "the terminal shows ten that are set aside, and the file has them all" with
     expect run_command(command).stderr.lines()[9..] == [
       "set aside extra9: no protein has this name",
       "and 2 more, which are in set-aside.tsv",
-      "4 genes threaded, 12 set aside",
+      "4 genes threaded, 12 set aside, 3 of 4 codon columns kept",
     ]
     expect read_file("out/set-aside.tsv")?.count("no protein") == 12
   })
