@@ -38,6 +38,22 @@ test "by default, it keeps the columns that half of the genes fill" with scenari
   })
 }
 
+test "the positions and the map are those of the trimmed alignment" with scenarios {
+  with_tool(() => {
+    expect run_command(command).exit_code == 0
+    expect read_file("out/position1.fasta") == ">a rice\nAAT\n>b\nA-T\n>c\na-t\n>d\nAAC\n"
+    expect read_file("out/position2.fasta") == ">a rice\nTAT\n>b\nT-T\n>c\nt-t\n>d\nTAT\n"
+    expect read_file("out/position3.fasta") == ">a rice\nGAT\n>b\nG-C\n>c\ng-t\n>d\nGGG\n"
+    expect read_file("out/columns.tsv") == """
+      codon\toriginal_codon\toriginal_start\toriginal_end\tgenes
+      1\t1\t1\t3\t4
+      2\t2\t4\t6\t2
+      3\t4\t10\t12\t4
+
+      """
+  })
+}
+
 test "an occupancy has to be a number from 0 to 1" with scenarios {
   with_tool(() => {
     for share in ["-0.1", "1.01", "50"] {

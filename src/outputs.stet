@@ -2,6 +2,7 @@
 import error
 import file_trees
 import system
+import ./shuffle { Position }
 import ./threading { SetAside }
 import ./trimming { Alignment }
 
@@ -16,6 +17,12 @@ pub fn save(folder: Path, alignment: Alignment, set_aside: [SetAside]) {
 
   file_trees.save_tree_with(folder, options, (edit tree) => {
     tree.add_file("codons.fasta", fill: add => write_codons(alignment, add))
+    for position in 0..3 {
+      name = "position{position + 1}.fasta"
+      tree.add_file(name, fill: add => write_position(alignment, position, add))
+    }
+
+    tree.add_file("columns.tsv", fill: add => write_map(alignment, add))
     tree.add_file("set-aside.tsv", fill: add => write_set_aside(set_aside, add))
   })
 }
@@ -24,12 +31,29 @@ fn write_codons(alignment: Alignment, add: fn([u8]) fails error.Error) {
   for row in alignment.rows { write_record(row.header, row.codons, add) }
 }
 
+fn write_position(alignment: Alignment, position: Position, add: fn([u8]) fails error.Error) {
+  for row in alignment.rows {
+    write_record(row.header, shuffle.bases_at(row.codons, position), add)
+  }
+}
+
 fn write_record(header: [u8], letters: [u8], add: fn([u8]) fails error.Error) {
   add(">")
   add(header)
   add("\n")
   add(letters)
   add("\n")
+}
+
+// Writes a line for each kept column that says where it was before trimming, counting from 1.
+fn write_map(alignment: Alignment, add: fn([u8]) fails error.Error) {
+  add("codon\toriginal_codon\toriginal_start\toriginal_end\tgenes\n")
+  var codon = 0
+  for column, fill_count in alignment.fill_counts {
+    if not alignment.kept.has(column) { continue }
+    codon += 1
+    add("{codon}\t{column + 1}\t{3 * column + 1}\t{3 * column + 3}\t{fill_count}\n")
+  }
 }
 
 fn write_set_aside(entries: [SetAside], add: fn([u8]) fails error.Error) {

@@ -102,6 +102,20 @@ pub simd fn compact(row: [u8], kept: Mask) -> List<u8> {
   packed
 }
 
+// A base's place in its codon, counted from 0.
+pub type Position = Int where 0 <= it < 3
+
+// Returns one base from each of a row's codons.
+pub simd fn bases_at(row: [u8], position: Position) -> List<u8> {
+  require row.size % 3 == 0
+  claim 3 * result.size == row.size
+  claim every column, base in result { base == row[3 * column + position] }
+
+  var bases = List.filled(row.size / 3, u8(0))
+  for column in 0..bases.size { bases[column] = row[3 * column + position] }
+  bases
+}
+
 // The bases of a row that are in the mask's columns.
 spec fn codons_in(row: [u8], mask: Mask) -> [u8] {
   range_list(0, row.size).filter(at => at / 3 < mask.width and mask.has(at / 3)).map(at => row[at])

@@ -63,3 +63,9 @@ test "a row may end anywhere in a block, after a run of codons or of gaps" {
 test "any mask is shuffled as the plain version does" (is_set: List<Bool>, repeats: u8) {
   check_shuffles(is_set.repeat(1 + Int(repeats % 4)))
 }
+
+test "a position has one base of each codon" {
+  expect bases_at("ATG---cat", 0) == "A-c".bytes
+  expect bases_at("ATG---cat", 1) == "T-a".bytes
+  expect bases_at("ATG---cat", 2) == "G-t".bytes
+}
