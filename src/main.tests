@@ -1,7 +1,9 @@
 // These tests run the real main on a simulated machine.
 import server/scenarios {
-  CommandResult, check_all_or_nothing, check_concurrent, read_file, run_command, write_file,
+  CommandResult, check_all_or_nothing, check_concurrent, read_file, read_file_bytes, run_command,
+  write_file,
 }
+import sim
 import ./samples { standard_table }
 
 const command = "proteins genes --table table --out out"
@@ -139,5 +141,125 @@ test "two runs into one folder don't mix their results" with scenarios {
   with_tool(() => {
     write_file("others", ">a\nM-KF\n>b\nMD-F\n>c\nMF--\n>d\nM-KL\n")
     check_concurrent(command, "others genes --table table --out out", busy: ["busy"])
+  })
+}
+
+// The model starts from the answer, a grid of codons, and makes the inputs from that. It shares no
+// code with the program.
+type Cell { letter: Text = "-", codon: Text = "---" }
+type Sample { name: Text, cells: List<Cell>, final_stop: Text, complaint: Text? }
+
+const codon_samples = [
+  ("M", "ATG"),
+  ("K", "aaa"),
+  ("f", "UUC"),
+  ("W", "TGG"),
+  ("G", "GgA"),
+  ("P", "CCT"),
+  ("*", "TAG"),
+  ("A", "GCN"),
+  ("X", "NNN"),
+  ("X", "CAT"),
+]
+
+fn any_sample(name: Text, width: Int) -> Sample {
+  gap_percent = sim.one_of([0, 10, 50, 100])
+  is_faulty = Sim.below(4) == 0
+  var cells = List<Cell>(), complaint: Text? = none, residue = 0
+  for _ in 0..width {
+    if Sim.below(100) < gap_percent {
+      cells.push(Cell {})
+      continue
+    }
+
+    residue += 1
+    if is_faulty and Sim.below(20) == 0 {
+      cells.push(Cell { letter: "K", codon: "GAT" })
+      bases = "{3 * residue - 2}-{3 * residue}"
+      complaint = complaint else "residue {residue} is K, but GAT at bases {bases} encodes D"
+    } else {
+      (letter, codon) = sim.one_of(codon_samples)
+      cells.push(Cell { letter, codon })
+    }
+  }
+
+  Sample { name, cells, final_stop: sim.one_of(["", "", "TAA", "uga"]), complaint }
+}
+
+fn Sample.protein(self) -> Text { @cells.map(cell => cell.letter).join("") }
+
+fn Sample.gene(self) -> Text {
+  @cells.map(cell => cell.codon).join("").replace("-", "") + @final_stop
+}
+
+fn Sample.codons(self, has_stop_column: Bool) -> List<Text> {
+  var codons = @cells.map(cell => cell.codon)
+  if has_stop_column { codons.push(@final_stop.pad_end(3, '-')) }
+  codons
+}
+
+fn fasta_of(samples: [Sample], letters: fn(Sample) -> Text) -> Text {
+  samples.map(sample => ">{sample.name}\n{letters(sample)}\n").join("")
+}
+
+fn wrapped(letters: Str) -> Text {
+  letters.bytes.chunks(60).map(line => line.utf8_lossy()).join("\n")
+}
+
+test "every file matches a plain model" (count: u8, size: u8, tenths: u8) with scenarios {
+  width = 1 + Int(size % 100)
+  threshold = Int(tenths % 11)
+  drawn = List.filled_by(1 + Int(count % 6), n => any_sample("gene{n}", width))
+
+  good = drawn.filter(sample => sample.complaint is none)
+  has_stop_column = good.any(sample => sample.final_stop != "")
+  grid = good.map(sample => sample.codons(has_stop_column))
+  var kept = List<Int>(), map = "codon\toriginal_codon\toriginal_start\toriginal_end\tgenes\n"
+  for column in 0..(grid.first()?.size else 0) {
+    filled = grid.count(row => row[column] != "---")
+    if 10 * filled < threshold * good.size { continue }
+    kept.push(column)
+    map += "{kept.size}\t{column + 1}\t{3 * column + 1}\t{3 * column + 3}\t{filled}\n"
+  }
+
+  complaints = drawn.filter_map(sample => sample.complaint.map(why => "{sample.name}\t{why}\n"))
+  with_tool(() => {
+    write_file("proteins", fasta_of(drawn, sample => wrapped(sample.protein())))
+    write_file("genes", fasta_of(drawn.reversed(), sample => wrapped(sample.gene())))
+    exit_code = run_command("{command} -m {threshold / 10}.{threshold % 10}").exit_code
+    expect exit_code == if complaints.is_empty() { 0 } else { 1 }
+    expect read_file("out/set-aside.tsv") == "name\treason\n" + complaints.join("")
+    expect read_file("out/columns.tsv") == map
+    for (name, start, end) in [
+      ("codons", 0, 3),
+      ("position1", 0, 1),
+      ("position2", 1, 2),
+      ("position3", 2, 3),
+    ] {
+      expect read_file("out/{name}.fasta") == fasta_of(good, sample => {
+        codons = sample.codons(has_stop_column)
+        kept.map(column => codons[column][start..end]).join("")
+      })
+    }
+
+    _ = run_command("proteins genes -t table -o untrimmed -m 0")
+    expect read_file("untrimmed/codons.fasta")?.replace("-", "")
+      == fasta_of(good, sample => sample.gene())
+  })
+}
+
+test "a damaged input is threaded or refused, and never crashes the program" (
+  position: u16,
+  new_byte: u8?,
+) with scenarios {
+  file = each("proteins", "genes", "table")
+  with_tool(() => {
+    var contents = read_file_bytes(file) else panic("with_tool writes it")
+    at = Int(position) % contents.size
+    if new_byte is some(byte) { contents[at] = byte } else { contents.truncate(at) }
+    write_file(file, contents)
+    exit_code = run_command(command).exit_code
+    expect 0 <= exit_code <= 2
+    expect (read_file_bytes("out/codons.fasta") is none) == (exit_code == 2)
   })
 }
