@@ -1,9 +1,12 @@
 // Checks that a gene encodes a protein. A protein's residues are its letters without the gaps.
+import masks
 import ./genetic_code { Code }
+
+const block_codons = 32
 
 // Returns the index of the first residue that the gene doesn't encode, or none if it encodes the
 // whole protein. The index is `residues.size` if the gene goes on with more than a stop codon.
-pub fn first_disagreement(code: Code, gene: [u8], residues: [u8]) -> Size? {
+pub simd fn first_disagreement(code: Code, gene: [u8], residues: [u8]) -> Size? {
   claim (result is none) == is_encoded(code, gene, residues)
   claim if result is some(index) {
     index <= residues.size
@@ -12,11 +15,22 @@ pub fn first_disagreement(code: Code, gene: [u8], residues: [u8]) -> Size? {
   }
 
   shared_count = min(gene.size / 3, residues.size)
-  for index in 0..shared_count {
-    invariant every earlier in 0..index { agrees_at(code, gene, residues, earlier) }
+  var at: Size = 0
+  while at < shared_count {
+    invariant at <= shared_count
+    invariant every earlier in 0..at { agrees_at(code, gene, residues, earlier) }
 
-    codon = gene[3 * index..3 * index + 3]
-    if not agrees(code, codon, residues[index], index == 0) { return index }
+    end = min(at + block_codons, shared_count)
+    if end - at < block_codons or not is_plain_match(code, gene, residues, at) {
+      for index in at..end {
+        invariant every earlier in 0..index { agrees_at(code, gene, residues, earlier) }
+
+        codon = gene[3 * index..3 * index + 3]
+        if not agrees(code, codon, residues[index], index == 0) { return index }
+      }
+    }
+
+    at = end
   }
 
   if shared_count < residues.size { return shared_count }
@@ -27,6 +41,25 @@ pub fn first_disagreement(code: Code, gene: [u8], residues: [u8]) -> Size? {
   }
 
   residues.size
+}
+
+// Tests a block of codons at once. Most blocks pass, but one with an ambiguous codon or the like
+// has to be looked at again by `agrees`.
+inline fn is_plain_match(code: Code, gene: [u8], residues: [u8], at: Size) -> Bool {
+  require at + block_codons <= residues.size, 3 * (at + block_codons) <= gene.size
+  claim if result {
+    every index in at..at + block_codons { agrees_at(code, gene, residues, index) }
+  }
+
+  var letters = [u8(0); block_codons]
+  for lane in 0..block_codons {
+    start = 3 * (at + lane)
+    letters[lane] = code.translate_plain(gene[start], gene[start + 1], gene[start + 2])
+  }
+
+  masks.bitmask_x32(
+    lane => (letters[lane] == 0) | (letters[lane] != residues[at + lane].upper_ascii())
+  ) == 0
 }
 
 fn agrees(code: Code, codon: [u8], residue: u8, is_first: Bool) -> Bool {

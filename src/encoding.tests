@@ -50,3 +50,33 @@ test "a gap or a stray byte in a gene is never a base" {
   expect verdict(['A', 0, 255], [27])
     == `residue 1 is \x1b, but A\x00\xff at bases 1-3 isn't in the table`
 }
+
+test "a disagreement is found wherever it is among the blocks" {
+  code = standard_code()
+  for index in 0..70 {
+    gene = "AAA".repeat(index) + "GAT" + "AAA".repeat(69 - index)
+    expect first_disagreement(code, gene, "K".repeat(70)) == index
+  }
+}
+
+test "a block of ordinary codons passes without a second look" {
+  expect is_plain_match(standard_code(), "ATGaaaUUCTGA".repeat(8), "MKf*".repeat(8), 0)
+}
+
+test "no byte in a block is mistaken for a base or a residue" {
+  code = standard_code()
+  for number in 0..256 {
+    byte = u8(number)
+    for at in 30..33 {
+      var gene = copy "TGG".repeat(32).bytes
+      gene[at] = byte
+      is_same = if at == 30 { "TtUu".bytes.has(byte) } else { "Gg".bytes.has(byte) }
+      expect first_disagreement(code, gene, "W".repeat(32)) == if is_same { none } else { 10 }
+    }
+
+    residues = concat(["W".repeat(31), [byte]])
+    expect first_disagreement(code, "TGG".repeat(32), residues)
+      == if "WwXx".bytes.has(byte) { none } else { 31 }
+    expect first_disagreement(code, "TGG".repeat(31) + "T?G", residues) == 31
+  }
+}

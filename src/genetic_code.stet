@@ -40,7 +40,30 @@ fn key_of(codon: [u8]) -> Key {
   256 * bases_by_byte[codon[0]] + 16 * bases_by_byte[codon[1]] + bases_by_byte[codon[2]]
 }
 
-pub type Code { letters: List<u8?>, starts: Set<Key> } where letters.size == key_count
+// `plain_letters` repeats the letters of the 64 codons that aren't ambiguous, with 0 for none. It's
+// small enough to be read by shuffles.
+pub type Code { letters: List<u8?>, starts: Set<Key>, plain_letters: [u8; 64] }
+  where letters.size == key_count
+  claim every index in 0..64 { @plain_letters[index] == (@letters[plain_key(index)] else 0) }
+
+// Bits 1 and 2 tell these letters apart in either case, and are the same in T and U.
+const bases_by_plain_bits: [BaseSet; 4] = [0b0001, 0b0010, 0b1000, 0b0100]
+
+inline fn plain_bits(base: u8) -> u8 { (base >> 1) & 3 }
+
+inline fn is_plain(base: u8) -> Bool {
+  capital = base & 0xdf
+  (capital == 'A') | (capital == 'C') | (capital == 'G') | (capital == 'T') | (capital == 'U')
+}
+
+// Returns the key of the codon at this index of `plain_letters`.
+fn plain_key(index: Int) -> Key {
+  require 0 <= index < 64
+
+  256 * bases_by_plain_bits[index / 16]
+    + 16 * bases_by_plain_bits[index / 4 % 4]
+    + bases_by_plain_bits[index % 4]
+}
 
 // Returns the capital letter or the `stop` that a codon encodes. An ambiguous codon such as GCN has
 // a letter if all of its readings have that one, and is otherwise `unknown`. Returns none if the
@@ -49,6 +72,15 @@ pub fn Code.translate(self, codon: [u8]) -> u8? {
   require codon.size == 3
 
   @letters[key_of(codon)]
+}
+
+// Like `translate`, for vector code. Returns 0 unless the codon is in the table as it stands.
+pub inline fn Code.translate_plain(self, first: u8, second: u8, third: u8) -> u8 {
+  claim result == 0 or @translate([first, second, third]) == result
+
+  index = (plain_bits(first) <<% 4) | (plain_bits(second) <<% 2) | plain_bits(third)
+  letter = @plain_letters[Int(index)]
+  if is_plain(first) & is_plain(second) & is_plain(third) { letter } else { 0 }
 }
 
 // Returns whether the table lets this codon stand for M at the start of a gene.
@@ -82,7 +114,10 @@ pub fn parse(file: [u8]) -> Code {
     if entry.is_start { starts.add(entry.key) }
   }
 
-  Code { letters: List.filled_by(key_count, key => shared_letter(listed, key)), starts }
+  letters = List.filled_by(key_count, key => shared_letter(listed, key))
+  var plain_letters = [u8(0); 64]
+  for index in 0..64 { plain_letters[index] = letters[plain_key(index)] else 0 }
+  Code { letters, starts, plain_letters }
 }
 
 type Entry { key: Key, letter: u8, is_start: Bool }
