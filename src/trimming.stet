@@ -1,4 +1,5 @@
 // Removes the columns that too few genes fill.
+import arrays
 import parallel
 import ./columns { Mask, block_columns }
 import ./shuffle
@@ -12,7 +13,7 @@ const units_in_one = 10_000_000_000_000_000
 pub data Row { header: [u8], codons: List<u8> }
 
 // A trimmed alignment. `kept` and `fill_counts` are about its columns before trimming.
-pub data Alignment { rows: List<Row>, kept: Mask, fill_counts: List<Size> }
+pub data Alignment { rows: List<Row>, kept: Mask, fill_counts: List<Int> }
 
 pub fn trim(threaded: Threading, threshold: Occupancy) -> Alignment {
   fill_counts = count_fills(threaded.genes, threaded.width)
@@ -25,19 +26,28 @@ pub fn trim(threaded: Threading, threshold: Occupancy) -> Alignment {
   Alignment { rows, kept, fill_counts }
 }
 
+// Each byte of a mask, spread out to a bit for each lane.
+const bits_by_block: List<[u8; block_columns]> = List.filled_by(
+  256,
+  block => arrays.map([0, 1, 2, 3, 4, 5, 6, 7], lane => u8((block >> lane) & 1)),
+)
+
 // Returns how many genes fill each column.
-simd fn count_fills(genes: [Gene], width: Size) -> List<Size> {
+simd fn count_fills(genes: [Gene], width: Size) -> List<Int> {
   require genes.all(gene => gene.filled.width == width)
   tested claim result.size == width
   tested claim every column, count in result {
     count == genes.count(gene => gene.filled.has(column))
   }
 
-  var counts = List<Size>.filled(width.round_up(block_columns), 0)
+  var counts = List.filled(width.round_up(block_columns), 0)
   for gene in genes {
     for index, block in gene.filled.blocks {
       edit lanes = counts.chunk(index, block_columns)
-      for lane in 0..block_columns { lanes[lane] += (Int(block) >> lane) & 1 }
+      bits = bits_by_block[block]
+
+      // A count never passes the number of genes, and an overflow test would keep this scalar.
+      for lane in 0..block_columns { lanes[lane] = lanes[lane] +% Int(bits[lane]) }
     }
   }
 
@@ -46,7 +56,7 @@ simd fn count_fills(genes: [Gene], width: Size) -> List<Size> {
 }
 
 // An alignment with no genes keeps no columns.
-fn columns_to_keep(fill_counts: [Size], gene_count: Size, threshold: Occupancy) -> Mask {
+fn columns_to_keep(fill_counts: [Int], gene_count: Size, threshold: Occupancy) -> Mask {
   claim result.width == fill_counts.size
   claim every column, count in fill_counts {
     result.has(column)
@@ -74,6 +84,6 @@ fn columns_to_keep(fill_counts: [Size], gene_count: Size, threshold: Occupancy) 
   kept
 }
 
-fn reaches(count: Size, gene_count: Size, threshold: Occupancy) -> Bool {
+fn reaches(count: Int, gene_count: Size, threshold: Occupancy) -> Bool {
   gene_count > 0 and i128(count) * units_in_one >= i128(threshold.units) * gene_count
 }
