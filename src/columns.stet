@@ -40,7 +40,7 @@ inline fn is_gap(letter: u8) -> Bool { (letter == '-') | (letter == '.') }
 
 // Returns the columns in which an aligned protein has a residue.
 pub simd fn filled_by(protein: [u8]) -> Mask {
-  tested claim result.width == protein.size
+  claim result.width == protein.size
   tested claim every column, letter in protein { result.has(column) == not is_gap(letter) }
 
   var blocks = List<u8>(), at: Size = 0
@@ -57,7 +57,7 @@ pub simd fn filled_by(protein: [u8]) -> Mask {
 
 // Returns an aligned protein without its gaps.
 pub fn residues_of(protein: [u8]) -> List<u8> {
-  tested claim result == protein.filter(letter => not is_gap(letter))
+  claim result == protein.filter(letter => not is_gap(letter))
 
   // Storing every letter avoids a branch that can't be predicted.
   var residues = List.filled(protein.size, u8(0)), count: Size = 0

@@ -64,6 +64,12 @@ inline fn is_plain_match(code: Code, gene: [u8], residues: [u8], at: Size) -> Bo
 
 fn agrees(code: Code, codon: [u8], residue: u8, is_first: Bool) -> Bool {
   require codon.size == 3
+  claim if code.translate(codon) == residue.upper_ascii() { result }
+
+  // Only an X, or an M at the start, may differ from what the table gives.
+  claim if result and code.translate(codon) != residue.upper_ascii() {
+    residue is 'X' | 'x' or (is_first and residue is 'M' | 'm')
+  }
 
   letter = code.translate(codon) else return false
   match residue.upper_ascii() {

@@ -71,7 +71,7 @@ inline fn Tail.padded(self, input: [u8], at: Size) -> [u8] {
 // Returns a row that has the gene's codons in the filled columns, and gaps in the others.
 pub simd fn expand(gene: [u8], filled: Mask) -> List<u8> {
   require gene.size == 3 * filled.count()
-  tested claim result.size == 3 * filled.width
+  claim result.size == 3 * filled.width
   tested claim codons_in(result, filled) == gene
   tested claim every at, base in result { filled.has(at / 3) or base == gap }
 

@@ -35,7 +35,7 @@ const bits_by_block: List<[u8; block_columns]> = List.filled_by(
 // Returns how many genes fill each column.
 simd fn count_fills(genes: [Gene], width: Size) -> List<Int> {
   require genes.all(gene => gene.filled.width == width)
-  tested claim result.size == width
+  claim result.size == width
   tested claim every column, count in result {
     count == genes.count(gene => gene.filled.has(column))
   }
