@@ -20,3 +20,22 @@
 4. No sequence vanishes. Each name in my files is either in the alignment or listed as set aside.
 5. The three position files and the map describe the very alignment that's written beside them.
 6. A run never overwrites a file of mine, and never leaves half of a result that looks whole.
+
+## Other rules
+- Names are case-sensitive. A name that's in only one file is set aside, and one that's repeated in
+  a file stops the run.
+- The proteins must all have the same length, which isn't 0, or the run stops.
+- In a protein, `-` and `.` are gaps. A gene that has a gap of its own is set aside.
+- Letters are compared in either case, and U is read as T, but a gene's letters are written as they
+  were given. Spaces and line breaks in a sequence are ignored.
+- An ambiguous codon such as GCN agrees with a letter if all of its readings encode that letter.
+- X agrees with any codon that may encode an amino acid, and so not with a sure stop. B, Z, J, U and
+  O have no special meaning, and agree only where the table gives that letter.
+- A `*` in a protein, even in its middle, agrees with a stop codon.
+- A table needn't list every codon. A gene that uses a missing one is set aside.
+- Rows come in the proteins' order, under the genes' whole headers, with each sequence on one line.
+- Any codon fills its column, even NNN or a stop.
+- If no gene is threaded, no column is kept, and the files are still written.
+- A threshold may have up to 16 decimal places.
+- Standard error shows the first ten names that were set aside, and set-aside.tsv has them all.
+- The folder that holds `--out` has to exist already.

@@ -1,0 +1,10 @@
+>rice
+ATGGCTTCCTCTGTGATGGCCAAG
+>maize
+ATGGCGCCCACCGTGATGGCCAAG
+>cress
+ATGGCTTCCTCTATGTCTCTCGCTAAATAA
+>tomato
+ATGGCTTCTTCAGTNATGAAG
+>moss
+ATGGCCTCCGCATTCGTCATGGCCAAG
