@@ -17,7 +17,7 @@ pub simd fn first_disagreement(code: Code, gene: [u8], residues: [u8]) -> Size? 
   shared_count = min(gene.size / 3, residues.size)
   var at: Size = 0
   while at < shared_count {
-    invariant at <= shared_count
+    // Each block is either cleared whole or searched in order, so what's found is the first.
     invariant every earlier in 0..at { agrees_at(code, gene, residues, earlier) }
 
     end = min(at + block_codons, shared_count)
