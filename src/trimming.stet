@@ -1,5 +1,4 @@
 // Removes the columns that too few genes fill.
-import arrays
 import parallel
 import ./columns { Mask, block_columns }
 import ./shuffle
@@ -27,10 +26,13 @@ pub fn trim(threaded: Threading, threshold: Occupancy) -> Alignment {
 }
 
 // Each byte of a mask, spread out to a bit for each lane.
-const bits_by_block: List<[u8; block_columns]> = List.filled_by(
-  256,
-  block => arrays.map([0, 1, 2, 3, 4, 5, 6, 7], lane => u8((block >> lane) & 1)),
-)
+const bits_by_block: List<[u8; block_columns]> = List.filled_by(256, block => bits_of(u8(block)))
+
+fn bits_of(block: u8) -> [u8; block_columns] {
+  var bits = [u8(0); block_columns]
+  for lane in 0..block_columns { bits[lane] = (block >> lane) & 1 }
+  bits
+}
 
 // Returns how many genes fill each column.
 simd fn count_fills(genes: [Gene], width: Size) -> List<Int> {
