@@ -4,7 +4,8 @@ import server/scenarios {
   write_file,
 }
 import sim
-import ./samples { standard_table }
+import ./plain
+import ./samples { standard_code, standard_table }
 
 const command = "proteins genes --table table --out out"
 const proteins = ">a\nMK-F\n>b\nM-DF\n>c\nM--F\n>d\nMK-L\n"
@@ -246,6 +247,59 @@ test "every file matches a plain model" (count: u8, size: u8, tenths: u8) with s
     expect read_file("untrimmed/codons.fasta")?.replace("-", "")
       == fasta_of(good, sample => sample.gene())
   })
+}
+
+// Lays out a record as some program or person might.
+fn untidy_record(name: Str, letters: Str) -> List<u8> {
+  ending = sim.one_of(["\n", "\n", "\r\n", " \t\n\n"])
+  header = sim.one_of([name, " {name}", "{name}\t5'->3' ", "{name} {"long ".repeat(30)}"])
+  var record = concat([">{header}{ending}"])
+  for line in letters.bytes.chunks(sim.one_of([1, 10, 60, 60, 63, 64, 80, 1000])) {
+    record.append(concat([line, ending]))
+  }
+
+  record
+}
+
+// Now and then, a record is left out or moved, or a byte is changed.
+fn untidy_fasta(samples: [Sample], letters: fn(Sample) -> Text) -> List<u8> {
+  var records = samples.map(sample => untidy_record(sample.name, letters(sample)))
+  for _ in 0..Sim.below(3) {
+    records.swap(Sim.below(records.size), Sim.below(records.size))
+  }
+
+  if Sim.below(3) == 0 { records.remove(Sim.below(records.size)) }
+  if Sim.below(12) == 0 { records.push(untidy_record(sim.one_of(["", "gene1"]), "")) }
+
+  var file = concat([sim.one_of(["", "", "\u{feff}", "\n  "]), records.flatten()])
+  if Sim.below(3) == 0 { file.pop() }
+  if Sim.below(4) == 0 and not file.is_empty() {
+    at = Sim.below(file.size)
+    file[at] = sim.one_of(">\n -.NA\0\u{c}\u{e1}".bytes)
+  }
+
+  file
+}
+
+fn expect_plain_results(protein_file: [u8], gene_file: [u8], tenths: Int) {
+  write_file("proteins", protein_file)
+  write_file("genes", gene_file)
+  ran = run_command("{command} -m {tenths / 10}.{tenths % 10}")
+  files = plain.results(standard_code(), protein_file, gene_file, tenths) catch e {
+    expect ran == refused(2, system.unquoted_line(e.message).text())
+    return
+  }
+
+  expect ran.exit_code == if files["set-aside.tsv"] == "name\treason\n".bytes { 0 } else { 1 }
+  for name, contents in files { expect read_file_bytes("out/{name}") == contents }
+}
+
+test "untidy files give what the plain version does" (count: u8, size: u8) with scenarios {
+  drawn = List.filled_by(1 + Int(count % 12), n => any_sample("gene{n}", 1 + Int(size)))
+  gap = sim.one_of(["-", "."])
+  protein_file = untidy_fasta(drawn, sample => sample.protein().replace("-", gap))
+  gene_file = untidy_fasta(drawn, sample => sample.gene())
+  with_tool(() => expect_plain_results(protein_file, gene_file, Sim.below(11)))
 }
 
 test "a damaged input is threaded or refused, and never crashes the program" (
