@@ -1,4 +1,5 @@
 // Reads FASTA files, in which each sequence follows a header line such as ">name description".
+import ./sequence { Sequence }
 
 const blank = ascii_set(" \t\r\n")
 
@@ -57,13 +58,12 @@ fn invalid(text: [u8], at: Size, problem: Problem) -> Invalid {
 }
 
 // Returns the sequence without its spaces and line breaks.
-pub fn Record.letters(self) -> List<u8> {
-  var letters = List<u8>(), at = 0
-  letters.reserve_exact(@body.size)
+pub fn Record.sequence(self) -> Sequence {
+  var letters = Sequence.new()
+  var at = letters.add_lines(@body)
   while at < @body.size {
-    end = at + @body[at..].find_in_or_end(blank)
-    letters.extend(@body[at..end])
-    at = end + 1
+    letters.push('>')
+    at += 1 + letters.add_lines(@body[at + 1..])
   }
 
   letters

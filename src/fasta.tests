@@ -1,7 +1,7 @@
 // Describes each record as "name|header|letters".
 fn described(file: [u8]) -> List<Text> {
   parse(file).map((name, record) => {
-    "{name.utf8_lossy()}|{record.header.utf8_lossy()}|{record.letters().utf8_lossy()}"
+    "{name.utf8_lossy()}|{record.header.utf8_lossy()}|{record.sequence().letters().utf8_lossy()}"
   })
 }
 
@@ -43,6 +43,6 @@ test "no letter of a file that's accepted is lost" (pieces: List<Piece>) {
   records = parse(file) catch Invalid(_) { return }
   lines = file.lines()
   expect records.size == lines.count(line => line.starts_with(">"))
-  expect records.map((_, record) => record.letters()).flatten()
+  expect records.map((_, record) => copy record.sequence().letters()).flatten()
     == lines.filter(line => not line.starts_with(">")).join("").replace(" ", "").bytes
 }

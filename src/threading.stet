@@ -4,9 +4,10 @@ import ./columns { Mask }
 import ./encoding
 import ./fasta
 import ./genetic_code { Code }
+import ./sequence { Sequence }
 
 // A gene that encodes its protein. It fills one column with each of its codons.
-pub data Gene { header: [u8], bases: List<u8>, filled: Mask }
+pub data Gene { header: [u8], bases: Sequence, filled: Mask }
 
 pub data SetAside { name: [u8], reason: Text }
 
@@ -41,7 +42,7 @@ pub fn thread(code: Code, proteins: fasta.Records, genes: fasta.Records) -> Thre
 
   records = proteins.values()
   first = records.first() else fail NotAligned.empty
-  width = first.letters().size
+  width = first.sequence().size
   outcomes = parallel.map(records, protein => thread_one(code, protein, width, genes))
   if width == 0 { fail NotAligned.empty }
 
@@ -64,19 +65,22 @@ pub fn thread(code: Code, proteins: fasta.Records, genes: fasta.Records) -> Thre
 
 fn thread_one(code: Code, protein: fasta.Record, width: Size, genes: fasta.Records) -> Outcome {
   name = protein.name
-  aligned = protein.letters()
+  aligned = protein.sequence()
   if aligned.size != width {
     fail NotAligned.uneven(name.utf8_lossy(), aligned.size, width)
   }
 
   gene = genes.get(name) else return :rejected(SetAside { name, reason: "no gene has this name" })
-  bases = gene.letters()
-  residues = columns.residues_of(aligned)
-  if encoding.first_disagreement(code, bases, residues) is some(index) {
-    return :rejected(SetAside { name, reason: encoding.describe(code, bases, residues, index) })
+  bases = gene.sequence()
+  residues = columns.residues_of(aligned.letters())
+  if encoding.first_disagreement(code, bases.letters(), residues) is some(index) {
+    return :rejected(SetAside {
+      name,
+      reason: encoding.describe(code, bases.letters(), residues, index),
+    })
   }
 
-  :threaded(Gene { header: gene.header, bases, filled: columns.filled_by(aligned) })
+  :threaded(Gene { header: gene.header, bases, filled: columns.filled_by(aligned.letters()) })
 }
 
 // Gives a last column to the final stop codons that the proteins leave out, if there are any.

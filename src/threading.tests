@@ -5,7 +5,7 @@ import ./shuffle
 fn threaded(proteins: Str, genes: Str) -> List<Text> {
   threading = thread(standard_code(), fasta.parse(proteins), fasta.parse(genes))
   rows = threading.genes.map(gene => {
-    "{gene.header.utf8_lossy()} {shuffle.expand(gene.bases, gene.filled).utf8_lossy()}"
+    "{gene.header.utf8_lossy()} {shuffle.expand(gene.bases.letters(), gene.filled).utf8_lossy()}"
   })
 
   rows + threading.set_aside.map(entry => "{entry.name.utf8_lossy()}: {entry.reason}")

@@ -18,7 +18,7 @@ pub fn trim(threaded: Threading, threshold: Occupancy) -> Alignment {
   fill_counts = count_fills(threaded.genes, threaded.width)
   kept = columns_to_keep(fill_counts, threaded.genes.size, threshold)
   rows = parallel.map(threaded.genes, gene => {
-    untrimmed = shuffle.expand(gene.bases, gene.filled)
+    untrimmed = shuffle.expand(gene.bases.letters(), gene.filled)
     Row { header: gene.header, codons: shuffle.compact(untrimmed, kept) }
   })
 

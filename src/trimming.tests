@@ -1,4 +1,5 @@
 import ./columns
+import ./samples { sequence_of }
 
 test "a column that's exactly at the threshold is kept" {
   // In floating point, 0.07 * 100 is a little more than 7.
@@ -18,7 +19,7 @@ test "with no genes, no column is kept" {
 }
 
 fn gene(protein: Str, bases: Str) -> Gene {
-  Gene { header: "gene", bases: copy bases.bytes, filled: columns.filled_by(protein) }
+  Gene { header: "gene", bases: sequence_of(bases), filled: columns.filled_by(protein) }
 }
 
 test "columns are counted and dropped across blocks" {

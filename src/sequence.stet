@@ -1,0 +1,117 @@
+// The letters of a gene or a protein, in a buffer that's reused for one after another.
+import masks
+import ./vectors { Vector, lanes }
+
+pub const gap: u8 = '-'
+
+// Vector code may read a block of codons that starts anywhere up to the last letter.
+pub const padding = 3 * lanes
+
+// A guess at the next line, which has some letters and then blanks. It only affects speed.
+type Layout { letter_count: Size = 60, line_size: Size = 61 }
+  where letter_count < line_size <= lanes
+
+// The letters are followed by `padding` gaps.
+pub type Sequence { buffer: List<u8>, pub readonly size: Size = 0, layout: Layout = Layout {} }
+  where size + padding <= buffer.size
+
+pub fn Sequence.new() -> Sequence { Sequence { buffer: List.filled(padding, gap) } }
+
+pub inline fn Sequence.letters(self) -> [u8] { @buffer[..@size] }
+
+pub inline fn Sequence.padded(self) -> [u8] { @buffer[..@size + padding] }
+
+pub inline fn Sequence.clear(edit self) { @end_at(0) }
+
+pub inline fn Sequence.push(edit self, letter: u8) {
+  @make_room(1)
+  @buffer[@size] = letter
+  @size += 1
+  @buffer[@size + padding - 1] = gap
+}
+
+// Adds the bytes of `text` that come before its first ">", except for spaces and line breaks.
+// Returns the position of that ">", or the text's size if it has none.
+pub simd fn Sequence.add_lines(edit self, text: [u8]) -> Size {
+  tested claim result == text.find_or_end('>')
+  tested claim @letters()
+    == concat([(old self).letters(), text[..result].filter(byte => not is_blank(byte))])
+
+  @make_room(text.size)
+  (end, size) = copy_letters(text, edit @layout, edit @buffer, @size)
+  @end_at(size)
+  end
+}
+
+inline fn Sequence.make_room(edit self, more: Size) {
+  needed = @size + more + padding
+  if needed > @buffer.size { @buffer.grow_to(needed, gap) }
+}
+
+inline fn Sequence.end_at(edit self, size: Size) {
+  @size = size
+  edit after = @buffer[size..size + padding]
+  for block in 0..3 { vectors.store([gap; lanes], edit after, lanes * block) }
+}
+
+// Returns where it stopped in `text`, and where in `to`. Each store is of a whole vector, and the
+// next overwrites whatever came after its letters.
+inline fn copy_letters(
+  text: [u8],
+  edit layout: Layout,
+  edit to: [u8],
+  start: Size,
+) -> (Size, Size) {
+  var at: Size = 0, size = start
+  while at + lanes <= text.size {
+    // Where lines are alike, a load needn't wait for the one before to find its line's end.
+    Layout { letter_count, line_size } = layout
+    line = u64.max_value() >> (lanes - line_size)
+    line_end = line >> letter_count <<% letter_count
+    var block = vectors.load(text, at)
+    while ((blanks_in(block) ^ line_end) | markers_in(block)) & line == 0
+        and at + line_size + lanes <= text.size {
+      vectors.store(block, edit to, size)
+      at += line_size
+      size += letter_count
+      block = vectors.load(text, at)
+    }
+
+    vectors.store(block, edit to, size)
+    blanks = blanks_in(block)
+    stops = blanks | markers_in(block)
+    if stops == 0 {
+      at += lanes
+      size += lanes
+      continue
+    }
+
+    found = masks.first_set_bit(stops)
+    passed = found + masks.first_set_bit(~(blanks >> found))
+    at += passed
+    size += found
+    if text.get(at) == '>' { return (at, size) }
+    if found > 0 { layout = Layout { letter_count: found, line_size: passed } }
+  }
+
+  while at < text.size and text[at] != '>' {
+    to[size] = text[at]
+    size += Int(not is_blank(text[at]))
+    at += 1
+  }
+
+  (at, size)
+}
+
+inline fn markers_in(block: Vector) -> u64 { masks.bitmask_x64(lane => block[lane] == '>') }
+
+inline fn blanks_in(block: Vector) -> u64 { masks.bitmask_x64(lane => is_blank(block[lane])) }
+
+// No two blanks have the same low four bits, so one shuffle finds the only one that a byte can be.
+const blanks_by_low_bits: [u8; 16] = [' ', 0, 0, 0, 0, 0, 0, 0, 0, '\t', '\n', 0, 0, '\r', 0, 0]
+
+inline fn is_blank(byte: u8) -> Bool {
+  claim result == (byte is ' ' | '\t' | '\n' | '\r')
+
+  blanks_by_low_bits[Int(byte & 15)] == byte
+}
