@@ -1,5 +1,6 @@
 // Sets of an alignment's columns, as bit masks.
 import masks
+import ./vectors { Vector, lanes }
 
 // The shuffles handle one byte of a mask at a time.
 pub const block_columns = 8
@@ -37,6 +38,21 @@ pub fn Mask.push(edit self, is_set: Bool) {
 }
 
 inline fn is_gap(letter: u8) -> Bool { (letter == '-') | (letter == '.') }
+
+// Returns a bit for each residue among a block of an aligned protein's letters.
+pub inline fn filled_in(letters: Vector) -> u64 {
+  masks.bitmask_x64(lane => not is_gap(letters[lane]))
+}
+
+// Returns 1 in the lane of each residue, and 0 in that of each gap.
+pub inline fn ones_for_residues(letters: Vector) -> Vector {
+  var ones = [u8(0); lanes]
+  for lane in 0..lanes {
+    ones[lane] = if is_gap(letters[lane]) { 0 } else { 1 }
+  }
+
+  ones
+}
 
 // Returns the columns in which an aligned protein has a residue.
 pub simd fn filled_by(protein: [u8]) -> Mask {

@@ -1,6 +1,83 @@
 // Checks that a gene encodes a protein. A protein's residues are its letters without the gaps.
 import masks
+import ./columns
 import ./genetic_code { Code }
+import ./sequence { Sequence }
+import ./vectors { lanes }
+
+// A gene that encodes its protein may go on with a stop codon.
+pub type Fit = exact | with_final_stop
+
+// Returns none unless the gene encodes an aligned protein. The gene's translation is spread out to
+// the protein's columns, 64 at a time, so the gaps don't have to be removed first.
+pub simd fn fit_of(code: Code, gene: Sequence, protein: Sequence) -> Fit? {
+  tested claim result == plain_fit_of(code, gene.letters(), columns.residues_of(protein.letters()))
+
+  bases = gene.padded()
+  aligned = protein.padded()
+  var at: Size = 0
+  for column in 0..protein.size by lanes {
+    // The padding agrees with no residue, so `at` never passes the gene's end.
+    codons = bases[at..at + 3 * lanes]
+    letters = vectors.load(aligned, column)
+    order = vectors.sums_before(columns.ones_for_residues(letters))
+    expected = vectors.shuffle(translate_block(code, codons), order)
+    filled = columns.filled_in(letters)
+
+    // What's left in doubt is an ambiguous codon or the like, if it isn't a disagreement.
+    var doubts = filled & masks.bitmask_x64(
+      lane => (expected[lane] == 0) | (expected[lane] != letters[lane].upper_ascii())
+    )
+
+    while doubts != 0 {
+      lane = masks.first_set_bit(doubts)
+      start = 3 * (filled & ((u64(1) << lane) - 1)).count_ones()
+      codon = codons[start..start + 3]
+      if not agrees(code, codon, aligned[column + lane], at + start == 0) { return none }
+      doubts = masks.clear_first_set_bit(doubts)
+    }
+
+    at += 3 * filled.count_ones()
+  }
+
+  if at == gene.size { return :exact }
+  if at + 3 == gene.size and code.translate(bases[at..at + 3]) == genetic_code.stop {
+    return :with_final_stop
+  }
+
+  none
+}
+
+spec fn plain_fit_of(code: Code, gene: [u8], residues: [u8]) -> Fit? {
+  if not is_encoded(code, gene, residues) {
+    none
+  } else if gene.size == 3 * residues.size {
+    :exact
+  } else {
+    :with_final_stop
+  }
+}
+
+inline fn translate_block(code: Code, codons: [u8]) -> vectors.Vector {
+  require codons.size == 3 * lanes
+
+  first = vectors.bases_at(codons, 0)
+  second = vectors.bases_at(codons, 1)
+  third = vectors.bases_at(codons, 2)
+  var letters = [u8(0); lanes]
+  for lane in 0..lanes {
+    letters[lane] = code.translate_plain(first[lane], second[lane], third[lane])
+  }
+
+  letters
+}
+
+// Says where a gene first disagrees with an aligned protein, for one that `fit_of` has refused.
+pub fn complaint(code: Code, gene: [u8], protein: [u8]) -> Text {
+  residues = columns.residues_of(protein)
+  index = first_disagreement(code, gene, residues) else panic("the gene encodes its protein")
+  describe(code, gene, residues, index)
+}
 
 const block_codons = 32
 

@@ -1,9 +1,11 @@
-import ./samples { standard_code }
+import ./samples { sequence_of, standard_code }
 
 fn verdict(gene: [u8], residues: [u8]) -> Text {
   code = standard_code()
-  index = first_disagreement(code, gene, residues) else return "agrees"
-  describe(code, gene, residues, index)
+  protein = concat(["-", residues, "."])
+  fit = fit_of(code, sequence_of(gene), sequence_of(protein))
+  expect (fit is none) == (first_disagreement(code, gene, residues) is not none)
+  if fit is none { complaint(code, gene, protein) } else { "agrees" }
 }
 
 test "a gene agrees with its translation, in either case" {
@@ -78,5 +80,49 @@ test "no byte in a block is mistaken for a base or a residue" {
     expect first_disagreement(code, "TGG".repeat(32), residues)
       == if "WwXx".bytes.has(byte) { none } else { 31 }
     expect first_disagreement(code, "TGG".repeat(31) + "T?G", residues) == 31
+  }
+}
+
+fn fit(code: Code, gene: [u8], protein: [u8]) -> Fit? {
+  fit_of(code, sequence_of(gene), sequence_of(protein))
+}
+
+test "a gene fits exactly, or with a stop that its protein leaves out" {
+  code = standard_code()
+  expect fit(code, "ATGTAA", "M-*") == :exact
+  expect fit(code, "ATGTAA", "M--") == :with_final_stop
+  expect fit(code, "TAA", "---") == :with_final_stop
+}
+
+test "a start codon stands for M in any column, but only as the first codon" {
+  code = standard_code()
+  for gap_count in [0, 63, 64, 130] {
+    gaps = "-".repeat(gap_count)
+    expect fit(code, "CTG", "{gaps}M") == :exact
+    expect fit(code, "AAACTG", "K{gaps}M") is none
+  }
+}
+
+test "a wrong or missing codon is noticed in any column" {
+  code = standard_code()
+  protein = "KK-".repeat(50)
+  for index in 0..100 {
+    before = "AAA".repeat(index)
+    after = "AAA".repeat(99 - index)
+    expect fit(code, before + "AAR" + after, protein) == :exact
+    expect fit(code, before + "GAT" + after, protein) is none
+    expect fit(code, before, protein) is none
+  }
+}
+
+test "no byte is mistaken for a base or a residue by the aligned check" {
+  code = standard_code()
+  for number in 0..256 {
+    byte = u8(number)
+    expect (fit(code, [byte, 'G', 'G'], "W") == :exact) == "TtUu".bytes.has(byte)
+    expect (fit(code, ['T', byte, 'G'], "W") == :exact) == "Gg".bytes.has(byte)
+    expect (fit(code, ['T', 'G', byte], "W") == :exact) == "Gg".bytes.has(byte)
+    expect (fit(code, "TGG", [byte]) == :exact) == "WwXx".bytes.has(byte)
+    expect fit(code, "T?G", [byte]) is none
   }
 }

@@ -51,10 +51,11 @@ const bases_by_plain_bits: [BaseSet; 4] = [0b0001, 0b0010, 0b1000, 0b0100]
 
 inline fn plain_bits(base: u8) -> u8 { (base >> 1) & 3 }
 
-inline fn is_plain(base: u8) -> Bool {
-  capital = base & 0xdf
-  (capital == 'A') | (capital == 'C') | (capital == 'G') | (capital == 'T') | (capital == 'U')
-}
+// No two of A, C, G, T and U have the same low four bits, so one shuffle finds the only one that a
+// byte can be. A lane that has no letter holds a byte with other low bits.
+const plain_by_low_bits: [u8; 16] = [1, 'A', 0, 'C', 'T', 'U', 0, 'G', 0, 0, 0, 0, 0, 0, 0, 0]
+
+inline fn is_plain(base: u8) -> Bool { plain_by_low_bits[Int(base & 15)] == base & 0xdf }
 
 // Returns the key of the codon at this index of `plain_letters`.
 fn plain_key(index: Int) -> Key {

@@ -72,12 +72,9 @@ fn thread_one(code: Code, protein: fasta.Record, width: Size, genes: fasta.Recor
 
   gene = genes.get(name) else return :rejected(SetAside { name, reason: "no gene has this name" })
   bases = gene.sequence()
-  residues = columns.residues_of(aligned.letters())
-  if encoding.first_disagreement(code, bases.letters(), residues) is some(index) {
-    return :rejected(SetAside {
-      name,
-      reason: encoding.describe(code, bases.letters(), residues, index),
-    })
+  if encoding.fit_of(code, bases, aligned) is none {
+    reason = encoding.complaint(code, bases.letters(), aligned.letters())
+    return :rejected(SetAside { name, reason })
   }
 
   :threaded(Gene { header: gene.header, bases, filled: columns.filled_by(aligned.letters()) })

@@ -16,3 +16,37 @@ pub inline fn store(vector: Vector, edit to: [u8], at: Size) {
 
   for lane in 0..lanes { to[at + lane] = vector[lane] }
 }
+
+// Returns the lanes of `vector` that the low six bits of `order` name.
+pub inline fn shuffle(vector: Vector, order: Vector) -> Vector {
+  var moved = [u8(0); lanes]
+  for lane in 0..lanes { moved[lane] = vector[Int(order[lane] & 63)] }
+  moved
+}
+
+// Returns one base from each of the first 64 codons.
+pub inline fn bases_at(codons: [u8], position: Size) -> Vector {
+  require codons.size >= 3 * lanes, position < 3
+
+  var bases = [u8(0); lanes]
+  for lane in 0..lanes { bases[lane] = codons[3 * lane + position] }
+  bases
+}
+
+// Returns the sum of the lanes before each lane.
+pub inline fn sums_before(vector: Vector) -> Vector {
+  var sums = add_earlier(add_earlier(add_earlier(vector, 1), 2), 4)
+  sums = add_earlier(add_earlier(add_earlier(sums, 8), 16), 32)
+  for lane in 0..lanes { sums[lane] = sums[lane] -% vector[lane] }
+  sums
+}
+
+inline fn add_earlier(vector: Vector, distance: Size) -> Vector {
+  var sums = [u8(0); lanes]
+  for lane in 0..lanes {
+    sums[lane] = if lane >= distance { vector[lane - distance] } else { 0 }
+  }
+
+  for lane in 0..lanes { sums[lane] = sums[lane] +% vector[lane] }
+  sums
+}
