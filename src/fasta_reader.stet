@@ -1,0 +1,154 @@
+// Reads FASTA files, in which each sequence follows a header line such as ">name description".
+import ./sequence { Sequence }
+import ./source { Source }
+
+const blank = ascii_set(" \t\r\n")
+
+pub table Problem | message: Str {
+  no_header       | "expected a FASTA header, which starts with >"
+  no_name         | "the header has no name"
+  repeated_name   | "an earlier sequence has the same name"
+}
+
+pub data Invalid { file: Text, line: Int, problem: Problem }
+
+// Describes a problem at this position.
+pub fn invalid(file: Source, at: Size, problem: Problem) -> Invalid {
+  var window = List.filled(min(at, 1 << 16), u8(0)), line = 1
+  for start in 0..at by 1 << 16 {
+    edit piece = window.first_items(at - start)
+    file.read(start, edit piece)
+    line += piece.count(byte => byte == '\n')
+  }
+
+  Invalid { file: file.name, line, problem }
+}
+
+// Reads a file's records through a window, and holds the latest.
+//
+// Reading goes on in order or jumps, so the size of a read starts at `first_read` after a jump,
+// and doubles until it's the window's.
+pub type Reader {
+  file: read Source,
+  window: List<u8>,
+  start: Size = 0,  // Where the window is in the file.
+  end: Size = 0,    // How much of the window has been read into.
+  at: Size = 0,
+  first_read: Size,
+  next_read: Size,
+  header_line: List<u8> = [],
+  pub letters: Sequence = Sequence.new(),
+}
+
+// `record_size` is a guess at how many bytes a record takes.
+pub fn Reader.new(file: Source, window_size: Size, record_size: Size) -> Reader {
+  require window_size > 0
+
+  window = List.filled(min(window_size, file.size), u8(0))
+  first_read = min(record_size + record_size / 4 + 128, window.size)
+  Reader { file, window, first_read, next_read: first_read }
+}
+
+pub inline fn Reader.position(self) -> Size { @start + @at }
+
+pub inline fn Reader.seek(edit self, position: Size) {
+  require position <= @file.size
+
+  if @start <= position <= @start + @end {
+    @at = position - @start
+  } else {
+    (@start, @end, @at, @next_read) = (position, 0, 0, @first_read)
+  }
+}
+
+// Makes sure that there's something `ahead`, or returns false at the end of the file.
+inline fn Reader.fill(edit self) -> Bool { @at < @end or @read_more() }
+
+fn Reader.read_more(edit self) -> Bool {
+  @start += @end
+  @at = 0
+  @end = min(@next_read, @file.size - @start)
+  @next_read = min(2 * @next_read, @window.size)
+  @file.read(@start, edit @window[..@end])
+  @end > 0
+}
+
+inline fn Reader.ahead(self) -> [u8] { @window[@at..@end] }
+
+const byte_order_mark = "\u{feff}"
+
+// Moves to the first record, or to the end of a file that has none.
+pub fn Reader.seek_first(edit self) {
+  var opening = List.filled(min(byte_order_mark.size, @file.size), u8(0))
+  @file.read(0, edit opening)
+  @seek(if opening == byte_order_mark.bytes { opening.size } else { 0 })
+  while @fill() {
+    @at += @ahead().skip(0, blank)
+    byte = @ahead().first() else continue
+    if byte != '>' { fail invalid(@file, @position(), :no_header) }
+    return
+  }
+}
+
+// Moves to the first ">" from `from` on that starts a line, or else to somewhere from `limit` on.
+pub fn Reader.seek_header(edit self, from: Size, limit: Size) {
+  require 0 < from <= limit <= @file.size
+
+  @seek(from - 1)
+  var is_line_start = false
+  while @position() < limit and @fill() {
+    if is_line_start and @window[@at] == '>' { return }
+    @at += 1 + @ahead()[1..].find_or_end('>')
+    is_line_start = @window[@at - 1] == '\n'
+  }
+}
+
+// Reads the record that starts here, and stops at the next.
+pub fn Reader.read_record(edit self) {
+  @read_header()
+  @read_letters()
+}
+
+// Reads a header line, from its ">".
+pub fn Reader.read_header(edit self) {
+  if not @fill() or @window[@at] != '>' { fail @file.failure(:changed) }
+
+  @at += 1
+  @header_line.clear()
+  while @fill() {
+    size = @ahead().find_or_end('\n')
+    @header_line.extend(@window[@at..@at + size])
+    @at += size
+    if @at < @end {
+      @at += 1
+      return
+    }
+  }
+}
+
+// Reads the lines below a header into `letters`.
+pub fn Reader.read_letters(edit self) {
+  @letters.clear()
+  var is_line_start = true
+  while @fill() {
+    if @window[@at] != '>' {
+      @at += @letters.add_lines(@window[@at..@end])
+    } else if is_line_start {
+      return
+    } else {
+      @letters.push('>')
+      @at += 1
+    }
+
+    is_line_start = @window[@at - 1] == '\n'
+  }
+}
+
+// The latest header line, without its ">".
+pub inline fn Reader.header(self) -> [u8] { @header_line.trim() }
+
+// The latest header's first word.
+pub inline fn Reader.name(self) -> [u8] {
+  header = @header()
+  header[..header.find_in_or_end(blank)]
+}
