@@ -24,6 +24,19 @@ pub fn invalid(file: Source, at: Size, problem: Problem) -> Invalid {
   Invalid { file: file.name, line, problem }
 }
 
+// A share of a file, which has the records that start in it.
+pub data Part { start: Size, end: Size, is_first: Bool }
+
+// `first` is where the first record starts.
+pub fn parts_of(file: Source, first: Size, part_size: Size) -> List<Part> {
+  require part_size > 0, first <= file.size
+
+  List.filled_by((file.size - first).ceil_div(part_size), number => {
+    start = first + number * part_size
+    Part { start, end: min(start + part_size, file.size), is_first: number == 0 }
+  })
+}
+
 // Reads a file's records through a window, and holds the latest.
 //
 // Reading goes on in order or jumps, so the size of a read starts at `first_read` after a jump,
@@ -90,13 +103,13 @@ pub fn Reader.seek_first(edit self) {
   }
 }
 
-// Moves to the first ">" from `from` on that starts a line, or else to somewhere from `limit` on.
-pub fn Reader.seek_header(edit self, from: Size, limit: Size) {
-  require 0 < from <= limit <= @file.size
+// Moves to the part's first record, or past the part if it has none.
+pub fn Reader.seek_part(edit self, part: Part) {
+  if part.is_first { return @seek(part.start) }
 
-  @seek(from - 1)
+  @seek(part.start - 1)
   var is_line_start = false
-  while @position() < limit and @fill() {
+  while @position() < part.end and @fill() {
     if is_line_start and @window[@at] == '>' { return }
     @at += 1 + @ahead()[1..].find_or_end('>')
     is_line_start = @window[@at - 1] == '\n'

@@ -69,7 +69,7 @@ test "the next header is found from anywhere" (pieces: List<Piece>, window_size:
   file = source.in_memory("file", text.bytes)
   var reader = Reader.new(file, 1 + Int(window_size % 16), 0)
   for from in 1..=file.size {
-    reader.seek_header(from, file.size)
+    reader.seek_part(Part { start: from, end: file.size, is_first: false })
     expect reader.position()
       == (text.bytes[from - 1..].find_bytes("\n>").map(at => from + at) else file.size)
   }
