@@ -87,7 +87,7 @@ fn print_summary(alignment: Alignment, set_aside: [SetAside]) {
     io.print_error("and {not_shown} more, which are in set-aside.tsv")
   }
 
-  genes = "{alignment.rows.size.with_noun("gene", "genes")} threaded, {set_aside.size} set aside"
+  genes = "{alignment.genes.size.with_noun("gene", "genes")} threaded, {set_aside.size} set aside"
   io.print_error("{genes}, {alignment.kept.count()} of {alignment.kept.width} codon columns kept")
 }
 

@@ -2,7 +2,9 @@
 import error
 import file_trees
 import system
-import ./shuffle { Position }
+import ./rows { Track }
+import ./shuffle
+import ./sizes { Sizes }
 import ./threading { SetAside }
 import ./trimming { Alignment }
 
@@ -16,10 +18,8 @@ pub fn save(folder: Path, alignment: Alignment, set_aside: [SetAside]) {
   }
 
   file_trees.save_tree_with(folder, options, (edit tree) => {
-    tree.add_file("codons.fasta", fill: add => write_codons(alignment, add))
-    for position in 0..3 {
-      name = "position{position + 1}.fasta"
-      tree.add_file(name, fill: add => write_position(alignment, position, add))
+    for track in Track.all {
+      tree.add_file(track.file_name, fill: add => write_track(alignment, track, add))
     }
 
     tree.add_file("columns.tsv", fill: add => write_map(alignment, add))
@@ -27,22 +27,16 @@ pub fn save(folder: Path, alignment: Alignment, set_aside: [SetAside]) {
   })
 }
 
-fn write_codons(alignment: Alignment, add: fn([u8]) fails error.Error) {
-  for row in alignment.rows { write_record(row.header, row.codons, add) }
-}
-
-fn write_position(alignment: Alignment, position: Position, add: fn([u8]) fails error.Error) {
-  for row in alignment.rows {
-    write_record(row.header, shuffle.bases_at(row.codons, position), add)
+fn write_track(alignment: Alignment, wanted: Track, add: fn([u8]) fails error.Error) {
+  compactions = shuffle.compactions_of(alignment.kept)
+  var writer = rows.Writer.new(Sizes {}.piece, _ => 0)
+  for gene in alignment.genes {
+    _ = writer.add_row(gene.header, gene.bases, gene.protein, compactions, (track, _, bytes) => {
+      if track == wanted { add(bytes) }
+    })
   }
-}
 
-fn write_record(header: [u8], letters: [u8], add: fn([u8]) fails error.Error) {
-  add(">")
-  add(header)
-  add("\n")
-  add(letters)
-  add("\n")
+  writer.finish((track, _, bytes) => if track == wanted { add(bytes) })
 }
 
 // Writes a line for each kept column that says where it was before trimming, counting from 1.

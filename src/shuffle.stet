@@ -1,122 +1,128 @@
-// Moves whole codons by a mask of columns. One byte shuffle moves eight columns, in an order that's
-// looked up by their byte of the mask.
-import ./columns { Mask, block_columns }
+// Moves whole codons, 64 columns at a time. Each of a codon's three bases is in a vector of its
+// own, and all three are shuffled in the same order.
+import ./columns { Mask }
+import ./sequence { gap }
+import ./vectors { Vector, lanes }
 
-pub const gap: u8 = '-'
+// In a shuffle's order, this asks for a gap.
+const gap_lane: u8 = 0x80
 
-// A block's 24 bytes are the start of a vector. Each store's last eight bytes are overwritten by
-// the next store, or cut off at the end.
-const block_bytes = 3 * block_columns
-const vector_bytes = 32
+// Packs a block's kept columns into its first `count` lanes.
+pub type Compaction { order: Vector, count: Int where 0 <= it <= lanes }
 
-// For each byte of a shuffle's result, the lane that it comes from.
-type Order = [u8; vector_bytes]
+pub fn compactions_of(kept: Mask) -> List<Compaction> {
+  List.filled_by(kept.width.ceil_div(lanes), block => {
+    var order = [u8(0); lanes], count = 0
+    for lane in 0..min(lanes, kept.width - lanes * block) {
+      order[count] = u8(lane)
+      count += Int(kept.has(lanes * block + lane))
+    }
 
-// No codon is in this lane, so an Order names it to ask for a gap.
-const gap_lane: u8 = 31
+    Compaction { order, count }
+  })
+}
 
-const expansions: List<Order> = List.filled_by(256, block => expansion_order(u8(block)))
-
-fn expansion_order(block: u8) -> Order {
-  var order = [gap_lane; vector_bytes], codon = 0
-  for column in 0..block_columns {
-    if (block >> column) & 1 == 0 { continue }
-    for position in 0..3 { order[3 * column + position] = u8(3 * codon + position) }
-    codon += 1
+// Returns the order that spreads consecutive codons out to the columns that have a residue.
+inline fn expansion_for(letters: Vector) -> Vector {
+  ones = columns.ones_for_residues(letters)
+  var order = vectors.sums_before(ones)
+  for lane in 0..lanes {
+    order[lane] = if ones[lane] == 0 { gap_lane } else { order[lane] }
   }
 
   order
 }
 
-const compactions: List<Order> = List.filled_by(256, block => compaction_order(u8(block)))
+inline fn moved(codons: [u8], position: Size, order: Vector) -> Vector {
+  require codons.size == 3 * lanes, position < 3
 
-fn compaction_order(block: u8) -> Order {
-  var order = [gap_lane; vector_bytes], codon = 0
-  for column in 0..block_columns {
-    if (block >> column) & 1 == 0 { continue }
-    for position in 0..3 { order[3 * codon + position] = u8(3 * column + position) }
-    codon += 1
+  var bases = vectors.shuffle(vectors.bases_at(codons, position), order)
+  for lane in 0..lanes {
+    bases[lane] = if order[lane] >= gap_lane { gap } else { bases[lane] }
   }
 
-  order
-}
-
-inline fn shuffle(from: [u8], order: Order, edit to: [u8]) {
-  require from.size >= vector_bytes, to.size >= vector_bytes
-
-  var loaded = [u8(0); vector_bytes], moved = [u8(0); vector_bytes]
-  for lane in 0..vector_bytes { loaded[lane] = from[lane] }
-  for lane in 0..vector_bytes {
-    moved[lane] = if order[lane] == gap_lane { gap } else { loaded[Int(order[lane] & 31)] }
-  }
-
-  for lane in 0..vector_bytes { to[lane] = moved[lane] }
-}
-
-// A copy of the last bytes of an input, with room to load a whole vector at any of them.
-type Tail { start: Size, bytes: [u8; 2 * vector_bytes] }
-
-inline fn Tail.of(input: [u8]) -> Tail {
-  start = max(input.size - vector_bytes, 0)
-  var bytes = [u8(0); 2 * vector_bytes]
-  bytes[..input.size - start].copy_from(input[start..])
-  Tail { start, bytes }
-}
-
-// Returns the input from `at` on, padded to at least a vector.
-inline fn Tail.padded(self, input: [u8], at: Size) -> [u8] {
-  if at < @start { input[at..] } else { @bytes[at - @start..] }
-}
-
-// Returns a row that has the gene's codons in the filled columns, and gaps in the others.
-pub simd fn expand(gene: [u8], filled: Mask) -> List<u8> {
-  require gene.size == 3 * filled.count()
-  claim result.size == 3 * filled.width
-  tested claim codons_in(result, filled) == gene
-  tested claim every at, base in result { filled.has(at / 3) or base == gap }
-
-  tail = Tail.of(gene)
-  var row = List.filled(3 * filled.width + vector_bytes, u8(0)), at: Size = 0
-  for index, block in filled.blocks {
-    shuffle(tail.padded(gene, at), expansions[block], edit row[block_bytes * index..])
-    at += 3 * block.count_ones()
-  }
-
-  row.truncate(3 * filled.width)
-  row
-}
-
-// Returns a row's codons in the kept columns.
-pub simd fn compact(row: [u8], kept: Mask) -> List<u8> {
-  require row.size == 3 * kept.width
-  tested claim result == codons_in(row, kept)
-
-  tail = Tail.of(row)
-  var packed = List.filled(3 * kept.count() + vector_bytes, u8(0)), size: Size = 0
-  for index, block in kept.blocks {
-    shuffle(tail.padded(row, block_bytes * index), compactions[block], edit packed[size..])
-    size += 3 * block.count_ones()
-  }
-
-  packed.truncate(size)
-  packed
-}
-
-// A base's place in its codon, counted from 0.
-pub type Position = Int where 0 <= it < 3
-
-// Returns one base from each of a row's codons.
-pub simd fn bases_at(row: [u8], position: Position) -> List<u8> {
-  require row.size % 3 == 0
-  claim 3 * result.size == row.size
-  claim every column, base in result { base == row[3 * column + position] }
-
-  var bases = List.filled(row.size / 3, u8(0))
-  for column in 0..bases.size { bases[column] = row[3 * column + position] }
   bases
 }
 
-// The bases of a row that are in the mask's columns.
-spec fn codons_in(row: [u8], mask: Mask) -> [u8] {
-  range_list(0, row.size).filter(at => at / 3 < mask.width and mask.has(at / 3)).map(at => row[at])
+pub data Progress { bases_read: Size, columns_written: Size }
+
+// Spreads a gene out to a block of the protein's columns for each compaction, and writes the kept
+// ones as codons and by position. The inputs have to be padded, and each output needs room for all
+// of the columns. Returns none if the gene is too short.
+pub simd fn thread(
+  gene: [u8],
+  protein: [u8],
+  compactions: [Compaction],
+  edit codons: [u8],
+  edit firsts: [u8],
+  edit seconds: [u8],
+  edit thirds: [u8],
+) -> Progress? {
+  require protein.size == lanes * compactions.size, codons.size == 3 * protein.size
+  require firsts.size == protein.size, seconds.size == protein.size, thirds.size == protein.size
+  tested claim if result is some(progress) {
+    codons[..3 * progress.columns_written] == trimmed(untrimmed(gene, protein), compactions)
+  }
+
+  tested claim if result is some(progress) {
+    every column in 0..progress.columns_written {
+      codons[3 * column..3 * column + 3] == [firsts[column], seconds[column], thirds[column]]
+    }
+  }
+
+  var at: Size = 0, column: Size = 0
+  for block, compaction in compactions {
+    if at + 3 * lanes > gene.size { return none }
+
+    // Compacting the expansion's order does both jobs with one shuffle of the bases.
+    letters = vectors.load(protein, lanes * block)
+    order = vectors.shuffle(expansion_for(letters), compaction.order)
+    from = gene[at..at + 3 * lanes]
+    first = moved(from, 0, order)
+    second = moved(from, 1, order)
+    third = moved(from, 2, order)
+
+    // What's stored past the kept columns is overwritten by the next block.
+    vectors.store(first, edit firsts, column)
+    vectors.store(second, edit seconds, column)
+    vectors.store(third, edit thirds, column)
+    edit to = codons[3 * column..3 * column + 3 * lanes]
+    for lane in 0..lanes {
+      to[3 * lane] = first[lane]
+      to[3 * lane + 1] = second[lane]
+      to[3 * lane + 2] = third[lane]
+    }
+
+    at += 3 * columns.filled_in(letters).count_ones()
+    column += compaction.count
+  }
+
+  Progress { bases_read: at, columns_written: column }
+}
+
+// The gene's codons in order, with three gaps for each of the protein's.
+spec fn untrimmed(gene: [u8], protein: [u8]) -> List<u8> {
+  var row = List<u8>(), at = 0
+  for letter in protein {
+    if letter is '-' | '.' {
+      row.extend("---")
+    } else {
+      row.extend(gene[at..at + 3])
+      at += 3
+    }
+  }
+
+  row
+}
+
+spec fn trimmed(row: [u8], compactions: [Compaction]) -> List<u8> {
+  var codons = List<u8>()
+  for block, compaction in compactions {
+    for lane in compaction.order[..compaction.count] {
+      column = lanes * block + Int(lane % 64)
+      codons.extend(row[3 * column..3 * column + 3])
+    }
+  }
+
+  codons
 }

@@ -1,4 +1,4 @@
-import ./columns
+import ./samples { sequence_of }
 
 fn mask_of(is_set: [Bool]) -> Mask {
   var mask = Mask.empty()
@@ -30,42 +30,76 @@ fn plain_compact(row: [u8], is_kept: [Bool]) -> List<u8> {
   packed
 }
 
-fn check_shuffles(is_set: [Bool]) {
-  mask = mask_of(is_set)
-  gene = distinct_bases(is_set.count(flag => flag))
-  expect expand(gene, mask) == plain_expand(gene, is_set)
-  row = distinct_bases(is_set.size)
-  expect compact(row, mask) == plain_compact(row, is_set)
+// Returns the codons, and then the bases at each position.
+fn threaded(gene: [u8], protein: [u8], is_kept: [Bool]) -> List<List<u8>>? {
+  compactions = compactions_of(mask_of(is_kept))
+  width = lanes * compactions.size
+  var codons = List.filled(3 * width, u8(0)), firsts = List.filled(width, u8(0))
+  var seconds = copy firsts, thirds = copy firsts
+  bases = sequence_of(gene)
+  letters = sequence_of(protein)
+  progress = try thread(
+    bases.padded(),
+    letters.padded()[..width],
+    compactions,
+    edit codons,
+    edit firsts,
+    edit seconds,
+    edit thirds,
+  )
+
+  expect progress.bases_read == gene.size
+  count = progress.columns_written
+  [copy codons[..3 * count], copy firsts[..count], copy seconds[..count], copy thirds[..count]]
+}
+
+fn check_shuffles(is_filled: [Bool], is_kept: [Bool]) {
+  gene = distinct_bases(is_filled.count(flag => flag))
+  protein = is_filled.map(filled => if filled { u8('K') } else { u8('-') })
+  expect threaded(gene, protein, is_kept)?.first()
+    == plain_compact(plain_expand(gene, is_filled), is_kept)
+}
+
+// Expands by the mask, compacts by it, and does both with different masks.
+fn check_mask(is_set: [Bool]) {
+  all = List.filled(is_set.size, true)
+  check_shuffles(is_set, all)
+  check_shuffles(all, is_set)
+  check_shuffles(is_set, is_set.reversed())
 }
 
 test "each gap of a protein becomes three" {
-  expect expand("ATGaaaTAA", columns.filled_by("-M--K*-")) == "---ATG------aaaTAA---".bytes
+  expect threaded("ATGaaaTAA", "-M.-K*-", [true; 7])?.first() == "---ATG------aaaTAA---".bytes
 }
 
 test "compaction keeps the gaps that are in kept columns" {
-  expect compact("---ATG---aaaTAA", columns.filled_by("-xx-x")) == "ATG---TAA".bytes
+  expect threaded("ATGaaaTAA", "-M-K*", [false, true, true, false, true])?.first()
+    == "ATG---TAA".bytes
 }
 
 test "every byte of a mask is shuffled as the plain version does" {
   for block in 0..256 {
-    check_shuffles(List.filled_by(8, column => (block >> column) & 1 == 1))
+    check_mask(List.filled_by(64, column => (block >> (column % 8)) & 1 == 1))
   }
 }
 
 test "a row may end anywhere in a block, after a run of codons or of gaps" {
-  for width in 0..42 {
-    check_shuffles(List.filled(width, true))
-    check_shuffles(List.filled(width, false))
-    check_shuffles(List.filled_by(width, column => column < 11))
+  for width in 0..132 {
+    check_mask(List.filled(width, true))
+    check_mask(List.filled(width, false))
+    check_mask(List.filled_by(width, column => column < 11))
   }
 }
 
 test "any mask is shuffled as the plain version does" (is_set: List<Bool>, repeats: u8) {
-  check_shuffles(is_set.repeat(1 + Int(repeats % 4)))
+  check_mask(is_set.repeat(1 + Int(repeats % 4)))
 }
 
 test "a position has one base of each codon" {
-  expect bases_at("ATG---cat", 0) == "A-c".bytes
-  expect bases_at("ATG---cat", 1) == "T-a".bytes
-  expect bases_at("ATG---cat", 2) == "G-t".bytes
+  expect threaded("ATGcat", "M-H", [true; 3])?.map(bases => bases.utf8_lossy())
+    == ["ATG---cat", "A-c", "T-a", "G-t"]
+}
+
+test "a gene that runs out isn't read past its padding" {
+  expect threaded("ATG", "K".repeat(65), [true; 65]) is none
 }

@@ -7,7 +7,7 @@ import ./genetic_code { Code }
 import ./sequence { Sequence }
 
 // A gene that encodes its protein. It fills one column with each of its codons.
-pub data Gene { header: [u8], bases: Sequence, filled: Mask }
+pub data Gene { header: [u8], bases: Sequence, protein: Sequence, filled: Mask }
 
 pub data SetAside { name: [u8], reason: Text }
 
@@ -77,7 +77,12 @@ fn thread_one(code: Code, protein: fasta.Record, width: Size, genes: fasta.Recor
     return :rejected(SetAside { name, reason })
   }
 
-  :threaded(Gene { header: gene.header, bases, filled: columns.filled_by(aligned.letters()) })
+  :threaded(Gene {
+    header: gene.header,
+    bases,
+    filled: columns.filled_by(aligned.letters()),
+    protein: aligned,
+  })
 }
 
 // Gives a last column to the final stop codons that the proteins leave out, if there are any.
@@ -85,7 +90,10 @@ fn Threading.add_stop_column(edit self) {
   if not @genes.any(gene => gene.has_codon_left()) { return }
 
   @width += 1
-  for edit gene in @genes { gene.filled.push(gene.has_codon_left()) }
+  for edit gene in @genes {
+    gene.filled.push(gene.has_codon_left())
+    gene.protein.push(genetic_code.stop)
+  }
 }
 
 fn Gene.has_codon_left(self) -> Bool { @bases.size > 3 * @filled.count() }

@@ -1,12 +1,24 @@
 import ./samples { standard_code }
-import ./shuffle
+
+fn row_of(gene: Gene) -> Text {
+  var row = "", at = 0
+  for column in 0..gene.filled.width {
+    row += if gene.filled.has(column) {
+      gene.bases.letters()[at..at + 3].utf8_lossy()
+    } else {
+      "---"
+    }
+
+    if gene.filled.has(column) { at += 3 }
+  }
+
+  row
+}
 
 // Returns a line for each row, and then one for each name that's set aside.
 fn threaded(proteins: Str, genes: Str) -> List<Text> {
   threading = thread(standard_code(), fasta.parse(proteins), fasta.parse(genes))
-  rows = threading.genes.map(gene => {
-    "{gene.header.utf8_lossy()} {shuffle.expand(gene.bases.letters(), gene.filled).utf8_lossy()}"
-  })
+  rows = threading.genes.map(gene => { "{gene.header.utf8_lossy()} {row_of(gene)}" })
 
   rows + threading.set_aside.map(entry => "{entry.name.utf8_lossy()}: {entry.reason}")
 }

@@ -1,7 +1,5 @@
 // Removes the columns that too few genes fill.
-import parallel
 import ./columns { Mask, block_columns }
-import ./shuffle
 import ./threading { Gene, Threading }
 
 // A share of the genes. It's an exact decimal, so that 7 genes of 100 reach 0.07.
@@ -9,20 +7,13 @@ pub type Occupancy = Decimal(16) where 0 <= it <= 1, "has to be from 0 to 1"
 
 const units_in_one = 10_000_000_000_000_000
 
-pub data Row { header: [u8], codons: List<u8> }
-
 // A trimmed alignment. `kept` and `fill_counts` are about its columns before trimming.
-pub data Alignment { rows: List<Row>, kept: Mask, fill_counts: List<Int> }
+pub data Alignment { genes: [Gene], kept: Mask, fill_counts: List<Int> }
 
 pub fn trim(threaded: Threading, threshold: Occupancy) -> Alignment {
   fill_counts = count_fills(threaded.genes, threaded.width)
   kept = columns_to_keep(fill_counts, threaded.genes.size, threshold)
-  rows = parallel.map(threaded.genes, gene => {
-    untrimmed = shuffle.expand(gene.bases.letters(), gene.filled)
-    Row { header: gene.header, codons: shuffle.compact(untrimmed, kept) }
-  })
-
-  Alignment { rows, kept, fill_counts }
+  Alignment { genes: threaded.genes, kept, fill_counts }
 }
 
 // Each byte of a mask, spread out to a bit for each lane.

@@ -19,7 +19,12 @@ test "with no genes, no column is kept" {
 }
 
 fn gene(protein: Str, bases: Str) -> Gene {
-  Gene { header: "gene", bases: sequence_of(bases), filled: columns.filled_by(protein) }
+  Gene {
+    header: "gene",
+    bases: sequence_of(bases),
+    protein: sequence_of(protein),
+    filled: columns.filled_by(protein),
+  }
 }
 
 test "columns are counted and dropped across blocks" {
@@ -29,8 +34,8 @@ test "columns are counted and dropped across blocks" {
     gene("-------LKF", "CTGaaaTTC"),
   ]
 
-  alignment = trim(Threading { width: 10, genes: genes.list(), set_aside: [] }, 0.5)
+  threaded = Threading { width: 10, genes: genes.list(), set_aside: [] }
+  alignment = trim(threaded, 0.5)
   expect alignment.fill_counts == [2, 1, 0, 0, 0, 0, 0, 1, 3, 2]
-  expect alignment.rows.map(row => row.codons.utf8_lossy())
-    == ["ATGAAATTT", "ATGAAG---", "---aaaTTC"]
+  expect alignment.kept.blocks == [0b1, 0b11]
 }
