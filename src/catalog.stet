@@ -151,6 +151,8 @@ pub inline fn Catalog.count(self) -> Size { @starts.count() }
 
 pub inline fn Catalog.start_of(self, number: Size) -> Size { @starts.get(number) }
 
+pub fn Catalog.into_starts(take self) -> Numbers { take @starts }
+
 // Returns the number of the record that has this name, and leaves `reader` after its header. If
 // `guess` is that number, the table isn't needed.
 pub fn Catalog.find(self, name: [u8], guess: Size?, edit reader: Reader) -> Size? {

@@ -2,9 +2,6 @@
 import masks
 import ./vectors { Vector, lanes }
 
-// The shuffles handle one byte of a mask at a time.
-pub const block_columns = 8
-
 // Column c is bit c % 8 of blocks[c / 8]. The bits past the last column are clear.
 pub type Mask { pub readonly width: Size = 0, pub readonly blocks: List<u8> = [] }
   where blocks.size == (width + 7) / 8, width % 8 == 0 or blocks[width / 8] >> (width % 8) == 0
@@ -52,23 +49,6 @@ pub inline fn ones_for_residues(letters: Vector) -> Vector {
   }
 
   ones
-}
-
-// Returns the columns in which an aligned protein has a residue.
-pub simd fn filled_by(protein: [u8]) -> Mask {
-  claim result.width == protein.size
-  tested claim every column, letter in protein { result.has(column) == not is_gap(letter) }
-
-  var blocks = List<u8>(), at: Size = 0
-  blocks.reserve_exact(protein.size / 8 + 1)
-  while at + 32 <= protein.size {
-    blocks.put_le32(masks.bitmask_x32(lane => not is_gap(protein[at + lane])))
-    at += 32
-  }
-
-  var mask = Mask { width: at, blocks }
-  for letter in protein[at..] { mask.push(not is_gap(letter)) }
-  mask
 }
 
 // Returns an aligned protein without its gaps.

@@ -1,12 +1,15 @@
 // codon-thread PROTEINS GENES --table FILE --out FOLDER [--min-occupancy SHARE]
 import cli
+import error
 import io
 import system
-import ./fasta
-import ./genetic_code
-import ./outputs
-import ./threading { SetAside }
-import ./trimming { Alignment, Occupancy }
+import ./fasta_reader
+import ./genetic_code { Code }
+import ./outputs { Alignment }
+import ./sizes { Sizes }
+import ./source { Source, Unreadable }
+import ./threading { Inputs, NotAligned }
+import ./trimming { Occupancy }
 
 // Spreads genes out to match an alignment of their proteins, and trims its sparse columns.
 data Options {
@@ -31,9 +34,11 @@ type Failure = bad_input(Text) | not_saved(Text)
 // set-aside.tsv lists them all.
 const max_set_aside_shown = 10
 
-fn main() -> u8 {
+fn main() -> u8 { run_command_line(Sizes {}) }
+
+fn run_command_line(sizes: Sizes) -> u8 {
   options = cli.read<Options>("codon-thread") catch e { return cli.report(e) }
-  run(options) catch failure {
+  run(options, sizes) catch failure {
     match failure {
       :bad_input(message) => report_error(2, message)
       :not_saved(message) => report_error(3, message)
@@ -42,42 +47,75 @@ fn main() -> u8 {
 }
 
 // Returns the exit code, which is 1 if anything was set aside.
-fn run(options: Options) -> u8 {
-  code = genetic_code.parse(read_input(options.table.path())) catch genetic_code.Invalid(e) {
-    fail bad_line(options.table, e.line, e.problem.message)
+fn run(options: Options, sizes: Sizes) -> u8 {
+  table = io.read(options.table.path()) catch e { fail unreadable(e) }
+  code = genetic_code.parse(table) catch e {
+    fail bad_line(options.table.text(), e.line, e.problem.message)
   }
 
-  protein_text = read_input(options.proteins.path())
-  gene_text = read_input(options.genes.path())
-  proteins = parse_fasta(options.proteins, protein_text)
-  genes = parse_fasta(options.genes, gene_text)
-  threaded = threading.thread(code, proteins, genes) catch e {
-    fail Failure.bad_input("{options.proteins.text()}: {e.message()}")
+  var inputs = Inputs {
+    proteins: open_input(options.proteins.path(), options.proteins.text(), sizes),
+    genes: open_input(options.genes.path(), options.genes.text(), sizes),
   }
 
-  alignment = trimming.trim(threaded, options.min_occupancy)
-  outputs.save(options.out.path(), alignment, threaded.set_aside) catch e {
-    reason = if e.code == "exists" { "it exists, and isn't an empty folder" } else { "{e}" }
-    fail Failure.not_saved("can't save {options.out.text()}: {reason}")
+  // An input that's left on disk is read more than once. If it changes meanwhile, the run starts
+  // again with that input in memory.
+  loop {
+    return thread_and_save(options, code, inputs, sizes) catch failure {
+      has_changed = (inputs.proteins.load_if_changed() | inputs.genes.load_if_changed()) catch e {
+        fail unreadable(e.cause)
+      }
+
+      if has_changed { continue }
+      fail failure
+    }
+  }
+}
+
+fn open_input(path: Path, name: Str, sizes: Sizes) -> Source {
+  source.open(path, name, sizes.min_streamed) catch e { fail unreadable(e.cause) }
+}
+
+fn thread_and_save(options: Options, code: Code, inputs: Inputs, sizes: Sizes) -> u8 {
+  threaded = threading.thread(code, inputs, sizes, u64(Random.below(1 << 62))) catch e {
+    fail match e {
+      Unreadable(input) => unreadable(input.cause)
+      fasta_reader.Invalid(at) => bad_line(at.file, at.line, at.problem.message)
+      NotAligned(problem) => Failure.bad_input("{options.proteins.text()}: {problem.message()}")
+    }
   }
 
-  print_summary(alignment, threaded.set_aside)
+  kept = trimming.columns_to_keep(threaded.fill_counts, threaded.gene_count, options.min_occupancy)
+  alignment = Alignment { inputs, threaded, kept }
+  outputs.save(options.out.path(), alignment, sizes) catch e {
+    fail match e {
+      Unreadable(input) => unreadable(input.cause)
+      error.Error(problem) => not_saved(options.out, problem)
+    }
+  }
+
+  print_summary(alignment)
   if threaded.set_aside.is_empty() { 0 } else { 1 }
 }
 
-fn read_input(path: Path) -> List<u8> {
-  io.read(path) catch e { fail Failure.bad_input("{e.unquoted()}") }
+fn unreadable(cause: io.Error) -> Failure { :bad_input("{cause.unquoted()}") }
+
+fn bad_line(file: Str, line: Int, message: Str) -> Failure {
+  :bad_input("{file}:{line}: {message}")
 }
 
-fn parse_fasta(file: cli.File, text: [u8]) -> fasta.Records {
-  fasta.parse(text) catch e { fail bad_line(file, e.line, e.problem.message) }
+fn not_saved(folder: cli.File, problem: error.Error) -> Failure {
+  reason = if problem.code == "exists" {
+    "it exists, and isn't an empty folder"
+  } else {
+    "{problem}"
+  }
+
+  :not_saved("can't save {folder.text()}: {reason}")
 }
 
-fn bad_line(file: cli.File, line: Int, message: Str) -> Failure {
-  :bad_input("{file.text()}:{line}: {message}")
-}
-
-fn print_summary(alignment: Alignment, set_aside: [SetAside]) {
+fn print_summary(alignment: Alignment) {
+  set_aside = alignment.threaded.set_aside
   for entry in set_aside.first_items(max_set_aside_shown) {
     io.print_error("set aside {entry.name.utf8_lossy()}: {entry.reason}")
   }
@@ -87,7 +125,7 @@ fn print_summary(alignment: Alignment, set_aside: [SetAside]) {
     io.print_error("and {not_shown} more, which are in set-aside.tsv")
   }
 
-  genes = "{alignment.genes.size.with_noun("gene", "genes")} threaded, {set_aside.size} set aside"
+  genes = "{alignment.threaded.gene_count.with_noun("gene", "genes")} threaded, {set_aside.size} set aside"
   io.print_error("{genes}, {alignment.kept.count()} of {alignment.kept.width} codon columns kept")
 }
 

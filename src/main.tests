@@ -11,11 +11,23 @@ const command = "proteins genes --table table --out out"
 const proteins = ">a\nMK-F\n>b\nM-DF\n>c\nM--F\n>d\nMK-L\n"
 const genes = ">a rice\nATGAAATTT\n>b\nATGGATTTC\n>c\natgttt\n>d\nATGAAGCTG\n"
 
-fn with_tool(scene: fn()) {
-  scenarios.run(main, autostart: false, files: [("proteins", proteins), ("genes", genes)], () => {
-    write_file("table", standard_table)
-    scene()
-  })
+fn with_tool(scene: fn()) { with_program(main, scene) }
+
+// Treats small files as it would large ones, which are read from disk and cut into many parts.
+fn main_in_pieces() -> u8 {
+  run_command_line(Sizes { min_streamed: 1, window: 200, part: 150, batch: 500, piece: 64 })
+}
+
+fn with_program(program: concurrent fn() -> u8, scene: fn()) {
+  scenarios.run(
+    program,
+    autostart: false,
+    files: [("proteins", proteins), ("genes", genes)],
+    () => {
+      write_file("table", standard_table)
+      scene()
+    },
+  )
 }
 
 fn refused(exit_code: Int, message: Str) -> CommandResult {
@@ -299,7 +311,12 @@ test "untidy files give what the plain version does" (count: u8, size: u8) with 
   gap = sim.one_of(["-", "."])
   protein_file = untidy_fasta(drawn, sample => sample.protein().replace("-", gap))
   gene_file = untidy_fasta(drawn, sample => sample.gene())
-  with_tool(() => expect_plain_results(protein_file, gene_file, Sim.below(11)))
+  tenths = Sim.below(11)
+  if each(false, true) {
+    with_program(main_in_pieces, () => expect_plain_results(protein_file, gene_file, tenths))
+  } else {
+    with_tool(() => expect_plain_results(protein_file, gene_file, tenths))
+  }
 }
 
 test "a damaged input is threaded or refused, and never crashes the program" (

@@ -1,18 +1,39 @@
-// Pairs genes with their aligned proteins, and works out which columns each gene fills.
-import parallel
-import ./columns { Mask }
+// Pairs genes with their aligned proteins, checks them, and counts the genes in each column. It
+// keeps only where each sequence is, and the rows are read again when they're written.
+import cores
+import ./catalog { Catalog }
 import ./encoding
-import ./fasta
+import ./fasta_reader { Part, Reader }
 import ./genetic_code { Code }
-import ./sequence { Sequence }
+import ./numbers { Numbers }
+import ./rows { Track }
+import ./shuffle { Compaction }
+import ./sizes { Sizes }
+import ./source { Source }
+import ./tally { Tally }
 
-// A gene that encodes its protein. It fills one column with each of its codons.
-pub data Gene { header: [u8], bases: Sequence, protein: Sequence, filled: Mask }
+pub data Inputs { proteins: Source, genes: Source }
 
-pub data SetAside { name: [u8], reason: Text }
+pub data SetAside { name: List<u8>, reason: Text }
 
-// The alignment before it's trimmed. Its genes are in the order of the proteins.
-pub data Threading { width: Size, genes: List<Gene>, set_aside: List<SetAside> }
+// The alignment before it's trimmed. Its rows are in the order of the proteins.
+pub type Threading {
+  pub readonly gene_count: Size,
+  pub readonly fill_counts: List<Int>,  // There's one more than `width` if there's a stop column.
+  pub readonly set_aside: List<SetAside>,
+  pub readonly batches: List<Batch>,
+  width: Size,
+  protein_starts: Numbers,
+  pairings: Numbers,
+}
+
+// Some consecutive proteins, whose rows are written together.
+pub data Batch { first: Size, end: Size, row_count: Size = 0, header_bytes: Size = 0 }
+
+// A protein's pairing is one of these, or `paired` plus the position of its gene.
+const unpaired = 0
+const rejected = 1
+const paired = 2
 
 // The ways that a file of proteins can fail to be an alignment.
 pub type NotAligned = empty | uneven(name: Text, width: Size, first_width: Size)
@@ -26,74 +47,215 @@ pub fn NotAligned.message(self) -> Text {
   }
 }
 
-type Outcome = threaded(Gene) | rejected(SetAside)
-
-pub fn thread(code: Code, proteins: fasta.Records, genes: fasta.Records) -> Threading {
+// The seed is for hashing names, and doesn't affect the result.
+pub fn thread(code: Code, inputs: Inputs, sizes: Sizes, seed: u64) -> Threading {
   tested claim if succeeds {
-    result.genes.size + result.set_aside.size
-      == proteins.size + genes.count((name, _) => not proteins.has(name))
+    result.gene_count == result.batches.sum(batch => batch.row_count)
+      and result.gene_count + result.set_aside.size >= result.pairings.count()
   }
 
-  tested claim if succeeds {
-    every gene in result.genes {
-      gene.filled.width == result.width and gene.bases.size == 3 * gene.filled.count()
-    }
+  proteins = catalog.build(inputs.proteins, sizes, seed)
+  if misalignment_of(proteins) is some(problem) {
+    // A mistake in the genes' format is reported first.
+    _ = catalog.build(inputs.genes, sizes, seed)
+    fail problem
   }
 
-  records = proteins.values()
-  first = records.first() else fail NotAligned.empty
-  width = first.sequence().size
-  outcomes = parallel.map(records, protein => thread_one(code, protein, width, genes))
-  if width == 0 { fail NotAligned.empty }
-
-  var threading = Threading { width, genes: [], set_aside: [] }
-  for outcome in take outcomes {
-    match take outcome {
-      :threaded(gene) => threading.genes.push(gene)
-      :rejected(set_aside) => threading.set_aside.push(set_aside)
-    }
+  var reader = Reader.new(inputs.genes, sizes.window, 0)
+  reader.seek_first()
+  var totals = cores.fold(
+    fasta_reader.parts_of(inputs.genes, reader.position(), sizes.part),
+    :in_order,
+    Totals.new(proteins, sizes),
+    part => check_part(code, inputs, proteins, part, sizes),
+    (edit totals, take findings) => totals.add(findings),
+  ) catch BadName(_) {
+    // This finds which name is the first that's wrong, unless the file has changed.
+    _ = catalog.build(inputs.genes, sizes, seed)
+    fail inputs.genes.failure(:changed)
   }
 
-  for name, _ in genes {
-    if proteins.has(name) { continue }
-    threading.set_aside.push(SetAside { name, reason: "no protein has this name" })
+  set_aside = totals.take_set_aside(inputs.proteins, proteins, sizes)
+  Totals { tally, stop_count, batches, pairings, .. } = take totals
+  var fill_counts = tally.into_counts()
+  if stop_count > 0 { fill_counts.push(stop_count) }
+  Threading {
+    gene_count: batches.sum(batch => batch.row_count),
+    fill_counts,
+    set_aside,
+    batches,
+    width: proteins.width,
+    protein_starts: proteins.into_starts(),
+    pairings,
   }
-
-  threading.add_stop_column()
-  threading
 }
 
-fn thread_one(code: Code, protein: fasta.Record, width: Size, genes: fasta.Records) -> Outcome {
-  name = protein.name
-  aligned = protein.sequence()
-  if aligned.size != width {
-    fail NotAligned.uneven(name.utf8_lossy(), aligned.size, width)
+fn misalignment_of(proteins: Catalog) -> NotAligned? {
+  if proteins.uneven is some(odd) { return :uneven(odd.name, odd.width, proteins.width) }
+  if proteins.width == 0 { :empty } else { none }
+}
+
+// A gene has no name, or one that's been used.
+type BadName {}
+
+type Row { protein: Size, gene_start: Size, header_size: Size }
+type Rejection { protein: Size, entry: SetAside }
+
+// What became of the genes in one part of their file.
+type Findings {
+  tally: Tally,
+  stop_count: Size = 0,
+  rows: List<Row> = [],
+  rejections: List<Rejection> = [],
+  orphans: List<List<u8>> = [],  // The names that no protein has.
+}
+
+fn check_part(code: Code, inputs: Inputs, proteins: Catalog, part: Part, sizes: Sizes) -> Findings {
+  var gene = Reader.new(inputs.genes, sizes.window, sizes.window)
+  var protein = Reader.new(inputs.proteins, sizes.window, inputs.proteins.size / proteins.count())
+  var findings = Findings { tally: Tally.new(proteins.width) }
+  var next: Size? = none, is_in_step = false
+  gene.seek_part(part)
+  while gene.position() < part.end {
+    gene_start = gene.position()
+    gene.read_record()
+    name = gene.name()
+    if name.is_empty() { fail BadName {} }
+
+    // The two files are often in the same order.
+    number = proteins.find(name, if is_in_step { next } else { none }, edit protein) else {
+      findings.orphans.push(name)
+      continue
+    }
+
+    is_in_step = next == number
+    next = number + 1
+    protein.read_letters()
+    if protein.letters.size != proteins.width { fail inputs.proteins.failure(:changed) }
+
+    if encoding.fit_of(code, gene.letters, protein.letters) is some(fit) {
+      findings.tally.add(protein.letters)
+      findings.stop_count += Int(fit == :with_final_stop)
+      findings.rows.push(Row { protein: number, gene_start, header_size: gene.header().size })
+    } else {
+      reason = encoding.complaint(code, gene.letters.letters(), protein.letters.letters())
+      findings.rejections.push(Rejection { protein: number, entry: SetAside { name, reason } })
+    }
   }
 
-  gene = genes.get(name) else return :rejected(SetAside { name, reason: "no gene has this name" })
-  bases = gene.sequence()
-  if encoding.fit_of(code, bases, aligned) is none {
-    reason = encoding.complaint(code, bases.letters(), aligned.letters())
-    return :rejected(SetAside { name, reason })
-  }
+  findings
+}
 
-  :threaded(Gene {
-    header: gene.header,
-    bases,
-    filled: columns.filled_by(aligned.letters()),
-    protein: aligned,
+// The findings of all the parts so far.
+type Totals {
+  tally: Tally,
+  stop_count: Size = 0,
+  pairings: Numbers,
+  batch_bits: Int where 0 <= it < 32,  // A batch has 1 << batch_bits proteins.
+  batches: List<Batch>,
+  rejections: List<Rejection> = [],
+  orphans: Set<List<u8>> = Set(),
+}
+
+fn Totals.new(proteins: Catalog, sizes: Sizes) -> Totals {
+  count = proteins.count()
+
+  // A row takes three bytes for each column, and some for its header.
+  batch_bits = (sizes.batch / (3 * proteins.width + 16) / 2).bit_width()
+  batches = List.filled_by(count.ceil_div(1 << batch_bits), number => {
+    Batch { first: number << batch_bits, end: min((number + 1) << batch_bits, count) }
   })
+
+  Totals { tally: Tally.new(proteins.width), pairings: Numbers.zeros(count), batch_bits, batches }
 }
 
-// Gives a last column to the final stop codons that the proteins leave out, if there are any.
-fn Threading.add_stop_column(edit self) {
-  if not @genes.any(gene => gene.has_codon_left()) { return }
+fn Totals.add(edit self, take findings: Findings) {
+  @tally.merge(findings.tally)
+  @stop_count += findings.stop_count
+  for row in findings.rows {
+    @pair(row.protein, paired + row.gene_start)
+    edit batch = @batches[row.protein >> @batch_bits]
+    batch.row_count += 1
+    batch.header_bytes += row.header_size
+  }
 
-  @width += 1
-  for edit gene in @genes {
-    gene.filled.push(gene.has_codon_left())
-    gene.protein.push(genetic_code.stop)
+  for rejection in take findings.rejections {
+    @pair(rejection.protein, rejected)
+    @rejections.push(rejection)
+  }
+
+  for name in take findings.orphans {
+    if not @orphans.add(name) { fail BadName {} }
   }
 }
 
-fn Gene.has_codon_left(self) -> Bool { @bases.size > 3 * @filled.count() }
+inline fn Totals.pair(edit self, protein: Size, pairing: Size) {
+  if @pairings.get(protein) != unpaired { fail BadName {} }
+  @pairings.set(protein, pairing)
+}
+
+// Lists the proteins that have no row, in their order, and then the genes that have no protein.
+fn Totals.take_set_aside(
+  edit self,
+  file: Source,
+  proteins: Catalog,
+  sizes: Sizes,
+) -> List<SetAside> {
+  var reader = Reader.new(file, sizes.window, 0)
+  for protein in 0..proteins.count() {
+    if @pairings.get(protein) != unpaired { continue }
+    reader.seek(proteins.start_of(protein))
+    reader.read_header()
+    entry = SetAside { name: reader.name(), reason: "no gene has this name" }
+    @rejections.push(Rejection { protein, entry })
+  }
+
+  @rejections.sort_by_int(rejection => rejection.protein)
+  var entries = List<SetAside>()
+  entries.reserve_exact(@rejections.size + @orphans.size)
+  rejections = @rejections.take()
+  for rejection in take rejections { entries.push(rejection.entry) }
+  for name in @orphans {
+    entries.push(SetAside { name, reason: "no protein has this name" })
+  }
+
+  entries
+}
+
+// Reads a batch's sequences again, and adds their rows to `writer`.
+pub fn Threading.write_batch<E>(
+  self,
+  batch: Batch,
+  inputs: Inputs,
+  compactions: [Compaction],
+  sizes: Sizes,
+  edit writer: rows.Writer,
+  write: fn(Track, Size, [u8]) fails E,
+) {
+  count = @pairings.count()
+  var gene = Reader.new(inputs.genes, sizes.window, inputs.genes.size / count)
+  var protein = Reader.new(inputs.proteins, sizes.window, inputs.proteins.size / count)
+  has_stop_column = @fill_counts.size > @width
+  var header_bytes = 0
+  for number in batch.first..batch.end {
+    pairing = @pairings.get(number)
+    if pairing < paired { continue }
+
+    protein.seek(@protein_starts.get(number))
+    protein.read_record()
+    if protein.letters.size != @width { fail inputs.proteins.failure(:changed) }
+    if has_stop_column { protein.letters.push(genetic_code.stop) }
+
+    gene.seek(pairing - paired)
+    gene.read_record()
+    header = gene.header()
+    header_bytes += header.size
+    needed = writer.add_row(header, gene.letters, protein.letters, compactions, write)
+    size = gene.letters.size
+    if needed != size and not (has_stop_column and needed == size + 3) {
+      fail inputs.genes.failure(:changed)
+    }
+  }
+
+  if header_bytes != batch.header_bytes { fail inputs.genes.failure(:changed) }
+}

@@ -1,26 +1,33 @@
+import ./columns { Mask }
+import ./fasta_reader { Invalid }
 import ./samples { standard_code }
 
-fn row_of(gene: Gene) -> Text {
-  var row = "", at = 0
-  for column in 0..gene.filled.width {
-    row += if gene.filled.has(column) {
-      gene.bases.letters()[at..at + 3].utf8_lossy()
-    } else {
-      "---"
-    }
+fn inputs_of(proteins: Str, genes: Str) -> Inputs {
+  Inputs {
+    proteins: source.in_memory("proteins", proteins.bytes),
+    genes: source.in_memory("genes", genes.bytes),
+  }
+}
 
-    if gene.filled.has(column) { at += 3 }
+// Returns a line for each untrimmed row.
+fn Threading.untrimmed(self, inputs: Inputs, sizes: Sizes) -> List<Text> {
+  var kept = Mask.empty(), fasta = List<u8>(), writer = rows.Writer.new(1 << 20, _ => 0)
+  for _ in @fill_counts { kept.push(true) }
+  for batch in @batches {
+    @write_batch(batch, inputs, shuffle.compactions_of(kept), sizes, edit writer, (_, _, _) => {})
   }
 
-  row
+  writer.finish((track, _, bytes) => if track == :codons { fasta.extend(bytes) })
+  fasta.split('>').list()[1..].map(row => row.trim().utf8_lossy().replace("\n", " "))
 }
 
 // Returns a line for each row, and then one for each name that's set aside.
 fn threaded(proteins: Str, genes: Str) -> List<Text> {
-  threading = thread(standard_code(), fasta.parse(proteins), fasta.parse(genes))
-  rows = threading.genes.map(gene => { "{gene.header.utf8_lossy()} {row_of(gene)}" })
-
-  rows + threading.set_aside.map(entry => "{entry.name.utf8_lossy()}: {entry.reason}")
+  sizes = each(Sizes {}, Sizes { window: 2, part: 3, batch: 1 })
+  inputs = inputs_of(proteins, genes)
+  threading = thread(standard_code(), inputs, sizes, 0)
+  threading.untrimmed(inputs, sizes)
+    + threading.set_aside.map(entry => "{entry.name.utf8_lossy()}: {entry.reason}")
 }
 
 test "genes are paired by name, and come in the proteins' order" {
@@ -51,4 +58,32 @@ test "the proteins have to be aligned, even those with no gene" {
   expect threaded(">a\nM-\n>b\nM\n>c\nMKK", ">a\nATG") fails NotAligned.uneven("b", 1, 2)
   expect threaded(">a\n>b\nM", "") fails NotAligned.uneven("b", 1, 0)
   expect threaded(each("", ">a\n>b\n"), ">a\nATG") fails NotAligned.empty
+}
+
+test "a gene's name can't be repeated, whatever became of the first" {
+  expect threaded(
+    ">a\nM",
+    each(">a\nATG\n>a\nATG", ">a\nTTT\n>a\nATG", ">b\nATG\n>b\n>"),
+  ) fails Invalid { file: "genes", line: 3, problem: :repeated_name }
+}
+
+test "a mistake in the genes is reported before proteins that aren't aligned" {
+  expect threaded(each(">a\nM", ">a\nM\n>b\nMK", ""), ">a\nATG\n>\n>a") fails Invalid {
+    file: "genes",
+    line: 3,
+    problem: :no_name,
+  }
+}
+
+test "rows aren't written from sequences that no longer fit" {
+  threading = thread(standard_code(), inputs_of(">a\nMK", ">a \nATGAAA"), Sizes {}, 0)
+  (proteins, genes) = each(
+    (">a\nM\n", ">a \nATGAAA"),
+    (">a\nM-", ">a \nATGAAA"),
+    (">a\nMK", ">a \nATG\n\n\n"),
+    (">a\nMK", ">ab\nATGAAA"),
+    (">a\nMK", " >a\nATGAAA"),
+  )
+
+  expect threading.untrimmed(inputs_of(proteins, genes), Sizes {}) fails source.Unreadable { .. }
 }

@@ -1,6 +1,3 @@
-import ./columns
-import ./samples { sequence_of }
-
 test "a column that's exactly at the threshold is kept" {
   // In floating point, 0.07 * 100 is a little more than 7.
   expect columns_to_keep([6, 7, 8], 100, 0.07).blocks == [0b110]
@@ -16,26 +13,4 @@ test "0 keeps every column, and 1 only the full ones" {
 
 test "with no genes, no column is kept" {
   expect columns_to_keep([0, 0], 0, each(0, 0.5, 1)).count() == 0
-}
-
-fn gene(protein: Str, bases: Str) -> Gene {
-  Gene {
-    header: "gene",
-    bases: sequence_of(bases),
-    protein: sequence_of(protein),
-    filled: columns.filled_by(protein),
-  }
-}
-
-test "columns are counted and dropped across blocks" {
-  genes = [
-    gene("M-------KF", "ATGAAATTT"),
-    gene("MD------K-", "ATGGATAAG"),
-    gene("-------LKF", "CTGaaaTTC"),
-  ]
-
-  threaded = Threading { width: 10, genes: genes.list(), set_aside: [] }
-  alignment = trim(threaded, 0.5)
-  expect alignment.fill_counts == [2, 1, 0, 0, 0, 0, 0, 1, 3, 2]
-  expect alignment.kept.blocks == [0b1, 0b11]
 }

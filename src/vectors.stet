@@ -47,6 +47,12 @@ inline fn add_earlier(vector: Vector, distance: Size) -> Vector {
     sums[lane] = if lane >= distance { vector[lane - distance] } else { 0 }
   }
 
-  for lane in 0..lanes { sums[lane] = sums[lane] +% vector[lane] }
+  add(sums, vector)
+}
+
+// The caller sees to it that no sum passes 255.
+pub inline fn add(left: Vector, right: Vector) -> Vector {
+  var sums = [u8(0); lanes]
+  for lane in 0..lanes { sums[lane] = left[lane] +% right[lane] }
   sums
 }
