@@ -90,6 +90,7 @@ fn thread_and_save(options: Options, code: Code, inputs: Inputs, sizes: Sizes) -
   outputs.save(options.out.path(), alignment, sizes) catch e {
     fail match e {
       Unreadable(input) => unreadable(input.cause)
+      io.Error(problem) => not_saved(options.out, problem.error())
       error.Error(problem) => not_saved(options.out, problem)
     }
   }

@@ -150,6 +150,23 @@ test "whatever fails, the results are all there or none are" with scenarios {
   with_tool(() => check_all_or_nothing(command))
 }
 
+// With so narrow an alignment, each gene is a batch of its own.
+fn main_in_batches() -> u8 {
+  run_command_line(Sizes { min_streamed: 1, part: 16, batch: 1 })
+}
+
+test "whatever fails while the cores write at once, the results are all there or none are"
+    with scenarios {
+  with_program(main_in_batches, () => check_all_or_nothing(command))
+}
+
+test "two runs that write on several cores don't mix their results" with scenarios {
+  with_program(main_in_batches, () => {
+    write_file("others", ">a\nM-KF\n>b\nMD-F\n>c\nMF--\n>d\nM-KL\n")
+    check_concurrent(command, "others genes --table table --out out", busy: ["busy"])
+  })
+}
+
 test "two runs into one folder don't mix their results" with scenarios {
   with_tool(() => {
     write_file("others", ">a\nM-KF\n>b\nMD-F\n>c\nMF--\n>d\nM-KL\n")

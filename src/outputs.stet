@@ -1,12 +1,13 @@
 // The files that a run writes.
 import error
-import file_trees
+import file_trees { TreeWriter }
 import system
 import ./columns { Mask }
 import ./rows { Track }
-import ./shuffle
+import ./shuffle { Compaction }
 import ./sizes { Sizes }
-import ./threading { Inputs, SetAside, Threading }
+import ./staging
+import ./threading { Batch, Inputs, SetAside, Threading }
 
 // A trimmed alignment, whose rows are still in the inputs.
 pub data Alignment { inputs: read Inputs, threaded: read Threading, kept: Mask }
@@ -14,6 +15,13 @@ pub data Alignment { inputs: read Inputs, threaded: read Threading, kept: Mask }
 // Creates the folder with all of its files, or else leaves nothing. It may replace an empty folder,
 // but nothing else, so it can't overwrite an input or an earlier result.
 pub fn save(folder: Path, alignment: Alignment, sizes: Sizes) {
+  if alignment.threaded.batches.size == 1 { return save_in_turn(folder, alignment, sizes) }
+  save_at_once(folder, alignment, sizes) catch staging.NotFound(_) {
+    save_in_turn(folder, alignment, sizes)
+  }
+}
+
+fn save_folder<E>(folder: Path, alignment: Alignment, add_files: fn(edit TreeWriter) fails E) {
   options = system.TreeOptions {
     max_total_bytes: system.no_limit,
     mode: 0o666,
@@ -21,10 +29,7 @@ pub fn save(folder: Path, alignment: Alignment, sizes: Sizes) {
   }
 
   file_trees.save_tree_with(folder, options, (edit tree) => {
-    for track in Track.all {
-      tree.add_file(track.file_name, fill: add => write_track(alignment, track, sizes, add))
-    }
-
+    add_files(edit tree)
     tree.add_file("columns.tsv", fill: add => write_map(alignment, add))
     tree.add_file("set-aside.tsv", fill: add => write_set_aside(alignment.threaded.set_aside, add))
 
@@ -34,24 +39,67 @@ pub fn save(folder: Path, alignment: Alignment, sizes: Sizes) {
   })
 }
 
-fn write_track(alignment: Alignment, wanted: Track, sizes: Sizes, add: fn([u8]) fails error.Error) {
+// Writes one file after another, on one core, and so makes each row four times.
+fn save_in_turn(folder: Path, alignment: Alignment, sizes: Sizes) {
   compactions = shuffle.compactions_of(alignment.kept)
-  var writer = rows.Writer.new(sizes.piece, _ => 0)
-  threaded = alignment.threaded
-  for batch in threaded.batches {
-    threaded.write_batch(
-      batch,
-      alignment.inputs,
-      compactions,
-      sizes,
-      edit writer,
-      (track, _, bytes) => {
-        if track == wanted { add(bytes) }
-      },
-    )
+  save_folder(folder, alignment, (edit tree) => {
+    for wanted in Track.all {
+      tree.add_file(wanted.file_name, fill: add => {
+        var writer = rows.Writer.new(sizes.piece, _ => 0)
+        for batch in alignment.threaded.batches {
+          alignment.write_batch(batch, compactions, sizes, edit writer, (track, _, bytes) => {
+            if track == wanted { add(bytes) }
+          })
+        }
+      })
+    }
+  })
+}
+
+fn Alignment.write_batch<E>(
+  self,
+  batch: Batch,
+  compactions: [Compaction],
+  sizes: Sizes,
+  edit writer: rows.Writer,
+  write: fn(Track, Size, [u8]) fails E,
+) {
+  @threaded.write_batch(batch, @inputs, compactions, sizes, edit writer, write)
+  writer.finish(write)
+}
+
+// The rows that come before some place in the files.
+type Extent { row_count: Size = 0, header_bytes: Size = 0 }
+
+// Each row also has a ">" and two line breaks.
+fn Extent.bytes_in(self, track: Track, column_count: Size) -> Size {
+  @header_bytes + @row_count * (3 + track.bases_per_column * column_count)
+}
+
+// Has all cores write batches of rows, each to its own place in the four files.
+fn save_at_once(folder: Path, alignment: Alignment, sizes: Sizes) {
+  compactions = shuffle.compactions_of(alignment.kept)
+  column_count = alignment.kept.count()
+  batches = alignment.threaded.batches
+  var total = Extent {}, starts = List<Extent>()
+  for batch in batches {
+    starts.push(total)
+    total.row_count += batch.row_count
+    total.header_bytes += batch.header_bytes
   }
 
-  writer.finish((track, _, bytes) => if track == wanted { add(bytes) })
+  save_folder(folder, alignment, (edit tree) => {
+    files = Track.all.map(track => {
+      staging.add_file(edit tree, folder, track.file_name, total.bytes_in(track, column_count))
+    })
+
+    staging.fill(files, batches.size, job => {
+      var writer = rows.Writer.new(sizes.piece, track => starts[job].bytes_in(track, column_count))
+      alignment.write_batch(batches[job], compactions, sizes, edit writer, (track, at, bytes) => {
+        files[Int(track)].write_at(at, bytes)
+      })
+    })
+  })
 }
 
 // Writes a line for each kept column that says where it was before trimming, counting from 1.
