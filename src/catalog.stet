@@ -35,14 +35,11 @@ type Draft { catalog: Catalog, hashes: List<u32> = [] }
 
 // Fails at the file's first mistake. The seed only decides which names share a hash.
 pub fn build(file: Source, sizes: Sizes, seed: u64) -> Catalog {
-  var reader = Reader.new(file, sizes.window, 0)
-  reader.seek_first()
-  parts = fasta_reader.parts_of(file, reader.position(), sizes.part)
-  if not parts.is_empty() { reader.read_record() }
-  width = reader.letters.size
+  first = fasta_reader.first_record(file)
+  width = if first < file.size { width_at(file, first, sizes) } else { 0 }
 
   draft = cores.fold(
-    parts,
+    fasta_reader.parts_of(file, first, sizes.part),
     :in_order,
     Draft { catalog: Catalog { width, seed } },
     part => scan(file, part, sizes, width, seed),
@@ -52,8 +49,16 @@ pub fn build(file: Source, sizes: Sizes, seed: u64) -> Catalog {
   take draft.catalog
 }
 
+fn width_at(file: Source, start: Size, sizes: Sizes) -> Size {
+  var reader = Reader.new(file, sizes.window, 0)
+  reader.seek(start)
+  reader.read_record()
+  reader.letters.size
+}
+
 fn scan(file: Source, part: Part, sizes: Sizes, width: Size, seed: u64) -> Scan {
-  var reader = Reader.new(file, sizes.window, sizes.window), found = Scan { end: part.end }
+  var reader = Reader.new(file, sizes.window, sizes.window).expecting(width)
+  var found = Scan { end: part.end }
   reader.seek_part(part)
   while reader.position() < part.end {
     start = reader.position()
@@ -107,8 +112,9 @@ fn Draft.make_room(edit self, expected_count: Size) {
   slot_count = expected_count + expected_count / 3 + 1
   @catalog.slots = Numbers.zeros(slot_count)
   @catalog.number_bits = slot_count.bit_width()
-  @catalog.starts.reserve(slot_count - @hashes.size)
-  @hashes.reserve_exact(slot_count - @hashes.size)
+  more = expected_count + expected_count / 32 - @hashes.size
+  @catalog.starts.reserve(more)
+  @hashes.reserve_exact(more)
   for number, hash in @hashes {
     @catalog.occupy(@catalog.probe(hash, _ => false), hash, number)
   }

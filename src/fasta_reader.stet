@@ -62,6 +62,13 @@ pub fn Reader.new(file: Source, window_size: Size, record_size: Size) -> Reader 
   Reader { file, window, first_read, next_read: first_read }
 }
 
+// Returns a reader with room for sequences of this length.
+pub fn Reader.expecting(take self, letter_count: Size) -> Reader {
+  var reader = self
+  reader.letters.reserve(min(letter_count + reader.window.size, reader.file.size))
+  reader
+}
+
 pub inline fn Reader.position(self) -> Size { @start + @at }
 
 pub inline fn Reader.seek(edit self, position: Size) {
@@ -90,17 +97,20 @@ inline fn Reader.ahead(self) -> [u8] { @window[@at..@end] }
 
 const byte_order_mark = "\u{feff}"
 
-// Moves to the first record, or to the end of a file that has none.
-pub fn Reader.seek_first(edit self) {
-  var opening = List.filled(min(byte_order_mark.size, @file.size), u8(0))
-  @file.read(0, edit opening)
-  @seek(if opening == byte_order_mark.bytes { opening.size } else { 0 })
-  while @fill() {
-    @at += @ahead().skip(0, blank)
-    byte = @ahead().first() else continue
-    if byte != '>' { fail invalid(@file, @position(), :no_header) }
-    return
+// Returns where the first record starts, or the size of a file that has none.
+pub fn first_record(file: Source) -> Size {
+  var opening = List.filled(min(byte_order_mark.size, file.size), u8(0))
+  file.read(0, edit opening)
+  var reader = Reader.new(file, 4096, 0)
+  reader.seek(if opening == byte_order_mark.bytes { opening.size } else { 0 })
+  while reader.fill() {
+    reader.at += reader.ahead().skip(0, blank)
+    byte = reader.ahead().first() else continue
+    if byte != '>' { fail invalid(file, reader.position(), :no_header) }
+    break
   }
+
+  reader.position()
 }
 
 // Moves to the part's first record, or past the part if it has none.

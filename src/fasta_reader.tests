@@ -4,7 +4,7 @@ import ./source
 fn records_of(file: [u8], window_size: Size) -> List<plain.Record> {
   input = source.in_memory("file", file)
   var reader = Reader.new(input, window_size, 0), records = List<plain.Record>()
-  reader.seek_first()
+  reader.seek(first_record(input))
   while reader.position() < input.size {
     reader.read_record()
     letters = reader.letters.letters()

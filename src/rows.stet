@@ -18,8 +18,13 @@ const stretch_blocks = 64
 type Buffer { track: Track, bytes: List<u8> = [], size: Size = 0, position: Size, piece: Size }
 
 inline fn Buffer.room(edit self, more: Size) -> edit [u8] {
-  if @size + more > @bytes.size { @bytes.grow_to(@size + more, 0) }
+  if @size + more > @bytes.size { @grow(more) }
   @bytes[@size..@size + more]
+}
+
+fn Buffer.grow(edit self, more: Size) {
+  @bytes.reserve_exact(max(@piece + 3 * lanes * stretch_blocks - @bytes.size, 0))
+  @bytes.grow_to(@size + more, 0)
 }
 
 inline fn Buffer.add_header(edit self, header: [u8]) {

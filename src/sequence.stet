@@ -17,6 +17,9 @@ pub type Sequence { buffer: List<u8>, pub readonly size: Size = 0, layout: Layou
 
 pub fn Sequence.new() -> Sequence { Sequence { buffer: List.filled(padding, gap) } }
 
+// Growing a long sequence step by step would leave the smaller buffers behind.
+pub fn Sequence.reserve(edit self, count: Size) { @buffer.reserve_exact(count) }
+
 pub inline fn Sequence.letters(self) -> [u8] { @buffer[..@size] }
 
 pub inline fn Sequence.padded(self) -> [u8] { @buffer[..@size + padding] }

@@ -14,6 +14,15 @@ import ./tally { Tally }
 
 pub data Inputs { proteins: Source, genes: Source }
 
+// These are for an alignment of `count` proteins by `width` columns.
+fn Inputs.protein_reader(self, count: Size, width: Size, sizes: Sizes) -> Reader {
+  Reader.new(@proteins, sizes.window, @proteins.size / count).expecting(width + 1)
+}
+
+fn Inputs.gene_reader(self, count: Size, width: Size, sizes: Sizes) -> Reader {
+  Reader.new(@genes, sizes.window, @genes.size / count).expecting(3 * width + 3)
+}
+
 pub data SetAside { name: List<u8>, reason: Text }
 
 // The alignment before it's trimmed. Its rows are in the order of the proteins.
@@ -61,10 +70,8 @@ pub fn thread(code: Code, inputs: Inputs, sizes: Sizes, seed: u64) -> Threading 
     fail problem
   }
 
-  var reader = Reader.new(inputs.genes, sizes.window, 0)
-  reader.seek_first()
   var totals = cores.fold(
-    fasta_reader.parts_of(inputs.genes, reader.position(), sizes.part),
+    fasta_reader.parts_of(inputs.genes, fasta_reader.first_record(inputs.genes), sizes.part),
     :in_order,
     Totals.new(proteins, sizes),
     part => check_part(code, inputs, proteins, part, sizes),
@@ -111,8 +118,8 @@ type Findings {
 }
 
 fn check_part(code: Code, inputs: Inputs, proteins: Catalog, part: Part, sizes: Sizes) -> Findings {
-  var gene = Reader.new(inputs.genes, sizes.window, sizes.window)
-  var protein = Reader.new(inputs.proteins, sizes.window, inputs.proteins.size / proteins.count())
+  var gene = inputs.gene_reader(proteins.count(), proteins.width, sizes)
+  var protein = inputs.protein_reader(proteins.count(), proteins.width, sizes)
   var findings = Findings { tally: Tally.new(proteins.width) }
   var next: Size? = none, is_in_step = false
   gene.seek_part(part)
@@ -233,8 +240,8 @@ pub fn Threading.write_batch<E>(
   write: fn(Track, Size, [u8]) fails E,
 ) {
   count = @pairings.count()
-  var gene = Reader.new(inputs.genes, sizes.window, inputs.genes.size / count)
-  var protein = Reader.new(inputs.proteins, sizes.window, inputs.proteins.size / count)
+  var gene = inputs.gene_reader(count, @width, sizes)
+  var protein = inputs.protein_reader(count, @width, sizes)
   has_stop_column = @fill_counts.size > @width
   var header_bytes = 0
   for number in batch.first..batch.end {
