@@ -9,6 +9,8 @@ import ./sizes { Sizes }
 import ./staging
 import ./threading { Batch, Inputs, SetAside, Threading }
 
+const map_name = "columns.tsv"
+
 // A trimmed alignment, whose rows are still in the inputs.
 pub data Alignment { inputs: read Inputs, threaded: read Threading, kept: Mask }
 
@@ -30,7 +32,6 @@ fn save_folder<E>(folder: Path, alignment: Alignment, add_files: fn(edit TreeWri
 
   file_trees.save_tree_with(folder, options, (edit tree) => {
     add_files(edit tree)
-    tree.add_file("columns.tsv", fill: add => write_map(alignment, add))
     tree.add_file("set-aside.tsv", fill: add => write_set_aside(alignment.threaded.set_aside, add))
 
     // The rows have to have come from the sequences that were checked.
@@ -53,6 +54,8 @@ fn save_in_turn(folder: Path, alignment: Alignment, sizes: Sizes) {
         }
       })
     }
+
+    tree.add_file(map_name, fill: add => write_map(alignment, sizes, add))
   })
 }
 
@@ -89,28 +92,44 @@ fn save_at_once(folder: Path, alignment: Alignment, sizes: Sizes) {
   }
 
   save_folder(folder, alignment, (edit tree) => {
-    files = Track.all.map(track => {
+    var files = Track.all.map(track => {
       staging.add_file(edit tree, folder, track.file_name, total.bytes_in(track, column_count))
     })
 
-    staging.fill(files, batches.size, job => {
-      var writer = rows.Writer.new(sizes.piece, track => starts[job].bytes_in(track, column_count))
-      alignment.write_batch(batches[job], compactions, sizes, edit writer, (track, at, bytes) => {
-        files[Int(track)].write_at(at, bytes)
-      })
+    // A long alignment's map is as much work as a batch, so it's the first job.
+    files.push(staging.add_file(edit tree, folder, map_name, 0))
+    staging.fill(files, 1 + batches.size, job => {
+      if job == 0 {
+        return write_map(alignment, sizes, bytes => files[Track.all.size].add(bytes))
+      }
+
+      start = starts[job - 1]
+      var writer = rows.Writer.new(sizes.piece, track => start.bytes_in(track, column_count))
+      alignment.write_batch(
+        batches[job - 1],
+        compactions,
+        sizes,
+        edit writer,
+        (track, at, bytes) => { files[Int(track)].write_at(at, bytes) },
+      )
     })
   })
 }
 
 // Writes a line for each kept column that says where it was before trimming, counting from 1.
-fn write_map(alignment: Alignment, add: fn([u8]) fails error.Error) {
-  add("codon\toriginal_codon\toriginal_start\toriginal_end\tgenes\n")
-  var codon = 0
+fn write_map<E>(alignment: Alignment, sizes: Sizes, add: fn([u8]) fails E) {
+  var lines = "codon\toriginal_codon\toriginal_start\toriginal_end\tgenes\n", codon = 0
   for column, fill_count in alignment.threaded.fill_counts {
     if not alignment.kept.has(column) { continue }
     codon += 1
-    add("{codon}\t{column + 1}\t{3 * column + 1}\t{3 * column + 3}\t{fill_count}\n")
+    lines.add("{codon}\t{column + 1}\t{3 * column + 1}\t{3 * column + 3}\t{fill_count}\n")
+    if lines.size >= sizes.piece {
+      add(lines)
+      lines.clear()
+    }
   }
+
+  add(lines)
 }
 
 fn write_set_aside(entries: [SetAside], add: fn([u8]) fails error.Error) {
