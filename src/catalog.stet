@@ -57,7 +57,7 @@ fn width_at(file: Source, start: Size, sizes: Sizes) -> Size {
 }
 
 fn scan(file: Source, part: Part, sizes: Sizes, width: Size, seed: u64) -> Scan {
-  var reader = Reader.new(file, sizes.window, sizes.window).expecting(width)
+  var reader = Reader.new(file, sizes.window, sizes.window).for_many(width)
   var found = Scan { end: part.end }
   reader.seek_part(part)
   while reader.position() < part.end {

@@ -43,6 +43,7 @@ pub fn parts_of(file: Source, first: Size, part_size: Size) -> List<Part> {
 // and doubles until it's the window's.
 pub type Reader {
   file: read Source,
+  own_file: Source? = none,  // The same file, by a handle that no other core uses.
   window: List<u8>,
   start: Size = 0,  // Where the window is in the file.
   end: Size = 0,    // How much of the window has been read into.
@@ -62,9 +63,10 @@ pub fn Reader.new(file: Source, window_size: Size, record_size: Size) -> Reader 
   Reader { file, window, first_read, next_read: first_read }
 }
 
-// Returns a reader with room for sequences of this length.
-pub fn Reader.expecting(take self, letter_count: Size) -> Reader {
+// Prepares a reader for a core's share of the work, with sequences of about this length.
+pub fn Reader.for_many(take self, letter_count: Size) -> Reader {
   var reader = self
+  reader.own_file = reader.file.reopen()
   reader.letters.reserve(min(letter_count + reader.window.size, reader.file.size))
   reader
 }
@@ -89,7 +91,12 @@ fn Reader.read_more(edit self) -> Bool {
   @at = 0
   @end = min(@next_read, @file.size - @start)
   @next_read = min(2 * @next_read, @window.size)
-  @file.read(@start, edit @window[..@end])
+  if @own_file is some(own) {
+    own.read(@start, edit @window[..@end])
+  } else {
+    @file.read(@start, edit @window[..@end])
+  }
+
   @end > 0
 }
 

@@ -5,7 +5,7 @@ import system
 pub type Source { pub readonly name: Text, pub readonly size: Size, place: Place }
 
 // A file on disk has the `Stat` that it was opened with.
-type Place = disk(io.File, io.Stat) | memory(List<u8>)
+type Place = disk(io.File, io.Stat, Path) | memory(List<u8>)
 
 pub data Unreadable { cause: io.Error }
 
@@ -19,7 +19,7 @@ fn open_or_read(path: Path, name: Str, min_size: Size) -> Source {
   if io.stat(path) is some(found) and found.kind is :file and found.size >= min_size {
     file = io.open(path)
     stat = file.stat()
-    return Source { name, size: stat.size, place: :disk(file, stat) }
+    return Source { name, size: stat.size, place: :disk(file, stat, path) }
   }
 
   in_memory(name, io.read(path))
@@ -29,13 +29,26 @@ pub fn in_memory(name: Str, take bytes: List<u8>) -> Source {
   Source { name, size: bytes.size, place: :memory(bytes) }
 }
 
+// Returns a second handle on a file that's on disk, unless its path now leads to something else.
+// Cores that make many small reads through one handle slow each other down.
+pub fn Source.reopen(self) -> Source? {
+  :disk(_, opened, path) = @place else return none
+  {
+    file = io.open(path)
+    if file.stat() != opened { return none }
+    Source { name: @name, size: @size, place: :disk(file, opened, path) }
+  } catch _ {
+    none
+  }
+}
+
 // Fills all of `into`.
 pub fn Source.read(self, at: Size, edit into: [u8]) {
   require at + into.size <= @size
 
   match @place {
     :memory(bytes) => into.copy_from(bytes[at..at + into.size])
-    :disk(file, _) => {
+    :disk(file, _, _) => {
       count = file.handle.read(at, edit into) catch reason { fail @failure(reason) }
       if count < into.size { fail @failure(:changed) }
     }
@@ -48,14 +61,14 @@ pub fn Source.failure(self, reason: system.FsError) -> Unreadable {
 
 // Fails if two reads might have seen different contents, judging by the file's size and time.
 pub fn Source.check_unchanged(self) {
-  :disk(file, opened) = @place else return
+  :disk(file, opened, _) = @place else return
   now = file.stat() catch cause { fail Unreadable { cause } }
   if now != opened { fail @failure(:changed) }
 }
 
 // Reads a file that has changed into memory, where it can't change again. Returns whether it did.
 pub fn Source.load_if_changed(edit self) -> Bool {
-  :disk(file, opened) = @place else return false
+  :disk(file, opened, _) = @place else return false
   bytes = {
     if file.stat() == opened { return false }
     file.read_all()

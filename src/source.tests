@@ -30,3 +30,12 @@ test "a large file stays on disk until it changes" {
   expect file.load_if_changed()
   expect contents(file) == ">a\nA".bytes
 }
+
+test "a second handle is only for the same file" {
+  io.save("genes", ">a\nATG")
+  file = open("genes", "genes", 1)
+  expect file.reopen().map(again => contents(again)) == ">a\nATG".bytes
+
+  io.save("genes", ">b\nTTT")
+  expect file.reopen() is none
+}

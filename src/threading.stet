@@ -16,11 +16,11 @@ pub data Inputs { proteins: Source, genes: Source }
 
 // These are for an alignment of `count` proteins by `width` columns.
 fn Inputs.protein_reader(self, count: Size, width: Size, sizes: Sizes) -> Reader {
-  Reader.new(@proteins, sizes.window, @proteins.size / count).expecting(width + 1)
+  Reader.new(@proteins, sizes.window, @proteins.size / count).for_many(width + 1)
 }
 
 fn Inputs.gene_reader(self, count: Size, width: Size, sizes: Sizes) -> Reader {
-  Reader.new(@genes, sizes.window, @genes.size / count).expecting(3 * width + 3)
+  Reader.new(@genes, sizes.window, @genes.size / count).for_many(3 * width + 3)
 }
 
 pub data SetAside { name: List<u8>, reason: Text }
