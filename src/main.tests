@@ -1,7 +1,7 @@
 // These tests run the real main on a simulated machine.
 import server/scenarios {
-  CommandResult, check_all_or_nothing, check_concurrent, read_file, read_file_bytes, run_command,
-  write_file,
+  CommandResult, check_all_or_nothing, check_concurrent, main_host, read_file, read_file_bytes,
+  run_command, write_file,
 }
 import sim
 import ./plain
@@ -158,6 +158,14 @@ fn main_in_batches() -> u8 {
 test "whatever fails while the cores write at once, the results are all there or none are"
     with scenarios {
   with_program(main_in_batches, () => check_all_or_nothing(command))
+}
+
+test "a disk that fills up is reported, and nothing is left" with scenarios {
+  with_program(main_in_batches, () => {
+    main_host().edit_disk((edit disk) => { disk.free_bytes = 100 })
+    expect run_command(command) == refused(3, "can't save out: the disk is full")
+    expect read_file("out/codons.fasta") is none
+  })
 }
 
 test "two runs that write on several cores don't mix their results" with scenarios {

@@ -36,7 +36,31 @@ def fasta(sequences, gene_count):
     return "".join(f">gene{n}\n{sequences[n % ROW_COUNT]}\n" for n in range(gene_count))
 
 
-def check(name, gene_count, width):
+def command(genes, out):
+    return [os.environ["PROGRAM"], "proteins", genes, "-t", "table", "-o", out]
+
+
+def from_files(proteins, genes, out):
+    Path("proteins").write_text(proteins)
+    Path("genes").write_text(genes)
+    return subprocess.run(command("genes", out)).returncode
+
+
+def from_a_pipe(proteins, genes, out):
+    Path("proteins").write_text(proteins)
+    return subprocess.run(command("/dev/stdin", out), input=genes.encode()).returncode
+
+
+def while_proteins_change(proteins, genes, out):
+    """Adds the last protein after the file has been opened, while the genes are being read."""
+    Path("proteins").write_text(proteins[: proteins.rindex(">")])
+    with subprocess.Popen(command("/dev/stdin", out), stdin=subprocess.PIPE) as program:
+        program.stdin.write(genes.encode())
+        Path("proteins").write_text(proteins)
+    return program.returncode
+
+
+def check(name, gene_count, width, run):
     rows = random_rows(width)
     proteins = [wrapped("".join(LETTERS[codon] for codon in row)) for row in rows]
     for n, row in enumerate(rows):
@@ -45,14 +69,13 @@ def check(name, gene_count, width):
             row[:] = [codon.lower().replace("t", "u") for codon in row]
     genes = [wrapped("".join(row).replace("-", "")) for row in rows]
 
-    # One more gene goes wrong near its end, and comes through a pipe like the rest.
+    # One more gene goes wrong near its end.
     wrong_gene = "AAA" * (width - 50) + "GAT" + "AAA" * 49
-    Path("proteins").write_text(fasta(proteins, gene_count) + f">wrong\n{'K' * width}\n")
-    piped = (f">wrong\n{wrong_gene}\n" + fasta(genes, gene_count)).encode()
+    protein_text = fasta(proteins, gene_count) + f">wrong\n{'K' * width}\n"
+    gene_text = f">wrong\n{wrong_gene}\n" + fasta(genes, gene_count)
     start = time.monotonic()
-    command = [os.environ["PROGRAM"], "proteins", "/dev/stdin", "-t", "table", "-o", name]
-    exit_code = subprocess.run(command, input=piped).returncode
-    print(f"{name}: {gene_count} genes by {width} columns in {time.monotonic() - start:.2f}s")
+    exit_code = run(protein_text, gene_text, name)
+    print(f"{name[:20]}: {gene_count} genes by {width} columns in {time.monotonic() - start:.2f}s")
     assert exit_code == 1, exit_code
 
     def expect(file, text):
@@ -79,5 +102,11 @@ def check(name, gene_count, width):
 
 random.seed(1)
 Path("table").write_text("".join(f"{codon} {letter}\n" for codon, letter in TABLE.items()))
-check("long", 200, 100_003)
-check("deep", 100_000, 301)
+check("long", 200, 100_003, from_a_pipe)
+check("deep", 100_000, 301, from_a_pipe)
+check("long-files", 200, 100_003, from_files)
+check("deep-files", 100_000, 301, from_files)
+check("changed", 20_000, 301, while_proteins_change)
+
+# With so long a name, the unfinished folder can't be found, and its files are written in turn.
+check("n" * 250, 20_000, 301, from_files)
