@@ -14,6 +14,7 @@ type Layout { letter_count: Size = 60, line_size: Size = 61 }
 // The letters are followed by `padding` gaps.
 pub type Sequence { buffer: List<u8>, pub readonly size: Size = 0, layout: Layout = Layout {} }
   where size + padding <= buffer.size
+  claim every at in @size..@size + padding { @buffer[at] == gap }
 
 pub fn Sequence.new() -> Sequence { Sequence { buffer: List.filled(padding, gap) } }
 
@@ -24,7 +25,10 @@ pub inline fn Sequence.letters(self) -> [u8] { @buffer[..@size] }
 
 pub inline fn Sequence.padded(self) -> [u8] { @buffer[..@size + padding] }
 
-pub inline fn Sequence.clear(edit self) { @end_at(0) }
+pub inline fn Sequence.clear(edit self) {
+  pad(edit @buffer, 0)
+  @size = 0
+}
 
 pub inline fn Sequence.push(edit self, letter: u8) {
   @make_room(1)
@@ -42,7 +46,8 @@ pub simd fn Sequence.add_lines(edit self, text: [u8]) -> Size {
 
   @make_room(text.size)
   (end, size) = copy_letters(text, edit @layout, edit @buffer, @size)
-  @end_at(size)
+  pad(edit @buffer, size)
+  @size = size
   end
 }
 
@@ -51,9 +56,8 @@ inline fn Sequence.make_room(edit self, more: Size) {
   if needed > @buffer.size { @buffer.grow_to(needed, gap) }
 }
 
-inline fn Sequence.end_at(edit self, size: Size) {
-  @size = size
-  edit after = @buffer[size..size + padding]
+inline fn pad(edit buffer: [u8], size: Size) {
+  edit after = buffer[size..size + padding]
   for block in 0..3 { vectors.store([gap; lanes], edit after, lanes * block) }
 }
 

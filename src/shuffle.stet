@@ -64,14 +64,17 @@ pub simd fn thread(
     codons[..3 * progress.columns_written] == trimmed(untrimmed(gene, protein), compactions)
   }
 
-  tested claim if result is some(progress) {
+  claim if result is some(progress) {
     every column in 0..progress.columns_written {
-      codons[3 * column..3 * column + 3] == [firsts[column], seconds[column], thirds[column]]
+      is_split_at(column, codons, firsts, seconds, thirds)
     }
   }
 
   var at: Size = 0, column: Size = 0
   for block, compaction in compactions {
+    invariant column <= lanes * block
+    invariant every earlier in 0..column { is_split_at(earlier, codons, firsts, seconds, thirds) }
+
     if at + 3 * lanes > gene.size { return none }
 
     // Compacting the expansion's order does both jobs with one shuffle of the bases.
@@ -86,18 +89,33 @@ pub simd fn thread(
     vectors.store(first, edit firsts, column)
     vectors.store(second, edit seconds, column)
     vectors.store(third, edit thirds, column)
-    edit to = codons[3 * column..3 * column + 3 * lanes]
-    for lane in 0..lanes {
-      to[3 * lane] = first[lane]
-      to[3 * lane + 1] = second[lane]
-      to[3 * lane + 2] = third[lane]
-    }
-
+    store_codons(first, second, third, edit codons[3 * column..3 * column + 3 * lanes])
     at += 3 * columns.filled_in(letters).count_ones()
     column += compaction.count
   }
 
   Progress { bases_read: at, columns_written: column }
+}
+
+inline fn store_codons(first: Vector, second: Vector, third: Vector, edit to: [u8]) {
+  require to.size == 3 * lanes
+  claim every lane in 0..lanes {
+    to[3 * lane] == first[lane]
+      and to[3 * lane + 1] == second[lane]
+      and to[3 * lane + 2] == third[lane]
+  }
+
+  for lane in 0..lanes {
+    to[3 * lane] = first[lane]
+    to[3 * lane + 1] = second[lane]
+    to[3 * lane + 2] = third[lane]
+  }
+}
+
+spec fn is_split_at(column: Int, codons: [u8], firsts: [u8], seconds: [u8], thirds: [u8]) -> Bool {
+  codons.get(3 * column) == firsts.get(column)
+    and codons.get(3 * column + 1) == seconds.get(column)
+    and codons.get(3 * column + 2) == thirds.get(column)
 }
 
 // The gene's codons in order, with three gaps for each of the protein's.

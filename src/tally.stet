@@ -11,8 +11,7 @@ pub type Tally {
   recent_count: Int where 0 <= it <= 255 = 0,
   earlier: List<Int> = [],
 }
-  tested claim @recent.size == @width.round_up(lanes)
-    and @recent.all(count => count <= @recent_count)
+  claim @recent.size == @width.round_up(lanes) and @recent.all(count => count <= @recent_count)
 
 pub fn Tally.new(width: Size) -> Tally {
   Tally { width, recent: List.filled(width.round_up(lanes), u8(0)) }
@@ -20,7 +19,7 @@ pub fn Tally.new(width: Size) -> Tally {
 
 pub simd fn Tally.add(edit self, protein: Sequence) {
   require protein.size == @width
-  tested claim every column, letter in protein.letters() {
+  claim every column, letter in protein.letters() {
     @count_of(column) == (old self).count_of(column) + Int(letter is not '-' | '.')
   }
 

@@ -25,6 +25,8 @@ fn Inputs.gene_reader(self, count: Size, width: Size, sizes: Sizes) -> Reader {
 
 pub data SetAside { name: List<u8>, reason: Text }
 
+const no_protein = "no protein has this name"
+
 // The alignment before it's trimmed. Its rows are in the order of the proteins.
 pub type Threading {
   pub readonly gene_count: Size,
@@ -58,9 +60,10 @@ pub fn NotAligned.message(self) -> Text {
 
 // The seed is for hashing names, and doesn't affect the result.
 pub fn thread(code: Code, inputs: Inputs, sizes: Sizes, seed: u64) -> Threading {
+  // Each protein either has a row or is set aside.
   tested claim if succeeds {
-    result.gene_count == result.batches.sum(batch => batch.row_count)
-      and result.gene_count + result.set_aside.size >= result.pairings.count()
+    result.gene_count + result.set_aside.count(entry => entry.reason != no_protein)
+      == result.pairings.count()
   }
 
   proteins = catalog.build(inputs.proteins, sizes, seed)
@@ -222,9 +225,7 @@ fn Totals.take_set_aside(
   entries.reserve_exact(@rejections.size + @orphans.size)
   rejections = @rejections.take()
   for rejection in take rejections { entries.push(rejection.entry) }
-  for name in @orphans {
-    entries.push(SetAside { name, reason: "no protein has this name" })
-  }
+  for name in @orphans { entries.push(SetAside { name, reason: no_protein }) }
 
   entries
 }

@@ -13,6 +13,9 @@ pub inline fn load(from: [u8], at: Size) -> Vector {
 
 pub inline fn store(vector: Vector, edit to: [u8], at: Size) {
   require at + lanes <= to.size
+  claim every index, byte in to {
+    byte == if at <= index < at + lanes { vector[index - at] } else { (old to)[index] }
+  }
 
   for lane in 0..lanes { to[at + lane] = vector[lane] }
 }
