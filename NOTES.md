@@ -39,3 +39,5 @@
 - A threshold may have up to 16 decimal places.
 - Standard error shows the first ten names that were set aside, and set-aside.tsv has them all.
 - The folder that holds `--out` has to exist already.
+- If an input file changes during a run, judging by its size and modification time, the run starts
+  again with the new contents, which it then holds in memory.

@@ -40,28 +40,45 @@ The exit code is 0 if every gene was threaded, 1 if the results were written but
 aside, 2 if an option or an input can't be used, and 3 if saving failed.
 
 ## Speed
-One byte shuffle expands or compacts eight codons, in an order that's looked up by a byte of a
-column mask (src/shuffle.stet). On four cores, 2,000 genes by 200,000 columns (1.3 GB in, 1.7 GB
-out) take 1 to 3 seconds, and 3 GB of memory. The inputs, a copy of the genes and the trimmed
-alignment are all held in memory.
+The inputs aren't held in memory. The proteins are indexed by name, a pass over both files checks
+the genes and counts the columns, and another writes the rows. Each uses every core, and the files
+are synced as they're written. One byte shuffle expands and compacts 64 columns (src/shuffle.stet).
+
+These times are for four cores with AVX-512, and inputs that are in the system's cache. Most of the
+time goes on writing to the disk. `slow/load.py FOLDER PROGRAM` makes the inputs and times a build.
+
+| Genes by columns | In | Out | Time | Memory |
+|-|-|-|-|-|
+| 1,000,000 by 700 | 2.4 GB | 3.4 GB | 0.6 to 0.8 s | 28 MB |
+| The same, with the genes in another order than the proteins | 2.4 GB | 3.4 GB | 1.2 s | 28 MB |
+| 2,000 by 300,000 | 2.0 GB | 2.9 GB | 0.4 to 0.5 s | 19 MB |
+
+Memory grows with the number of proteins (about 14 bytes each), their length and the list of what's
+set aside. An input that's a pipe is read into memory whole.
 
 ## What's proved, and what's tested
 Proved:
-- The check of a gene passes exactly when each residue agrees with its codon, and at most a stop
-  codon is left over. Otherwise it finds the first place where that fails. This covers its vector code.
+- For a gene that's set aside, the disagreement that's shown is the first, and there really is one.
+  That's for the letters that were read. Wording the message is only tested.
 - A residue agrees with a codon that translates to it. Only an X, or an M at the start, can agree
   with any other codon. Reading the table and working out ambiguous codons are only tested.
 - Given the number of genes in each column, a column is chosen exactly when it reaches the
-  threshold, with no rounding. Counting the genes and removing the other columns are only tested.
-- Splitting a row by position takes the right base from each codon.
+  threshold, with no rounding.
+- Counting a protein adds one to just the columns where it has a residue. Which proteins are
+  counted, adding up the cores' counts and the stop column are only tested.
+- The shuffle gives each position the right base of each codon that it writes. Getting them into
+  the right files is only tested.
 
 Only tested:
-- That removing the gaps restores each gene, and that trimming moves whole codons. The shuffles are
-  compared with plain loops on all 256 mask bytes, and at every way that a row can end in a block.
-- Reading FASTA, that no name is lost, the messages, the map and the files as they're written. The
-  whole command is compared with a plain model on generated inputs, and on large ones.
+- That a gene which is accepted encodes its protein. The vector check is compared with the proved
+  one, on every byte that a base or a residue could be, and with a mistake in every column.
+- That removing the gaps restores each gene, and that trimming moves whole codons. The shuffle is
+  compared with plain loops on generated masks, and at every way that a row can end in a block.
+- Reading FASTA, pairing the names, that no name is lost, the messages, the map and the files as
+  they're written. The whole command is compared with a plain version (src/plain.tests) and with a
+  model on generated inputs, and with another model on large ones.
 - That the folder appears whole or not at all, despite a kill, a power cut, a failing disk or a
   second run.
 
-Checked at run time: the program can read only its three inputs and change only `--out`, and each
-shuffle is given a row of the size that its mask calls for.
+Checked at run time: the program can read only its three inputs and change only `--out`. Before the
+folder appears, an input that was read more than once must still have its size and modification time.

@@ -62,6 +62,7 @@ def measure(command, out):
     """Returns a run's seconds, its seconds of CPU time and its megabytes."""
     shutil.rmtree(out, ignore_errors=True)
     os.sync()
+    time.sleep(3)  # A disk may still be busy with the last run.
     start = time.monotonic()
     # A child of this script would count the script's memory as its own.
     run = subprocess.run(["time", "-f", "%U %S %M", *command], capture_output=True, text=True)

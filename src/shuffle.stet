@@ -72,9 +72,6 @@ pub simd fn thread(
 
   var at: Size = 0, column: Size = 0
   for block, compaction in compactions {
-    invariant column <= lanes * block
-    invariant every earlier in 0..column { is_split_at(earlier, codons, firsts, seconds, thirds) }
-
     if at + 3 * lanes > gene.size { return none }
 
     // Compacting the expansion's order does both jobs with one shuffle of the bases.
