@@ -157,6 +157,7 @@ fn main_in_batches() -> u8 {
 
 test "whatever fails while the cores write at once, the results are all there or none are"
     with scenarios {
+  set_time_limit(120s)
   with_program(main_in_batches, () => check_all_or_nothing(command))
 }
 
