@@ -9,6 +9,8 @@
   which all genes share, and not positions within each gene.
 - **Do genes that were set aside count toward occupancy?** They don't, since they aren't in the
   alignment that's written.
+- **May an ambiguous codon be a start?** It may not, even if all of its readings are starts, as
+  YTG's are in the standard table. Such a gene is set aside, where its owner will see it.
 
 ## Rules that must always hold
 1. Before trimming, removing the gaps from a row gives back my gene exactly, letter for letter, and
@@ -29,8 +31,9 @@
 - Letters are compared in either case, and U is read as T, but a gene's letters are written as they
   were given. Spaces and line breaks in a sequence are ignored.
 - An ambiguous codon such as GCN agrees with a letter if all of its readings encode that letter.
-- X agrees with any codon that may encode an amino acid, and so not with a sure stop. B, Z, J, U and
-  O have no special meaning, and agree only where the table gives that letter.
+- X agrees with any codon that has a reading which the table lists as an amino acid, and so not with
+  a sure stop. B, Z, J, U and O have no special meaning, and agree only where the table gives that
+  letter.
 - A `*` in a protein, even in its middle, agrees with a stop codon.
 - A table needn't list every codon. A gene that uses a missing one is set aside.
 - Rows come in the proteins' order, under the genes' whole headers, with each sequence on one line.

@@ -141,6 +141,7 @@ inline fn is_plain_match(code: Code, gene: [u8], residues: [u8], at: Size) -> Bo
 
 fn agrees(code: Code, codon: [u8], residue: u8, is_first: Bool) -> Bool {
   require codon.size == 3
+  claim result == stands_for(code, codon, residue, is_first)
   claim if code.translate(codon) == residue.upper_ascii() { result }
 
   // Only an X, or an M at the start, may differ from what the table gives.
@@ -156,17 +157,23 @@ fn agrees(code: Code, codon: [u8], residue: u8, is_first: Bool) -> Bool {
   }
 }
 
+// The rule for one codon, in terms of the user's table and not of the code that applies it.
+spec fn stands_for(code: Code, codon: [u8], residue: u8, is_first: Bool) -> Bool {
+  if residue is 'X' | 'x' { return code.may_encode_amino_acid(codon) }
+  code.surely_encodes(codon, residue.upper_ascii())
+    or (is_first and residue is 'M' | 'm' and code.lists_as_start(codon))
+}
+
 spec fn agrees_at(code: Code, gene: [u8], residues: [u8], index: Int) -> Bool {
   0 <= index < residues.size
     and 3 * index + 3 <= gene.size
-    and agrees(code, gene[3 * index..3 * index + 3], residues[index], index == 0)
+    and stands_for(code, gene[3 * index..3 * index + 3], residues[index], index == 0)
 }
 
 spec fn is_encoded(code: Code, gene: [u8], residues: [u8]) -> Bool {
   end = 3 * residues.size
   (every index in 0..residues.size { agrees_at(code, gene, residues, index) })
-    and (gene.size == end
-      or (gene.size == end + 3 and code.translate(gene[end..]) == genetic_code.stop))
+    and (gene.size == end or (gene.size == end + 3 and code.surely_encodes(gene[end..], '*')))
 }
 
 // Says in words what `first_disagreement` found at this index.

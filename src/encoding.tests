@@ -31,6 +31,12 @@ test "X is any amino acid, and an ambiguous codon has to be sure of any other le
   expect verdict("TAG", "X") == "residue 1 is X, but TAG at bases 1-3 is a stop"
 }
 
+test "X doesn't agree with a codon that the table can only read as a stop" {
+  code = genetic_code.parse("TAA *")
+  expect fit(code, "TAR", "X") is none
+  expect complaint(code, "TAR", "X") == "residue 1 is X, but TAR at bases 1-3 isn't in the table"
+}
+
 test "only the first disagreement is shown" {
   expect verdict("ATGGATGAT", "MKK") == "residue 2 is K, but GAT at bases 4-6 encodes D"
   expect verdict("ATGGATG", "MKKK") == "residue 2 is K, but GAT at bases 4-6 encodes D"

@@ -1,12 +1,26 @@
 // The table that says which protein letter each codon encodes.
 
+part proofs/genetic_code
+
 pub const stop: u8 = '*'
 pub const unknown: u8 = 'X'
 
 // The bases that a letter of a gene may stand for, with one bit each for A, C, G and T.
 type BaseSet = Int where 0 <= it < 16
 
-const single_bases: List<BaseSet> = [1, 2, 4, 8]
+table Base | bit: BaseSet {
+  a        | 0b0001
+  c        | 0b0010
+  g        | 0b0100
+  t        | 0b1000
+}
+
+// A codon that isn't ambiguous.
+data Codon { first: Base, second: Base, third: Base }
+
+// What the user's table says of a codon.
+data Meaning { letter: u8, is_start: Bool }
+type Table = Map<Codon, Meaning>
 
 // These are the IUPAC letters. Any other byte stands for no base.
 table bases_of(capital: u8) -> BaseSet {
@@ -42,8 +56,9 @@ fn key_of(codon: [u8]) -> Key {
 
 // `plain_letters` repeats the letters of the 64 codons that aren't ambiguous, with 0 for none. It's
 // small enough to be read by shuffles.
-pub type Code { letters: List<u8?>, starts: Set<Key>, plain_letters: [u8; 64] }
+pub type Code { listed: Table, letters: List<u8?>, plain_letters: [u8; 64] }
   where letters.size == key_count
+  claim every key in 0..key_count { is_shared_letter(@listed, key, @letters[key]) }
   claim every index in 0..64 { @plain_letters[index] == (@letters[plain_key(index)] else 0) }
 
 // Bits 1 and 2 tell these letters apart in either case, and are the same in T and U.
@@ -68,10 +83,16 @@ fn plain_key(index: Int) -> Key {
 
 // Returns the capital letter or the `stop` that a codon encodes. An ambiguous codon such as GCN has
 // a letter if all of its readings have that one, and is otherwise `unknown`. Returns none if the
-// table has no reading of the codon.
+// table makes it neither an amino acid nor a sure stop.
 pub fn Code.translate(self, codon: [u8]) -> u8? {
   require codon.size == 3
+  claim every letter: u8 {
+    if letter != 'X' { (result == letter) == @surely_encodes(codon, letter) }
+  }
 
+  claim (result is some(letter) and letter != '*') == @may_encode_amino_acid(codon)
+
+  proof key_has_readings(codon)
   @letters[key_of(codon)]
 }
 
@@ -87,8 +108,74 @@ pub inline fn Code.translate_plain(self, first: u8, second: u8, third: u8) -> u8
 // Returns whether the table lets this codon stand for M at the start of a gene.
 pub fn Code.is_start(self, codon: [u8]) -> Bool {
   require codon.size == 3
+  claim result == @lists_as_start(codon)
 
-  @starts.has(key_of(codon))
+  only_reading(codon) is some(reading)
+    and @listed.get(reading) is some(meaning)
+    and meaning.is_start
+}
+
+// Returns none if the codon is ambiguous, or has a letter that isn't a base.
+fn only_reading(codon: [u8]) -> Codon? {
+  require codon.size == 3
+  claim every reading: Codon { (result == reading) == is_spelled(codon, reading) }
+
+  Codon {
+    first: try base_of(codon[0]),
+    second: try base_of(codon[1]),
+    third: try base_of(codon[2]),
+  }
+}
+
+table base_of(letter: u8) -> Base? {
+  'A' or 'a'               => :a
+  'C' or 'c'               => :c
+  'G' or 'g'               => :g
+  'T' or 't' or 'U' or 'u' => :t
+  else                     => none
+}
+
+// Whether a letter of a gene may stand for a base. This is the IUPAC's list, by base.
+spec fn stands_for(letter: u8, base: Base) -> Bool {
+  capital = letter.upper_ascii()
+  match base {
+    :a => capital is 'A' | 'M' | 'R' | 'W' | 'V' | 'H' | 'D' | 'N'
+    :c => capital is 'C' | 'M' | 'S' | 'Y' | 'V' | 'H' | 'B' | 'N'
+    :g => capital is 'G' | 'R' | 'S' | 'K' | 'V' | 'D' | 'B' | 'N'
+    :t => capital is 'T' | 'U' | 'W' | 'Y' | 'K' | 'H' | 'D' | 'B' | 'N'
+  }
+}
+
+spec fn is_reading(codon: [u8], reading: Codon) -> Bool {
+  codon.size == 3
+    and stands_for(codon[0], reading.first)
+    and stands_for(codon[1], reading.second)
+    and stands_for(codon[2], reading.third)
+}
+
+// Whether this is the codon's one reading.
+spec fn is_spelled(codon: [u8], reading: Codon) -> Bool {
+  is_reading(codon, reading)
+    and codon.all(letter => letter.upper_ascii() is 'A' | 'C' | 'G' | 'T' | 'U')
+}
+
+// Whether the codon has a reading, and the table gives this letter for every one.
+pub spec fn Code.surely_encodes(self, codon: [u8], letter: u8) -> Bool {
+  (any reading: Codon { is_reading(codon, reading) }) and every reading: Codon {
+    if is_reading(codon, reading) { @listed.get(reading)?.letter == letter }
+  }
+}
+
+pub spec fn Code.may_encode_amino_acid(self, codon: [u8]) -> Bool {
+  any reading: Codon {
+    is_reading(codon, reading) and @listed.get(reading) is some(meaning) and meaning.letter != '*'
+  }
+}
+
+pub spec fn Code.lists_as_start(self, codon: [u8]) -> Bool {
+  any reading: Codon {
+    is_spelled(codon, reading) and @listed.get(reading) is some(meaning) and meaning.is_start
+  }
 }
 
 pub table Problem | message: Str {
@@ -103,57 +190,93 @@ pub data Invalid { line: Int, problem: Problem }
 // Reads a table that has a line such as "TTT F" or "GTG V start" for each codon.
 pub fn parse(file: [u8]) -> Code {
   text = file.strip_prefix("\u{feff}") else file
-  var listed = Map<Key, u8>(), starts = Set<Key>()
+  var listed = Map<Codon, Meaning>()
   for index, line in text.lines() {
     (content, _comment) = line.cut('#')
     words = content.words().list()
     if words.is_empty() { continue }
 
     entry = parse_entry(words) catch problem { fail Invalid { line: index + 1, problem } }
-    if listed.has(entry.key) { fail Invalid { line: index + 1, problem: :repeated_codon } }
-    listed[entry.key] = entry.letter
-    if entry.is_start { starts.add(entry.key) }
+    if listed.has(entry.codon) { fail Invalid { line: index + 1, problem: :repeated_codon } }
+    listed[entry.codon] = entry.meaning
   }
 
   letters = List.filled_by(key_count, key => shared_letter(listed, key))
   var plain_letters = [u8(0); 64]
   for index in 0..64 { plain_letters[index] = letters[plain_key(index)] else 0 }
-  Code { letters, starts, plain_letters }
+  Code { listed, letters, plain_letters }
 }
 
-type Entry { key: Key, letter: u8, is_start: Bool }
+type Entry { codon: Codon, meaning: Meaning }
 
 fn parse_entry(words: [[u8]]) -> Entry {
   is_start = words.size == 3 and words[2].equals_no_case_ascii("start")
   if words.size != 2 and not is_start { fail Problem.bad_line }
 
-  codon = words[0]
-  if codon.size != 3 or not codon.all(base => single_bases.has(bases_by_byte[base])) {
-    fail Problem.bad_codon
-  }
+  if words[0].size != 3 { fail Problem.bad_codon }
+  codon = only_reading(words[0]) else fail Problem.bad_codon
 
   [letter] = words[1] else fail Problem.bad_letter
   if not letter.is_letter() and letter != stop { fail Problem.bad_letter }
 
-  Entry { key: key_of(codon), letter: letter.upper_ascii(), is_start }
+  Entry { codon, meaning: Meaning { letter: letter.upper_ascii(), is_start } }
 }
 
 // Returns what `Code.translate` should for a codon that may be ambiguous.
-fn shared_letter(listed: Map<Key, u8>, key: Key) -> u8? {
-  var shared: u8? = none, reading_count = 0, agreeing = 0
-  for first in single_bases {
-    if (key >> 8) & first == 0 { continue }
-    for second in single_bases {
-      if (key >> 4) & second == 0 { continue }
-      for third in single_bases {
-        if key & third == 0 { continue }
-        reading_count += 1
-        letter = listed.get(256 * first + 16 * second + third) else continue
-        if shared is none { shared = letter }
-        if shared == letter { agreeing += 1 }
+fn shared_letter(listed: Table, key: Key) -> u8? {
+  claim is_shared_letter(listed, key, result)
+
+  readings = readings_of(key)
+  first = try readings.first()
+  if listed.get(first) is some(meaning)
+      and readings.all(reading => listed.get(reading)?.letter == meaning.letter) {
+    return meaning.letter
+  }
+
+  may_be_amino_acid =
+    readings.any(reading => listed.get(reading) is some(other) and other.letter != stop)
+  if may_be_amino_acid { unknown } else { none }
+}
+
+fn readings_of(key: Key) -> List<Codon> {
+  claim every reading: Codon { result.has(reading) == key_has(key, reading) }
+
+  firsts = bases_in(key / 256)
+  seconds = bases_in(key / 16 % 16)
+  thirds = bases_in(key % 16)
+  var readings = List<Codon>()
+  for i, first in firsts {
+    invariant every r: Codon {
+      readings.has(r) == (key_has(key, r) and firsts[..i].has(r.first))
+    }
+
+    for j, second in seconds {
+      invariant every r: Codon {
+        readings.has(r)
+          == (key_has(key, r)
+            and (firsts[..i].has(r.first) or (r.first == first and seconds[..j].has(r.second))))
+      }
+
+      for k, third in thirds {
+        invariant every r: Codon {
+          readings.has(r)
+            == (key_has(key, r)
+              and (firsts[..i].has(r.first)
+                or (r.first == first
+                  and (seconds[..j].has(r.second)
+                    or (r.second == second and thirds[..k].has(r.third))))))
+        }
+
+        readings.push(Codon { first, second, third })
       }
     }
   }
 
-  shared.map(letter => if agreeing == reading_count { letter } else { unknown })
+  readings
+}
+
+fn bases_in(set: BaseSet) -> List<Base> {
+  claim every base: Base { result.has(base) == set_has(set, base) }
+
+  Base.all.filter(base => set & base.bit != 0)
 }

@@ -44,6 +44,12 @@ test "a codon that the table lacks has no letter" {
   expect code.translate("GCN") == 'X'
 }
 
+test "a codon that's either a stop or missing from the table has no letter" {
+  code = parse("TAA *\nTAC Y")
+  expect code.translate("TAR") is none
+  expect code.translate("TAM") == 'X'
+}
+
 test "a mistake is reported with its line" {
   expect parse("# Mine\nTTT") fails Invalid { line: 2, problem: :bad_line }
   expect parse("TTT F begin") fails Invalid { line: 1, problem: :bad_line }
