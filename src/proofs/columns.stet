@@ -1,0 +1,63 @@
+// Counting an aligned protein's residues, by columns, by blocks and by bits.
+part of columns
+
+spec fn bits_below(mask: u64, lane: Int) -> Int {
+  opaque
+
+  require 0 <= lane < lanes
+
+  (mask & ((u64(1) <<% lane) -% 1)).count_ones()
+}
+
+proof fn count_of_next_bit(mask: u64, lane: Int) {
+  require 0 <= lane < 63
+  claim bits_below(mask, lane + 1) == bits_below(mask, lane) + Int(has_bit(mask, lane)) by {
+    cases lane
+  }
+}
+
+proof fn count_of_all_bits(mask: u64) {
+  claim mask.count_ones() == bits_below(mask, 63) + Int(has_bit(mask, 63)) by bits
+}
+
+proof fn bits_count_residues(letters: Vector, mask: u64, lane: Int) {
+  require 0 <= lane < lanes, every k in 0..lanes { has_bit(mask, k) == is_filled(letters, k) }
+  claim bits_below(mask, lane) == residues_before(letters, lane)
+
+  if lane > 0 {
+    bits_count_residues(letters, mask, lane - 1)
+    count_of_next_bit(mask, lane - 1)
+  }
+}
+
+pub proof fn block_counts_residues(letters: Vector, protein: [u8], start: Int) {
+  require is_block_of(letters, protein, start)
+  claim every lane in 0..=lanes {
+    residues_before(protein, start + lane)
+      == residues_before(protein, start) + residues_before(letters, lane)
+  }
+}
+
+pub proof fn residues_grow(protein: [u8], column: Int, later: Int) {
+  require column <= later
+  claim residues_before(protein, column) <= residues_before(protein, later)
+  claim if column >= protein.size {
+    residues_before(protein, column) == residues_before(protein, later)
+  }
+}
+
+pub proof fn residues_are_counted(protein: [u8], column: Int) {
+  require 0 <= column <= protein.size
+  claim without_gaps(protein[..column]).size == residues_before(protein, column)
+}
+
+// A column's residue is the one that its count leads to.
+pub proof fn residue_is_at(protein: [u8], column: Int) {
+  require is_filled(protein, column)
+  claim without_gaps(protein).get(residues_before(protein, column)) == protein[column]
+
+  residues_are_counted(protein, column)
+  prove protein == protein[..column] + [protein[column]] + protein[column + 1..]
+  prove without_gaps(protein)
+    == without_gaps(protein[..column]) + [protein[column]] + without_gaps(protein[column + 1..])
+}
