@@ -1,9 +1,11 @@
 // Checks that a gene encodes a protein. A protein's residues are its letters without the gaps.
+part proofs/encoding
+
 import masks
 import ./columns
 import ./genetic_code { Code }
 import ./sequence { Sequence }
-import ./vectors { lanes }
+import ./vectors { Vector, lanes }
 
 // A gene that encodes its protein may go on with a stop codon.
 pub type Fit = exact | with_final_stop
@@ -11,35 +13,28 @@ pub type Fit = exact | with_final_stop
 // Returns none unless the gene encodes an aligned protein. The gene's translation is spread out to
 // the protein's columns, 64 at a time, so the gaps don't have to be removed first.
 pub simd fn fit_of(code: Code, gene: Sequence, protein: Sequence) -> Fit? {
-  tested claim result == plain_fit_of(code, gene.letters(), columns.residues_of(protein.letters()))
+  spec residues = columns.without_gaps(protein.letters())
+  claim (result is not none) == is_encoded(code, gene.letters(), residues)
+  claim if result is some(fit) {
+    gene.size == 3 * residues.size + 3 * Int(fit == :with_final_stop)
+  }
 
   bases = gene.padded()
   aligned = protein.padded()
   var at: Size = 0
   for column in 0..protein.size by lanes {
-    // The padding agrees with no residue, so `at` never passes the gene's end.
-    codons = bases[at..at + 3 * lanes]
-    letters = vectors.load(aligned, column)
-    order = vectors.sums_before(columns.ones_for_residues(letters))
-    expected = vectors.shuffle(translate_block(code, codons), order)
-    filled = columns.filled_in(letters)
+    invariant at == 3 * columns.residues_before(protein.letters(), column)
+    invariant at <= gene.size
+    invariant agrees_before(code, gene.letters(), protein.letters(), column)
 
-    // What's left in doubt is an ambiguous codon or the like, if it isn't a disagreement.
-    var doubts = filled & masks.bitmask_x64(
-      lane => (expected[lane] == 0) | (expected[lane] != letters[lane].upper_ascii())
-    )
-
-    while doubts != 0 {
-      lane = masks.first_set_bit(doubts)
-      start = 3 * (filled & ((u64(1) << lane) - 1)).count_ones()
-      codon = codons[start..start + 3]
-      if not agrees(code, codon, aligned[column + lane], at + start == 0) { return none }
-      doubts = masks.clear_first_set_bit(doubts)
-    }
-
-    at += 3 * filled.count_ones()
+    block = aligned[column..column + lanes]
+    letters = vectors.load(block, 0)
+    proof block_is_judged(code, gene, protein, column, letters)
+    if not block_agrees(code, bases[at..at + 3 * lanes], block, letters, at == 0) { return none }
+    at += 3 * columns.residue_count(letters)
   }
 
+  proof all_columns_agree(code, gene.letters(), protein.letters())
   if at == gene.size { return :exact }
   if at + 3 == gene.size and code.translate(bases[at..at + 3]) == genetic_code.stop {
     return :with_final_stop
@@ -48,18 +43,52 @@ pub simd fn fit_of(code: Code, gene: Sequence, protein: Sequence) -> Fit? {
   none
 }
 
-spec fn plain_fit_of(code: Code, gene: [u8], residues: [u8]) -> Fit? {
-  if not is_encoded(code, gene, residues) {
-    none
-  } else if gene.size == 3 * residues.size {
-    :exact
-  } else {
-    :with_final_stop
+// `letters` is `block` in a register, which a lookup by lane would push out to memory.
+inline fn block_agrees(
+  code: Code,
+  codons: [u8],
+  block: [u8],
+  letters: Vector,
+  is_first: Bool,
+) -> Bool {
+  require codons.size == 3 * lanes, block.size == lanes
+  proved require every lane in 0..lanes { letters[lane] == block[lane] }
+  claim result == every lane in 0..lanes { lane_agrees(code, codons, letters, is_first, lane) }
+
+  expected = vectors.shuffle(translate_block(code, codons), columns.ranks_in(letters))
+
+  // What's left in doubt is an ambiguous codon or the like, if it isn't a disagreement.
+  var doubts = columns.filled_in(letters) & masks.bitmask_x64(
+    lane => (expected[lane] == 0) | (expected[lane] != letters[lane].upper_ascii())
+  )
+
+  while doubts != 0 {
+    invariant every lane in 0..lanes {
+      if has_bit(doubts, lane) {
+        columns.is_filled(letters, lane)
+      } else {
+        lane_agrees(code, codons, letters, is_first, lane)
+      }
+    }
+
+    lane = masks.first_set_bit(doubts)
+    start = 3 * columns.rank_of(letters, lane)
+    if not agrees(code, codons[start..start + 3], block[lane], is_first and start == 0) {
+      prove not lane_agrees(code, codons, letters, is_first, lane)
+      return false
+    }
+
+    doubts = masks.clear_first_set_bit(doubts)
   }
+
+  true
 }
 
-inline fn translate_block(code: Code, codons: [u8]) -> vectors.Vector {
+inline fn translate_block(code: Code, codons: [u8]) -> Vector {
   require codons.size == 3 * lanes
+  claim every lane in 0..lanes {
+    result[lane] == 0 or code.translate(codons[3 * lane..3 * lane + 3]) == result[lane]
+  }
 
   first = vectors.bases_at(codons, 0)
   second = vectors.bases_at(codons, 1)
@@ -158,7 +187,8 @@ fn agrees(code: Code, codon: [u8], residue: u8, is_first: Bool) -> Bool {
 }
 
 // The rule for one codon, in terms of the user's table and not of the code that applies it.
-spec fn stands_for(code: Code, codon: [u8], residue: u8, is_first: Bool) -> Bool {
+pub spec fn stands_for(code: Code, codon: [u8], residue: u8, is_first: Bool) -> Bool {
+  opaque
   if residue is 'X' | 'x' { return code.may_encode_amino_acid(codon) }
   code.surely_encodes(codon, residue.upper_ascii())
     or (is_first and residue is 'M' | 'm' and code.lists_as_start(codon))
@@ -170,7 +200,7 @@ spec fn agrees_at(code: Code, gene: [u8], residues: [u8], index: Int) -> Bool {
     and stands_for(code, gene[3 * index..3 * index + 3], residues[index], index == 0)
 }
 
-spec fn is_encoded(code: Code, gene: [u8], residues: [u8]) -> Bool {
+pub spec fn is_encoded(code: Code, gene: [u8], residues: [u8]) -> Bool {
   end = 3 * residues.size
   (every index in 0..residues.size { agrees_at(code, gene, residues, index) })
     and (gene.size == end or (gene.size == end + 3 and code.surely_encodes(gene[end..], '*')))
