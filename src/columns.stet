@@ -16,10 +16,30 @@ pub fn Mask.has(self, column: Size) -> Bool {
   (@blocks[column / 8] >> (column % 8)) & 1 == 1
 }
 
+pub spec fn Mask.includes(self, column: Int) -> Bool {
+  opaque
+  0 <= column < @width and @has(column)
+}
+
+pub spec fn Mask.count_before(self, column: Int) -> Int {
+  claim 0 <= result <= max(column, 0)
+
+  if column <= 0 { 0 } else { @count_before(column - 1) + Int(@includes(column - 1)) }
+}
+
 // Returns how many columns are in the set.
 pub simd fn Mask.count(self) -> Size {
+  claim result == @count_before(@width)
+
   var count: Size = 0
-  for block in @blocks { count += block.count_ones() }
+  for index, block in @blocks {
+    invariant count == @count_before(8 * index)
+
+    proof block_counts_columns(self, index)
+    count += block.count_ones()
+  }
+
+  proof counts_grow(self, @width, 8 * @blocks.size)
   count
 }
 

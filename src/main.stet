@@ -6,6 +6,7 @@ import system
 import ./fasta_reader
 import ./genetic_code { Code }
 import ./outputs { Alignment }
+import ./shuffle { Trim }
 import ./sizes { Sizes }
 import ./source { Source, Unreadable }
 import ./threading { Inputs, NotAligned }
@@ -86,7 +87,7 @@ fn thread_and_save(options: Options, code: Code, inputs: Inputs, sizes: Sizes) -
   }
 
   kept = trimming.columns_to_keep(threaded.fill_counts, threaded.gene_count, options.min_occupancy)
-  alignment = Alignment { inputs, threaded, kept }
+  alignment = Alignment { inputs, threaded, trim: Trim.new(kept) }
   outputs.save(options.out.path(), alignment, sizes) catch e {
     fail match e {
       Unreadable(input) => unreadable(input.cause)
@@ -127,7 +128,8 @@ fn print_summary(alignment: Alignment) {
   }
 
   genes = "{alignment.threaded.gene_count.with_noun("gene", "genes")} threaded, {set_aside.size} set aside"
-  io.print_error("{genes}, {alignment.kept.count()} of {alignment.kept.width} codon columns kept")
+  kept = alignment.trim.kept
+  io.print_error("{genes}, {kept.count()} of {kept.width} codon columns kept")
 }
 
 fn report_error(exit_code: u8, message: Str) -> u8 {

@@ -2,9 +2,9 @@
 import error
 import file_trees { TreeWriter }
 import system
-import ./columns { Mask }
-import ./rows { Track }
-import ./shuffle { Compaction }
+import ./grid { Track }
+import ./rows
+import ./shuffle { Trim }
 import ./sizes { Sizes }
 import ./staging
 import ./threading { Batch, Inputs, SetAside, Threading }
@@ -12,7 +12,7 @@ import ./threading { Batch, Inputs, SetAside, Threading }
 const map_name = "columns.tsv"
 
 // A trimmed alignment, whose rows are still in the inputs.
-pub data Alignment { inputs: read Inputs, threaded: read Threading, kept: Mask }
+pub data Alignment { inputs: read Inputs, threaded: read Threading, trim: Trim }
 
 // Creates the folder with all of its files, or else leaves nothing. It may replace an empty folder,
 // but nothing else, so it can't overwrite an input or an earlier result.
@@ -42,13 +42,12 @@ fn save_folder<E>(folder: Path, alignment: Alignment, add_files: fn(edit TreeWri
 
 // Writes one file after another, on one core, and so makes each row four times.
 fn save_in_turn(folder: Path, alignment: Alignment, sizes: Sizes) {
-  compactions = shuffle.compactions_of(alignment.kept)
   save_folder(folder, alignment, (edit tree) => {
     for wanted in Track.all {
       tree.add_file(wanted.file_name, fill: add => {
         var writer = rows.Writer.new(sizes.piece, _ => 0)
         for batch in alignment.threaded.batches {
-          alignment.write_batch(batch, compactions, sizes, edit writer, (track, _, bytes) => {
+          alignment.write_batch(batch, sizes, edit writer, (track, _, bytes) => {
             if track == wanted { add(bytes) }
           })
         }
@@ -62,12 +61,11 @@ fn save_in_turn(folder: Path, alignment: Alignment, sizes: Sizes) {
 fn Alignment.write_batch<E>(
   self,
   batch: Batch,
-  compactions: [Compaction],
   sizes: Sizes,
   edit writer: rows.Writer,
   write: fn(Track, Size, [u8]) fails E,
 ) {
-  @threaded.write_batch(batch, @inputs, compactions, sizes, edit writer, write)
+  @threaded.write_batch(batch, @inputs, @trim, sizes, edit writer, write)
   writer.finish(write)
 }
 
@@ -81,8 +79,7 @@ fn Extent.bytes_in(self, track: Track, column_count: Size) -> Size {
 
 // Has all cores write batches of rows, each to its own place in the four files.
 fn save_at_once(folder: Path, alignment: Alignment, sizes: Sizes) {
-  compactions = shuffle.compactions_of(alignment.kept)
-  column_count = alignment.kept.count()
+  column_count = alignment.trim.kept.count()
   batches = alignment.threaded.batches
   var total = Extent {}, starts = List<Extent>()
   for batch in batches {
@@ -105,13 +102,9 @@ fn save_at_once(folder: Path, alignment: Alignment, sizes: Sizes) {
 
       start = starts[job - 1]
       var writer = rows.Writer.new(sizes.piece, track => start.bytes_in(track, column_count))
-      alignment.write_batch(
-        batches[job - 1],
-        compactions,
-        sizes,
-        edit writer,
-        (track, at, bytes) => { files[Int(track)].write_at(at, bytes) },
-      )
+      alignment.write_batch(batches[job - 1], sizes, edit writer, (track, at, bytes) => {
+        files[Int(track)].write_at(at, bytes)
+      })
     })
   })
 }
@@ -120,7 +113,7 @@ fn save_at_once(folder: Path, alignment: Alignment, sizes: Sizes) {
 fn write_map<E>(alignment: Alignment, sizes: Sizes, add: fn([u8]) fails E) {
   var lines = "codon\toriginal_codon\toriginal_start\toriginal_end\tgenes\n", codon = 0
   for column, fill_count in alignment.threaded.fill_counts {
-    if not alignment.kept.has(column) { continue }
+    if not alignment.trim.kept.has(column) { continue }
     codon += 1
     lines.add("{codon}\t{column + 1}\t{3 * column + 1}\t{3 * column + 3}\t{fill_count}\n")
     if lines.size >= sizes.piece {

@@ -1,17 +1,12 @@
 // Lays out the trimmed alignment's rows in its four FASTA files.
+import ./columns
+import ./grid { Track }
 import ./sequence { Sequence }
-import ./shuffle { Compaction }
+import ./shuffle { Trim }
 import ./vectors { lanes }
 
-pub table Track | file_name: Str    | bases_per_column: Size {
-  codons        | "codons.fasta"    | 3
-  firsts        | "position1.fasta" | 1
-  seconds       | "position2.fasta" | 1
-  thirds        | "position3.fasta" | 1
-}
-
-// A long row is made in stretches of this many blocks, so that it needn't fit in the buffers.
-const stretch_blocks = 64
+// A long row is made in stretches of this many columns, so that it needn't fit in the buffers.
+const stretch = 64 * lanes
 
 // What's waiting to be written at `position` in one file. It goes out in pieces that end at a
 // multiple of `piece`, which the system can cache in large pages.
@@ -23,7 +18,7 @@ inline fn Buffer.room(edit self, more: Size) -> edit [u8] {
 }
 
 fn Buffer.grow(edit self, more: Size) {
-  @bytes.reserve_exact(max(@piece + 3 * lanes * stretch_blocks - @bytes.size, 0))
+  @bytes.reserve_exact(max(@piece + 3 * stretch - @bytes.size, 0))
   @bytes.grow_to(@size + more, 0)
 }
 
@@ -81,30 +76,45 @@ pub fn Writer.add_row<E>(
   header: [u8],
   gene: Sequence,
   protein: Sequence,
-  compactions: [Compaction],
+  trim: Trim,
   write: fn(Track, Size, [u8]) fails E,
 ) -> Size? {
-  require compactions.size == protein.size.ceil_div(lanes)
+  require protein.size == trim.kept.width
+  claim if succeeds and result is some(count) {
+    count == 3 * columns.residues_before(protein.letters(), protein.size)
+  }
+
+  claim if succeeds and shuffle.is_long_enough(gene.letters(), protein.letters()) {
+    result is not none
+  }
 
   @each_buffer((edit buffer) => buffer.add_header(header))
   var at: Size = 0
-  for block in 0..compactions.size by stretch_blocks {
-    stretch = compactions[block..].first_items(stretch_blocks)
-    width = lanes * stretch.size
+  for start in 0..protein.size by stretch {
+    invariant at == 3 * columns.residues_before(protein.letters(), start)
+
+    width = min(stretch, (protein.size - start).round_up(lanes))
+    proof if width < stretch {
+      columns.residues_grow(protein.letters(), start + width, start + stretch)
+    }
+
     progress = try shuffle.thread(
-      gene.padded()[at..],
-      protein.padded()[lanes * block..][..width],
-      stretch,
+      gene,
+      protein,
+      trim,
+      start,
+      at,
       edit @codons.room(3 * width),
       edit @firsts.room(width),
       edit @seconds.room(width),
       edit @thirds.room(width),
     )
 
-    at += progress.bases_read
+    at = progress.bases_read
     @each_buffer((edit buffer) => buffer.add_columns(progress.columns_written, write))
   }
 
+  proof columns.residues_stay(protein.letters())
   @each_buffer((edit buffer) => buffer.end_line())
   at
 }

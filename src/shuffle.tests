@@ -32,16 +32,15 @@ fn plain_compact(row: [u8], is_kept: [Bool]) -> List<u8> {
 
 // Returns the codons, and then the bases at each position.
 fn threaded(gene: [u8], protein: [u8], is_kept: [Bool]) -> List<List<u8>>? {
-  compactions = compactions_of(mask_of(is_kept))
-  width = lanes * compactions.size
+  width = protein.size.round_up(lanes)
   var codons = List.filled(3 * width, u8(0)), firsts = List.filled(width, u8(0))
   var seconds = copy firsts, thirds = copy firsts
-  bases = sequence_of(gene)
-  letters = sequence_of(protein)
   progress = try thread(
-    bases.padded(),
-    letters.padded()[..width],
-    compactions,
+    sequence_of(gene),
+    sequence_of(protein),
+    Trim.new(mask_of(is_kept)),
+    0,
+    0,
     edit codons,
     edit firsts,
     edit seconds,

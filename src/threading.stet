@@ -5,9 +5,10 @@ import ./catalog { Catalog }
 import ./encoding
 import ./fasta_reader { Part, Reader }
 import ./genetic_code { Code }
+import ./grid { Track }
 import ./numbers { Numbers }
-import ./rows { Track }
-import ./shuffle { Compaction }
+import ./rows
+import ./shuffle { Trim }
 import ./sizes { Sizes }
 import ./source { Source }
 import ./tally { Tally }
@@ -235,7 +236,7 @@ pub fn Threading.write_batch<E>(
   self,
   batch: Batch,
   inputs: Inputs,
-  compactions: [Compaction],
+  trim: Trim,
   sizes: Sizes,
   edit writer: rows.Writer,
   write: fn(Track, Size, [u8]) fails E,
@@ -258,7 +259,7 @@ pub fn Threading.write_batch<E>(
     gene.read_record()
     header = gene.header()
     header_bytes += header.size
-    needed = writer.add_row(header, gene.letters, protein.letters, compactions, write)
+    needed = writer.add_row(header, gene.letters, protein.letters, trim, write)
     size = gene.letters.size
     if needed != size and not (has_stop_column and needed == size + 3) {
       fail inputs.genes.failure(:changed)

@@ -14,7 +14,7 @@ fn Threading.untrimmed(self, inputs: Inputs, sizes: Sizes) -> List<Text> {
   var kept = Mask.empty(), fasta = List<u8>(), writer = rows.Writer.new(1 << 20, _ => 0)
   for _ in @fill_counts { kept.push(true) }
   for batch in @batches {
-    @write_batch(batch, inputs, shuffle.compactions_of(kept), sizes, edit writer, (_, _, _) => {})
+    @write_batch(batch, inputs, Trim.new(kept), sizes, edit writer, (_, _, _) => {})
   }
 
   writer.finish((track, _, bytes) => if track == :codons { fasta.extend(bytes) })

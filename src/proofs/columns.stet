@@ -61,3 +61,38 @@ pub proof fn residue_is_at(protein: [u8], column: Int) {
   prove without_gaps(protein)
     == without_gaps(protein[..column]) + [protein[column]] + without_gaps(protein[column + 1..])
 }
+
+pub proof fn counts_grow(mask: Mask, column: Int, later: Int) {
+  require column <= later
+  claim 0 <= mask.count_before(later) - mask.count_before(column) <= later - column
+  claim if column >= mask.width { mask.count_before(later) == mask.count_before(column) }
+}
+
+proof fn block_counts_columns(mask: Mask, index: Int) {
+  require 0 <= index < mask.blocks.size
+  claim mask.count_before(8 * index + 8)
+    == mask.count_before(8 * index) + mask.blocks[index].count_ones()
+
+  spec block = mask.blocks[index]
+  prove every bit in 0..8 { mask.includes(8 * index + bit) == has_bit(block, bit) }
+  prove block.count_ones()
+    == Int(has_bit(block, 0))
+      + Int(has_bit(block, 1))
+      + Int(has_bit(block, 2))
+      + Int(has_bit(block, 3))
+      + Int(has_bit(block, 4))
+      + Int(has_bit(block, 5))
+      + Int(has_bit(block, 6))
+      + Int(has_bit(block, 7)) by bits
+  unfold mask.count_before(8 * index + 8) 8
+}
+
+pub proof fn residues_stay(protein: [u8]) {
+  claim every end: Int {
+    if end >= protein.size {
+      residues_before(protein, end) == residues_before(protein, protein.size)
+    }
+  } by {
+    residues_grow(protein, protein.size, end)
+  }
+}
