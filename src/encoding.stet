@@ -194,7 +194,7 @@ pub spec fn stands_for(code: Code, codon: [u8], residue: u8, is_first: Bool) -> 
     or (is_first and residue is 'M' | 'm' and code.lists_as_start(codon))
 }
 
-spec fn agrees_at(code: Code, gene: [u8], residues: [u8], index: Int) -> Bool {
+pub spec fn agrees_at(code: Code, gene: [u8], residues: [u8], index: Int) -> Bool {
   0 <= index < residues.size
     and 3 * index + 3 <= gene.size
     and stands_for(code, gene[3 * index..3 * index + 3], residues[index], index == 0)

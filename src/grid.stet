@@ -1,6 +1,10 @@
 // What the alignment's files have to hold, a column at a time. It's the model that the vector code
 // is proved against, and no code calls its spec functions.
+part proofs/grid
+
 import ./columns { Mask }
+import ./encoding
+import ./genetic_code { Code }
 
 pub table Track | file_name: Str    | bases_per_column: Size {
   codons        | "codons.fasta"    | 3
@@ -38,4 +42,64 @@ pub spec fn row(track: Track, gene: [u8], protein: [u8], kept: Mask, end: Int) -
   if end <= 0 { return [] }
   earlier = row(track, gene, protein, kept, end - 1)
   if kept.includes(end - 1) { earlier + cell(track, gene, protein, end - 1) } else { earlier }
+}
+
+// A protein as its row is laid out. If any gene has a final stop that its protein leaves out, every
+// protein gets a last column for that.
+pub spec fn laid_out(protein: [u8], has_stop_column: Bool) -> [u8] {
+  if has_stop_column { protein + ['*'] } else { protein }
+}
+
+// Rule 1, for any gene that's accepted.
+pub proof fn row_holds_gene(
+  code: Code,
+  gene: [u8],
+  protein: [u8],
+  has_stop_column: Bool,
+  all: Mask,
+) {
+  spec residues = columns.without_gaps(protein)
+  spec letters = laid_out(protein, has_stop_column)
+
+  require encoding.is_encoded(code, gene, residues),
+    has_stop_column or gene.size == 3 * residues.size
+  require every column in 0..letters.size { all.includes(column) }
+
+  // Before trimming, removing the gaps restores the gene exactly.
+  claim row(:codons, gene, letters, all, letters.size).filter(base => base != '-') == gene
+
+  // Each residue's column has a codon that encodes it, and each gap's has three gaps.
+  claim every column in 0..protein.size {
+    codon = cell(:codons, gene, letters, column)
+    if columns.is_filled(protein, column) {
+      encoding.stands_for(
+        code,
+        codon,
+        protein[column],
+        columns.residues_before(protein, column) == 0,
+      ) and not codon.has('-')
+    } else {
+      codon == "---".bytes
+    }
+  } by {
+    column_has_codon(code, gene, protein, has_stop_column, column)
+  }
+
+  // The stop column has the gene's final stop, or else three gaps.
+  claim if has_stop_column {
+    codon = cell(:codons, gene, letters, protein.size)
+    if gene.size > 3 * residues.size {
+      code.surely_encodes(codon, '*') and not codon.has('-')
+    } else {
+      codon == "---".bytes
+    }
+  }
+
+  gene_has_no_gaps(code, gene, residues)
+  same_residues(protein, has_stop_column)
+  columns.residues_are_counted(protein, protein.size)
+  row_has_bases_so_far(gene, letters, all, letters.size)
+  prove if has_stop_column and gene.size > 3 * residues.size {
+    cell(:codons, gene, letters, protein.size) == gene[3 * residues.size..]
+  }
 }
