@@ -44,6 +44,10 @@ pub spec fn row(track: Track, gene: [u8], protein: [u8], kept: Mask, end: Int) -
   if kept.includes(end - 1) { earlier + cell(track, gene, protein, end - 1) } else { earlier }
 }
 
+pub spec fn record(track: Track, header: [u8], gene: [u8], protein: [u8], kept: Mask) -> [u8] {
+  ['>'] + header + ['\n'] + row(track, gene, protein, kept, kept.width) + ['\n']
+}
+
 // A protein as its row is laid out. If any gene has a final stop that its protein leaves out, every
 // protein gets a last column for that.
 pub spec fn laid_out(protein: [u8], has_stop_column: Bool) -> [u8] {

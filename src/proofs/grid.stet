@@ -70,3 +70,23 @@ proof fn row_has_bases_so_far(gene: [u8], letters: [u8], all: Mask, end: Int) {
     prove cell(:codons, gene, letters, end - 1).filter(base => base != '-') == gene[before..size]
   }
 }
+
+pub proof fn row_ends(gene: [u8], protein: [u8], kept: Mask) {
+  claim every track: Track {
+    every end: Int {
+      if end >= kept.width {
+        row(track, gene, protein, kept, end) == row(track, gene, protein, kept, kept.width)
+      }
+    }
+  } by {
+    row_stays(track, gene, protein, kept, end)
+  }
+}
+
+proof fn row_stays(track: Track, gene: [u8], protein: [u8], kept: Mask, end: Int) {
+  claim if end >= kept.width {
+    row(track, gene, protein, kept, end) == row(track, gene, protein, kept, kept.width)
+  }
+
+  if end > kept.width { row_stays(track, gene, protein, kept, end - 1) }
+}
