@@ -2,6 +2,7 @@
 import error
 import file_trees { TreeWriter }
 import system
+import ./coverage { Coverage }
 import ./grid { Track }
 import ./rows
 import ./shuffle { Trim }
@@ -77,6 +78,17 @@ fn Extent.bytes_in(self, track: Track, column_count: Size) -> Size {
   @header_bytes + @row_count * (3 + track.bases_per_column * column_count)
 }
 
+// The writes that have been made to the four files.
+locked port Written = Ledger { note, fills }
+
+type Ledger { files: List<Coverage> }
+
+fn Ledger.new() -> Ledger { Ledger { files: Track.all.map(_ => Coverage.new()) } }
+
+fn Ledger.note(edit self, track: Track, at: Size, size: Size) { @files[Int(track)].add(at, size) }
+
+fn Ledger.fills(self, track: Track, size: Size) -> Bool { @files[Int(track)].is_exactly(size) }
+
 // Has all cores write batches of rows, each to its own place in the four files.
 fn save_at_once(folder: Path, alignment: Alignment, sizes: Sizes) {
   column_count = alignment.trim.kept.count()
@@ -95,17 +107,27 @@ fn save_at_once(folder: Path, alignment: Alignment, sizes: Sizes) {
 
     // A long alignment's map is as much work as a batch, so it's the first job.
     files.push(staging.add_file(edit tree, folder, map_name, 0))
-    staging.fill(files, 1 + batches.size, job => {
-      if job == 0 {
-        return write_map(alignment, sizes, bytes => files[Track.all.size].add(bytes))
-      }
+    with Written = Ledger.new() {
+      staging.fill(files, 1 + batches.size, job => {
+        if job == 0 {
+          return write_map(alignment, sizes, bytes => files[Track.all.size].add(bytes))
+        }
 
-      start = starts[job - 1]
-      var writer = rows.Writer.new(sizes.piece, track => start.bytes_in(track, column_count))
-      alignment.write_batch(batches[job - 1], sizes, edit writer, (track, at, bytes) => {
-        files[Int(track)].write_at(at, bytes)
+        start = starts[job - 1]
+        var writer = rows.Writer.new(sizes.piece, track => start.bytes_in(track, column_count))
+        alignment.write_batch(batches[job - 1], sizes, edit writer, (track, at, bytes) => {
+          files[Int(track)].write_at(at, bytes)
+          Written.note(track, at, bytes.size)
+        })
       })
-    })
+
+      // A hole would hold zeros, in a file that looks whole.
+      for track in Track.all {
+        if not Written.fills(track, files[Int(track)].size()) {
+          panic("the batches didn't fill {track.file_name} exactly")
+        }
+      }
+    }
   })
 }
 
