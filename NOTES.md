@@ -43,4 +43,5 @@
 - Standard error shows the first ten names that were set aside, and set-aside.tsv has them all.
 - The folder that holds `--out` has to exist already.
 - If an input file changes during a run, judging by its size and modification time, the run starts
-  again with the new contents, which it then holds in memory.
+  again with the new contents, which it then holds in memory. It also does if the rows that it reads
+  to write differ from those that it checked, and then it holds both inputs.

@@ -30,7 +30,7 @@ Options is cli.Cli {
 }
 
 // The ways that a run can fail. Each one holds the message for the user.
-type Failure = bad_input(Text) | not_saved(Text)
+type Failure = bad_input(Text) | changed_input(Text) | not_saved(Text)
 
 // set-aside.tsv lists them all.
 const max_set_aside_shown = 10
@@ -41,7 +41,7 @@ fn run_command_line(sizes: Sizes) -> u8 {
   options = cli.read<Options>("codon-thread") catch e { return cli.report(e) }
   run(options, sizes) catch failure {
     match failure {
-      :bad_input(message) => report_error(2, message)
+      :bad_input(message) | :changed_input(message) => report_error(2, message)
       :not_saved(message) => report_error(3, message)
     }
   }
@@ -63,14 +63,19 @@ fn run(options: Options, sizes: Sizes) -> u8 {
   // again with that input in memory.
   loop {
     return thread_and_save(options, code, inputs, sizes) catch failure {
-      has_changed = (inputs.proteins.load_if_changed() | inputs.genes.load_if_changed()) catch e {
-        fail unreadable(e.cause)
-      }
+      has_changed = load_what_changed(edit inputs, failure) catch e { fail unreadable(e.cause) }
 
       if has_changed { continue }
       fail failure
     }
   }
+}
+
+// Returns whether it read anything into memory. If two reads differed though no file's size or time
+// did, either input could be the cause.
+fn load_what_changed(edit inputs: Inputs, failure: Failure) -> Bool {
+  if inputs.proteins.load_if_changed() | inputs.genes.load_if_changed() { return true }
+  failure is :changed_input(_) and (inputs.proteins.load() | inputs.genes.load())
 }
 
 fn open_input(path: Path, name: Str, sizes: Sizes) -> Source {
@@ -100,7 +105,10 @@ fn thread_and_save(options: Options, code: Code, inputs: Inputs, sizes: Sizes) -
   if threaded.set_aside.is_empty() { 0 } else { 1 }
 }
 
-fn unreadable(cause: io.Error) -> Failure { :bad_input("{cause.unquoted()}") }
+fn unreadable(cause: io.Error) -> Failure {
+  message = "{cause.unquoted()}"
+  if cause.reason is :changed { :changed_input(message) } else { :bad_input(message) }
+}
 
 fn bad_line(file: Str, line: Int, message: Str) -> Failure {
   :bad_input("{file}:{line}: {message}")

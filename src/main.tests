@@ -332,6 +332,61 @@ fn expect_plain_results(protein_file: [u8], gene_file: [u8], tenths: Int) {
   for name, contents in files { expect read_file_bytes("out/{name}") == contents }
 }
 
+table Change | file: Str  | before: Str | after: Str {
+  bad_codon  | "genes"    | "ATGGATTTC" | "ATGGAT!!!"
+  new_header | "genes"    | ">a rice"   | ">a corn"
+  moved_gap  | "proteins" | "M-DF"      | "MD-F"
+}
+
+// A write through a memory map can leave a file's size and time as they were.
+fn change_quietly(file: Str, contents: Str) {
+  main_host().edit_disk((edit disk) => { disk.files[file] = contents.bytes })
+}
+
+fn has_plain_results(protein_file: Str, gene_file: Str) -> Bool {
+  files = plain.results(standard_code(), protein_file, gene_file, 5)
+  files.all((name, contents) => read_file_bytes("out/{name}") == contents)
+}
+
+fn check_change(program: concurrent fn() -> u8) {
+  change = each(Change.all)
+  operation = each(1..=last_operation)
+  new_proteins = proteins.replace(change.before, change.after)
+  new_genes = genes.replace(change.before, change.after)
+  with_program(program, () => {
+    (ran, changed) = sim.pause_at_file_operation(
+      operation,
+      1m,
+      () => run_command(command),
+      _ => change_quietly(
+        change.file,
+        if change.file == "genes" { new_genes } else { new_proteins },
+      ),
+    )
+
+    if operation == last_operation { expect changed is none }
+    if has_plain_results(proteins, genes) {
+      expect ran.exit_code == 0
+    } else {
+      expect has_plain_results(new_proteins, new_genes)
+      expect ran.exit_code == Int(change == :bad_codon)
+    }
+  })
+}
+
+// No run in those tests makes this many.
+const last_operation = 300
+
+test "an input that changes at any moment gives the old results or the new" with scenarios {
+  set_time_limit(120s)
+  check_change(main_in_batches)
+}
+
+test "it does so at any moment of writing the files in turn, too" with scenarios {
+  set_time_limit(120s)
+  check_change(main_in_pieces)
+}
+
 test "untidy files give what the plain version does" (count: u8, size: u8) with scenarios {
   drawn = List.filled_by(1 + Int(count % 12), n => any_sample("gene{n}", 1 + Int(size)))
   gap = sim.one_of(["-", "."])

@@ -1,4 +1,5 @@
 // The letters of a gene or a protein, in a buffer that's reused for one after another.
+import crc
 import masks
 import ./vectors { Vector, lanes }
 
@@ -24,6 +25,11 @@ pub fn Sequence.reserve(edit self, count: Size) { @buffer.reserve_exact(count) }
 pub inline fn Sequence.letters(self) -> [u8] { @buffer[..@size] }
 
 pub inline fn Sequence.padded(self) -> [u8] { @buffer[..@size + padding] }
+
+// Continues a checksum. Whole vectors are much quicker, so it takes in some of the padding.
+pub inline fn Sequence.checksum(self, earlier: u64) -> u64 {
+  crc.crc64(earlier ^ u64(@size), @buffer[..@size.round_up(lanes)])
+}
 
 pub inline fn Sequence.clear(edit self) {
   pad(edit @buffer, 0)

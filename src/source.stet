@@ -69,13 +69,14 @@ pub fn Source.check_unchanged(self) {
 // Reads a file that has changed into memory, where it can't change again. Returns whether it did.
 pub fn Source.load_if_changed(edit self) -> Bool {
   :disk(file, opened, _) = @place else return false
-  bytes = {
-    if file.stat() == opened { return false }
-    file.read_all()
-  } catch cause {
-    fail Unreadable { cause }
-  }
+  now = file.stat() catch cause { fail Unreadable { cause } }
+  now != opened and @load()
+}
 
+// Reads a file into memory, and returns false if it was there already.
+pub fn Source.load(edit self) -> Bool {
+  :disk(file, _, _) = @place else return false
+  bytes = file.read_all() catch cause { fail Unreadable { cause } }
   self = in_memory(@name, bytes)
   true
 }

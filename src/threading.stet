@@ -1,6 +1,7 @@
 // Pairs genes with their aligned proteins, checks them, and counts the genes in each column. It
 // keeps only where each sequence is, and the rows are read again when they're written.
 import cores
+import xxh
 import ./catalog { Catalog }
 import ./encoding
 import ./fasta_reader { Part, Reader }
@@ -40,7 +41,20 @@ pub type Threading {
 }
 
 // Some consecutive proteins, whose rows are written together.
-pub data Batch { first: Size, end: Size, row_count: Size = 0, header_bytes: Size = 0 }
+pub data Batch {
+  first: Size,
+  end: Size,
+  row_count: Size = 0,
+  header_bytes: Size = 0,
+  checksum: u64 = 0,
+}
+
+// A batch's checksum is the sum of its rows'. It shows that the second read gave the letters that
+// were checked and counted, since a file can change and keep its size and time.
+inline fn checksum_of(number: Size, gene: Reader, protein: Reader) -> u64 {
+  sum = xxh.xxh64(gene.header(), u64(number))
+  protein.letters.checksum(gene.letters.checksum(sum))
+}
 
 // A protein's pairing is one of these, or `paired` plus the position of its gene.
 const unpaired = 0
@@ -109,7 +123,7 @@ fn misalignment_of(proteins: Catalog) -> NotAligned? {
 // A gene has no name, or one that's been used.
 type BadName {}
 
-type Row { protein: Size, gene_start: Size, header_size: Size }
+type Row { protein: Size, gene_start: Size, header_size: Size, checksum: u64 }
 type Rejection { protein: Size, entry: SetAside }
 
 // What became of the genes in one part of their file.
@@ -147,7 +161,12 @@ fn check_part(code: Code, inputs: Inputs, proteins: Catalog, part: Part, sizes: 
     if encoding.fit_of(code, gene.letters, protein.letters) is some(fit) {
       findings.tally.add(protein.letters)
       findings.stop_count += Int(fit == :with_final_stop)
-      findings.rows.push(Row { protein: number, gene_start, header_size: gene.header().size })
+      findings.rows.push(Row {
+        protein: number,
+        gene_start,
+        header_size: gene.header().size,
+        checksum: checksum_of(number, gene, protein),
+      })
     } else {
       reason = encoding.complaint(code, gene.letters.letters(), protein.letters.letters())
       findings.rejections.push(Rejection { protein: number, entry: SetAside { name, reason } })
@@ -188,6 +207,7 @@ fn Totals.add(edit self, take findings: Findings) {
     edit batch = @batches[row.protein >> @batch_bits]
     batch.row_count += 1
     batch.header_bytes += row.header_size
+    batch.checksum +%= row.checksum
   }
 
   for rejection in take findings.rejections {
@@ -245,7 +265,7 @@ pub fn Threading.write_batch<E>(
   var gene = inputs.gene_reader(count, @width, sizes)
   var protein = inputs.protein_reader(count, @width, sizes)
   has_stop_column = @fill_counts.size > @width
-  var header_bytes = 0
+  var header_bytes = 0, checksum: u64 = 0
   for number in batch.first..batch.end {
     pairing = @pairings.get(number)
     if pairing < paired { continue }
@@ -253,12 +273,14 @@ pub fn Threading.write_batch<E>(
     protein.seek(@protein_starts.get(number))
     protein.read_record()
     if protein.letters.size != @width { fail inputs.proteins.failure(:changed) }
-    if has_stop_column { protein.letters.push(genetic_code.stop) }
 
     gene.seek(pairing - paired)
     gene.read_record()
     header = gene.header()
     header_bytes += header.size
+    checksum +%= checksum_of(number, gene, protein)
+
+    if has_stop_column { protein.letters.push(genetic_code.stop) }
     needed = writer.add_row(header, gene.letters, protein.letters, trim, write)
     size = gene.letters.size
     if needed != size and not (has_stop_column and needed == size + 3) {
@@ -266,5 +288,7 @@ pub fn Threading.write_batch<E>(
     }
   }
 
-  if header_bytes != batch.header_bytes { fail inputs.genes.failure(:changed) }
+  if header_bytes != batch.header_bytes or checksum != batch.checksum {
+    fail inputs.genes.failure(:changed)
+  }
 }

@@ -83,6 +83,9 @@ test "rows aren't written from sequences that no longer fit" {
     (">a\nMK", ">a \nATG\n\n\n"),
     (">a\nMK", ">ab\nATGAAA"),
     (">a\nMK", " >a\nATGAAA"),
+    (">a\nMK", ">a \nATG!!!"),
+    (">a\nMK", ">b \nATGAAA"),
+    (">a\nMF", ">a \nATGAAA"),
   )
 
   expect threading.untrimmed(inputs_of(proteins, genes), Sizes {}) fails source.Unreadable { .. }

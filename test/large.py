@@ -4,8 +4,10 @@
 The tests in src/ run vector code a lane at a time, so this is what tries the real instructions.
 """
 import itertools
+import mmap
 import os
 import random
+import shutil
 import subprocess
 import time
 from pathlib import Path
@@ -100,6 +102,25 @@ def check(name, gene_count, width, run):
     expect("set-aside.tsv", f"name\treason\nwrong\t{reason}\n")
 
 
+def check_mapped_changes():
+    """Keeps spoiling and mending a codon through a memory map, which changes no size or time."""
+    count = 20_000
+    Path("proteins").write_text(fasta(["K" * 100] * ROW_COUNT, count))
+    genes = fasta(["AAA" * 100] * ROW_COUNT, count)
+    Path("genes").write_text(genes)
+    with open("genes", "r+b") as file, mmap.mmap(file.fileno(), 0) as mapped:
+        for turn in range(20):
+            mapped[-2] = ord("A")
+            out = Path(f"mapped{turn}")
+            with subprocess.Popen(command("genes", out), stderr=subprocess.DEVNULL) as program:
+                while program.poll() is None:
+                    mapped[-2] ^= ord("A") ^ ord("!")
+                    time.sleep(0.0005)
+            expected = {0: genes, 1: genes[: genes.rindex(">")]}[program.returncode]
+            assert (out / "codons.fasta").read_text() == expected, "a gene was written unchecked"
+            shutil.rmtree(out)
+
+
 random.seed(1)
 Path("table").write_text("".join(f"{codon} {letter}\n" for codon, letter in TABLE.items()))
 check("long", 200, 100_003, from_a_pipe)
@@ -107,6 +128,7 @@ check("deep", 100_000, 301, from_a_pipe)
 check("long-files", 200, 100_003, from_files)
 check("deep-files", 100_000, 301, from_files)
 check("changed", 20_000, 301, while_proteins_change)
+check_mapped_changes()
 
 # With so long a name, the unfinished folder can't be found, and its files are written in turn.
 check("n" * 250, 20_000, 301, from_files)
