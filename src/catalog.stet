@@ -162,6 +162,8 @@ pub fn Catalog.into_starts(take self) -> Numbers { take @starts }
 // Returns the number of the record that has this name, and leaves `reader` after its header. If
 // `guess` is that number, the table isn't needed.
 pub fn Catalog.find(self, name: [u8], guess: Size?, edit reader: Reader) -> Size? {
+  claim if succeeds and result is some(number) { @is_at_name(number, name, reader) }
+
   if guess is some(number) and number < @count() and @has_name(number, name, edit reader) {
     return number
   }
@@ -171,7 +173,14 @@ pub fn Catalog.find(self, name: [u8], guess: Size?, edit reader: Reader) -> Size
 }
 
 inline fn Catalog.has_name(self, number: Size, name: [u8], edit reader: Reader) -> Bool {
+  claim if succeeds and result { @is_at_name(number, name, reader) }
+
   reader.seek(@start_of(number))
   reader.read_header()
   reader.name() == name
+}
+
+// Whether the reader has just read this record's header, and found this name there.
+pub spec fn Catalog.is_at_name(self, number: Int, name: [u8], reader: Reader) -> Bool {
+  0 <= number < @count() and reader.header_start == @starts.at(number) and reader.name() == name
 }

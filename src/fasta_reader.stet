@@ -51,6 +51,7 @@ pub type Reader {
   first_read: Size,
   next_read: Size,
   header_line: List<u8> = [],
+  pub readonly header_start: ProofOnly<Int> = proof_only(0),  // Where its ">" is in the file.
   pub letters: Sequence = Sequence.new(),
 }
 
@@ -141,6 +142,9 @@ pub fn Reader.read_record(edit self) {
 
 // Reads a header line, from its ">".
 pub fn Reader.read_header(edit self) {
+  claim if succeeds { @header_start == (old self).position() }
+
+  @header_start = proof_only(@start + @at)
   if not @fill() or @window[@at] != '>' { fail @file.failure(:changed) }
 
   @at += 1
