@@ -1,8 +1,11 @@
 // Pairs genes with their aligned proteins, checks them, and counts the genes in each column. It
 // keeps only where each sequence is, and the rows are read again when they're written.
+part proofs/threading
+
 import cores
 import xxh
 import ./catalog { Catalog }
+import ./columns
 import ./encoding
 import ./fasta_reader { Part, Reader }
 import ./genetic_code { Code }
@@ -25,9 +28,37 @@ fn Inputs.gene_reader(self, count: Size, width: Size, sizes: Sizes) -> Reader {
   Reader.new(@genes, sizes.window, @genes.size / count).for_many(3 * width + 3)
 }
 
-pub data SetAside { name: List<u8>, reason: Text }
+// `protein` is the number of the protein with this name, if there is one.
+pub data SetAside { name: List<u8>, protein: Size?, reason: Text }
 
-const no_protein = "no protein has this name"
+// A gene as it was read, and the protein that was found for it. Only proofs keep these.
+spec type Gene {
+  code: Code,
+  name: List<u8>,
+  start: Int,
+  bases: List<u8>,
+  protein: Int?,
+  protein_name: List<u8> = [],
+  aligned: List<u8> = [],
+}
+  claim @protein is none or @protein_name == @name
+
+spec fn Gene.is_threaded(self) -> Bool {
+  opaque
+  @protein is not none and encoding.is_encoded(@code, @bases, columns.without_gaps(@aligned))
+}
+
+spec fn Gene.has_final_stop(self) -> Bool { @bases.size > 3 * columns.without_gaps(@aligned).size }
+
+spec fn threaded_count(genes: [Gene]) -> Int { genes.count(gene => gene.is_threaded()) }
+
+spec fn fill_count(genes: [Gene], column: Int) -> Int {
+  genes.count(gene => gene.is_threaded() and columns.is_filled(gene.aligned, column))
+}
+
+spec fn final_stop_count(genes: [Gene]) -> Int {
+  genes.count(gene => gene.is_threaded() and gene.has_final_stop())
+}
 
 // The alignment before it's trimmed. Its rows are in the order of the proteins.
 pub type Threading {
@@ -38,6 +69,48 @@ pub type Threading {
   width: Size,
   protein_starts: Numbers,
   pairings: Numbers,
+  genes: ProofOnly<List<Gene>>,
+}
+  // Each count is that of the threaded genes that fill its column.
+  claim @gene_count == threaded_count(@genes)
+  claim @fill_counts.size == @width + Int(final_stop_count(@genes) > 0)
+  claim every column, count in @fill_counts {
+    count == if column < @width { fill_count(@genes, column) } else { final_stop_count(@genes) }
+  }
+
+  // A gene that encodes its protein has a row of the alignment's width, and any other is set aside.
+  claim every gene in @genes {
+    if gene.is_threaded() {
+      gene.aligned.size == @width and has_row(@pairings, gene)
+    } else {
+      @set_aside.any(entry => entry.name == gene.name)
+    }
+  }
+
+  // A protein either has the row of a gene that encodes it, or is set aside.
+  claim every number in 0..@pairings.count() {
+    if @pairings.at(number) >= paired {
+      @genes.any(gene => gene.is_threaded() and gene.protein == number)
+    } else {
+      @set_aside.any(entry => entry.protein == number)
+    }
+  }
+
+  // Nothing else is set aside.
+  claim every entry in @set_aside {
+    if entry.protein is some(number) {
+      @pairings.at(number) < paired
+    } else {
+      has_orphan(@genes, entry.name)
+    }
+  }
+
+spec fn has_orphan(genes: [Gene], name: [u8]) -> Bool {
+  genes.any(gene => gene.protein is none and gene.name == name)
+}
+
+spec fn has_row(pairings: Numbers, gene: Gene) -> Bool {
+  gene.protein is some(number) and gene.start >= 0 and pairings.at(number) == paired + gene.start
 }
 
 // Some consecutive proteins, whose rows are written together.
@@ -75,11 +148,7 @@ pub fn NotAligned.message(self) -> Text {
 
 // The seed is for hashing names, and doesn't affect the result.
 pub fn thread(code: Code, inputs: Inputs, sizes: Sizes, seed: u64) -> Threading {
-  // Each protein either has a row or is set aside.
-  tested claim if succeeds {
-    result.gene_count + result.set_aside.count(entry => entry.reason != no_protein)
-      == result.pairings.count()
-  }
+  claim if succeeds { result.pairings.count() == result.protein_starts.count() }
 
   proteins = catalog.build(inputs.proteins, sizes, seed)
   if misalignment_of(proteins) is some(problem) {
@@ -88,7 +157,7 @@ pub fn thread(code: Code, inputs: Inputs, sizes: Sizes, seed: u64) -> Threading 
     fail problem
   }
 
-  var totals = cores.fold(
+  totals = cores.fold(
     fasta_reader.parts_of(inputs.genes, fasta_reader.first_record(inputs.genes), sizes.part),
     :in_order,
     Totals.new(proteins, sizes),
@@ -100,8 +169,9 @@ pub fn thread(code: Code, inputs: Inputs, sizes: Sizes, seed: u64) -> Threading 
     fail inputs.genes.failure(:changed)
   }
 
-  set_aside = totals.take_set_aside(inputs.proteins, proteins, sizes)
-  Totals { tally, stop_count, batches, pairings, .. } = take totals
+  prove totals.is_whole
+  Totals { tally, stop_count, batches, pairings, rejections, orphans, genes, .. } = take totals
+  set_aside = list_set_aside(rejections, orphans, pairings, inputs.proteins, proteins, sizes)
   var fill_counts = tally.into_counts()
   if stop_count > 0 { fill_counts.push(stop_count) }
   Threading {
@@ -112,6 +182,7 @@ pub fn thread(code: Code, inputs: Inputs, sizes: Sizes, seed: u64) -> Threading 
     width: proteins.width,
     protein_starts: proteins.into_starts(),
     pairings,
+    genes,
   }
 }
 
@@ -124,18 +195,33 @@ fn misalignment_of(proteins: Catalog) -> NotAligned? {
 type BadName {}
 
 type Row { protein: Size, gene_start: Size, header_size: Size, checksum: u64 }
-type Rejection { protein: Size, entry: SetAside }
 
 // What became of the genes in one part of their file.
 type Findings {
   tally: Tally,
   stop_count: Size = 0,
   rows: List<Row> = [],
-  rejections: List<Rejection> = [],
+  rejections: List<SetAside> = [],
   orphans: List<List<u8>> = [],  // The names that no protein has.
+  genes: ProofOnly<List<Gene>> = proof_only([]),
 }
+  claim are_counted(@genes, @tally, @stop_count) and @rows.size == threaded_count(@genes)
+  claim every gene in @genes {
+    if gene.is_threaded() {
+      @rows.any(row => is_row_of(row, gene))
+    } else {
+      @orphans.has(gene.name) or @rejections.any(entry => entry.name == gene.name)
+    }
+  }
+  claim every row in @rows {
+    @genes.any(gene => gene.is_threaded() and is_row_of(row, gene))
+  }
+  claim @rejections.all(entry => entry.protein is not none)
+    and every name in @orphans { has_orphan(@genes, name) }
 
 fn check_part(code: Code, inputs: Inputs, proteins: Catalog, part: Part, sizes: Sizes) -> Findings {
+  claim if succeeds { result.genes.size == Reader.read_record.calls.size }
+
   var gene = inputs.gene_reader(proteins.count(), proteins.width, sizes)
   var protein = inputs.protein_reader(proteins.count(), proteins.width, sizes)
   var findings = Findings { tally: Tally.new(proteins.width) }
@@ -150,6 +236,10 @@ fn check_part(code: Code, inputs: Inputs, proteins: Catalog, part: Part, sizes: 
     // The two files are often in the same order.
     number = proteins.find(name, if is_in_step { next } else { none }, edit protein) else {
       findings.orphans.push(name)
+      findings.genes = proof_only(
+        findings.genes
+          + [Gene { code, name, start: gene_start, bases: gene.letters.letters(), protein: none }]
+      )
       continue
     }
 
@@ -157,6 +247,16 @@ fn check_part(code: Code, inputs: Inputs, proteins: Catalog, part: Part, sizes: 
     next = number + 1
     protein.read_letters()
     if protein.letters.size != proteins.width { fail inputs.proteins.failure(:changed) }
+
+    spec both = Gene {
+      code,
+      name,
+      start: gene_start,
+      bases: gene.letters.letters(),
+      protein: number,
+      protein_name: protein.name(),
+      aligned: protein.letters.letters(),
+    }
 
     if encoding.fit_of(code, gene.letters, protein.letters) is some(fit) {
       findings.tally.add(protein.letters)
@@ -169,8 +269,10 @@ fn check_part(code: Code, inputs: Inputs, proteins: Catalog, part: Part, sizes: 
       })
     } else {
       reason = encoding.complaint(code, gene.letters.letters(), protein.letters.letters())
-      findings.rejections.push(Rejection { protein: number, entry: SetAside { name, reason } })
+      findings.rejections.push(SetAside { name, protein: number, reason })
     }
+
+    findings.genes = proof_only(findings.genes + [both])
   }
 
   findings
@@ -183,9 +285,38 @@ type Totals {
   pairings: Numbers,
   batch_bits: Int where 0 <= it < 32,  // A batch has 1 << batch_bits proteins.
   batches: List<Batch>,
-  rejections: List<Rejection> = [],
+  rejections: List<SetAside> = [],
   orphans: Set<List<u8>> = Set(),
+  genes: ProofOnly<List<Gene>> = proof_only([]),
+  is_whole: ProofOnly<Bool> = proof_only(true),  // It isn't once `add` has failed partway.
 }
+  claim if @is_whole {
+    are_counted(@genes, @tally, @stop_count)
+      and @batches.sum(batch => batch.row_count) == threaded_count(@genes)
+  }
+  claim if @is_whole {
+    every gene in @genes {
+      if gene.is_threaded() {
+        has_row(@pairings, gene)
+      } else {
+        @orphans.has(gene.name) or @rejections.any(entry => entry.name == gene.name)
+      }
+    }
+  }
+  claim if @is_whole {
+    every number in 0..@pairings.count() {
+      if @pairings.at(number) >= paired {
+        @genes.any(gene => gene.is_threaded() and gene.protein == number)
+      } else {
+        @pairings.at(number) == unpaired or @rejections.any(entry => entry.protein == number)
+      }
+    }
+  }
+  claim if @is_whole {
+    (every entry in @rejections {
+      entry.protein is some(number) and @pairings.at(number) == rejected
+    }) and every name in @orphans { has_orphan(@genes, name) }
+  }
 
 fn Totals.new(proteins: Catalog, sizes: Sizes) -> Totals {
   count = proteins.count()
@@ -200,53 +331,136 @@ fn Totals.new(proteins: Catalog, sizes: Sizes) -> Totals {
 }
 
 fn Totals.add(edit self, take findings: Findings) {
+  claim if succeeds {
+    @is_whole == old @is_whole and @genes == old @genes + (old findings).genes
+  }
+
+  claim @tally.width == old @tally.width and @pairings.count() == (old @pairings).count()
+
+  spec was_whole = @is_whole
+  spec genes = @genes + findings.genes
+  @is_whole = proof_only(false)
   @tally.merge(findings.tally)
   @stop_count += findings.stop_count
-  for row in findings.rows {
-    @pair(row.protein, paired + row.gene_start)
-    edit batch = @batches[row.protein >> @batch_bits]
+  add_rows(findings.rows, edit @pairings, edit @batches, @batch_bits)
+  reject(findings.rejections, edit @pairings)
+  @rejections.append(take findings.rejections)
+  add_orphans(take findings.orphans, edit @orphans)
+  @genes = proof_only(genes)
+  @is_whole = proof_only(was_whole)
+}
+
+fn add_rows(added: [Row], edit pairings: Numbers, edit batches: [Batch], batch_bits: Int) {
+  claim pairings.count() == (old pairings).count()
+  claim if succeeds {
+    batches.sum(batch => batch.row_count)
+      == (old batches).sum(batch => batch.row_count) + added.size
+  }
+
+  claim if succeeds {
+    every row in added { pairings.at(row.protein) == paired + row.gene_start }
+  }
+
+  claim every number: Int {
+    pairings.at(number) == (old pairings).at(number)
+      or ((old pairings).at(number) == unpaired
+        and pairings.at(number) >= paired
+        and added.any(row => row.protein == number))
+  }
+
+  for row in added {
+    pair(edit pairings, row.protein, paired + row.gene_start)
+    edit batch = batches[row.protein >> batch_bits]
     batch.row_count += 1
     batch.header_bytes += row.header_size
     batch.checksum +%= row.checksum
   }
+}
 
-  for rejection in take findings.rejections {
-    @pair(rejection.protein, rejected)
-    @rejections.push(rejection)
+fn reject(entries: [SetAside], edit pairings: Numbers) {
+  claim pairings.count() == (old pairings).count()
+  claim if succeeds {
+    every entry in entries {
+      if entry.protein is some(number) { pairings.at(number) == rejected }
+    }
   }
 
-  for name in take findings.orphans {
-    if not @orphans.add(name) { fail BadName {} }
+  claim every number: Int {
+    pairings.at(number) == (old pairings).at(number)
+      or ((old pairings).at(number) == unpaired
+        and pairings.at(number) == rejected
+        and entries.any(entry => entry.protein == number))
+  }
+
+  for entry in entries {
+    if entry.protein is some(number) { pair(edit pairings, number, rejected) }
   }
 }
 
-inline fn Totals.pair(edit self, protein: Size, pairing: Size) {
-  if @pairings.get(protein) != unpaired { fail BadName {} }
-  @pairings.set(protein, pairing)
+inline fn pair(edit pairings: Numbers, protein: Size, pairing: Size) {
+  if pairings.get(protein) != unpaired { fail BadName {} }
+  pairings.set(protein, pairing)
+}
+
+fn add_orphans(take names: List<List<u8>>, edit orphans: Set<List<u8>>) {
+  claim if succeeds {
+    every name: List<u8> {
+      orphans.has(name) == ((old orphans).has(name) or (old names).has(name))
+    }
+  }
+
+  for name in take names {
+    if not orphans.add(name) { fail BadName {} }
+  }
 }
 
 // Lists the proteins that have no row, in their order, and then the genes that have no protein.
-fn Totals.take_set_aside(
-  edit self,
+fn list_set_aside(
+  take rejections: List<SetAside>,
+  orphans: Set<List<u8>>,
+  pairings: Numbers,
   file: Source,
   proteins: Catalog,
   sizes: Sizes,
 ) -> List<SetAside> {
-  var reader = Reader.new(file, sizes.window, 0)
-  for protein in 0..proteins.count() {
-    if @pairings.get(protein) != unpaired { continue }
-    reader.seek(proteins.start_of(protein))
-    reader.read_header()
-    entry = SetAside { name: reader.name(), reason: "no gene has this name" }
-    @rejections.push(Rejection { protein, entry })
+  claim if succeeds {
+    every entry in old rejections { result.has(entry) }
   }
 
-  @rejections.sort_by_int(rejection => rejection.protein)
-  var entries = List<SetAside>()
-  entries.reserve_exact(@rejections.size + @orphans.size)
-  rejections = @rejections.take()
-  for rejection in take rejections { entries.push(rejection.entry) }
-  for name in @orphans { entries.push(SetAside { name, reason: no_protein }) }
+  claim if succeeds {
+    every name in orphans { result.any(entry => entry.name == name) }
+  }
+
+  claim if succeeds {
+    every number in 0..pairings.count() {
+      if pairings.at(number) == unpaired { result.any(entry => entry.protein == number) }
+    }
+  }
+
+  claim if succeeds {
+    every entry in result {
+      (old rejections).has(entry)
+        or if entry.protein is some(number) {
+          pairings.at(number) == unpaired
+        } else {
+          orphans.has(entry.name)
+        }
+    }
+  }
+
+  var reader = Reader.new(file, sizes.window, 0), entries = rejections
+  for protein in 0..pairings.count() {
+    if pairings.get(protein) != unpaired { continue }
+    reader.seek(proteins.start_of(protein))
+    reader.read_header()
+    entries.push(SetAside { name: reader.name(), protein, reason: "no gene has this name" })
+  }
+
+  entries.sort_by_int(entry => entry.protein else 0)
+  entries.reserve_exact(orphans.size)
+  for name in orphans {
+    entries.push(SetAside { name, protein: none, reason: "no protein has this name" })
+  }
 
   entries
 }
