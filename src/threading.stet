@@ -448,11 +448,21 @@ fn list_set_aside(
     }
   }
 
+  // No protein is said to have no gene while its gene is said to have no protein.
+  claim if succeeds {
+    every entry in result {
+      (old rejections).has(entry) or entry.protein is none or not orphans.has(entry.name)
+    }
+  }
+
   var reader = Reader.new(file, sizes.window, 0), entries = rejections
   for protein in 0..pairings.count() {
     if pairings.get(protein) != unpaired { continue }
     reader.seek(proteins.start_of(protein))
     reader.read_header()
+
+    // The search by name isn't proved to miss nothing, and a name may have changed since.
+    if orphans.has(reader.name()) { fail file.failure(:changed) }
     entries.push(SetAside { name: reader.name(), protein, reason: "no gene has this name" })
   }
 

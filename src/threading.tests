@@ -90,3 +90,17 @@ test "rows aren't written from sequences that no longer fit" {
 
   expect threading.untrimmed(inputs_of(proteins, genes), Sizes {}) fails source.Unreadable { .. }
 }
+
+test "a gene and its protein aren't both set aside because the search missed it" {
+  file = source.in_memory("proteins", ">a\nM".bytes)
+  proteins = catalog.build(file, Sizes {}, 0)
+  orphans = Set.of([copy "a".bytes])
+  expect list_set_aside(
+    [],
+    orphans,
+    Numbers.zeros(1),
+    file,
+    proteins,
+    Sizes {},
+  ) fails source.Unreadable { .. }
+}
