@@ -6,7 +6,6 @@ import system
 import ./fasta_reader
 import ./genetic_code { Code }
 import ./outputs { Alignment }
-import ./shuffle { Trim }
 import ./sizes { Sizes }
 import ./source { Source, Unreadable }
 import ./threading { Inputs, NotAligned }
@@ -91,8 +90,7 @@ fn thread_and_save(options: Options, code: Code, inputs: Inputs, sizes: Sizes) -
     }
   }
 
-  kept = trimming.columns_to_keep(threaded.fill_counts, threaded.gene_count, options.min_occupancy)
-  alignment = Alignment { inputs, threaded, trim: Trim.new(kept) }
+  alignment = Alignment.new(inputs, threaded, options.min_occupancy)
   outputs.save(options.out.path(), alignment, sizes) catch e {
     fail match e {
       Unreadable(input) => unreadable(input.cause)

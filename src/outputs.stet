@@ -9,11 +9,30 @@ import ./shuffle { Trim }
 import ./sizes { Sizes }
 import ./staging
 import ./threading { Batch, Inputs, SetAside, Threading }
+import ./trimming { Occupancy }
 
 const map_name = "columns.tsv"
 
 // A trimmed alignment, whose rows are still in the inputs.
-pub data Alignment { inputs: read Inputs, threaded: read Threading, trim: Trim }
+pub type Alignment {
+  inputs: read Inputs,
+  pub readonly threaded: read Threading,
+  pub readonly trim: Trim,
+  threshold: Occupancy,
+}
+  claim @trim.kept.width == @threaded.fill_counts.size
+  claim every column, count in @threaded.fill_counts {
+    @trim.kept.includes(column)
+      == (@threaded.gene_count > 0
+        and count * 10_000_000_000_000_000 >= @threshold.units * @threaded.gene_count)
+  }
+
+pub fn Alignment.new(inputs: Inputs, threaded: Threading, threshold: Occupancy) -> Alignment {
+  claim result.threshold == threshold
+
+  kept = trimming.columns_to_keep(threaded.fill_counts, threaded.gene_count, threshold)
+  Alignment { inputs, threaded, trim: Trim.new(kept), threshold }
+}
 
 // Creates the folder with all of its files, or else leaves nothing. It may replace an empty folder,
 // but nothing else, so it can't overwrite an input or an earlier result.
@@ -66,6 +85,8 @@ fn Alignment.write_batch<E>(
   edit writer: rows.Writer,
   write: fn(Track, Size, [u8]) fails E,
 ) {
+  claim before Threading.write_batch(trim: used) { used.kept == @trim.kept }
+
   @threaded.write_batch(batch, @inputs, @trim, sizes, edit writer, write)
   writer.finish(write)
 }
@@ -133,11 +154,23 @@ fn save_at_once(folder: Path, alignment: Alignment, sizes: Sizes) {
 
 // Writes a line for each kept column that says where it was before trimming, counting from 1.
 fn write_map<E>(alignment: Alignment, sizes: Sizes, add: fn([u8]) fails E) {
+  spec kept = alignment.trim.kept
+  claim before add_map_line(_, codon, column, fill_count) {
+    kept.includes(column)
+      and codon == kept.count_before(column) + 1
+      and codon == add_map_line.calls.size + 1
+      and fill_count == alignment.threaded.fill_counts.get(column)
+  }
+
+  claim if succeeds { add_map_line.calls.size == kept.count_before(kept.width) }
+
   var lines = "codon\toriginal_codon\toriginal_start\toriginal_end\tgenes\n", codon = 0
   for column, fill_count in alignment.threaded.fill_counts {
+    invariant codon == kept.count_before(column) and codon == add_map_line.calls.size
+
     if not alignment.trim.kept.has(column) { continue }
     codon += 1
-    lines.add("{codon}\t{column + 1}\t{3 * column + 1}\t{3 * column + 3}\t{fill_count}\n")
+    add_map_line(edit lines, codon, column, fill_count)
     if lines.size >= sizes.piece {
       add(lines)
       lines.clear()
@@ -145,6 +178,10 @@ fn write_map<E>(alignment: Alignment, sizes: Sizes, add: fn([u8]) fails E) {
   }
 
   add(lines)
+}
+
+inline fn add_map_line(edit lines: Text, codon: Int, column: Size, fill_count: Int) {
+  lines.add("{codon}\t{column + 1}\t{3 * column + 1}\t{3 * column + 3}\t{fill_count}\n")
 }
 
 fn write_set_aside(entries: [SetAside], add: fn([u8]) fails error.Error) {

@@ -37,6 +37,8 @@ pub inline fn Sequence.clear(edit self) {
 }
 
 pub inline fn Sequence.push(edit self, letter: u8) {
+  claim @letters() == (old self).letters() + [letter]
+
   @make_room(1)
   @buffer[@size] = letter
   @size += 1

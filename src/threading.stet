@@ -485,34 +485,83 @@ pub fn Threading.write_batch<E>(
   edit writer: rows.Writer,
   write: fn(Track, Size, [u8]) fails E,
 ) {
+  // It writes the row of each protein that has one, once and in order.
+  claim if succeeds {
+    Threading.write_row.calls.size == @rows_among(batch.first, batch.end)
+  }
+
+  claim before Threading.write_row(number: number, trim: used) {
+    @pairings.at(number) >= paired
+      and batch.first <= number < batch.end
+      and Threading.write_row.calls.size == @rows_among(batch.first, number)
+      and used.kept == trim.kept
+  }
+
   count = @pairings.count()
   var gene = inputs.gene_reader(count, @width, sizes)
   var protein = inputs.protein_reader(count, @width, sizes)
-  has_stop_column = @fill_counts.size > @width
-  var header_bytes = 0, checksum: u64 = 0
+  var checksum: u64 = 0
   for number in batch.first..batch.end {
-    pairing = @pairings.get(number)
-    if pairing < paired { continue }
+    invariant Threading.write_row.calls.size == @rows_among(batch.first, number)
 
-    protein.seek(@protein_starts.get(number))
-    protein.read_record()
-    if protein.letters.size != @width { fail inputs.proteins.failure(:changed) }
+    if @pairings.get(number) < paired { continue }
+    checksum +%= @write_row(number, inputs, edit gene, edit protein, trim, edit writer, write)
+  }
 
-    gene.seek(pairing - paired)
-    gene.read_record()
-    header = gene.header()
-    header_bytes += header.size
-    checksum +%= checksum_of(number, gene, protein)
+  if checksum != batch.checksum { fail inputs.genes.failure(:changed) }
+}
 
-    if has_stop_column { protein.letters.push(genetic_code.stop) }
-    needed = writer.add_row(header, gene.letters, protein.letters, trim, write)
-    size = gene.letters.size
-    if needed != size and not (has_stop_column and needed == size + 3) {
-      fail inputs.genes.failure(:changed)
+spec fn Threading.rows_among(self, first: Int, end: Int) -> Int {
+  decreases max(end - first, 0)
+
+  if end <= first {
+    0
+  } else {
+    @rows_among(first, end - 1) + Int(@pairings.at(end - 1) >= paired)
+  }
+}
+
+// Returns the checksum of what it read.
+inline fn Threading.write_row<E>(
+  self,
+  number: Size,
+  inputs: Inputs,
+  edit gene: Reader,
+  edit protein: Reader,
+  trim: Trim,
+  edit writer: rows.Writer,
+  write: fn(Track, Size, [u8]) fails E,
+) -> u64 {
+  claim if succeeds {
+    gene.header_start == @pairings.at(number) - paired
+      and protein.header_start == @protein_starts.at(number)
+  }
+
+  claim if succeeds {
+    letters =
+      grid.laid_out(protein.letters.letters().first_items(@width), final_stop_count(@genes) > 0)
+    every track: Track {
+      writer.contents(track)
+        == (old writer).contents(track)
+          + grid.record(track, gene.header(), gene.letters.letters(), letters, trim.kept)
     }
   }
 
-  if header_bytes != batch.header_bytes or checksum != batch.checksum {
+  protein.seek(@protein_starts.get(number))
+  protein.read_record()
+  if protein.letters.size != @width { fail inputs.proteins.failure(:changed) }
+
+  gene.seek(@pairings.get(number) - paired)
+  gene.read_record()
+  checksum = checksum_of(number, gene, protein)
+
+  has_stop_column = @fill_counts.size > @width
+  if has_stop_column { protein.letters.push(genetic_code.stop) }
+  needed = writer.add_row(gene.header(), gene.letters, protein.letters, trim, write)
+  size = gene.letters.size
+  if needed != size and not (has_stop_column and needed == size + 3) {
     fail inputs.genes.failure(:changed)
   }
+
+  checksum
 }
