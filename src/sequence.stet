@@ -1,4 +1,6 @@
 // The letters of a gene or a protein, in a buffer that's reused for one after another.
+part proofs/sequence
+
 import crc
 import masks
 import ./vectors { Vector, lanes }
@@ -48,15 +50,18 @@ pub inline fn Sequence.push(edit self, letter: u8) {
 // Adds the bytes of `text` that come before its first ">", except for spaces and line breaks.
 // Returns the position of that ">", or the text's size if it has none.
 pub simd fn Sequence.add_lines(edit self, text: [u8]) -> Size {
-  tested claim result == text.find_or_end('>')
-  tested claim @letters()
-    == concat([(old self).letters(), text[..result].filter(byte => not is_blank(byte))])
+  claim result == text.find_or_end('>')
+  claim @letters() == (old self).letters() + without_blanks(text[..result])
 
   @make_room(text.size)
   (end, size) = copy_letters(text, edit @layout, edit @buffer, @size)
   pad(edit @buffer, size)
   @size = size
   end
+}
+
+spec fn without_blanks(text: [u8]) -> [u8] {
+  text.filter(byte => byte is not ' ' | '\t' | '\n' | '\r')
 }
 
 inline fn Sequence.make_room(edit self, more: Size) {
@@ -77,8 +82,15 @@ inline fn copy_letters(
   edit to: [u8],
   start: Size,
 ) -> (Size, Size) {
+  spec earlier = (old to).first_items(start)
+  proved require start + text.size + padding <= to.size
+  claim has_copied(text, result.0, earlier, to, result.1)
+  claim result.0 == text.size or text[result.0] == '>'
+
   var at: Size = 0, size = start
   while at + lanes <= text.size {
+    invariant has_copied(text, at, earlier, to, size)
+
     // Where lines are alike, a load needn't wait for the one before to find its line's end.
     Layout { letter_count, line_size } = layout
     line = u64.max_value() >> (lanes - line_size)
@@ -86,16 +98,24 @@ inline fn copy_letters(
     var block = vectors.load(text, at)
     while ((blanks_in(block) ^ line_end) | markers_in(block)) & line == 0
         and at + line_size + lanes <= text.size {
+      invariant has_copied(text, at, earlier, to, size) and at + lanes <= text.size
+      invariant every lane in 0..lanes { block[lane] == text[at + lane] }
+
+      proof line_is_alike(blanks_in(block), markers_in(block), letter_count, line_size)
+      spec before = to
       vectors.store(block, edit to, size)
+      proof copies_line(text, at, earlier, before, to, size, letter_count, line_size)
       at += line_size
       size += letter_count
       block = vectors.load(text, at)
     }
 
+    spec stored_over = to
     vectors.store(block, edit to, size)
     blanks = blanks_in(block)
     stops = blanks | markers_in(block)
     if stops == 0 {
+      proof copies_line(text, at, earlier, stored_over, to, size, lanes, lanes)
       at += lanes
       size += lanes
       continue
@@ -103,6 +123,8 @@ inline fn copy_letters(
 
     found = masks.first_set_bit(stops)
     passed = found + masks.first_set_bit(~(blanks >> found))
+    proof blanks_run(blanks, found)
+    proof copies_line(text, at, earlier, stored_over, to, size, found, passed)
     at += passed
     size += found
     if text.get(at) == '>' { return (at, size) }
@@ -110,7 +132,11 @@ inline fn copy_letters(
   }
 
   while at < text.size and text[at] != '>' {
+    invariant has_copied(text, at, earlier, to, size)
+
+    spec last = to
     to[size] = text[at]
+    proof copies_line(text, at, earlier, last, to, size, Int(not is_blank(text[at])), 1)
     size += Int(not is_blank(text[at]))
     at += 1
   }
@@ -118,9 +144,19 @@ inline fn copy_letters(
   (at, size)
 }
 
-inline fn markers_in(block: Vector) -> u64 { masks.bitmask_x64(lane => block[lane] == '>') }
+inline fn markers_in(block: Vector) -> u64 {
+  claim every lane in 0..lanes { has_bit(result, lane) == (block[lane] == '>') }
 
-inline fn blanks_in(block: Vector) -> u64 { masks.bitmask_x64(lane => is_blank(block[lane])) }
+  masks.bitmask_x64(lane => block[lane] == '>')
+}
+
+inline fn blanks_in(block: Vector) -> u64 {
+  claim every lane in 0..lanes {
+    has_bit(result, lane) == (block[lane] is ' ' | '\t' | '\n' | '\r')
+  }
+
+  masks.bitmask_x64(lane => is_blank(block[lane]))
+}
 
 // No two blanks have the same low four bits, so one shuffle finds the only one that a byte can be.
 const blanks_by_low_bits: [u8; 16] = [' ', 0, 0, 0, 0, 0, 0, 0, 0, '\t', '\n', 0, 0, '\r', 0, 0]
