@@ -39,7 +39,6 @@ pub simd fn Mask.count(self) -> Size {
     count += block.count_ones()
   }
 
-  proof counts_grow(self, @width, 8 * @blocks.size)
   count
 }
 
@@ -107,9 +106,6 @@ pub inline fn ranks_in(letters: Vector) -> Vector {
   claim every lane in 0..lanes { result[lane] == residues_before(letters, lane) }
 
   ones = ones_for_residues(letters)
-  prove every lane in 0..=lanes {
-    vectors.sum_before(ones, lane) == residues_before(letters, lane)
-  }
 
   vectors.sums_before(ones)
 }

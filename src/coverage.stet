@@ -30,7 +30,6 @@ pub fn Coverage.is_exactly(self, size: Size) -> Bool {
   }
 
   spans = @spans.filter(span => span.start < span.end).sorted_by(span => span.start)
-  prove every at: Int { times_in(spans, at) == @times_written(at) }
   var end: Size = 0
   for index, span in spans {
     invariant every at: Int { times_in(spans[..index], at) == Int(0 <= at < end) }

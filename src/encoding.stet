@@ -24,8 +24,9 @@ pub simd fn fit_of(code: Code, gene: Sequence, protein: Sequence) -> Fit? {
   var at: Size = 0
   for column in 0..protein.size by lanes {
     invariant at == 3 * columns.residues_before(protein.letters(), column)
-    invariant at <= gene.size
-    invariant agrees_before(code, gene.letters(), protein.letters(), column)
+
+    // The padding agrees with no residue, so `at` never passes the gene's end.
+    invariant agrees_before(code, gene.letters(), protein.letters(), column) and at <= gene.size
 
     block = aligned[column..column + lanes]
     letters = vectors.load(block, 0)
@@ -74,7 +75,6 @@ inline fn block_agrees(
     lane = masks.first_set_bit(doubts)
     start = 3 * columns.rank_of(letters, lane)
     if not agrees(code, codons[start..start + 3], block[lane], is_first and start == 0) {
-      prove not lane_agrees(code, codons, letters, is_first, lane)
       return false
     }
 
@@ -129,8 +129,6 @@ pub simd fn first_disagreement(code: Code, gene: [u8], residues: [u8]) -> Size? 
     end = min(at + block_codons, shared_count)
     if end - at < block_codons or not is_plain_match(code, gene, residues, at) {
       for index in at..end {
-        invariant every earlier in 0..index { agrees_at(code, gene, residues, earlier) }
-
         codon = gene[3 * index..3 * index + 3]
         if not agrees(code, codon, residues[index], index == 0) { return index }
       }

@@ -246,10 +246,6 @@ fn readings_of(key: Key) -> List<Codon> {
   thirds = bases_in(key % 16)
   var readings = List<Codon>()
   for i, first in firsts {
-    invariant every r: Codon {
-      readings.has(r) == (key_has(key, r) and firsts[..i].has(r.first))
-    }
-
     for j, second in seconds {
       invariant every r: Codon {
         readings.has(r)

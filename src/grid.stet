@@ -100,10 +100,6 @@ pub proof fn row_holds_gene(
   }
 
   gene_has_no_gaps(code, gene, residues)
-  same_residues(protein, has_stop_column)
   columns.residues_are_counted(protein, protein.size)
   row_has_bases_so_far(gene, letters, all, letters.size)
-  prove if has_stop_column and gene.size > 3 * residues.size {
-    cell(:codons, gene, letters, protein.size) == gene[3 * residues.size..]
-  }
 }

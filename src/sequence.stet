@@ -89,8 +89,6 @@ inline fn copy_letters(
 
   var at: Size = 0, size = start
   while at + lanes <= text.size {
-    invariant has_copied(text, at, earlier, to, size)
-
     // Where lines are alike, a load needn't wait for the one before to find its line's end.
     Layout { letter_count, line_size } = layout
     line = u64.max_value() >> (lanes - line_size)
@@ -101,7 +99,6 @@ inline fn copy_letters(
       invariant has_copied(text, at, earlier, to, size) and at + lanes <= text.size
       invariant every lane in 0..lanes { block[lane] == text[at + lane] }
 
-      proof line_is_alike(blanks_in(block), markers_in(block), letter_count, line_size)
       spec before = to
       vectors.store(block, edit to, size)
       proof copies_line(text, at, earlier, before, to, size, letter_count, line_size)
@@ -132,11 +129,7 @@ inline fn copy_letters(
   }
 
   while at < text.size and text[at] != '>' {
-    invariant has_copied(text, at, earlier, to, size)
-
-    spec last = to
     to[size] = text[at]
-    proof copies_line(text, at, earlier, last, to, size, Int(not is_blank(text[at])), 1)
     size += Int(not is_blank(text[at]))
     at += 1
   }

@@ -45,7 +45,6 @@ fn compaction_at(kept: Mask, start: Size) -> Compaction {
     count += Int(kept.has(start + lane))
   }
 
-  proof if size < lanes { columns.counts_grow(kept, start + size, start + lanes) }
   Compaction { order, count }
 }
 
@@ -151,7 +150,6 @@ pub simd fn thread(
     invariant has_bases(thirds, 2, gene.letters(), protein.letters(), trim.kept, start, column)
     invariant every earlier in 0..written { is_split_at(earlier, codons, firsts, seconds, thirds) }
 
-    proof columns.residues_grow(protein.letters(), column, protein.size - 1)
     if at + 3 * lanes > bases.size { return none }
 
     // Compacting the expansion's order does both jobs with one shuffle of the bases.
@@ -161,73 +159,10 @@ pub simd fn thread(
     first = moved(from, 0, order)
     second = moved(from, 1, order)
     third = moved(from, 2, order)
-    prove compacts(compaction, trim.kept, column, lanes)
     proof columns.block_counts_residues(letters, protein.letters(), column)
-    prove has_bases(
-      first,
-      0,
-      gene.letters(),
-      protein.letters(),
-      trim.kept,
-      column,
-      column + lanes,
-    ) by {
-      block_has_bases(
-        first,
-        0,
-        gene,
-        protein.letters(),
-        trim.kept,
-        column,
-        letters,
-        compaction,
-        order,
-      )
-    }
-
-    prove has_bases(
-      second,
-      1,
-      gene.letters(),
-      protein.letters(),
-      trim.kept,
-      column,
-      column + lanes,
-    ) by {
-      block_has_bases(
-        second,
-        1,
-        gene,
-        protein.letters(),
-        trim.kept,
-        column,
-        letters,
-        compaction,
-        order,
-      )
-    }
-
-    prove has_bases(
-      third,
-      2,
-      gene.letters(),
-      protein.letters(),
-      trim.kept,
-      column,
-      column + lanes,
-    ) by {
-      block_has_bases(
-        third,
-        2,
-        gene,
-        protein.letters(),
-        trim.kept,
-        column,
-        letters,
-        compaction,
-        order,
-      )
-    }
+    prove has_bases(first, 0, gene.letters(), protein.letters(), trim.kept, column, column + lanes)
+    prove has_bases(second, 1, gene.letters(), protein.letters(), trim.kept, column, column + lanes)
+    prove has_bases(third, 2, gene.letters(), protein.letters(), trim.kept, column, column + lanes)
 
     // What's stored past the kept columns is overwritten by the next block.
     vectors.store(first, edit firsts, written)

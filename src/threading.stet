@@ -502,8 +502,6 @@ pub fn Threading.write_batch<E>(
   var protein = inputs.protein_reader(count, @width, sizes)
   var checksum: u64 = 0
   for number in batch.first..batch.end {
-    invariant Threading.write_row.calls.size == @rows_among(batch.first, number)
-
     if @pairings.get(number) < paired { continue }
     checksum +%= @write_row(number, inputs, edit gene, edit protein, trim, edit writer, write)
   }

@@ -11,9 +11,7 @@ spec fn bits_below(mask: u64, lane: Int) -> Int {
 
 proof fn count_of_next_bit(mask: u64, lane: Int) {
   require 0 <= lane < 63
-  claim bits_below(mask, lane + 1) == bits_below(mask, lane) + Int(has_bit(mask, lane)) by {
-    cases lane
-  }
+  claim bits_below(mask, lane + 1) == bits_below(mask, lane) + Int(has_bit(mask, lane))
 }
 
 proof fn count_of_all_bits(mask: u64) {
@@ -58,8 +56,6 @@ pub proof fn residue_is_at(protein: [u8], column: Int) {
 
   residues_are_counted(protein, column)
   prove protein == protein[..column] + [protein[column]] + protein[column + 1..]
-  prove without_gaps(protein)
-    == without_gaps(protein[..column]) + [protein[column]] + without_gaps(protein[column + 1..])
 }
 
 pub proof fn counts_grow(mask: Mask, column: Int, later: Int) {
@@ -75,16 +71,6 @@ proof fn block_counts_columns(mask: Mask, index: Int) {
 
   spec block = mask.blocks[index]
   prove every bit in 0..8 { mask.includes(8 * index + bit) == has_bit(block, bit) }
-  prove block.count_ones()
-    == Int(has_bit(block, 0))
-      + Int(has_bit(block, 1))
-      + Int(has_bit(block, 2))
-      + Int(has_bit(block, 3))
-      + Int(has_bit(block, 4))
-      + Int(has_bit(block, 5))
-      + Int(has_bit(block, 6))
-      + Int(has_bit(block, 7)) by bits
-  unfold mask.count_before(8 * index + 8) 8
 }
 
 pub proof fn residues_stay(protein: [u8]) {
@@ -92,7 +78,5 @@ pub proof fn residues_stay(protein: [u8]) {
     if end >= protein.size {
       residues_before(protein, end) == residues_before(protein, protein.size)
     }
-  } by {
-    residues_grow(protein, protein.size, end)
   }
 }

@@ -30,12 +30,7 @@ proof fn columns_are_residues(code: Code, gene: [u8], protein: [u8], end: Int) {
       agrees_at(code, gene, columns.without_gaps(protein), index)
     }
 
-  if end > 0 {
-    columns_are_residues(code, gene, protein, end - 1)
-    prove agrees_before(code, gene, protein, end)
-      == (agrees_before(code, gene, protein, end - 1)
-        and column_agrees(code, gene, protein, end - 1))
-  }
+  if end > 0 { columns_are_residues(code, gene, protein, end - 1) }
 }
 
 proof fn all_columns_agree(code: Code, gene: [u8], protein: [u8]) {
@@ -44,13 +39,9 @@ proof fn all_columns_agree(code: Code, gene: [u8], protein: [u8]) {
     == every index in 0..residues.size { agrees_at(code, gene, residues, index) }
   claim every end: Int {
     if end >= protein.size { columns.residues_before(protein, end) == residues.size }
-  } by {
-    columns.residues_grow(protein, protein.size, end)
-    columns.residues_are_counted(protein, protein.size)
   }
 
   columns_are_residues(code, gene, protein, protein.size)
-  columns.residues_are_counted(protein, protein.size)
 }
 
 proof fn lane_is_column(
@@ -69,16 +60,7 @@ proof fn lane_is_column(
     == column_agrees(code, gene.letters(), protein, start + lane)
 
   columns.block_counts_residues(letters, protein, start)
-  if columns.is_filled(protein, start + lane) {
-    columns.residue_is_at(protein, start + lane)
-    spec from = 3 * columns.residues_before(protein, start + lane)
-    spec codon = gene.padded()[at..at + 3 * lanes][from - at..from - at + 3]
-    if from + 3 <= gene.size {
-      prove codon == gene.letters()[from..from + 3]
-    } else {
-      genetic_code.gap_is_no_base(code, codon, 2)
-    }
-  }
+  if columns.is_filled(protein, start + lane) { columns.residue_is_at(protein, start + lane) }
 }
 
 proof fn block_is_judged(
@@ -116,8 +98,6 @@ proof fn block_is_judged(
   prove every lane in 0..lanes {
     lane_agrees(code, gene.padded()[at..at + 3 * lanes], letters, at == 0, lane)
       == column_agrees(code, gene.letters(), aligned, start + lane)
-  } by {
-    lane_is_column(code, gene, aligned, start, letters, lane)
   }
 
   columns_are_residues(code, gene.letters(), aligned, start + lanes)

@@ -41,10 +41,3 @@ proof fn key_has_readings(codon: [u8]) {
   set_has_bases(codon[1])
   set_has_bases(codon[2])
 }
-
-// The padding after a gene is made of gaps, so it's never taken for a codon.
-pub proof fn gap_is_no_base(code: Code, codon: [u8], at: Int) {
-  require 0 <= at < codon.size, codon[at] == '-'
-  claim not code.may_encode_amino_acid(codon) and not code.lists_as_start(codon)
-  claim every letter: u8 { not code.surely_encodes(codon, letter) }
-}

@@ -1,32 +1,9 @@
 // The steps from a gene that encodes its protein to a row that holds it.
 part of grid
 
-proof fn base_is_no_gap(code: Code, gene: [u8], residues: [u8], at: Int) {
-  require encoding.is_encoded(code, gene, residues), 0 <= at < gene.size
-  claim gene[at] != '-'
-
-  spec index = at / 3
-  spec codon = gene[3 * index..3 * index + 3]
-  if gene[at] == '-' {
-    genetic_code.gap_is_no_base(code, codon, at % 3)
-    if index < residues.size {
-      prove encoding.agrees_at(code, gene, residues, index)
-    } else {
-      prove codon == gene[3 * residues.size..]
-    }
-  }
-}
-
 proof fn gene_has_no_gaps(code: Code, gene: [u8], residues: [u8]) {
   require encoding.is_encoded(code, gene, residues)
-  claim every at in 0..gene.size { gene[at] != '-' } by { base_is_no_gap(code, gene, residues, at) }
-}
-
-pub proof fn same_residues(protein: [u8], has_stop_column: Bool) {
-  claim every column in 0..=protein.size {
-    columns.residues_before(laid_out(protein, has_stop_column), column)
-      == columns.residues_before(protein, column)
-  }
+  claim every at in 0..gene.size { gene[at] != '-' }
 }
 
 proof fn column_has_codon(
@@ -47,13 +24,7 @@ proof fn column_has_codon(
     codon == "---".bytes
   }
 
-  if columns.is_filled(protein, column) {
-    same_residues(protein, has_stop_column)
-    columns.residue_is_at(protein, column)
-    gene_has_no_gaps(code, gene, columns.without_gaps(protein))
-    prove encoding.agrees_at(code, gene, columns.without_gaps(protein), index)
-    prove codon == gene[3 * index..3 * index + 3]
-  }
+  if columns.is_filled(protein, column) { columns.residue_is_at(protein, column) }
 }
 
 proof fn row_has_bases_so_far(gene: [u8], letters: [u8], all: Mask, end: Int) {

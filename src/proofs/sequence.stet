@@ -34,20 +34,6 @@ proof fn copies_line(
   spec letters = text[at..at + letter_count]
   spec blanks = text[at + letter_count..at + line_size]
   prove text[..at + line_size] == text[..at] + letters + blanks
-  prove without_blanks(letters) == letters
-  prove without_blanks(blanks).is_empty()
-  prove after[..size + letter_count] == before[..size] + letters
-}
-
-proof fn line_is_alike(blanks: u64, markers: u64, letter_count: Int, line_size: Int) {
-  require 0 <= letter_count < line_size <= lanes
-
-  spec line = u64.max_value() >> (lanes - line_size)
-  claim if ((blanks ^ (line >> letter_count <<% letter_count)) | markers) & line == 0 {
-    every lane in 0..line_size {
-      not has_bit(markers, lane) and has_bit(blanks, lane) == (lane >= letter_count)
-    }
-  }
 }
 
 proof fn blanks_run(blanks: u64, found: Int) {

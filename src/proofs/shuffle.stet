@@ -20,29 +20,6 @@ spec fn has_bases(
   }
 }
 
-proof fn block_has_bases(
-  out: Vector,
-  position: Int,
-  gene: Sequence,
-  protein: [u8],
-  kept: Mask,
-  start: Int,
-  letters: Vector,
-  compaction: Compaction,
-  order: Vector,
-) {
-  spec at = 3 * columns.residues_before(protein, start)
-
-  require 0 <= position < 3, at <= gene.size, columns.is_block_of(letters, protein, start)
-  require compacts(compaction, kept, start, lanes)
-  require order == vectors.shuffle(expansion_for(letters), compaction.order)
-  require out == moved(gene.padded()[at..at + 3 * lanes], position, order)
-
-  claim has_bases(out, position, gene.letters(), protein, kept, start, start + lanes)
-
-  columns.block_counts_residues(letters, protein, start)
-}
-
 proof fn bases_make_rows(
   codons: [u8],
   firsts: [u8],
@@ -70,8 +47,6 @@ proof fn bases_make_rows(
   if start < end {
     prove every column in start..end - 1 {
       kept.count_before(column + 1) <= kept.count_before(end - 1)
-    } by {
-      columns.counts_grow(kept, column + 1, end - 1)
     }
 
     bases_make_rows(codons, firsts, seconds, thirds, gene, protein, kept, start, end - 1)
