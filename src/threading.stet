@@ -157,8 +157,9 @@ pub fn thread(code: Code, inputs: Inputs, sizes: Sizes, seed: u64) -> Threading 
     fail problem
   }
 
+  parts = fasta_reader.parts_of(inputs.genes, fasta_reader.first_record(inputs.genes), sizes.part)
   totals = cores.fold(
-    fasta_reader.parts_of(inputs.genes, fasta_reader.first_record(inputs.genes), sizes.part),
+    parts,
     :in_order,
     Totals.new(proteins, sizes),
     part => check_part(code, inputs, proteins, part, sizes),
@@ -169,7 +170,8 @@ pub fn thread(code: Code, inputs: Inputs, sizes: Sizes, seed: u64) -> Threading 
     fail inputs.genes.failure(:changed)
   }
 
-  prove totals.is_whole
+  // No part's genes are left out of the list that the claims are about.
+  prove totals.is_whole and totals.added.parts == parts.size
   Totals { tally, stop_count, batches, pairings, rejections, orphans, genes, .. } = take totals
   set_aside = list_set_aside(rejections, orphans, pairings, inputs.proteins, proteins, sizes)
   var fill_counts = tally.into_counts()
@@ -288,6 +290,7 @@ type Totals {
   rejections: List<SetAside> = [],
   orphans: Set<List<u8>> = Set(),
   genes: ProofOnly<List<Gene>> = proof_only([]),
+  added: ProofOnly<Added> = proof_only(Added { parts: 0 }),
   is_whole: ProofOnly<Bool> = proof_only(true),  // It isn't once `add` has failed partway.
 }
   claim if @is_whole {
@@ -335,6 +338,7 @@ fn Totals.add(edit self, take findings: Findings) {
     @is_whole == old @is_whole and @genes == old @genes + (old findings).genes
   }
 
+  claim if succeeds { @added.parts == old @added.parts + 1 }
   claim @tally.width == old @tally.width and @pairings.count() == (old @pairings).count()
 
   spec was_whole = @is_whole
@@ -347,6 +351,7 @@ fn Totals.add(edit self, take findings: Findings) {
   @rejections.append(take findings.rejections)
   add_orphans(take findings.orphans, edit @orphans)
   @genes = proof_only(genes)
+  @added = proof_only(Added { parts: @added.parts + 1 })
   @is_whole = proof_only(was_whole)
 }
 

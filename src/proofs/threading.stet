@@ -12,3 +12,5 @@ spec fn are_counted(genes: [Gene], tally: Tally, stop_count: Int) -> Bool {
 spec fn is_row_of(row: Row, gene: Gene) -> Bool {
   gene.protein == row.protein and gene.start == row.gene_start
 }
+
+spec data Added { parts: Int }
