@@ -336,6 +336,11 @@ table Change | file: Str  | before: Str | after: Str {
   bad_codon  | "genes"    | "ATGGATTTC" | "ATGGAT!!!"
   new_header | "genes"    | ">a rice"   | ">a corn"
   moved_gap  | "proteins" | "M-DF"      | "MD-F"
+  new_name   | "proteins" | ">b"        | ">e"
+}
+
+fn Change.applied_to(self, file: Str, contents: Str) -> Text {
+  if file == @file { contents.replace(@before, @after) } else { contents }
 }
 
 // A write through a memory map can leave a file's size and time as they were.
@@ -351,8 +356,8 @@ fn has_plain_results(protein_file: Str, gene_file: Str) -> Bool {
 fn check_change(program: concurrent fn() -> u8) {
   change = each(Change.all)
   operation = each(1..=last_operation)
-  new_proteins = proteins.replace(change.before, change.after)
-  new_genes = genes.replace(change.before, change.after)
+  new_proteins = change.applied_to("proteins", proteins)
+  new_genes = change.applied_to("genes", genes)
   with_program(program, () => {
     (ran, changed) = sim.pause_at_file_operation(
       operation,
@@ -369,7 +374,7 @@ fn check_change(program: concurrent fn() -> u8) {
       expect ran.exit_code == 0
     } else {
       expect has_plain_results(new_proteins, new_genes)
-      expect ran.exit_code == Int(change == :bad_codon)
+      expect ran.exit_code == Int(change is :bad_codon | :new_name)
     }
   })
 }
