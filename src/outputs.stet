@@ -145,7 +145,7 @@ fn save_at_once(folder: Path, alignment: Alignment, sizes: Sizes) {
       // A hole would hold zeros, in a file that looks whole.
       for track in Track.all {
         if not Written.fills(track, files[Int(track)].size()) {
-          panic("the batches didn't fill {track.file_name} exactly")
+          panic("the batches didn't fill a file exactly")
         }
       }
     }
