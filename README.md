@@ -57,28 +57,46 @@ Memory grows with the number of proteins (about 14 bytes each), their length and
 set aside. An input that's a pipe is read into memory whole.
 
 ## What's proved, and what's tested
+The proofs are about a run's steps, from the sequences as they were read to the bytes that are
+handed over to be written. They cover the vector code that ships. src/grid.stet says what a row has
+to hold, and the longer proofs are in src/proofs/.
+
 Proved:
-- For a gene that's set aside, the disagreement that's shown is the first, and there really is one.
-  That's for the letters that were read. Wording the message is only tested.
-- A residue agrees with a codon that translates to it. Only an X, or an M at the start, can agree
-  with any other codon. Reading the table and working out ambiguous codons are only tested.
-- Given the number of genes in each column, a column is chosen exactly when it reaches the
-  threshold, with no rounding.
-- Counting a protein adds one to just the columns where it has a residue. Which proteins are
-  counted, adding up the cores' counts and the stop column are only tested.
-- The shuffle gives each position the right base of each codon that it writes. Getting them into
-  the right files is only tested.
+- **A gene is accepted exactly when it encodes its protein.** That's judged by every reading of each
+  codon in the table as it was parsed, so it covers ambiguous codons, X, starts and a final stop.
+  For a gene that's refused, the disagreement that's found is the first.
+- **Before trimming, removing the gaps from an accepted gene's row restores it exactly.** Each
+  residue's column has a codon that encodes it, and each gap's has three gaps.
+- **A column's count is the number of accepted genes that fill it,** over all cores and for the stop
+  column too. It's kept exactly when that reaches the threshold, with no rounding.
+- **A row has just the kept columns, in order and as whole codons,** however long it is. Each
+  position's row has one base of those same codons. A batch makes each of its rows once, in order.
+- **The map has one line for each kept column,** in order, made from that column's number and count.
+- **No gene that was read is lost, and no protein that was indexed.** Each has a row or is listed
+  as set aside. A gene is only paired with a protein of its name, and that has the alignment's
+  width. It's only set aside if it's refused or no protein was found for it.
+- Joining a sequence's lines keeps every letter, and drops only spaces, tabs and line breaks.
+
+Checked on every run, before the folder appears:
+- **The rows are made from the sequences that were checked.** They're read a second time, and each
+  batch's headers, genes and proteins must have the same 64-bit checksum as at first. An input on
+  disk must also still have its size and modification time. If not, the run starts again in memory.
+  The checksum is for accidents, and wouldn't stop someone who set out to fool it.
+- **Where the cores write at once, each byte of the four FASTA files was written exactly once.**
+  The test for that is proved never to pass a hole or an overlap. If it fails, the program panics.
+- **The search by name missed nothing,** in that a gene and a protein of one name aren't both set
+  aside as lacking the other.
+- The program can read only its three inputs and change only `--out`.
 
 Only tested:
-- That a gene which is accepted encodes its protein. The vector check is compared with the proved
-  one, on every byte that a base or a residue could be, and with a mistake in every column.
-- That removing the gaps restores each gene, and that trimming moves whole codons. The shuffle is
-  compared with plain loops on generated masks, and at every way that a row can end in a block.
-- Reading FASTA, pairing the names, that no name is lost, the messages, the map and the files as
-  they're written. The whole command is compared with a plain version (src/plain.tests) and with a
-  model on generated inputs, and with another model on large ones.
+- Reading the table's lines, and splitting a FASTA file into its records, names and cores' shares.
+- The index of names, and refusing a repeated name or proteins that aren't aligned.
+- Cutting the proteins into batches, and that each batch goes to its own place in the right file.
+- The text of the map, of set-aside.tsv and of the messages, and the exit codes.
 - That the folder appears whole or not at all, despite a kill, a power cut, a failing disk or a
   second run.
+- That an input which is changed once, before any of a run's file operations, gives the results for
+  its old contents or its new ones.
 
-Checked at run time: the program can read only its three inputs and change only `--out`. Before the
-folder appears, an input that was read more than once must still have its size and modification time.
+The tests compare the whole command with a plain version (src/plain.tests) and with a model on
+generated inputs, and with another model on large ones.
