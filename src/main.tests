@@ -1,4 +1,5 @@
 // These tests run the real main on a simulated machine.
+import file_details
 import server/scenarios {
   CommandResult, check_all_or_nothing, check_concurrent, main_host, read_file, read_file_bytes,
   run_command, write_file,
@@ -143,6 +144,24 @@ test "an input or an earlier result is never overwritten" with scenarios {
       == refused(3, "can't save genes: it exists, and isn't an empty folder")
     expect read_file("out/codons.fasta") == "mine"
     expect read_file("genes") == genes
+  })
+}
+
+// Makes `out` a link to `target`, beside an empty folder, far/empty.
+fn link_out_to(target: Path) {
+  main_host().run_function(() => {
+    io.make_folders("far/empty")
+    file_details.make_symlink(target, "out")
+  })
+}
+
+test "the results go where a link leads" with scenarios {
+  out = each("out", "out/")
+  with_tool(() => {
+    link_out_to("far/empty")
+    expect run_command("proteins genes -t table -o {out}")
+      == CommandResult { stderr: "4 genes threaded, 0 set aside, 3 of 4 codon columns kept\n" }
+    expect read_file("far/empty/set-aside.tsv") == "name\treason\n"
   })
 }
 
