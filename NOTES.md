@@ -42,6 +42,7 @@
 - A threshold may have up to 16 decimal places.
 - Standard error shows the first ten names that were set aside, and set-aside.tsv has them all.
 - The folder that holds `--out` has to exist already.
+- If `--out` is a link, the results go where it leads, which has to be new or empty. The link stays.
 - If an input file changes during a run, judging by its size and modification time, the run starts
   again with the new contents, which it then holds in memory. It also does if the rows that it reads
   to write differ from those that it checked, and then it holds both inputs.

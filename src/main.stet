@@ -1,6 +1,7 @@
 // codon-thread PROTEINS GENES --table FILE --out FOLDER [--min-occupancy SHARE]
 import cli
 import error
+import file_details
 import io
 import system
 import ./fasta_reader
@@ -91,7 +92,7 @@ fn thread_and_save(options: Options, code: Code, inputs: Inputs, sizes: Sizes) -
   }
 
   alignment = Alignment.new(inputs, threaded, options.min_occupancy)
-  outputs.save(options.out.path(), alignment, sizes) catch e {
+  outputs.save(file_details.resolve_link(options.out.path()), alignment, sizes) catch e {
     fail match e {
       Unreadable(input) => unreadable(input.cause)
       io.Error(problem) => not_saved(options.out, problem.error())

@@ -147,24 +147,6 @@ test "an input or an earlier result is never overwritten" with scenarios {
   })
 }
 
-// Makes `out` a link to `target`, beside an empty folder, far/empty.
-fn link_out_to(target: Path) {
-  main_host().run_function(() => {
-    io.make_folders("far/empty")
-    file_details.make_symlink(target, "out")
-  })
-}
-
-test "the results go where a link leads" with scenarios {
-  out = each("out", "out/")
-  with_tool(() => {
-    link_out_to("far/empty")
-    expect run_command("proteins genes -t table -o {out}")
-      == CommandResult { stderr: "4 genes threaded, 0 set aside, 3 of 4 codon columns kept\n" }
-    expect read_file("far/empty/set-aside.tsv") == "name\treason\n"
-  })
-}
-
 test "whatever fails, the results are all there or none are" with scenarios {
   with_tool(() => check_all_or_nothing(command))
 }
@@ -178,6 +160,53 @@ test "whatever fails while the cores write at once, the results are all there or
     with scenarios {
   set_time_limit(120s)
   with_program(main_in_batches, () => check_all_or_nothing(command))
+}
+
+// Makes `out` a link to `target`. There's an empty folder at far/empty, and `near` is a link to it.
+fn link_out_to(target: Path) {
+  main_host().run_function(() => {
+    io.make_folders("far/empty")
+    file_details.make_symlink("far/empty", "near")
+    file_details.make_symlink(target, "out")
+  })
+}
+
+fn check_links(program: concurrent fn() -> u8) {
+  out = each("out", "out/", "././out")
+  target: Path = each("far/empty", "near", "far/new", "/tmp/on-another-disk")
+  folder = target.display().replace("near", "far/empty")
+  with_program(program, () => {
+    link_out_to(target)
+    expect run_command("proteins genes -t table -o {out}")
+      == CommandResult { stderr: "4 genes threaded, 0 set aside, 3 of 4 codon columns kept\n" }
+    expect has_plain_results(proteins, genes, folder)
+    expect main_host().run_function(() => file_details.link_target("out")) == target.display().bytes
+  })
+}
+
+test "the results go where a link leads" with scenarios { check_links(main) }
+
+test "they go through a link when the cores write at once, too" with scenarios {
+  check_links(main_in_batches)
+}
+
+test "nothing is overwritten through a link" with scenarios {
+  target: Path = each("genes", "far")
+  with_tool(() => {
+    link_out_to(target)
+    write_file("far/codons.fasta", "mine")
+    expect run_command(command)
+      == refused(3, "can't save out: it exists, and isn't an empty folder")
+    expect read_file("far/codons.fasta") == "mine"
+    expect read_file("genes") == genes
+  })
+}
+
+test "whatever fails, the results are all there or none are, through a link" with scenarios {
+  with_tool(() => {
+    link_out_to("far/empty")
+    check_all_or_nothing(command)
+  })
 }
 
 test "a disk that fills up is reported, and nothing is left" with scenarios {
@@ -367,9 +396,9 @@ fn change_quietly(file: Str, contents: Str) {
   main_host().edit_disk((edit disk) => { disk.files[file] = contents.bytes })
 }
 
-fn has_plain_results(protein_file: Str, gene_file: Str) -> Bool {
+fn has_plain_results(protein_file: Str, gene_file: Str, folder: Str = "out") -> Bool {
   files = plain.results(standard_code(), protein_file, gene_file, 5)
-  files.all((name, contents) => read_file_bytes("out/{name}") == contents)
+  files.all((name, contents) => read_file_bytes("{folder}/{name}") == contents)
 }
 
 fn check_change(program: concurrent fn() -> u8) {
