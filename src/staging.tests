@@ -16,7 +16,8 @@ fn save_letters() -> u8 {
 
 test "the files are found in the unfinished folder, and filled by several jobs" with scenarios {
   scenarios.run(save_letters, autostart: false, files: [("above/other", "")], () => {
-    out = each("out", "above/out")
+    // The last is how a Path spells "résultats" in Latin-1, which isn't UTF-8.
+    out = each("out", "above/out", system.decode_file_name(concat(["r", [0xe9], "sultats"])))
     expect run_command(out).exit_code == 0
     expect read_file("{out}/size5") == "ABCDE"
     expect read_file("{out}/size0") == ""
