@@ -25,11 +25,9 @@ pub fn add_file(edit tree: TreeWriter, folder: Path, name: Str, size: Size) -> i
 }
 
 fn find_marked(folder: Path, name: Str, mark: [u8]) -> OpenFile? {
-  path = folder.display()
-  (before, after) = path.trim_end_chars("/").cut_last('/')
+  private_name = concat([".partial-tree-of-", (try folder.name()).bytes])
   :ok(parent) = FileInfo.open_parent(folder, :manage) else return none
-  :ok(private) = Disk.open(parent.entry(".partial-tree-of-{after else before}"), :manage, :default)
-    else return none
+  :ok(private) = Disk.open(parent.entry(private_name), :manage, :default) else return none
   :ok(entries) = FileInfo.read_folder(private) else return none
   for entry in entries {
     if entry.kind is :file { continue }

@@ -16,10 +16,11 @@ fn save_letters() -> u8 {
 
 test "the files are found in the unfinished folder, and filled by several jobs" with scenarios {
   scenarios.run(save_letters, autostart: false, files: [("above/other", "")], () => {
-    // The last is how a Path spells "résultats" in Latin-1, which isn't UTF-8.
-    out = each("out", "above/out", system.decode_file_name(concat(["r", [0xe9], "sultats"])))
+    latin1_name = system.decode_file_name(concat(["r", [0xe9], "sultats"]))
+    out = each("out", "above/out", "out//", latin1_name)
     expect run_command(out).exit_code == 0
-    expect read_file("{out}/size5") == "ABCDE"
-    expect read_file("{out}/size0") == ""
+    folder = out.trim_end_chars("/")
+    expect read_file("{folder}/size5") == "ABCDE"
+    expect read_file("{folder}/size0") == ""
   })
 }
