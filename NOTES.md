@@ -11,6 +11,13 @@
   alignment that's written.
 - **May an ambiguous codon be a start?** It may not, even if all of its readings are starts, as
   YTG's are in the standard table. Such a gene is set aside, where its owner will see it.
+- **Should B, Z and J agree with codons such as RAY, or X and U with a stop?** They don't, unless the
+  table gives that letter, so those genes are set aside too.
+- **Should an empty `--out` be filled, and not replaced?** It's replaced, so that all the files
+  appear at once. It loses its group and access list, which can change who may read the results.
+- **Should Ctrl-C remove the unfinished results?** They stay in a hidden folder, at their full size.
+- **Should a row that trimming leaves all gaps be reported?** It's written like any other.
+- **Should a CR alone end a line?** It doesn't, so a file from an old Mac has to be converted.
 
 ## Rules that must always hold
 1. Before trimming, removing the gaps from a row gives back my gene exactly, letter for letter, and

@@ -36,6 +36,11 @@ column, which is trimmed like any other. NOTES.md has the rules for ambiguous le
 | columns.tsv | For each of its codon columns, counting from 1: the column of the protein alignment that it came from, its first and last base in the untrimmed alignment, and how many genes fill it |
 | set-aside.tsv | Each name that was left out, and why |
 
+An empty folder is replaced by a new one, so it can't be `.`, and it doesn't keep its group or access
+list. To share or restrict the results, name a new folder inside one that has the right permissions.
+A run that's interrupted leaves a hidden folder, .partial-tree-of-NAME, beside `--out`. It can be as
+large as the results. Remove it, or the next run with that `--out` will.
+
 The exit code is 0 if every gene was threaded, 1 if the results were written but something was set
 aside, 2 if an option or an input can't be used, and 3 if saving failed.
 
