@@ -62,24 +62,27 @@ Memory grows with the number of proteins (about 14 bytes each), their length and
 set aside. An input that's a pipe is read into memory whole.
 
 ## What's proved, and what's tested
-The proofs are about a run's steps, from the sequences as they were read to the bytes that are
-handed over to be written. They cover the vector code that ships. src/grid.stet says what a row has
-to hold, and the longer proofs are in src/proofs/.
+The proofs start from the sequences as they were read, and end with the rows and lists that are made
+from them. Reading the inputs, and getting all that's made into the files, are only tested. The
+proofs cover the vector code that ships. src/grid.stet says what a row has to hold, and the longer
+proofs are in src/proofs/.
 
 Proved:
-- **A gene is accepted exactly when it encodes its protein.** That's judged by every reading of each
-  codon in the table as it was parsed, so it covers ambiguous codons, X, starts and a final stop.
-  For a gene that's refused, the disagreement that's found is the first.
+- **A gene is accepted exactly when it encodes its protein.** That's by your table, and by NOTES.md's
+  rules for ambiguous codons, X, starts and a final stop. For a gene that's refused, the first
+  disagreement is found. Putting it into words is only tested.
 - **Before trimming, removing the gaps from an accepted gene's row restores it exactly.** Each
   residue's column has a codon that encodes it, and each gap's has three gaps.
 - **A column's count is the number of accepted genes that fill it,** over all cores and for the stop
   column too. It's kept exactly when that reaches the threshold, with no rounding.
 - **A row has just the kept columns, in order and as whole codons,** however long it is. Each
-  position's row has one base of those same codons. A batch makes each of its rows once, in order.
-- **The map has one line for each kept column,** in order, made from that column's number and count.
+  position's row has one base of those same codons. Rows are made in batches, and a batch makes each
+  of its rows once, in order.
+- **A line of the map is made for each kept column,** in order, from that column's number and count.
+  The base positions on that line are only tested.
 - **No gene that was read is lost, and no protein that was indexed.** Each has a row or is listed
-  as set aside. A gene is only paired with a protein of its name, and that has the alignment's
-  width. It's only set aside if it's refused or no protein was found for it.
+  as set aside. A gene is only paired with a protein that has its name, and only set aside if it's
+  refused or no protein was found for it.
 - Joining a sequence's lines keeps every letter, and drops only spaces, tabs and line breaks.
 
 Checked on every run, before the folder appears:
@@ -91,17 +94,19 @@ Checked on every run, before the folder appears:
   The test for that is proved never to pass a hole or an overlap. If it fails, the program panics.
 - **The search by name missed nothing,** in that a gene and a protein of one name aren't both set
   aside as lacking the other.
-- The program can read only its three inputs and change only `--out`.
+- The program can read only its three inputs, and change only `--out` and the hidden folder beside it.
 
 Only tested:
 - Reading the table's lines, and splitting a FASTA file into its records, names and cores' shares.
 - The index of names, and refusing a repeated name or proteins that aren't aligned.
-- Cutting the proteins into batches, and that each batch goes to its own place in the right file.
+- Cutting the proteins into batches, and that every row, line of the map and name that's set aside
+  reaches its place in the right file.
 - The text of the map, of set-aside.tsv and of the messages, and the exit codes.
 - That the folder appears whole or not at all, despite a kill, a power cut, a failing disk or a
   second run.
-- That an input which is changed once, before any of a run's file operations, gives the results for
-  its old contents or its new ones.
+- That if one sequence is changed during a run, the results are those for the old input or the new.
+  If several are, and the file keeps its size and time, a gene may be set aside for its old letters
+  while another is judged by its new ones.
 
 The tests compare the whole command with a plain version (src/plain.tests) and with a model on
 generated inputs, and with another model on large ones.
