@@ -98,6 +98,61 @@ test "a gene that disagrees is set aside, and doesn't count toward occupancy" wi
   })
 }
 
+const start_table = "ATG M start\nCTG L start\nTTG L start\nGTG V\nAAA K\n"
+
+const two_letter_table = "ATG M start\nAAT N\nAAC N\nGAT D\nGAC D\nAAA K\nAAG K\n"
+  + "GAA E\nGAG E\nCAA Q\nCAG Q\nATT I\nCTT L\n"
+
+fn run_on(protein_file: Str, gene_file: Str, table_file: Str) -> CommandResult {
+  write_file("proteins", protein_file)
+  write_file("genes", gene_file)
+  write_file("table", table_file)
+  run_command(command)
+}
+
+test "a gene may begin with an ambiguous codon whose readings are all starts" with scenarios {
+  with_tool(() => {
+    given = ">a\nYTGAAA\n>b\nhugaaa\n"
+    expect run_on(">a\nMK\n>b\nmk\n", given, start_table)
+      == CommandResult { stderr: "2 genes threaded, 0 set aside, 2 of 2 codon columns kept\n" }
+    expect read_file("out/codons.fasta") == given
+  })
+}
+
+test "such a codon isn't M later on, or if one reading isn't a start" with scenarios {
+  with_tool(() => {
+    expect run_on(">a\nMK\n>b\nMM\n>c\nMK\n", ">a\nNTGAAA\n>b\nATGYTG\n>c\nWTGAAA\n", start_table)
+      == CommandResult {
+        exit_code: 1,
+        stderr: "set aside a: residue 1 is M, but NTG at bases 1-3 is ambiguous\n"
+          + "set aside b: residue 2 is M, but YTG at bases 4-6 encodes L\n"
+          + "1 gene threaded, 2 set aside, 2 of 2 codon columns kept\n",
+      }
+  })
+}
+
+test "B, Z and J agree with the codons of their two amino acids" with scenarios {
+  with_tool(() => {
+    given = ">a\nATGRAYSARMTT\n>b\nATGGATCAACTT\n"
+    expect run_on(">a\nMBZJ\n>b\nmbzj\n", given, two_letter_table)
+      == CommandResult { stderr: "2 genes threaded, 0 set aside, 4 of 4 codon columns kept\n" }
+    expect read_file("out/codons.fasta") == given
+  })
+}
+
+test "they don't if a reading encodes something else, or isn't in the table" with scenarios {
+  with_tool(() => {
+    given = ">a\nATGRAN\n>b\nATGRAY\n>c\nATGMTY\n>d\nATGRAT\n"
+    expect run_on(">a\nMB\n>b\nMD\n>c\nMJ\n>d\nMB\n", given, two_letter_table) == CommandResult {
+      exit_code: 1,
+      stderr: "set aside a: residue 2 is B, but RAN at bases 4-6 is ambiguous\n"
+        + "set aside b: residue 2 is D, but RAY at bases 4-6 is ambiguous\n"
+        + "set aside c: residue 2 is J, but MTY at bases 4-6 is ambiguous\n"
+        + "1 gene threaded, 3 set aside, 2 of 2 codon columns kept\n",
+    }
+  })
+}
+
 test "the terminal shows ten that are set aside, and the file has them all" with scenarios {
   with_tool(() => {
     write_file("genes", genes + List.filled_by(12, n => ">extra{n}\nATG\n").join(""))
