@@ -171,9 +171,15 @@ fn agrees(code: Code, codon: [u8], residue: u8, is_first: Bool) -> Bool {
   claim result == stands_for(code, codon, residue, is_first)
   claim if code.translate(codon) == residue.upper_ascii() { result }
 
-  // Only an X, or an M at the start, may differ from what the table gives.
+  // Only B, Z, J and X, or an M at the start, may differ from what the table gives.
   claim if result and code.translate(codon) != residue.upper_ascii() {
-    residue is 'X' | 'x' or (is_first and residue is 'M' | 'm')
+    residue.upper_ascii() is 'B' | 'Z' | 'J' | 'X' or (is_first and residue is 'M' | 'm')
+  }
+
+  // Past the start, a codon that may be a stop, or that the table may lack, isn't taken for any
+  // amino acid but X.
+  claim if result and not is_first and residue is not 'X' | 'x' | '*' {
+    code.surely_encodes_amino_acid(codon)
   }
 
   letter = code.translate(codon) else return false
@@ -187,9 +193,14 @@ fn agrees(code: Code, codon: [u8], residue: u8, is_first: Bool) -> Bool {
 // The rule for one codon, in terms of the user's table and not of the code that applies it.
 pub spec fn stands_for(code: Code, codon: [u8], residue: u8, is_first: Bool) -> Bool {
   opaque
-  if residue is 'X' | 'x' { return code.may_encode_amino_acid(codon) }
-  code.surely_encodes(codon, residue.upper_ascii())
-    or (is_first and residue is 'M' | 'm' and code.lists_as_start(codon))
+  match residue.upper_ascii() {
+    'X' => code.may_encode_amino_acid(codon)
+    'M' if is_first => code.surely_starts(codon)
+    'B' => code.surely_encodes_one_of(codon, 'D', 'N', 'B')
+    'Z' => code.surely_encodes_one_of(codon, 'E', 'Q', 'Z')
+    'J' => code.surely_encodes_one_of(codon, 'I', 'L', 'J')
+    capital => code.surely_encodes(codon, capital)
+  }
 }
 
 pub spec fn agrees_at(code: Code, gene: [u8], residues: [u8], index: Int) -> Bool {

@@ -166,6 +166,33 @@ pub spec fn Code.surely_encodes(self, codon: [u8], letter: u8) -> Bool {
   }
 }
 
+// Whether the codon has a reading, and the table gives one of these letters for each.
+pub spec fn Code.surely_encodes_one_of(self, codon: [u8], a: u8, b: u8, c: u8) -> Bool {
+  (any reading: Codon { is_reading(codon, reading) }) and every reading: Codon {
+    if is_reading(codon, reading) {
+      @listed.get(reading) is some(meaning)
+        and (meaning.letter == a or meaning.letter == b or meaning.letter == c)
+    }
+  }
+}
+
+// Whether the codon has a reading, and each is a start or encodes M.
+pub spec fn Code.surely_starts(self, codon: [u8]) -> Bool {
+  (any reading: Codon { is_reading(codon, reading) }) and every reading: Codon {
+    if is_reading(codon, reading) {
+      @listed.get(reading) is some(meaning) and (meaning.is_start or meaning.letter == 'M')
+    }
+  }
+}
+
+pub spec fn Code.surely_encodes_amino_acid(self, codon: [u8]) -> Bool {
+  (any reading: Codon { is_reading(codon, reading) }) and every reading: Codon {
+    if is_reading(codon, reading) {
+      @listed.get(reading) is some(meaning) and meaning.letter != '*'
+    }
+  }
+}
+
 pub spec fn Code.may_encode_amino_acid(self, codon: [u8]) -> Bool {
   any reading: Codon {
     is_reading(codon, reading) and @listed.get(reading) is some(meaning) and meaning.letter != '*'
