@@ -9,10 +9,6 @@
   which all genes share, and not positions within each gene.
 - **Do genes that were set aside count toward occupancy?** They don't, since they aren't in the
   alignment that's written.
-- **May an ambiguous codon be a start?** It may not, even if all of its readings are starts, as
-  YTG's are in the standard table. Such a gene is set aside, where its owner will see it.
-- **Should B, Z and J agree with codons such as RAY, or X and U with a stop?** They don't, unless the
-  table gives that letter, so those genes are set aside too.
 - **Should an empty `--out` be filled, and not replaced?** It's replaced, so that all the files
   appear at once. It loses its group and access list, which can change who may read the results.
 - **Should Ctrl-C remove the unfinished results?** They stay in a hidden folder, at their full size.
@@ -38,9 +34,13 @@
 - Letters are compared in either case, and U is read as T, but a gene's letters are written as they
   were given. Spaces and line breaks in a sequence are ignored.
 - An ambiguous codon such as GCN agrees with a letter if all of its readings encode that letter.
+- A gene's first codon agrees with M if each of its readings is a start or encodes M. In the standard
+  table HTG does, and NTG doesn't. A later codon has to encode M.
+- A codon agrees with B if each reading encodes D, N or B, with Z if each encodes E, Q or Z, and with
+  J if each encodes I, L or J. So RAY and GAT agree with B, but RAY agrees with neither D nor N.
+- A reading that the table lacks fails all three of those rules.
 - X agrees with any codon that has a reading which the table lists as an amino acid, and so not with
-  a sure stop. B, Z, J, U and O have no special meaning, and agree only where the table gives that
-  letter.
+  a sure stop. U and O have no special meaning, and agree only where the table gives that letter.
 - A `*` in a protein, even in its middle, agrees with a stop codon.
 - A table needn't list every codon. A gene that uses a missing one is set aside.
 - Rows come in the proteins' order, under the genes' whole headers, with each sequence on one line.

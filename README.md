@@ -69,8 +69,8 @@ proofs are in src/proofs/.
 
 Proved:
 - **A gene is accepted exactly when it encodes its protein.** That's by your table, and by NOTES.md's
-  rules for ambiguous codons, X, starts and a final stop. For a gene that's refused, the first
-  disagreement is found. Putting it into words is only tested.
+  rules for ambiguous codons, B, Z, J, X, starts and a final stop. For a gene that's refused, the
+  first disagreement is found. Putting it into words is only tested.
 - **Before trimming, removing the gaps from an accepted gene's row restores it exactly.** Each
   residue's column has a codon that encodes it, and each gap's has three gaps.
 - **A column's count is the number of accepted genes that fill it,** over all cores and for the stop

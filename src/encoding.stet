@@ -182,17 +182,23 @@ fn agrees(code: Code, codon: [u8], residue: u8, is_first: Bool) -> Bool {
     code.surely_encodes_amino_acid(codon)
   }
 
-  letter = code.translate(codon) else return false
   match residue.upper_ascii() {
-    genetic_code.unknown => letter != genetic_code.stop
-    'M' if is_first and code.is_start(codon) => true
-    capital => capital == letter
+    genetic_code.unknown => code.translate(codon) is some(letter) and letter != genetic_code.stop
+    'M' if is_first => code.is_in(:start, codon)
+    'B' => code.is_in(:b, codon)
+    'Z' => code.is_in(:z, codon)
+    'J' => code.is_in(:j, codon)
+    capital => code.translate(codon) == capital
   }
 }
 
 // The rule for one codon, in terms of the user's table and not of the code that applies it.
 pub spec fn stands_for(code: Code, codon: [u8], residue: u8, is_first: Bool) -> Bool {
   opaque
+
+  // The vector code only looks for the table's own letter, which always agrees.
+  claim if codon.size == 3 and code.translate(codon) == residue.upper_ascii() { result }
+
   match residue.upper_ascii() {
     'X' => code.may_encode_amino_acid(codon)
     'M' if is_first => code.surely_starts(codon)

@@ -25,6 +25,26 @@ test "a start codon stands for M only at the start" {
   expect verdict("CTG", "K") == "residue 1 is K, but CTG at bases 1-3 encodes L"
 }
 
+test "an ambiguous first codon is M if each reading is a start or encodes M" {
+  expect verdict(each("YTG", "HTG", "wug"), each("M", "m")) == "agrees"
+  expect verdict("NTG", "M") == "residue 1 is M, but NTG at bases 1-3 is ambiguous"
+  expect verdict("-TG", "M") == "residue 1 is M, but -TG at bases 1-3 isn't in the table"
+  expect fit(genetic_code.parse("ATG M\nGTG V start"), "RTG", "M") == :exact
+  expect fit(genetic_code.parse("CTG L start"), "YTG", "M") is none
+}
+
+test "B, Z and J are two amino acids each, or the table's own letter" {
+  expect verdict("RAYsarMTTAATGAAHTA", each("BZJBZJ", "bzjbzj")) == "agrees"
+  expect verdict("RAY", "N") == "residue 1 is N, but RAY at bases 1-3 is ambiguous"
+  expect verdict("GAA", "B") == "residue 1 is B, but GAA at bases 1-3 encodes E"
+  expect verdict("YAA", "Z") == "residue 1 is Z, but YAA at bases 1-3 is ambiguous"
+  expect verdict("AT-", "J") == "residue 1 is J, but AT- at bases 1-3 isn't in the table"
+
+  code = genetic_code.parse("AAT B\nGAT D\nCAA z\nGAA E\nATT J\nCTT L")
+  expect fit(code, "RATSAAMTT", "BZJ") == :exact
+  expect fit(code, "AAT", each("D", "N")) is none
+}
+
 test "X is any amino acid, and an ambiguous codon has to be sure of any other letter" {
   expect verdict("NNNGCNGCNAAA", "XAxX") == "agrees"
   expect verdict("ATN", "I") == "residue 1 is I, but ATN at bases 1-3 is ambiguous"

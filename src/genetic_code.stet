@@ -2,6 +2,8 @@
 
 part proofs/genetic_code
 
+import arrays
+
 pub const stop: u8 = '*'
 pub const unknown: u8 = 'X'
 
@@ -21,6 +23,18 @@ data Codon { first: Base, second: Base, third: Base }
 // What the user's table says of a codon.
 data Meaning { letter: u8, is_start: Bool }
 type Table = Map<Codon, Meaning>
+
+// The codons that agree with an M at the start of a gene, and with B, Z and J.
+pub type Group = start | b | z | j
+
+fn Group.has(self, meaning: Meaning) -> Bool {
+  match self {
+    :start => meaning.is_start or meaning.letter == 'M'
+    :b => meaning.letter is 'D' | 'N' | 'B'
+    :z => meaning.letter is 'E' | 'Q' | 'Z'
+    :j => meaning.letter is 'I' | 'L' | 'J'
+  }
+}
 
 // These are the IUPAC letters. Any other byte stands for no base.
 table bases_of(capital: u8) -> BaseSet {
@@ -54,11 +68,15 @@ fn key_of(codon: [u8]) -> Key {
   256 * bases_by_byte[codon[0]] + 16 * bases_by_byte[codon[1]] + bases_by_byte[codon[2]]
 }
 
+// Whether a codon is in each Group, in their order.
+type Groups = [Bool; 4]
+
 // `plain_letters` repeats the letters of the 64 codons that aren't ambiguous, with 0 for none. It's
 // small enough to be read by shuffles.
-pub type Code { listed: Table, letters: List<u8?>, plain_letters: [u8; 64] }
-  where letters.size == key_count
+pub type Code { listed: Table, letters: List<u8?>, groups: List<Groups>, plain_letters: [u8; 64] }
+  where letters.size == key_count, groups.size == key_count
   claim every key in 0..key_count { is_shared_letter(@listed, key, @letters[key]) }
+  claim every key in 0..key_count { are_shared_groups(@listed, key, @groups[key]) }
   claim every index in 0..64 { @plain_letters[index] == (@letters[plain_key(index)] else 0) }
 
 // Bits 1 and 2 tell these letters apart in either case, and are the same in T and U.
@@ -105,14 +123,18 @@ pub inline fn Code.translate_plain(self, first: u8, second: u8, third: u8) -> u8
   if is_plain(first) & is_plain(second) & is_plain(third) { letter } else { 0 }
 }
 
-// Returns whether the table lets this codon stand for M at the start of a gene.
-pub fn Code.is_start(self, codon: [u8]) -> Bool {
+// Returns whether the table puts all of a codon's readings in this group.
+pub fn Code.is_in(self, group: Group, codon: [u8]) -> Bool {
   require codon.size == 3
-  claim result == @lists_as_start(codon)
+  claim result == match group {
+    :start => @surely_starts(codon)
+    :b => @surely_encodes_one_of(codon, 'D', 'N', 'B')
+    :z => @surely_encodes_one_of(codon, 'E', 'Q', 'Z')
+    :j => @surely_encodes_one_of(codon, 'I', 'L', 'J')
+  }
 
-  only_reading(codon) is some(reading)
-    and @listed.get(reading) is some(meaning)
-    and meaning.is_start
+  proof key_has_readings(codon)
+  @groups[key_of(codon)][Int(group)]
 }
 
 // Returns none if the codon is ambiguous, or has a letter that isn't a base.
@@ -199,12 +221,6 @@ pub spec fn Code.may_encode_amino_acid(self, codon: [u8]) -> Bool {
   }
 }
 
-pub spec fn Code.lists_as_start(self, codon: [u8]) -> Bool {
-  any reading: Codon {
-    is_spelled(codon, reading) and @listed.get(reading) is some(meaning) and meaning.is_start
-  }
-}
-
 pub table Problem | message: Str {
   bad_line        | "expected a codon and its letter, as in \"TTT F\" or \"GTG V start\""
   bad_codon       | "a codon has to be three of A, C, G, T and U"
@@ -229,9 +245,10 @@ pub fn parse(file: [u8]) -> Code {
   }
 
   letters = List.filled_by(key_count, key => shared_letter(listed, key))
+  groups = List.filled_by(key_count, key => shared_groups(listed, key))
   var plain_letters = [u8(0); 64]
   for index in 0..64 { plain_letters[index] = letters[plain_key(index)] else 0 }
-  Code { listed, letters, plain_letters }
+  Code { listed, letters, groups, plain_letters }
 }
 
 type Entry { codon: Codon, meaning: Meaning }
@@ -263,6 +280,16 @@ fn shared_letter(listed: Table, key: Key) -> u8? {
   may_be_amino_acid =
     readings.any(reading => listed.get(reading) is some(other) and other.letter != stop)
   if may_be_amino_acid { unknown } else { none }
+}
+
+fn shared_groups(listed: Table, key: Key) -> Groups {
+  claim are_shared_groups(listed, key, result)
+
+  readings = readings_of(key)
+  arrays.map([Group.start, :b, :z, :j], group => {
+    not readings.is_empty()
+      and readings.all(reading => listed.get(reading) is some(meaning) and group.has(meaning))
+  })
 }
 
 fn readings_of(key: Key) -> List<Codon> {

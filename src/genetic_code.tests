@@ -16,8 +16,8 @@ test "the tables that come with the program are NCBI's 1 and 11" {
     expect plastid.translate(codon) == letters[index]
   }
 
-  expect all_codons().filter(codon => standard.is_start(codon)).join(" ") == "TTG CTG ATG"
-  expect all_codons().filter(codon => plastid.is_start(codon)).join(" ")
+  expect all_codons().filter(codon => standard.is_in(:start, codon)).join(" ") == "TTG CTG ATG"
+  expect all_codons().filter(codon => plastid.is_in(:start, codon)).join(" ")
     == "TTG CTG ATT ATC ATA ATG GTG"
 }
 
@@ -25,7 +25,7 @@ test "case doesn't matter, and U is T" {
   code = parse("\u{feff}# RNA\r\n\r\nuug\tl  START # rare\r\n")
   codon = each("TTG", "uug", "tUg")
   expect code.translate(codon) == 'L'
-  expect code.is_start(codon)
+  expect code.is_in(:start, codon)
 }
 
 test "an ambiguous codon has the letter that all of its readings share" {

@@ -300,6 +300,9 @@ const codon_samples = [
   ("P", "CCT"),
   ("*", "TAG"),
   ("A", "GCN"),
+  ("B", "RAY"),
+  ("z", "CAA"),
+  ("J", "mtt"),
   ("X", "NNN"),
   ("X", "CAT"),
 ]

@@ -14,7 +14,7 @@ from pathlib import Path
 
 CODONS = ["".join(bases) for bases in itertools.product("TCAG", repeat=3)]
 TABLE = dict(zip(CODONS, "FFLLSSSSYY**CC*WLLLLPPPPHHQQRRRRIIIMTTTTNNKKSSRRVVVVAAAADDEEGGGG"))
-LETTERS = {**TABLE, "GCN": "A", "NNN": "X", "---": "-"}
+LETTERS = {**TABLE, "GCN": "A", "RAY": "B", "SAR": "Z", "MTT": "J", "NNN": "X", "---": "-"}
 GAP = "---"
 
 # The genes repeat this many different rows, which keeps the model quick.
@@ -23,7 +23,7 @@ ROW_COUNT = 10
 
 def random_rows(width):
     gap_rates = random.choices([0, 0.1, 0.5, 0.9, 1], k=width)
-    choices = CODONS * 10 + ["GCN", "NNN"]
+    choices = CODONS * 10 + ["GCN", "RAY", "SAR", "MTT", "NNN"]
     return [
         [GAP if random.random() < rate else random.choice(choices) for rate in gap_rates]
         for _ in range(ROW_COUNT)

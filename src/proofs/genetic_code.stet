@@ -25,6 +25,16 @@ spec fn is_shared_letter(listed: Table, key: Key, shared: u8?) -> Bool {
     }
 }
 
+// What `Code.is_in` claims, said of a key.
+spec fn are_shared_groups(listed: Table, key: Key, shared: Groups) -> Bool {
+  every group: Group {
+    shared[Int(group)]
+      == ((any reading: Codon { key_has(key, reading) }) and every reading: Codon {
+        if key_has(key, reading) { listed.get(reading) is some(meaning) and group.has(meaning) }
+      })
+  }
+}
+
 proof fn set_has_bases(letter: u8) {
   claim every base: Base {
     set_has(bases_by_byte[letter], base) == stands_for(letter, base)
