@@ -5,6 +5,7 @@ import server/scenarios {
   run_command, write_file,
 }
 import sim
+import unix
 import ./plain
 import ./samples { standard_code, standard_table }
 
@@ -199,6 +200,54 @@ test "an input or an earlier result is never overwritten" with scenarios {
       == refused(3, "can't save genes: it exists, and isn't an empty folder")
     expect read_file("out/codons.fasta") == "mine"
     expect read_file("genes") == genes
+  })
+}
+
+const lab = 50
+const changes_hands = "can't save out: replacing it could change its group or access list, so name a new folder inside it"
+
+fn make_lab_folder(folder: Path) {
+  main_host().run_function(() => {
+    io.make_folders(folder)
+    file_details.chown(folder, none, lab)
+    file_details.chmod(folder, 0o2750)
+  })
+}
+
+fn metadata_of(folder: Path) -> unix.Metadata {
+  main_host().run_function(() => file_details.metadata(folder, true)) else panic("it exists")
+}
+
+fn check_lab_folder(program: concurrent fn() -> u8) {
+  with_program(program, () => {
+    make_lab_folder("out")
+    before = metadata_of("out")
+    expect run_command(command) == refused(3, changes_hands)
+    after = metadata_of("out")
+    expect after.is_same_file(before) and after.group == lab and after.mode == 0o2750
+    expect main_host().run_function(() => io.list_names("out")).is_empty()
+
+    expect run_command("proteins genes -t table -o out/new").exit_code == 0
+    expect has_plain_results(proteins, genes, "out/new")
+    expect metadata_of("out/new").group == lab
+  })
+}
+
+test "an empty folder that would lose its group is refused, and a new one inside it isn't"
+    with scenarios {
+  check_lab_folder(main)
+}
+
+test "that's so when the cores write at once, too" with scenarios {
+  check_lab_folder(main_in_batches)
+}
+
+test "a folder that's named by a dot gets the same advice" with scenarios {
+  out = each(".", "./", "..", "far/.")
+  with_tool(() => {
+    main_host().run_function(() => io.make_folders("far"))
+    expect run_command("proteins genes -t table -o {out}")
+      == refused(3, "can't save {out}: it can't be replaced, so name a new folder inside it")
   })
 }
 
