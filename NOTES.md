@@ -9,8 +9,6 @@
   which all genes share, and not positions within each gene.
 - **Do genes that were set aside count toward occupancy?** They don't, since they aren't in the
   alignment that's written.
-- **Should an empty `--out` be filled, and not replaced?** It's replaced, so that all the files
-  appear at once. It loses its group and access list, which can change who may read the results.
 - **Should Ctrl-C remove the unfinished results?** They stay in a hidden folder, at their full size.
 - **Should a row that trimming leaves all gaps be reported?** It's written like any other.
 - **Should a CR alone end a line?** It doesn't, so a file from an old Mac has to be converted.
@@ -25,6 +23,7 @@
 4. No sequence vanishes. Each name in my files is either in the alignment or listed as set aside.
 5. The three position files and the map describe the very alignment that's written beside them.
 6. A run never overwrites a file of mine, and never leaves half of a result that looks whole.
+7. A run never opens my results to someone whom my `--out` folder kept out.
 
 ## Other rules
 - Names are case-sensitive. A name that's in only one file is set aside, and one that's repeated in
@@ -49,6 +48,12 @@
 - A threshold may have up to 16 decimal places.
 - Standard error shows the first ten names that were set aside, and set-aside.tsv has them all.
 - The folder that holds `--out` has to exist already.
+- An empty `--out` is refused if its replacement would inherit an access list that gives a user or
+  another group a right that the folder didn't give to everybody.
+- If an empty `--out` has a name of over 238 bytes, its replacement's access lists can't be seen. It's
+  then also refused if it has a list, or if its group has other rights than everybody else.
+- An empty `--out` is checked before the files are written and again after, but a change to its
+  permissions during the last sync isn't noticed. Only Linux's access lists are seen.
 - If `--out` is a link, the results go where it leads, which has to be new or empty. The link stays.
 - If an input file changes during a run, judging by its size and modification time, the run starts
   again with the new contents, which it then holds in memory. It also does if the rows that it reads

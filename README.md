@@ -36,8 +36,9 @@ column, which is trimmed like any other. NOTES.md has the rules for ambiguous le
 | columns.tsv | For each of its codon columns, counting from 1: the column of the protein alignment that it came from, its first and last base in the untrimmed alignment, and how many genes fill it |
 | set-aside.tsv | Each name that was left out, and why |
 
-An empty folder is replaced by a new one, so it can't be `.`, and it doesn't keep its group or access
-list. To share or restrict the results, name a new folder inside one that has the right permissions.
+An empty folder is replaced by a new one, so it can't be `.`. It's refused, and left as it is, if the
+new one wouldn't have its group or its access list, or would let in somebody new. Name a new folder
+inside it, which inherits what any other would.
 A run that's interrupted leaves a hidden folder, .partial-tree-of-NAME, beside `--out`. It can be as
 large as the results. Remove it, or the next run with that `--out` will.
 
@@ -104,6 +105,7 @@ Only tested:
 - The text of the map, of set-aside.tsv and of the messages, and the exit codes.
 - That the folder appears whole or not at all, despite a kill, a power cut, a failing disk or a
   second run.
+- That an empty `--out` keeps its group and access list and lets in nobody new, or else is refused.
 - That if one sequence is changed during a run, the results are those for the old input or the new.
   If several are, and the file keeps its size and time, a gene may be set aside for its old letters
   while another is judged by its new ones.

@@ -4,6 +4,7 @@ import error
 import file_details
 import io
 import system
+import ./access
 import ./fasta_reader
 import ./genetic_code { Code }
 import ./outputs { Alignment }
@@ -97,6 +98,10 @@ fn thread_and_save(options: Options, code: Code, inputs: Inputs, sizes: Sizes) -
       Unreadable(input) => unreadable(input.cause)
       io.Error(problem) => not_saved(options.out, problem.error())
       error.Error(problem) => not_saved(options.out, problem)
+      outputs.Nameless(_) => not_replaced(options.out, "it can't be replaced")
+      access.WouldChange(_) => {
+        not_replaced(options.out, "replacing it could change its group or access list")
+      }
     }
   }
 
@@ -121,6 +126,10 @@ fn not_saved(folder: cli.File, problem: error.Error) -> Failure {
   }
 
   :not_saved("can't save {folder.text()}: {reason}")
+}
+
+fn not_replaced(folder: cli.File, reason: Str) -> Failure {
+  :not_saved("can't save {folder.text()}: {reason}, so name a new folder inside it")
 }
 
 fn print_summary(alignment: Alignment) {

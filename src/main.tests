@@ -229,7 +229,6 @@ fn check_lab_folder(program: concurrent fn() -> u8) {
 
     expect run_command("proteins genes -t table -o out/new").exit_code == 0
     expect has_plain_results(proteins, genes, "out/new")
-    expect metadata_of("out/new").group == lab
   })
 }
 
@@ -240,6 +239,37 @@ test "an empty folder that would lose its group is refused, and a new one inside
 
 test "that's so when the cores write at once, too" with scenarios {
   check_lab_folder(main_in_batches)
+}
+
+test "a folder that's closed to others while the files are written stays closed" with scenarios {
+  is_by_mode = each(true, false)
+  with_program(main_in_batches, () => {
+    main_host().run_function(() => io.make_folders("out"))
+    operation = 5 * each(1..=last_operation / 5)
+    (ran, was_in_time) = sim.pause_at_file_operation(
+      operation,
+      1m,
+      () => run_command(command),
+      _ => {
+        main_host().run_function(() => {
+          if is_by_mode {
+            file_details.chmod("out", 0o700)
+          } else {
+            file_details.chown("out", none, lab)
+          }
+        })
+
+        main_host()
+          .edit_disk(disk => not disk.files.any((path, _) => path.ends_with("set-aside.tsv")))
+      },
+    )
+
+    if was_in_time == true {
+      expect ran == refused(3, changes_hands) or (ran.exit_code == 0 and is_by_mode)
+      after = metadata_of("out")
+      expect if is_by_mode { after.mode == 0o700 } else { after.group == lab }
+    }
+  })
 }
 
 test "a folder that's named by a dot gets the same advice" with scenarios {
@@ -310,6 +340,14 @@ test "whatever fails, the results are all there or none are, through a link" wit
   with_tool(() => {
     link_out_to("far/empty")
     check_all_or_nothing(command)
+  })
+}
+
+test "a folder isn't given away through a link" with scenarios {
+  with_tool(() => {
+    link_out_to("near")
+    make_lab_folder("far/empty")
+    expect run_command(command) == refused(3, changes_hands)
   })
 }
 

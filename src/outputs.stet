@@ -1,7 +1,9 @@
 // The files that a run writes.
 import error
 import file_trees { TreeWriter }
+import io
 import system
+import ./access
 import ./coverage { Coverage }
 import ./grid { Track }
 import ./rows
@@ -34,9 +36,13 @@ pub fn Alignment.new(inputs: Inputs, threaded: Threading, threshold: Occupancy) 
   Alignment { inputs, threaded, trim: Trim.new(kept), threshold }
 }
 
+// A folder can't be replaced by a path such as "." or "..".
+pub data Nameless {}
+
 // Creates the folder with all of its files, or else leaves nothing. It may replace an empty folder,
 // but nothing else, so it can't overwrite an input or an earlier result.
 pub fn save(folder: Path, alignment: Alignment, sizes: Sizes) {
+  if folder.name() is none and io.exists(folder) { fail Nameless {} }
   if alignment.threaded.batches.size == 1 { return save_in_turn(folder, alignment, sizes) }
   save_at_once(folder, alignment, sizes) catch staging.NotFound(_) {
     save_in_turn(folder, alignment, sizes)
@@ -51,12 +57,16 @@ fn save_folder<E>(folder: Path, alignment: Alignment, add_files: fn(edit TreeWri
   }
 
   file_trees.save_tree_with(folder, options, (edit tree) => {
+    access.check_replaceable(folder)
     add_files(edit tree)
     tree.add_file("set-aside.tsv", fill: add => write_set_aside(alignment.threaded.set_aside, add))
 
     // The rows have to have come from the sequences that were checked.
     alignment.inputs.proteins.check_unchanged()
     alignment.inputs.genes.check_unchanged()
+
+    // The folder's permissions may have changed while the files were written.
+    access.check_replaceable(folder)
   })
 }
 

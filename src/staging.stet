@@ -25,18 +25,30 @@ pub fn add_file(edit tree: TreeWriter, folder: Path, name: Str, size: Size) -> i
 }
 
 fn find_marked(folder: Path, name: Str, mark: [u8]) -> OpenFile? {
-  private_name = concat([".partial-tree-of-", (try folder.name()).bytes])
-  :ok(parent) = FileInfo.open_parent(folder, :manage) else return none
-  :ok(private) = Disk.open(parent.entry(private_name), :manage, :default) else return none
-  :ok(entries) = FileInfo.read_folder(private) else return none
-  for entry in entries {
-    if entry.kind is :file { continue }
-    :ok(handle) =
-      Disk.open(private.below(concat([entry.name, "/", name])), :write, :default) else continue
+  for unfinished in open_unfinished(folder) {
+    :ok(handle) = Disk.open(unfinished.below(name), :write, :default) else continue
     if (handle.read_exact(0, mark.size) catch _ { none }) == mark { return handle }
   }
 
   none
+}
+
+// Opens the tree that will become `folder`, and any that an earlier run has left beside it. The
+// list is empty if they can't be found.
+pub fn open_unfinished(folder: Path) -> List<OpenFile> {
+  name = folder.name() else return []
+  private_name = concat([".partial-tree-of-", name.bytes])
+  :ok(parent) = FileInfo.open_parent(folder, :manage) else return []
+  :ok(private) = Disk.open(parent.entry(private_name), :manage, :default) else return []
+  :ok(entries) = FileInfo.read_folder(private) else return []
+  var trees = List<OpenFile>()
+  for entry in entries {
+    if entry.kind is :file { continue }
+    :ok(tree) = Disk.open(private.below(entry.name), :manage, :default) else return []
+    trees.push(tree)
+  }
+
+  trees
 }
 
 locked port Jobs = JobCounts { start_next, finish_one, are_finished }

@@ -105,6 +105,13 @@ def run(out):
     return subprocess.run(command, capture_output=True, text=True)
 
 
+def check_advice(folder):
+    """A new folder inside it has to inherit what any other would."""
+    (folder / "expected").mkdir()
+    assert run(folder / "new").returncode == 0
+    assert state_of(folder / "new")[2:5] == state_of(folder / "expected")[2:5]
+
+
 def check(name, parent_mode, inherited, group, mode, lists):
     """Returns whether the folder was replaced, and whether a new one would be as good as it."""
     parent = make_folder(Path("parent"), LAB, parent_mode, {DEFAULT: inherited} if inherited else {})
@@ -120,6 +127,8 @@ def check(name, parent_mode, inherited, group, mode, lists):
     else:
         assert ran.returncode == 3 and ran.stderr.endswith("name a new folder inside it\n"), ran
         assert state_of(out) == before, "the folder was touched"
+        if name == "out":
+            check_advice(out)
 
     assert ran.stderr.count("\n") == 1, ran
     assert sorted(os.listdir(parent)) == sorted([name, "copy", "new"])
