@@ -154,6 +154,29 @@ test "they don't if a reading encodes something else, or isn't in the table" wit
   })
 }
 
+test "a line may end in CR alone, in all three inputs" with scenarios {
+  with_tool(() => {
+    expect run_on(
+      ">a\rM\rK\r>b\rMK\r",
+      ">a one\rATG\rAAA\r\n>b two\nATGAAA\r",
+      "# a table\r" + start_table.replace("\n", "\r"),
+    ) == CommandResult { stderr: "2 genes threaded, 0 set aside, 2 of 2 codon columns kept\n" }
+    expect read_file("out/codons.fasta") == ">a one\nATGAAA\n>b two\nATGAAA\n"
+    for name in main_host().run_function(() => io.list_names("out")) {
+      expect read_file("out/{name}")?.has('\r') == false
+    }
+  })
+}
+
+test "LF, CRLF and CR each count as one line in a message" with scenarios {
+  with_tool(() => {
+    expect run_on(">a\nMK\n", ">a\nATGAAA\n", "ATG M\r\nAAA K\rAA F\n")
+      == refused(2, "table:3: a codon has to be three of A, C, G, T and U")
+    expect run_on(">a\r\nM\rK\n\r>a\rMK", ">a\nATGAAA\n", start_table)
+      == refused(2, "proteins:5: an earlier sequence has the same name")
+  })
+}
+
 test "the terminal shows ten that are set aside, and the file has them all" with scenarios {
   with_tool(() => {
     write_file("genes", genes + List.filled_by(12, n => ">extra{n}\nATG\n").join(""))
