@@ -46,10 +46,17 @@ test "text before the first header is reported with its line" {
   expect described("\n".repeat(70_000) + "A") fails Invalid { line: 70_001, .. }
 }
 
+test "a line's ending counts once, even if it's split between two reads" {
+  opening = each("", " ")
+  ending = each("\r", "\r\n")
+  expect described(opening + ending.repeat(70_000) + "A") fails Invalid { line: 70_001, .. }
+}
+
 table Piece | text: Str {
   marker    | ">"
   header    | "\n>"
   newline   | "\n"
+  cr        | "\r"
   space     | " "
   a         | "a"
   c         | "c"
@@ -58,7 +65,7 @@ table Piece | text: Str {
 test "no letter of a file is lost" (pieces: List<Piece>, window_size: u8) {
   file = ">first\n" + pieces.map(piece => piece.text).join("")
   records = records_of(file, 1 + Int(window_size))
-  lines = file.lines()
+  lines = plain.lines_of(file).map(line => line.utf8_lossy())
   expect records.size == lines.count(line => line.starts_with(">"))
   expect records.map(record => record.letters).flatten()
     == lines.filter(line => not line.starts_with(">")).join("").replace(" ", "").bytes
@@ -71,6 +78,7 @@ test "the next header is found from anywhere" (pieces: List<Piece>, window_size:
   for from in 1..=file.size {
     reader.seek_part(Part { start: from, end: file.size, is_first: false })
     expect reader.position()
-      == (text.bytes[from - 1..].find_bytes("\n>").map(at => from + at) else file.size)
+      == (text.bytes[from - 1..].replace("\r", "\n").find_bytes("\n>").map(at => from + at)
+        else file.size)
   }
 }

@@ -505,7 +505,7 @@ test "every file matches a plain model" (count: u8, size: u8, tenths: u8) with s
 
 // Lays out a record as some program or person might.
 fn untidy_record(name: Str, letters: Str) -> List<u8> {
-  ending = sim.one_of(["\n", "\n", "\r\n", " \t\n\n"])
+  ending = sim.one_of(["\n", "\n", "\r\n", "\r", " \t\n\n", "\n\r"])
   header = sim.one_of([name, " {name}", "{name}\t5'->3' ", "{name} {"long ".repeat(30)}"])
   var record = concat([">{header}{ending}"])
   for line in letters.bytes.chunks(sim.one_of([1, 10, 60, 60, 63, 64, 80, 1000])) {
@@ -529,7 +529,7 @@ fn untidy_fasta(samples: [Sample], letters: fn(Sample) -> Text) -> List<u8> {
   if Sim.below(3) == 0 { file.pop() }
   if Sim.below(4) == 0 and not file.is_empty() {
     at = Sim.below(file.size)
-    file[at] = sim.one_of(">\n -.NA\0\u{c}\u{e1}".bytes)
+    file[at] = sim.one_of(">\n\r -.NA\0\u{c}\u{e1}".bytes)
   }
 
   file
@@ -618,6 +618,47 @@ test "untidy files give what the plain version does" (count: u8, size: u8) with 
     with_program(main_in_pieces, () => expect_plain_results(protein_file, gene_file, tenths))
   } else {
     with_tool(() => expect_plain_results(protein_file, gene_file, tenths))
+  }
+}
+
+// Gives each line an ending of its own.
+fn with_any_endings(lines: [List<u8>]) -> List<u8> {
+  var file = List<u8>()
+  for line in lines {
+    file.extend(line)
+
+    // An LF straight after a CR would join it.
+    file.extend(sim.one_of(["\r", "\r\n", if file.ends_with("\r") { "\r" } else { "\n" }]))
+  }
+
+  file
+}
+
+fn check_endings(count: Int, size: Int) {
+  drawn = List.filled_by(count, n => any_sample("gene{n}", size))
+  var table_lines = plain.lines_of(standard_table)
+  table_lines.insert(Sim.below(table_lines.size), sim.one_of(["", "# note", "TTT L"]).bytes)
+  inputs = [
+    ("proteins", plain.lines_of(untidy_fasta(drawn, sample => sample.protein()))),
+    ("genes", plain.lines_of(untidy_fasta(drawn, sample => sample.gene()))),
+    ("table", table_lines),
+  ]
+
+  for (name, lines) in inputs { write_file(name, lines.join("\n".bytes)) }
+  expected = run_command(command)
+  for (name, lines) in inputs { write_file(name, with_any_endings(lines)) }
+  expect run_command("proteins genes -t table -o mixed") == expected
+  if expected.exit_code == 2 { return }
+  for name in main_host().run_function(() => io.list_names("out")) {
+    expect read_file_bytes("mixed/{name}") == read_file_bytes("out/{name}")
+  }
+}
+
+test "the kind of line ending changes no file and no message" (count: u8, size: u8) with scenarios {
+  if each(false, true) {
+    with_program(main_in_pieces, () => check_endings(1 + Int(count % 6), 1 + Int(size)))
+  } else {
+    with_tool(() => check_endings(1 + Int(count % 6), 1 + Int(size)))
   }
 }
 

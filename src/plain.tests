@@ -10,7 +10,7 @@ pub data Refusal { message: Text }
 
 pub fn records_of(file_name: Str, file: [u8]) -> List<Record> {
   var records = List<Record>(), number = 0
-  for whole_line in (file.strip_prefix("\u{feff}") else file).split('\n') {
+  for whole_line in lines_of(file.strip_prefix("\u{feff}") else file) {
     number += 1
     place = "{file_name}:{number}"
     line = if records.is_empty() { whole_line.trim_start_chars(blank) } else { whole_line }
@@ -33,7 +33,18 @@ pub fn records_of(file_name: Str, file: [u8]) -> List<Record> {
   records
 }
 
-const blank = ascii_set(" \t\r")
+const blank = ascii_set(" \t")
+
+// LF, CRLF and CR each end one line.
+pub fn lines_of(file: [u8]) -> List<List<u8>> {
+  var lines: List<List<u8>> = [[]]
+  for at, byte in file {
+    if byte == '\n' and file[..at].ends_with("\r") { continue }
+    if byte is '\r' | '\n' { lines.push([]) } else { lines[lines.size - 1].push(byte) }
+  }
+
+  lines
+}
 
 pub fn residues_of(protein: [u8]) -> List<u8> { protein.replace("-", "").replace(".", "") }
 

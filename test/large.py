@@ -48,6 +48,17 @@ def from_files(proteins, genes, out):
     return subprocess.run(command("genes", out)).returncode
 
 
+def with_endings(*endings):
+    """Returns a way to run it in which the lines take these endings in turn."""
+
+    def run(proteins, genes, out):
+        turns = itertools.cycle(endings)
+        files = ("".join(line + next(turns) for line in text.splitlines()) for text in [proteins, genes])
+        return from_files(*files, out)
+
+    return run
+
+
 def from_a_pipe(proteins, genes, out):
     Path("proteins").write_text(proteins)
     return subprocess.run(command("/dev/stdin", out), input=genes.encode()).returncode
@@ -81,7 +92,7 @@ def check(name, gene_count, width, run):
     assert exit_code == 1, exit_code
 
     def expect(file, text):
-        assert Path(name, file).read_text() == text, f"{name}/{file} differs from the model"
+        assert Path(name, file).read_bytes() == text.encode(), f"{name}/{file} differs from the model"
 
     fills = [sum(row[column] != GAP for row in rows) for column in range(width + 1)]
     kept = [column for column, fill in enumerate(fills) if 2 * fill >= ROW_COUNT]
@@ -127,6 +138,8 @@ check("long", 200, 100_003, from_a_pipe)
 check("deep", 100_000, 301, from_a_pipe)
 check("long-files", 200, 100_003, from_files)
 check("deep-files", 100_000, 301, from_files)
+check("cr", 30_000, 301, with_endings("\r"))
+check("mixed-endings", 100, 100_003, with_endings("\r", "\n", "\r\n"))
 check("changed", 20_000, 301, while_proteins_change)
 check_mapped_changes()
 
