@@ -11,7 +11,6 @@
   alignment that's written.
 - **Should Ctrl-C remove the unfinished results?** They stay in a hidden folder, at their full size.
 - **Should a row that trimming leaves all gaps be reported?** It's written like any other.
-- **Should a CR alone end a line?** It doesn't, so a file from an old Mac has to be converted.
 
 ## Rules that must always hold
 1. Before trimming, removing the gaps from a row gives back my gene exactly, letter for letter, and
@@ -24,6 +23,7 @@
 5. The three position files and the map describe the very alignment that's written beside them.
 6. A run never overwrites a file of mine, and never leaves half of a result that looks whole.
 7. A run never opens my results to someone whom my `--out` folder kept out.
+8. The kind of line ending never changes a result, in a file of any size.
 
 ## Other rules
 - Names are case-sensitive. A name that's in only one file is set aside, and one that's repeated in

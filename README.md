@@ -14,7 +14,8 @@ disagreement is shown.
     ATGGCTTCTTCAGTNATG---AAG
 
 ## Input
-The aligned proteins and the genes are FASTA files, paired by the first word of each header.
+The aligned proteins and the genes are FASTA files, paired by the first word of each header. In
+them and in the table, LF, CRLF and CR alone each end one line. The results always use LF.
 
 `--table` has a line for each codon, such as `TTT F` or `TAA *`, and `#` starts a comment. A line
 such as `GTG V start` also lets that codon stand for M at the start of a gene. tables/ has the
@@ -99,6 +100,7 @@ Checked on every run, before the folder appears:
 
 Only tested:
 - Reading the table's lines, and splitting a FASTA file into its records, names and cores' shares.
+  That includes the rule that the kind of line ending changes no result or message.
 - The index of names, and refusing a repeated name or proteins that aren't aligned.
 - Cutting the proteins into batches, and that every row, line of the map and name that's set aside
   reaches its place in the right file.

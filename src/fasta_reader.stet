@@ -1,8 +1,13 @@
 // Reads FASTA files, in which each sequence follows a header line such as ">name description".
+import masks
 import ./sequence { Sequence }
 import ./source { Source }
+import ./vectors { lanes }
 
 const blank = ascii_set(" \t\r\n")
+
+// Only a count of lines has to tell CRLF from two endings, since an empty line is ignored.
+const line_end = ascii_set("\r\n")
 
 pub table Problem | message: Str {
   no_header       | "expected a FASTA header, which starts with >"
@@ -14,14 +19,23 @@ pub data Invalid { file: Text, line: Int, problem: Problem }
 
 // Describes a problem at this position.
 pub fn invalid(file: Source, at: Size, problem: Problem) -> Invalid {
-  var window = List.filled(min(at, 1 << 16), u8(0)), line = 1
+  var window = List.filled(min(at, 1 << 16), u8(0)), line = 1, is_after_cr = false
   for start in 0..at by 1 << 16 {
     edit piece = window.first_items(at - start)
     file.read(start, edit piece)
-    line += piece.count(byte => byte == '\n')
+    line += endings_in(piece) - Int(is_after_cr and piece[0] == '\n')
+    is_after_cr = piece.last() == '\r'
   }
 
   Invalid { file: file.name, line, problem }
+}
+
+// LF, CRLF and CR each count once.
+simd fn endings_in(text: [u8]) -> Int {
+  var count = text.count(byte => byte == '\n')
+  if not text.has('\r') { return count }
+  for at in 1..text.size { count += Int((text[at - 1] == '\r') & (text[at] != '\n')) }
+  count + Int(text.last() == '\r')
 }
 
 // A share of a file, which has the records that start in it.
@@ -130,7 +144,7 @@ pub fn Reader.seek_part(edit self, part: Part) {
   while @position() < part.end and @fill() {
     if is_line_start and @window[@at] == '>' { return }
     @at += 1 + @ahead()[1..].find_or_end('>')
-    is_line_start = @window[@at - 1] == '\n'
+    is_line_start = line_end.has(@window[@at - 1])
   }
 }
 
@@ -150,14 +164,30 @@ pub fn Reader.read_header(edit self) {
   @at += 1
   @header_line.clear()
   while @fill() {
-    size = @ahead().find_or_end('\n')
+    size = first_line_size(@ahead())
     @header_line.extend(@window[@at..@at + size])
     @at += size
     if @at < @end {
-      @at += 1
+      // The letters are quicker to read if they don't begin with a CRLF's LF.
+      @at += 1 + Int(@ahead().starts_with("\r\n"))
       return
     }
   }
+}
+
+// For a long header, this is quicker than `find_in_or_end` alone.
+simd fn first_line_size(text: [u8]) -> Size {
+  claim result <= text.size
+
+  var at: Size = 0
+  while at + lanes <= text.size {
+    block = vectors.load(text, at)
+    ends = masks.bitmask_x64(lane => (block[lane] == '\r') | (block[lane] == '\n'))
+    if ends != 0 { return at + masks.first_set_bit(ends) }
+    at += lanes
+  }
+
+  at + text[at..].find_in_or_end(line_end)
 }
 
 // Reads the lines below a header into `letters`.
@@ -174,7 +204,7 @@ pub fn Reader.read_letters(edit self) {
       @at += 1
     }
 
-    is_line_start = @window[@at - 1] == '\n'
+    is_line_start = line_end.has(@window[@at - 1])
   }
 }
 

@@ -31,6 +31,16 @@ test "a file from Windows reads the same" {
   expect described("\u{feff}>a x\r\nAT\r\nG\r\n>b\r\nC") == ["a|a x|ATG", "b|b|C"]
 }
 
+test "a header of any length stops at any ending" {
+  ending = each("\n", "\r\n", "\r")
+  for size in 1..=130 {
+    name = "n".repeat(size)
+    bases = "ACGT".repeat(20)
+    expect described(">{name}{ending}{bases}{ending}>b{ending}")
+      == ["{name}|{name}|{bases}", "b|b|"]
+  }
+}
+
 test "blank lines and spaces are ignored" {
   expect described("\n\n> a\tx \nATG AAA\t\n\n>b\n") == ["a|a\tx|ATGAAA", "b|b|"]
 }

@@ -234,7 +234,7 @@ pub data Invalid { line: Int, problem: Problem }
 pub fn parse(file: [u8]) -> Code {
   text = file.strip_prefix("\u{feff}") else file
   var listed = Map<Codon, Meaning>()
-  for index, line in text.lines() {
+  for index, line in text.replace("\r\n", "\n").replace("\r", "\n").lines() {
     (content, _comment) = line.cut('#')
     words = content.words().list()
     if words.is_empty() { continue }
