@@ -189,11 +189,13 @@ test "the terminal shows ten that are set aside, and the file has them all" with
   })
 }
 
-table BadInput | file: Str  | contents: Str  | message: Str {
-  codon_twice  | "table"    | "TTT F\nTTT L" | "table:2: this codon is already in the table"
-  no_header    | "genes"    | "ATG"          | "genes:1: expected a FASTA header, which starts with >"
-  name_twice   | "proteins" | ">a\nM\n>a\nM" | "proteins:3: an earlier sequence has the same name"
-  no_proteins  | "proteins" | ""             | "proteins: there are no proteins in it"
+table BadInput | file: Str  | contents: Str       | message: Str {
+  codon_twice  | "table"    | "TTT F\nTTT L"      | "table:2: this codon is already in the table"
+  empty_table  | "table"    | ""                  | "table: there are no codons in it"
+  only_notes   | "table"    | "# nothing yet\n\n" | "table: there are no codons in it"
+  no_header    | "genes"    | "ATG"               | "genes:1: expected a FASTA header, which starts with >"
+  name_twice   | "proteins" | ">a\nM\n>a\nM"      | "proteins:3: an earlier sequence has the same name"
+  no_proteins  | "proteins" | ""                  | "proteins: there are no proteins in it"
   uneven       | "proteins" | ">a\nM-\n>b\nM"
     | "proteins: the proteins aren't aligned, since b has length 1 and the first has 2"
 }
