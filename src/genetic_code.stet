@@ -75,6 +75,7 @@ type Groups = [Bool; 4]
 // small enough to be read by shuffles.
 pub type Code { listed: Table, letters: List<u8?>, groups: List<Groups>, plain_letters: [u8; 64] }
   where letters.size == key_count, groups.size == key_count
+  claim not @listed.is_empty()
   claim every key in 0..key_count { is_shared_letter(@listed, key, @letters[key]) }
   claim every key in 0..key_count { are_shared_groups(@listed, key, @groups[key]) }
   claim every index in 0..64 { @plain_letters[index] == (@letters[plain_key(index)] else 0) }
