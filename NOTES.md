@@ -41,7 +41,8 @@
 - X agrees with any codon that has a reading which the table lists as an amino acid, and so not with
   a sure stop. U and O have no special meaning, and agree only where the table gives that letter.
 - A `*` in a protein, even in its middle, agrees with a stop codon.
-- A table needn't list every codon. A gene that uses a missing one is set aside.
+- A table needn't list every codon. A gene that uses a missing one is set aside. A table that lists
+  none stops the run.
 - Rows come in the proteins' order, under the genes' whole headers, with each sequence on one line.
 - Any codon fills its column, even NNN or a stop.
 - If no gene is threaded, no column is kept, and the files are still written.

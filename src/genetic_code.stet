@@ -230,6 +230,7 @@ pub table Problem | message: Str {
 }
 
 pub data Invalid { line: Int, problem: Problem }
+pub data NoCodons {}
 
 // Reads a table that has a line such as "TTT F" or "GTG V start" for each codon.
 pub fn parse(file: [u8]) -> Code {
@@ -244,6 +245,8 @@ pub fn parse(file: [u8]) -> Code {
     if listed.has(entry.codon) { fail Invalid { line: index + 1, problem: :repeated_codon } }
     listed[entry.codon] = entry.meaning
   }
+
+  if listed.is_empty() { fail NoCodons {} }
 
   letters = List.filled_by(key_count, key => shared_letter(listed, key))
   groups = List.filled_by(key_count, key => shared_groups(listed, key))

@@ -57,3 +57,7 @@ test "a mistake is reported with its line" {
   expect parse(each("TTT Phe", "TTT -")) fails Invalid { line: 1, problem: :bad_letter }
   expect parse("TTT F\nuuu F") fails Invalid { line: 2, problem: :repeated_codon }
 }
+
+test "a table has to list a codon" {
+  expect parse(each("", "\u{feff}", " \t\r\n", "# ATG M\r\r")) fails NoCodons {}
+}

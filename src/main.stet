@@ -52,7 +52,12 @@ fn run_command_line(sizes: Sizes) -> u8 {
 fn run(options: Options, sizes: Sizes) -> u8 {
   table = io.read(options.table.path()) catch e { fail unreadable(e) }
   code = genetic_code.parse(table) catch e {
-    fail bad_line(options.table.text(), e.line, e.problem.message)
+    fail match e {
+      genetic_code.Invalid(at) => bad_line(options.table.text(), at.line, at.problem.message)
+      genetic_code.NoCodons(_) => {
+        Failure.bad_input("{options.table.text()}: there are no codons in it")
+      }
+    }
   }
 
   var inputs = Inputs {
