@@ -1,16 +1,7 @@
 # Notes
 
 ## Open questions
-- **Where does a gene's final stop codon go, if its protein leaves it out?** Removing the gaps has
-  to restore the gene exactly, so it can't be discarded. It goes in one extra column after the
-  protein alignment's last, which is trimmed by the same threshold as the others. Some programs
-  downstream refuse stop codons, so the owner may want a way to drop that column.
-- **Which "original coordinates" does the map give?** It gives those of the untrimmed alignment,
-  which all genes share, and not positions within each gene.
-- **Do genes that were set aside count toward occupancy?** They don't, since they aren't in the
-  alignment that's written.
-- **Should Ctrl-C remove the unfinished results?** They stay in a hidden folder, at their full size.
-- **Should a row that trimming leaves all gaps be reported?** It's written like any other.
+None.
 
 ## Rules that must always hold
 1. Before trimming, removing the gaps from a row gives back my gene exactly, letter for letter, and
@@ -45,6 +36,7 @@
   none stops the run.
 - Rows come in the proteins' order, under the genes' whole headers, with each sequence on one line.
 - Any codon fills its column, even NNN or a stop.
+- A row that trimming leaves all gaps is written like any other.
 - If no gene is threaded, no column is kept, and the files are still written.
 - A threshold may have up to 16 decimal places.
 - Standard error shows the first ten names that were set aside, and set-aside.tsv has them all.

@@ -21,7 +21,8 @@ No run gave a wrong alignment, position file or map.
    10 million genes took 9.3 s and not 1.5 s. The results were right.
 
 ### For the owner to decide
-The spec doesn't settle these, so they're as they were. NOTES.md lists the questions.
+The spec didn't settle these, so the review left them as they were. The owner has since decided
+them all, and README.md and NOTES.md say what holds now.
 1. **An empty `--out` is replaced by a new folder, and not filled.**
    - One with mode 2750 and a lab's group came back as 750 with the user's own group. So the lab
      can't read the results, and whoever shares that other group can.
