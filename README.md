@@ -40,6 +40,7 @@ column, which is trimmed like any other. NOTES.md has the rules for ambiguous le
 An empty folder is replaced by a new one, so it can't be `.`. It's refused, and left as it is, if the
 new one wouldn't have its group or its access list, or would let in somebody new. Name a new folder
 inside it, which inherits what any other would.
+
 A run that's interrupted leaves a hidden folder, .partial-tree-of-NAME, beside `--out`. It can be as
 large as the results. Remove it, or the next run with that `--out` will.
 

@@ -2,8 +2,6 @@
 
 part proofs/genetic_code
 
-import arrays
-
 pub const stop: u8 = '*'
 pub const unknown: u8 = 'X'
 
@@ -290,10 +288,17 @@ fn shared_groups(listed: Table, key: Key) -> Groups {
   claim are_shared_groups(listed, key, result)
 
   readings = readings_of(key)
-  arrays.map([Group.start, :b, :z, :j], group => {
-    not readings.is_empty()
-      and readings.all(reading => listed.get(reading) is some(meaning) and group.has(meaning))
-  })
+  [
+    Group.start.has_all(listed, readings),
+    Group.b.has_all(listed, readings),
+    Group.z.has_all(listed, readings),
+    Group.j.has_all(listed, readings),
+  ]
+}
+
+fn Group.has_all(self, listed: Table, readings: [Codon]) -> Bool {
+  not readings.is_empty()
+    and readings.all(reading => listed.get(reading) is some(meaning) and @has(meaning))
 }
 
 fn readings_of(key: Key) -> List<Codon> {
