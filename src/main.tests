@@ -362,6 +362,7 @@ test "nothing is overwritten through a link" with scenarios {
 }
 
 test "whatever fails, the results are all there or none are, through a link" with scenarios {
+  set_time_limit(120s)
   with_tool(() => {
     link_out_to("far/empty")
     check_all_or_nothing(command)
