@@ -5,22 +5,27 @@ None.
 
 ## Rules that must always hold
 1. Before trimming, removing the gaps from a row gives back my gene exactly, letter for letter, and
-   each codon is in the column of the amino acid that it encodes.
+   each codon is in the column of the amino acid that it encodes. With `--flanks`, it's `before`,
+   that row without its gaps and `after` that join to give my gene.
 2. Trimming never breaks a codon. A column is kept, in every row, exactly when the share of genes
    that fill it reaches my threshold.
 3. A gene that doesn't encode its protein never gets into the alignment, and I'm shown the first
-   place where they disagree. A gene that does encode it is never set aside.
+   place where they disagree. A gene that does encode it is never set aside. With `--flanks`, a gene
+   is threaded exactly when its protein fits somewhere in it, and the place that I'm shown is a guess.
 4. No sequence vanishes. Each name in my files is either in the alignment or listed as set aside.
 5. The three position files and the map describe the very alignment that's written beside them.
 6. A run never overwrites a file of mine, and never leaves half of a result that looks whole.
 7. A run never opens my results to someone whom my `--out` folder kept out.
 8. The kind of line ending never changes a result, in a file of any size.
+9. A gene that's threaded without `--flanks` keeps its codons in the same columns with it.
+10. A flank never reaches a row or counts toward occupancy.
 
 ## Other rules
 - Names are case-sensitive. A name that's in only one file is set aside, and one that's repeated in
   a file stops the run.
 - The proteins must all have the same length, which isn't 0, or the run stops.
-- In a protein, `-` and `.` are gaps. A gene that has a gap of its own is set aside.
+- In a protein, `-` and `.` are gaps. A gene that has a gap of its own is set aside, unless it's in
+  a flank.
 - Letters are compared in either case, and U is read as T, but a gene's letters are written as they
   were given. Spaces and line breaks in a sequence are ignored.
 - An ambiguous codon such as GCN agrees with a letter if all of its readings encode that letter.
@@ -35,7 +40,14 @@ None.
 - A table needn't list every codon. A gene that uses a missing one is set aside. A table that lists
   none stops the run.
 - Rows come in the proteins' order, under the genes' whole headers, with each sequence on one line.
-- Any codon fills its column, even NNN or a stop.
+- With `--flanks`, only the last residue's codon may be cut short, and only by the gene's end. Its one
+  or two bases agree if they would with N for the missing ones. So GC agrees with A, and G with X,
+  but GA doesn't with D. The first codon of the coding part is the one that may be a start.
+- A gene that fits nowhere is described from the base where most residues agree in an unbroken run
+  from the second residue on, and the earliest of those that tie. A last codon that's cut short and
+  agrees counts in that run. An empty gene is described from its start.
+- A protein that's all gaps goes only with an empty gene or a lone stop, even with `--flanks`.
+- Any codon fills its column, even NNN, a stop or one that's cut short.
 - A row that trimming leaves all gaps is written like any other.
 - If no gene is threaded, no column is kept, and the files are still written.
 - A threshold may have up to 16 decimal places.
