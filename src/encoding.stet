@@ -108,7 +108,7 @@ pub fn complaint(code: Code, gene: [u8], protein: [u8]) -> Text {
   describe(code, gene, residues, index)
 }
 
-const block_codons = 32
+pub const block_codons = 32
 
 // Returns the index of the first residue that the gene doesn't encode, or none if it encodes the
 // whole protein. The index is `residues.size` if the gene goes on with more than a stop codon.
@@ -149,7 +149,7 @@ pub simd fn first_disagreement(code: Code, gene: [u8], residues: [u8]) -> Size? 
 
 // Tests a block of codons at once. Most blocks pass, but one with an ambiguous codon or the like
 // has to be looked at again by `agrees`.
-inline fn is_plain_match(code: Code, gene: [u8], residues: [u8], at: Size) -> Bool {
+pub inline fn is_plain_match(code: Code, gene: [u8], residues: [u8], at: Size) -> Bool {
   require at + block_codons <= residues.size, 3 * (at + block_codons) <= gene.size
   claim if result {
     every index in at..at + block_codons { agrees_at(code, gene, residues, index) }
@@ -166,7 +166,7 @@ inline fn is_plain_match(code: Code, gene: [u8], residues: [u8], at: Size) -> Bo
   ) == 0
 }
 
-fn agrees(code: Code, codon: [u8], residue: u8, is_first: Bool) -> Bool {
+pub fn agrees(code: Code, codon: [u8], residue: u8, is_first: Bool) -> Bool {
   require codon.size == 3
   claim result == stands_for(code, codon, residue, is_first)
   claim if code.translate(codon) == residue.upper_ascii() { result }

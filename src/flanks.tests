@@ -1,0 +1,78 @@
+import ./samples { sequence_of, standard_code }
+
+// Shows the coding part in brackets.
+fn placed(gene: Str, protein: Str, code: Code = standard_code()) -> Text? {
+  found = try find(code, sequence_of(gene), sequence_of(protein))
+  end = gene.size - found.cut.after
+  residue_count = protein.bytes.count(letter => letter is not '-' | '.')
+  expect (found.fit == :with_final_stop) == (end - found.cut.before > 3 * residue_count)
+  "{gene[..found.cut.before]}[{gene[found.cut.before..end]}]{gene[end..]}"
+}
+
+test "the coding part may start at any base, and the flanks may hold anything" {
+  before = each("", "c", "cc", "ccg", "-.>?*", "é")
+  after = each("", "t", "ta", "ttt", "---", "cTAA")
+  expect placed("{before}ATGaaaUGG{after}", "-MK.w") == "{before}[ATGaaaUGG]{after}"
+}
+
+test "only the given strand is searched" { expect placed("CCATTTCAT", "MKW") is none }
+
+test "the earliest place is taken, in whichever frame" {
+  expect placed("CAAAAAAAAAA", "KK") == "C[AAAAAA]AAAA"
+  expect placed("ATGCCCCTGAAAAAGATGAAAAAATAA", "MKK") == "ATGCCC[CTGAAAAAG]ATGAAAAAATAA"
+}
+
+test "only the coding part's first codon may be a start" {
+  expect placed("CCYTGAAA", "MK") == "CC[YTGAAA]"
+  expect placed("CAAACTG", "KM") is none
+}
+
+test "a sure stop after the last residue belongs to the coding part" {
+  stop = each("TAA", "uga", "TAR")
+  expect placed("CATG{stop}TAG", "M") == "C[ATG{stop}]TAG"
+  expect placed("CATGTAG{stop}", "M*") == "C[ATGTAG{stop}]"
+}
+
+test "what's only perhaps a stop is a flank" {
+  after = each("TAN", "TA", "TRR", "TA-")
+  expect placed("ATG{after}", "M") == "[ATG]{after}"
+}
+
+test "the last codon may be cut short if it agrees with N for the missing bases" {
+  expect placed("CAAAGC", "KA") == "C[AAAGC]"
+  expect placed("CAAAG", "KX") == "C[AAAG]"
+  expect placed("CAAAGA", "KD") is none
+  expect placed("CAAAG", "KA") is none
+  expect placed("CAAA", "KX") is none
+}
+
+test "only the gene's end cuts a codon short" {
+  expect placed(each("AAAGC-", "AAAGC?T"), "KA") is none
+  expect placed("AAAGC", "KAX") is none
+}
+
+test "a codon that's cut short may be the start, or a stop that the protein shows" {
+  code =
+    genetic_code.parse("ATA I start\nATC I start\nATG M\nATT I start\nTAA *\nTAC *\nTAG *\nTAT *")
+  expect placed("CAT", "M", code) == "C[AT]"
+  expect placed("ATGAT", "MM", code) is none
+  expect placed("ATGTA", "M*", code) == "[ATGTA]"
+  expect placed("ATGTA", "M", code) == "[ATG]TA"
+}
+
+test "a protein that's all gaps has no flanks" {
+  expect placed("", "--") == "[]"
+  expect placed("TAA", "--") == "[TAA]"
+  expect placed(each("GCT", "CTAA", "TAAC", "T"), "--") is none
+}
+
+test "a wrong or ambiguous codon is noticed anywhere among the blocks" {
+  code = standard_code()
+  protein = "W" + "K".repeat(100)
+  for index in 0..100 {
+    before = "TGG" + "AAG".repeat(index)
+    after = "AAG".repeat(99 - index)
+    expect placed("CC{before}AAR{after}C", protein, code) == "CC[{before}AAR{after}]C"
+    expect placed("CC{before}GAT{after}C", protein, code) is none
+  }
+}
