@@ -221,11 +221,12 @@ pub spec fn is_encoded(code: Code, gene: [u8], residues: [u8]) -> Bool {
     and (gene.size == end or (gene.size == end + 3 and code.surely_encodes(gene[end..], '*')))
 }
 
-// Says in words what `first_disagreement` found at this index.
-pub fn describe(code: Code, gene: [u8], residues: [u8], index: Size) -> Text {
-  require 3 * index <= gene.size
+// Says in words how the residue at this index disagrees, if the first one's codon is at `start`.
+pub fn describe(code: Code, gene: [u8], residues: [u8], index: Size, start: Size = 0) -> Text {
+  require start + 3 * index <= gene.size
 
-  rest = gene[3 * index..]
+  at = start + 3 * index
+  rest = gene[at..]
   residue = residues.get(index)
     else return "the protein ends after {index.with_noun("residue", "residues")}, but the gene has "
       + "{rest.size.with_noun("more base", "more bases")}, starting with {shown(rest.first_items(3))}"
@@ -242,7 +243,7 @@ pub fn describe(code: Code, gene: [u8], residues: [u8], index: Size) -> Text {
     some(letter) => "encodes {Char(letter)}"
   }
 
-  "{expected}, but {shown(rest[..3])} at bases {3 * index + 1}-{3 * index + 3} {meaning}"
+  "{expected}, but {shown(rest[..3])} at bases {at + 1}-{at + 3} {meaning}"
 }
 
 // Spells out any byte that a terminal or a spreadsheet wouldn't show.

@@ -36,6 +36,35 @@ pub simd fn find(code: Code, gene: Sequence, protein: Sequence) -> Placement? {
   none
 }
 
+// Says where a gene first disagrees with an aligned protein at the likeliest place, for one that
+// `find` has refused.
+pub fn complaint(code: Code, gene: [u8], protein: [u8]) -> Text {
+  residues = columns.residues_of(protein)
+  if residues.is_empty() { return encoding.complaint(code, gene, protein) }
+
+  start = likeliest_start(code, gene, residues)
+  index = run_end(code, gene[start..], residues, 0)
+  if index == residues.size { panic("the protein fits in the gene") }
+  encoding.describe(code, gene, residues, index, start)
+}
+
+// The first residue is left out of each run, so that an odd start codon can't hide the right place.
+simd fn likeliest_start(code: Code, gene: [u8], residues: [u8]) -> Size {
+  require not residues.is_empty()
+
+  var best: Size = 0, best_end: Size = 1
+  for start in 0..gene.size {
+    // A run can only be longer if it passes the residue where the best one ended.
+    if best_end == residues.size { break }
+    if not residue_agrees(code, gene[start..], residues, best_end) { continue }
+
+    end = run_end(code, gene[start..], residues, 1)
+    if end > best_end { (best, best_end) = (start, end) }
+  }
+
+  best
+}
+
 // Returns the first residue from `first` on that disagrees, or `residues.size` if none does. `rest`
 // is the gene from the base where the protein is being tried.
 inline fn run_end(code: Code, rest: [u8], residues: [u8], first: Size) -> Size {

@@ -76,3 +76,46 @@ test "a wrong or ambiguous codon is noticed anywhere among the blocks" {
     expect placed("CC{before}GAT{after}C", protein, code) is none
   }
 }
+
+fn refusal(gene: Str, protein: Str) -> Text {
+  code = standard_code()
+  expect placed(gene, protein, code) is none
+  complaint(code, gene, protein)
+}
+
+test "a gene that fits nowhere is described where most residues agree in a row" {
+  expect refusal("ATGGCATGGCTAAATTCTGGTAACC", "MA-KSW")
+    == "residue 4 is S, but TTC at bases 15-17 encodes F"
+
+  // More residues agree at the first base, but not in a row.
+  expect refusal("ATGGCTCCCTCTTGGATGGCTAAACCC", "MAKSW")
+    == "residue 4 is S, but CCC at bases 25-27 encodes P"
+}
+
+test "an odd start codon doesn't hide the right place" {
+  expect refusal("ATGAATACGAATTTTCCTTAAGG", "MNFP")
+    == "residue 1 is M, but ACG at bases 7-9 encodes T"
+  expect refusal("ATGCTGAAACCCATGATG", "MMK") == "residue 1 is M, but CCC at bases 10-12 encodes P"
+}
+
+test "of the places that tie, the earliest is described" {
+  expect refusal("CCCTGGCATGTGGC", "MWK") == "residue 1 is M, but CCC at bases 1-3 encodes P"
+  expect refusal("CCATGCCC", "MW") == "residue 1 is M, but CCA at bases 1-3 encodes P"
+  expect refusal("CCCCCC", "M") == "residue 1 is M, but CCC at bases 1-3 encodes P"
+}
+
+test "a codon that's cut short counts in a run only if it's the last residue's" {
+  expect refusal("ATGTGGTTTCCCTGGGC", "MWA") == "residue 1 is M, but CCC at bases 10-12 encodes P"
+  expect refusal("ATGTGGTTTCCCTGGGC", "MWAK") == "residue 3 is A, but TTT at bases 7-9 encodes F"
+}
+
+test "a gene that ends too soon is measured whole" {
+  expect refusal("CAAATGGGA", "KWD") == "residue 3 is D, but the gene ends after 9 bases"
+  expect refusal("CAAATGGGC", "KWAK") == "residue 3 is A, but the gene ends after 9 bases"
+  expect refusal("", each("M", "MK")) == "residue 1 is M, but the gene ends after 0 bases"
+}
+
+test "a protein that's all gaps is described as it is without flanks" {
+  expect refusal("GCTGCT", "--")
+    == "the protein ends after 0 residues, but the gene has 6 more bases, starting with GCT"
+}
