@@ -8,6 +8,8 @@ import ./sequence { Sequence }
 // How many bases each of a gene's flanks has.
 pub data Cut { before: Size = 0, after: Size = 0 }
 
+pub inline fn Cut.is_empty(self) -> Bool { @before == 0 and @after == 0 }
+
 pub data Placement { cut: Cut = Cut {}, fit: Fit }
 
 // Returns the earliest place where an aligned protein fits in the gene, or none if there isn't one.

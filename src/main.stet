@@ -1,4 +1,4 @@
-// codon-thread PROTEINS GENES --table FILE --out FOLDER [--min-occupancy SHARE]
+// codon-thread PROTEINS GENES --table FILE --out FOLDER [--min-occupancy SHARE] [--flanks]
 import cli
 import error
 import file_details
@@ -20,6 +20,7 @@ data Options {
   table: cli.File,                 // the codon table, with lines such as "TTT F" and "GTG V start"
   out: cli.File,                   // a new or empty folder for the results
   min_occupancy: Occupancy = 0.5,  // keep a column if this share of the genes fill it, from 0 to 1
+  flanks: Bool,                    // find and thread the part of each gene that encodes its protein
 }
 
 Options is cli.Cli {
@@ -27,7 +28,8 @@ Options is cli.Cli {
   genes as "GENES",
   table as "-t --table FILE",
   out as "-o --out FOLDER",
-  min_occupancy as "-m --min-occupancy SHARE"
+  min_occupancy as "-m --min-occupancy SHARE",
+  flanks as "--flanks"
 }
 
 // The ways that a run can fail. Each one holds the message for the user.
@@ -89,7 +91,8 @@ fn open_input(path: Path, name: Str, sizes: Sizes) -> Source {
 }
 
 fn thread_and_save(options: Options, code: Code, inputs: Inputs, sizes: Sizes) -> u8 {
-  threaded = threading.thread(code, inputs, sizes, u64(Random.below(1 << 62))) catch e {
+  seed = u64(Random.below(1 << 62))
+  threaded = threading.thread(code, inputs, sizes, seed, options.flanks) catch e {
     fail match e {
       Unreadable(input) => unreadable(input.cause)
       fasta_reader.Invalid(at) => bad_line(at.file, at.line, at.problem.message)
@@ -147,6 +150,8 @@ fn print_summary(alignment: Alignment) {
   if not_shown > 0 {
     io.print_error("and {not_shown} more, which are in set-aside.tsv")
   }
+
+  if alignment.threaded.allows_flanks { io.print_error(alignment.threaded.cuts.summary()) }
 
   genes = "{alignment.threaded.gene_count.with_noun("gene", "genes")} threaded, {set_aside.size} set aside"
   kept = alignment.trim.kept

@@ -189,6 +189,108 @@ test "the terminal shows ten that are set aside, and the file has them all" with
   })
 }
 
+// Unlike the standard table, this has GTG as a start, and not CTG or TTG.
+fn run_with_gtg_start(protein_file: Str, gene_file: Str, options: Str) -> CommandResult {
+  write_file("proteins", protein_file)
+  write_file("genes", gene_file)
+  write_file("table", standard_table.replace("L start", "L").replace("GTG V", "GTG V start"))
+  run_command("{command} {options}")
+}
+
+test "with --flanks, a transcript's coding part is threaded" with scenarios {
+  with_tool(() => {
+    given = ">a\nccgATGAAATGGTAAtttaaaa\n>b\nATGAAGGCTTGG\n"
+    expect run_with_gtg_start(">a\nMK-W\n>b\nMKAW\n", given, "--flanks --min-occupancy 0")
+      == CommandResult {
+        stderr: "flanks cut from 1 gene: 3 bases before, 7 after\n"
+          + "2 genes threaded, 0 set aside, 5 of 5 codon columns kept\n",
+      }
+
+    expect read_file("out/codons.fasta") == ">a\nATGAAA---TGGTAA\n>b\nATGAAGGCTTGG---\n"
+  })
+}
+
+test "a fragment may begin and end in mid-codon" with scenarios {
+  with_tool(() => {
+    given = ">a\nCAAATGGGC\n>b\nTCAAGTGGG\n>c\nAAATGGGA\n"
+    expect run_with_gtg_start(">a\nKWA\n>b\nKWX\n>c\nKW-\n", given, "--flanks") == CommandResult {
+      stderr: "flanks cut from 3 genes: 3 bases before, 2 after\n"
+        + "3 genes threaded, 0 set aside, 3 of 3 codon columns kept\n",
+    }
+
+    expect read_file("out/codons.fasta") == ">a\nAAATGGGC-\n>b\nAAGTGGG--\n>c\nAAATGG---\n"
+    expect read_file("out/position2.fasta") == ">a\nAGC\n>b\nAG-\n>c\nAG-\n"
+    expect read_file("out/columns.tsv")?.ends_with("3\t3\t7\t9\t2\n") == true
+  })
+}
+
+test "a protein that fits twice is threaded at the earlier place" with scenarios {
+  with_tool(() => {
+    expect run_with_gtg_start(">a\nMKK\n", ">a\nATGCCCGTGAAAAAGATGAAAAAATAA\n", "--flanks")
+      == CommandResult {
+        stderr: "flanks cut from 1 gene: 6 bases before, 12 after\n"
+          + "1 gene threaded, 0 set aside, 3 of 3 codon columns kept\n",
+      }
+
+    expect read_file("out/codons.fasta") == ">a\nGTGAAAAAG\n"
+  })
+}
+
+test "a gene that fits nowhere is set aside" with scenarios {
+  (protein, wrong, right, reason) = each(
+    ("MNFP", "ATGAATACGAATTTTCCTTAAGG", "ATGAACTTCCCA", "1 is M, but ACG at bases 7-9 encodes T"),
+    (
+      "MAKSW",
+      "ATGGCATGGCTAAATTCTGGTAACC",
+      "ATGGCTAAATCTTGG",
+      "4 is S, but TTC at bases 15-17 encodes F",
+    ),
+    ("KWD", "CAAATGGGA", "AAATGGGAT", "3 is D, but the gene ends after 9 bases"),
+  )
+
+  with_tool(() => {
+    given = ">a\n{wrong}\n>b\n{right}\n"
+    expect run_with_gtg_start(">a\n{protein}\n>b\n{protein}\n", given, "--flanks")
+      == CommandResult {
+        exit_code: 1,
+        stderr: "set aside a: residue {reason}\nflanks cut from 0 genes: 0 bases before, 0 after\n"
+          + "1 gene threaded, 1 set aside, {protein.size} of {protein.size} codon columns kept\n",
+      }
+  })
+}
+
+test "a protein that's all gaps gets no flanks, and a final stop isn't one" with scenarios {
+  with_tool(() => {
+    given = ">a\nGCTGCT\n>b\nATGAAATAR\n>c\nTTTCAT\n"
+    expect run_with_gtg_start(">a\n--\n>b\nMK\n>c\nMK\n", given, "--flanks") == CommandResult {
+      exit_code: 1,
+      stderr: """
+        set aside a: the protein ends after 0 residues, but the gene has 6 more bases, starting with GCT
+        set aside c: residue 1 is M, but TTT at bases 1-3 encodes F
+        flanks cut from 0 genes: 0 bases before, 0 after
+        1 gene threaded, 2 set aside, 3 of 3 codon columns kept
+
+        """,
+    }
+  })
+}
+
+test "without --flanks, a gene with a flank or a short codon is set aside" with scenarios {
+  with_tool(() => {
+    given = ">a\nCATGAAAGCT\n>b\nATGAAAGC\n>c\nATGAAAGCTTAAC\n>d\nATGAAAGCT\n"
+    expect run_with_gtg_start(">a\nMKA\n>b\nMKA\n>c\nMKA\n>d\nMKA\n", given, "") == CommandResult {
+      exit_code: 1,
+      stderr: """
+        set aside a: residue 1 is M, but CAT at bases 1-3 encodes H
+        set aside b: residue 3 is A, but the gene ends after 8 bases
+        set aside c: the protein ends after 3 residues, but the gene has 4 more bases, starting with TAA
+        1 gene threaded, 3 set aside, 3 of 3 codon columns kept
+
+        """,
+    }
+  })
+}
+
 table BadInput | file: Str  | contents: Str       | message: Str {
   codon_twice  | "table"    | "TTT F\nTTT L"      | "table:2: this codon is already in the table"
   empty_table  | "table"    | ""                  | "table: there are no codons in it"

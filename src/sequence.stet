@@ -47,6 +47,16 @@ pub inline fn Sequence.push(edit self, letter: u8) {
   @buffer[@size + padding - 1] = gap
 }
 
+// Replaces the letters with these bases, and a gap for each one that their last codon lacks.
+pub fn Sequence.set_codons(edit self, bases: [u8]) {
+  @clear()
+  @make_room(bases.size)
+  @buffer[..bases.size].copy_from(bases)
+  pad(edit @buffer, bases.size)
+  @size = bases.size
+  while @size % 3 != 0 { @push(gap) }
+}
+
 // Adds the bytes of `text` that come before its first ">", except for spaces and line breaks.
 // Returns the position of that ">", or the text's size if it has none.
 pub simd fn Sequence.add_lines(edit self, text: [u8]) -> Size {

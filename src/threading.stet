@@ -6,12 +6,15 @@ import cores
 import xxh
 import ./catalog { Catalog }
 import ./columns
+import ./cuts { Cuts }
 import ./encoding
 import ./fasta_reader { Part, Reader }
+import ./flanks { Cut, Placement }
 import ./genetic_code { Code }
 import ./grid { Track }
 import ./numbers { Numbers }
 import ./rows
+import ./sequence { Sequence }
 import ./shuffle { Trim }
 import ./sizes { Sizes }
 import ./source { Source }
@@ -66,6 +69,8 @@ pub type Threading {
   pub readonly fill_counts: List<Int>,  // There's one more than `width` if there's a stop column.
   pub readonly set_aside: List<SetAside>,
   pub readonly batches: List<Batch>,
+  pub readonly allows_flanks: Bool,
+  pub readonly cuts: Cuts,
   width: Size,
   protein_starts: Numbers,
   pairings: Numbers,
@@ -147,7 +152,13 @@ pub fn NotAligned.message(self) -> Text {
 }
 
 // The seed is for hashing names, and doesn't affect the result.
-pub fn thread(code: Code, inputs: Inputs, sizes: Sizes, seed: u64) -> Threading {
+pub fn thread(
+  code: Code,
+  inputs: Inputs,
+  sizes: Sizes,
+  seed: u64,
+  allows_flanks: Bool = false,
+) -> Threading {
   claim if succeeds { result.pairings.count() == result.protein_starts.count() }
 
   proteins = catalog.build(inputs.proteins, sizes, seed)
@@ -162,7 +173,7 @@ pub fn thread(code: Code, inputs: Inputs, sizes: Sizes, seed: u64) -> Threading 
     parts,
     :in_order,
     Totals.new(proteins, sizes),
-    part => check_part(code, inputs, proteins, part, sizes),
+    part => check_part(code, allows_flanks, inputs, proteins, part, sizes),
     (edit totals, take findings) => totals.add(findings),
   ) catch BadName(_) {
     // This finds which name is the first that's wrong, unless the file has changed.
@@ -172,7 +183,8 @@ pub fn thread(code: Code, inputs: Inputs, sizes: Sizes, seed: u64) -> Threading 
 
   // No part's genes are left out of the list that the claims are about.
   prove totals.is_whole and totals.added.parts == parts.size
-  Totals { tally, stop_count, batches, pairings, rejections, orphans, genes, .. } = take totals
+  Totals { tally, stop_count, batches, pairings, cuts, rejections, orphans, genes, .. } =
+    take totals
   set_aside = list_set_aside(rejections, orphans, pairings, inputs.proteins, proteins, sizes)
   var fill_counts = tally.into_counts()
   if stop_count > 0 { fill_counts.push(stop_count) }
@@ -181,6 +193,8 @@ pub fn thread(code: Code, inputs: Inputs, sizes: Sizes, seed: u64) -> Threading 
     fill_counts,
     set_aside,
     batches,
+    allows_flanks,
+    cuts,
     width: proteins.width,
     protein_starts: proteins.into_starts(),
     pairings,
@@ -196,7 +210,7 @@ fn misalignment_of(proteins: Catalog) -> NotAligned? {
 // A gene has no name, or one that's been used.
 type BadName {}
 
-type Row { protein: Size, gene_start: Size, header_size: Size, checksum: u64 }
+type Row { protein: Size, gene_start: Size, cut: Cut, header_size: Size, checksum: u64 }
 
 // What became of the genes in one part of their file.
 type Findings {
@@ -221,7 +235,14 @@ type Findings {
   claim @rejections.all(entry => entry.protein is not none)
     and every name in @orphans { has_orphan(@genes, name) }
 
-fn check_part(code: Code, inputs: Inputs, proteins: Catalog, part: Part, sizes: Sizes) -> Findings {
+fn check_part(
+  code: Code,
+  allows_flanks: Bool,
+  inputs: Inputs,
+  proteins: Catalog,
+  part: Part,
+  sizes: Sizes,
+) -> Findings {
   claim if succeeds { result.genes.size == Reader.read_record.calls.size }
 
   var gene = inputs.gene_reader(proteins.count(), proteins.width, sizes)
@@ -260,17 +281,18 @@ fn check_part(code: Code, inputs: Inputs, proteins: Catalog, part: Part, sizes: 
       aligned: protein.letters.letters(),
     }
 
-    if encoding.fit_of(code, gene.letters, protein.letters) is some(fit) {
+    if placement_of(code, allows_flanks, gene.letters, protein.letters) is some(placement) {
       findings.tally.add(protein.letters)
-      findings.stop_count += Int(fit == :with_final_stop)
+      findings.stop_count += Int(placement.fit == :with_final_stop)
       findings.rows.push(Row {
         protein: number,
         gene_start,
+        cut: placement.cut,
         header_size: gene.header().size,
         checksum: checksum_of(number, gene, protein),
       })
     } else {
-      reason = encoding.complaint(code, gene.letters.letters(), protein.letters.letters())
+      reason = complaint(code, allows_flanks, gene.letters.letters(), protein.letters.letters())
       findings.rejections.push(SetAside { name, protein: number, reason })
     }
 
@@ -280,11 +302,27 @@ fn check_part(code: Code, inputs: Inputs, proteins: Catalog, part: Part, sizes: 
   findings
 }
 
+inline fn placement_of(
+  code: Code,
+  allows_flanks: Bool,
+  gene: Sequence,
+  protein: Sequence,
+) -> Placement? {
+  if allows_flanks { return flanks.find(code, gene, protein) }
+  Placement { fit: try encoding.fit_of(code, gene, protein) }
+}
+
+fn complaint(code: Code, allows_flanks: Bool, gene: [u8], protein: [u8]) -> Text {
+  if allows_flanks { return flanks.complaint(code, gene, protein) }
+  encoding.complaint(code, gene, protein)
+}
+
 // The findings of all the parts so far.
 type Totals {
   tally: Tally,
   stop_count: Size = 0,
   pairings: Numbers,
+  cuts: Cuts,
   batch_bits: Int where 0 <= it < 32,  // A batch has 1 << batch_bits proteins.
   batches: List<Batch>,
   rejections: List<SetAside> = [],
@@ -330,7 +368,13 @@ fn Totals.new(proteins: Catalog, sizes: Sizes) -> Totals {
     Batch { first: number << batch_bits, end: min((number + 1) << batch_bits, count) }
   })
 
-  Totals { tally: Tally.new(proteins.width), pairings: Numbers.zeros(count), batch_bits, batches }
+  Totals {
+    tally: Tally.new(proteins.width),
+    pairings: Numbers.zeros(count),
+    cuts: Cuts.new(count),
+    batch_bits,
+    batches,
+  }
 }
 
 fn Totals.add(edit self, take findings: Findings) {
@@ -346,7 +390,7 @@ fn Totals.add(edit self, take findings: Findings) {
   @is_whole = proof_only(false)
   @tally.merge(findings.tally)
   @stop_count += findings.stop_count
-  add_rows(findings.rows, edit @pairings, edit @batches, @batch_bits)
+  add_rows(findings.rows, edit @pairings, edit @cuts, edit @batches, @batch_bits)
   reject(findings.rejections, edit @pairings)
   @rejections.append(take findings.rejections)
   add_orphans(take findings.orphans, edit @orphans)
@@ -355,7 +399,13 @@ fn Totals.add(edit self, take findings: Findings) {
   @is_whole = proof_only(was_whole)
 }
 
-fn add_rows(added: [Row], edit pairings: Numbers, edit batches: [Batch], batch_bits: Int) {
+fn add_rows(
+  added: [Row],
+  edit pairings: Numbers,
+  edit cuts: Cuts,
+  edit batches: [Batch],
+  batch_bits: Int,
+) {
   claim pairings.count() == (old pairings).count()
   claim if succeeds {
     batches.sum(batch => batch.row_count)
@@ -375,6 +425,7 @@ fn add_rows(added: [Row], edit pairings: Numbers, edit batches: [Batch], batch_b
 
   for row in added {
     pair(edit pairings, row.protein, paired + row.gene_start)
+    cuts.set(row.protein, row.cut)
     edit batch = batches[row.protein >> batch_bits]
     batch.row_count += 1
     batch.header_bytes += row.header_size
@@ -505,10 +556,19 @@ pub fn Threading.write_batch<E>(
   count = @pairings.count()
   var gene = inputs.gene_reader(count, @width, sizes)
   var protein = inputs.protein_reader(count, @width, sizes)
-  var checksum: u64 = 0
+  var coding = Sequence.new(), checksum: u64 = 0
   for number in batch.first..batch.end {
     if @pairings.get(number) < paired { continue }
-    checksum +%= @write_row(number, inputs, edit gene, edit protein, trim, edit writer, write)
+    checksum +%= @write_row(
+      number,
+      inputs,
+      edit gene,
+      edit protein,
+      edit coding,
+      trim,
+      edit writer,
+      write,
+    )
   }
 
   if checksum != batch.checksum { fail inputs.genes.failure(:changed) }
@@ -524,13 +584,14 @@ spec fn Threading.rows_among(self, first: Int, end: Int) -> Int {
   }
 }
 
-// Returns the checksum of what it read.
+// Returns the checksum of what it read. `coding` is room for a gene without its flanks.
 inline fn Threading.write_row<E>(
   self,
   number: Size,
   inputs: Inputs,
   edit gene: Reader,
   edit protein: Reader,
+  edit coding: Sequence,
   trim: Trim,
   edit writer: rows.Writer,
   write: fn(Track, Size, [u8]) fails E,
@@ -558,11 +619,17 @@ inline fn Threading.write_row<E>(
   gene.read_record()
   checksum = checksum_of(number, gene, protein)
 
+  if @allows_flanks {
+    cut = @cuts.get(number)
+    if cut.before + cut.after > gene.letters.size { fail inputs.genes.failure(:changed) }
+    coding.set_codons(gene.letters.letters()[cut.before..gene.letters.size - cut.after])
+  }
+
+  bases = if @allows_flanks { coding } else { gene.letters }
   has_stop_column = @fill_counts.size > @width
   if has_stop_column { protein.letters.push(genetic_code.stop) }
-  needed = writer.add_row(gene.header(), gene.letters, protein.letters, trim, write)
-  size = gene.letters.size
-  if needed != size and not (has_stop_column and needed == size + 3) {
+  needed = writer.add_row(gene.header(), bases, protein.letters, trim, write)
+  if needed != bases.size and not (has_stop_column and needed == bases.size + 3) {
     fail inputs.genes.failure(:changed)
   }
 

@@ -22,10 +22,10 @@ fn Threading.untrimmed(self, inputs: Inputs, sizes: Sizes) -> List<Text> {
 }
 
 // Returns a line for each row, and then one for each name that's set aside.
-fn threaded(proteins: Str, genes: Str) -> List<Text> {
+fn threaded(proteins: Str, genes: Str, allows_flanks: Bool = false) -> List<Text> {
   sizes = each(Sizes {}, Sizes { window: 2, part: 3, batch: 1 })
   inputs = inputs_of(proteins, genes)
-  threading = thread(standard_code(), inputs, sizes, 0)
+  threading = thread(standard_code(), inputs, sizes, 0, allows_flanks)
   threading.untrimmed(inputs, sizes)
     + threading.set_aside.map(entry => "{entry.name.utf8_lossy()}: {entry.reason}")
 }
@@ -52,6 +52,22 @@ test "a name that's in only one file is set aside" {
 
 test "a protein that's all gaps goes with an empty gene" {
   expect threaded(">a\n--", ">a") == ["a ------"]
+}
+
+test "a flank adds no column, but a stop after the coding part does" {
+  expect threaded(">a\nM-\n>b\nMK", ">a\nCATGCTAA\n>b\nATGAAATA", allows_flanks: true)
+    == ["a ATG---", "b ATGAAA"]
+  expect threaded(">a\nM-\n>b\nMA", ">a\nCATGTAAC\n>b\nATGGC", allows_flanks: true)
+    == ["a ATG---TAA", "b ATGGC----"]
+}
+
+test "a codon that's cut short may be in any column of a block" {
+  for count in 60..68 {
+    gaps = "-".repeat(130 - count)
+    row = "AAA".repeat(count) + "G--" + gaps.repeat(3)
+    expect threaded(">a\n{"K".repeat(count)}X{gaps}", ">a\nC{row.replace("-", "")}", true)
+      == ["a {row}"]
+  }
 }
 
 test "the proteins have to be aligned, even those with no gene" {
@@ -89,6 +105,12 @@ test "rows aren't written from sequences that no longer fit" {
   )
 
   expect threading.untrimmed(inputs_of(proteins, genes), Sizes {}) fails source.Unreadable { .. }
+}
+
+test "nor are they if a flank has changed" {
+  threading = thread(standard_code(), inputs_of(">a\nM", ">a\nCCATGCC"), Sizes {}, 0, true)
+  genes = each(">a\nCTATGCC", ">a\nCCATGCT", ">a\nCATGCCC", ">a\nCCA\n\n\n\n")
+  expect threading.untrimmed(inputs_of(">a\nM", genes), Sizes {}) fails source.Unreadable { .. }
 }
 
 test "a gene and its protein aren't both set aside because the search missed it" {
