@@ -189,6 +189,8 @@ test "the terminal shows ten that are set aside, and the file has them all" with
   })
 }
 
+const flanks_header = "name\tstart\tend\tbefore\tafter\n"
+
 // Unlike the standard table, this has GTG as a start, and not CTG or TTG.
 fn run_with_gtg_start(protein_file: Str, gene_file: Str, options: Str) -> CommandResult {
   write_file("proteins", protein_file)
@@ -207,6 +209,7 @@ test "with --flanks, a transcript's coding part is threaded" with scenarios {
       }
 
     expect read_file("out/codons.fasta") == ">a\nATGAAA---TGGTAA\n>b\nATGAAGGCTTGG---\n"
+    expect read_file("out/flanks.tsv") == "{flanks_header}a\t4\t15\tccg\ttttaaaa\nb\t1\t12\t\t\n"
   })
 }
 
@@ -221,6 +224,8 @@ test "a fragment may begin and end in mid-codon" with scenarios {
     expect read_file("out/codons.fasta") == ">a\nAAATGGGC-\n>b\nAAGTGGG--\n>c\nAAATGG---\n"
     expect read_file("out/position2.fasta") == ">a\nAGC\n>b\nAG-\n>c\nAG-\n"
     expect read_file("out/columns.tsv")?.ends_with("3\t3\t7\t9\t2\n") == true
+    expect read_file("out/flanks.tsv")
+      == "{flanks_header}a\t2\t9\tC\t\nb\t3\t9\tTC\t\nc\t1\t6\t\tGA\n"
   })
 }
 
@@ -288,6 +293,39 @@ test "without --flanks, a gene with a flank or a short codon is set aside" with 
 
         """,
     }
+
+    expect read_file("out/flanks.tsv") is none
+  })
+}
+
+fn check_flanks_file(program: concurrent fn() -> u8) {
+  threshold = each(0, 1)
+  with_program(program, () => {
+    write_file("proteins", ">empty\n--\n>stop\n--\n>wrong\nKK\n>odd\nM-\n")
+    write_file("genes", ">odd one\n-u >\r\n\"A\nTG.\té\n>wrong\nCCC\n>stop\nTAA\n>empty\n")
+    expect run_command("--flanks {command} -m {threshold}").exit_code == 1
+    expect read_file("out/flanks.tsv")
+      == "{flanks_header}empty\t1\t0\t\t\nstop\t1\t3\t\t\nodd\t5\t7\t-u>\"\t.é\n"
+  })
+}
+
+test "flanks.tsv has each row's flanks as they were given, however it's trimmed" with scenarios {
+  check_flanks_file(main)
+}
+
+test "it has them when the cores write at once, too" with scenarios {
+  check_flanks_file(main_in_batches)
+}
+
+test "if no gene is threaded, flanks.tsv has only its header" with scenarios {
+  with_tool(() => {
+    write_file("genes", List.filled_by(7, n => ">extra{n}\nATG\n").join(""))
+    expect run_command("{command} --flanks").stderr.lines()[10..] == [
+      "and 1 more, which are in set-aside.tsv",
+      "flanks cut from 0 genes: 0 bases before, 0 after",
+      "0 genes threaded, 11 set aside, 0 of 4 codon columns kept",
+    ]
+    expect read_file("out/flanks.tsv") == flanks_header
   })
 }
 
@@ -421,6 +459,23 @@ test "whatever fails while the cores write at once, the results are all there or
     with scenarios {
   set_time_limit(120s)
   with_program(main_in_batches, () => check_all_or_nothing(command))
+}
+
+const transcripts = ">a rice\ncATGAAATTTg\n>b\nATGGATTTCCC\n>c\nCCatgttt\n>d\nATGAAGCT\n"
+
+fn check_all_seven() {
+  write_file("genes", transcripts)
+  check_all_or_nothing("{command} --flanks")
+}
+
+test "whatever fails, flanks.tsv appears with the other files or not at all" with scenarios {
+  set_time_limit(120s)
+  with_tool(check_all_seven)
+}
+
+test "it appears with them when the cores write at once, too" with scenarios {
+  set_time_limit(120s)
+  with_program(main_in_batches, check_all_seven)
 }
 
 // Makes `out` a link to `target`. There's an empty folder at far/empty, and `near` is a link to it.

@@ -5,6 +5,7 @@ import io
 import system
 import ./access
 import ./coverage { Coverage }
+import ./flanks { Cut }
 import ./grid { Track }
 import ./rows
 import ./shuffle { Trim }
@@ -14,6 +15,7 @@ import ./threading { Batch, Inputs, SetAside, Threading }
 import ./trimming { Occupancy }
 
 const map_name = "columns.tsv"
+const flanks_name = "flanks.tsv"
 
 // A trimmed alignment, whose rows are still in the inputs.
 pub type Alignment {
@@ -85,6 +87,9 @@ fn save_in_turn(folder: Path, alignment: Alignment, sizes: Sizes) {
     }
 
     tree.add_file(map_name, fill: add => write_map(alignment, sizes, add))
+    if alignment.threaded.allows_flanks {
+      tree.add_file(flanks_name, fill: add => write_flanks(alignment, sizes, add))
+    }
   })
 }
 
@@ -136,17 +141,27 @@ fn save_at_once(folder: Path, alignment: Alignment, sizes: Sizes) {
       staging.add_file(edit tree, folder, track.file_name, total.bytes_in(track, column_count))
     })
 
-    // A long alignment's map is as much work as a batch, so it's the first job.
+    // A table can be as much work as a batch, or more, so the tables are the first jobs.
     files.push(staging.add_file(edit tree, folder, map_name, 0))
+    if alignment.threaded.allows_flanks {
+      files.push(staging.add_file(edit tree, folder, flanks_name, 0))
+    }
+
+    tables = files[Track.all.size..]
     with Written = Ledger.new() {
-      staging.fill(files, 1 + batches.size, job => {
+      staging.fill(files, tables.size + batches.size, job => {
         if job == 0 {
-          return write_map(alignment, sizes, bytes => files[Track.all.size].add(bytes))
+          return write_map(alignment, sizes, bytes => tables[job].add(bytes))
         }
 
-        start = starts[job - 1]
+        if job < tables.size {
+          return write_flanks(alignment, sizes, bytes => tables[job].add(bytes))
+        }
+
+        number = job - tables.size
+        start = starts[number]
         var writer = rows.Writer.new(sizes.piece, track => start.bytes_in(track, column_count))
-        alignment.write_batch(batches[job - 1], sizes, edit writer, (track, at, bytes) => {
+        alignment.write_batch(batches[number], sizes, edit writer, (track, at, bytes) => {
           files[Int(track)].write_at(at, bytes)
           Written.note(track, at, bytes.size)
         })
@@ -192,6 +207,32 @@ fn write_map<E>(alignment: Alignment, sizes: Sizes, add: fn([u8]) fails E) {
 
 inline fn add_map_line(edit lines: Text, codon: Int, column: Size, fill_count: Int) {
   lines.add("{codon}\t{column + 1}\t{3 * column + 1}\t{3 * column + 3}\t{fill_count}\n")
+}
+
+// Writes a line for each row that says where its gene's coding part is, and has its flanks.
+fn write_flanks<E>(alignment: Alignment, sizes: Sizes, add: fn([u8]) fails E) {
+  var lines = copy "name\tstart\tend\tbefore\tafter\n".bytes
+  for batch in alignment.threaded.batches {
+    alignment.threaded.each_gene(batch, alignment.inputs, sizes, (name, gene, cut) => {
+      add_flanks_line(edit lines, name, gene, cut)
+      if lines.size >= sizes.piece {
+        add(lines)
+        lines.clear()
+      }
+    })
+  }
+
+  add(lines)
+}
+
+inline fn add_flanks_line(edit lines: List<u8>, name: [u8], gene: [u8], cut: Cut) {
+  end = gene.size - cut.after
+  lines.extend(name)
+  lines.extend("\t{cut.before + 1}\t{end}\t")
+  lines.extend(gene[..cut.before])
+  lines.push('\t')
+  lines.extend(gene[end..])
+  lines.push('\n')
 }
 
 fn write_set_aside(entries: [SetAside], add: fn([u8]) fails error.Error) {

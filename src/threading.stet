@@ -611,17 +611,9 @@ inline fn Threading.write_row<E>(
     }
   }
 
-  protein.seek(@protein_starts.get(number))
-  protein.read_record()
-  if protein.letters.size != @width { fail inputs.proteins.failure(:changed) }
-
-  gene.seek(@pairings.get(number) - paired)
-  gene.read_record()
-  checksum = checksum_of(number, gene, protein)
-
+  checksum = @read_row(number, inputs, edit gene, edit protein)
   if @allows_flanks {
     cut = @cuts.get(number)
-    if cut.before + cut.after > gene.letters.size { fail inputs.genes.failure(:changed) }
     coding.set_codons(gene.letters.letters()[cut.before..gene.letters.size - cut.after])
   }
 
@@ -634,4 +626,44 @@ inline fn Threading.write_row<E>(
   }
 
   checksum
+}
+
+// Reads a row's gene and protein again, and returns their checksum.
+inline fn Threading.read_row(
+  self,
+  number: Size,
+  inputs: Inputs,
+  edit gene: Reader,
+  edit protein: Reader,
+) -> u64 {
+  protein.seek(@protein_starts.get(number))
+  protein.read_record()
+  if protein.letters.size != @width { fail inputs.proteins.failure(:changed) }
+
+  gene.seek(@pairings.get(number) - paired)
+  gene.read_record()
+  cut = @cuts.get(number)
+  if cut.before + cut.after > gene.letters.size { fail inputs.genes.failure(:changed) }
+  checksum_of(number, gene, protein)
+}
+
+// Reads a batch's sequences again, and passes `add` the name, the bases and the cut of each gene.
+pub fn Threading.each_gene<E>(
+  self,
+  batch: Batch,
+  inputs: Inputs,
+  sizes: Sizes,
+  add: fn([u8], [u8], Cut) fails E,
+) {
+  count = @pairings.count()
+  var gene = inputs.gene_reader(count, @width, sizes)
+  var protein = inputs.protein_reader(count, @width, sizes)
+  var checksum: u64 = 0
+  for number in batch.first..batch.end {
+    if @pairings.get(number) < paired { continue }
+    checksum +%= @read_row(number, inputs, edit gene, edit protein)
+    add(gene.name(), gene.letters.letters(), @cuts.get(number))
+  }
+
+  if checksum != batch.checksum { fail inputs.genes.failure(:changed) }
 }

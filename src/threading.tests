@@ -110,7 +110,14 @@ test "rows aren't written from sequences that no longer fit" {
 test "nor are they if a flank has changed" {
   threading = thread(standard_code(), inputs_of(">a\nM", ">a\nCCATGCC"), Sizes {}, 0, true)
   genes = each(">a\nCTATGCC", ">a\nCCATGCT", ">a\nCATGCCC", ">a\nCCA\n\n\n\n")
-  expect threading.untrimmed(inputs_of(">a\nM", genes), Sizes {}) fails source.Unreadable { .. }
+  changed = inputs_of(">a\nM", genes)
+  expect threading.untrimmed(changed, Sizes {}) fails source.Unreadable { .. }
+  expect threading.each_gene(
+    threading.batches[0],
+    changed,
+    Sizes {},
+    (_, _, _) => {},
+  ) fails source.Unreadable { .. }
 }
 
 test "a gene and its protein aren't both set aside because the search missed it" {
