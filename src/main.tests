@@ -695,11 +695,20 @@ fn untidy_fasta(samples: [Sample], letters: fn(Sample) -> Text) -> List<u8> {
   file
 }
 
-fn expect_plain_results(protein_file: [u8], gene_file: [u8], tenths: Int) {
+fn flanks_option(allows_flanks: Bool) -> Str {
+  if allows_flanks { " --flanks" } else { "" }
+}
+
+fn expect_plain_results(
+  protein_file: [u8],
+  gene_file: [u8],
+  tenths: Int,
+  allows_flanks: Bool = false,
+) {
   write_file("proteins", protein_file)
   write_file("genes", gene_file)
-  ran = run_command("{command} -m {tenths / 10}.{tenths % 10}")
-  files = plain.results(standard_code(), protein_file, gene_file, tenths) catch e {
+  ran = run_command("{command} -m {tenths / 10}.{tenths % 10}{flanks_option(allows_flanks)}")
+  files = plain.results(standard_code(), protein_file, gene_file, tenths, allows_flanks) catch e {
     expect ran == refused(2, system.unquoted_line(e.message).text())
     return
   }
@@ -781,6 +790,92 @@ test "untidy files give what the plain version does" (count: u8, size: u8) with 
   }
 }
 
+// With so few letters, a protein often fits in several places, or nearly does.
+fn any_flank() -> Text {
+  pieces = ["A", "a", "T", "G", "C", "N", "-", "?", "TAA", "ATG", "CTG", "aaa"]
+  List.filled_by(sim.one_of([0, 1, 2, 8]), _ => sim.one_of(pieces)).join("")
+}
+
+// The gene may lose some bases from its end, or have a part of itself again before it.
+fn Sample.transcript(self) -> Text {
+  gene = @gene()
+  decoy = gene.first_bytes(sim.one_of([0, 0, Sim.below(gene.size + 1)]))
+  ending = sim.one_of([any_flank(), ""])
+  any_flank() + decoy + gene[..max(gene.size - sim.one_of([0, 0, 1, 2, 3]), 0)] + ending
+}
+
+test "untidy transcripts give what the plain version does" (count: u8, size: u8) with scenarios {
+  width = 1 + Int(size) % sim.one_of([4, 100])
+  drawn = List.filled_by(1 + Int(count % 12), n => any_sample("gene{n}", width))
+  protein_file = untidy_fasta(drawn, sample => sample.protein())
+  gene_file = untidy_fasta(drawn, sample => sample.transcript())
+  tenths = Sim.below(11)
+  if each(false, true) {
+    with_program(main_in_pieces, () => expect_plain_results(protein_file, gene_file, tenths, true))
+  } else {
+    with_tool(() => expect_plain_results(protein_file, gene_file, tenths, true))
+  }
+}
+
+fn lines_in(file: Str) -> List<Text> {
+  (read_file(file) else panic("it was written")).lines().map(line => "{line}")
+}
+
+test "flanks and rows join to give the genes, and a whole gene's row stays as it was" (
+  count: u8,
+  size: u8,
+) with scenarios {
+  drawn = List.filled_by(1 + Int(count % 8), n => any_sample("gene{n}", 1 + Int(size % 70)))
+  given = Map.of(drawn, sample => (sample.name, sim.one_of([sample.gene(), sample.transcript()])))
+  with_tool(() => {
+    write_file("proteins", fasta_of(drawn, sample => sample.protein()))
+    write_file("genes", given.map((name, gene) => ">{name}\n{gene}\n").join(""))
+    _ = run_command("proteins genes -t table -o whole -m 0")
+    _ = run_command("{command} -m 0 --flanks")
+    rows = lines_in("out/codons.fasta")
+    lines = lines_in("out/flanks.tsv")[1..]
+    expect rows.size == 2 * lines.size
+    for number, line in lines {
+      [name, _, _, before, after] = line.split('\t').list() else panic("it has five fields")
+      expect rows[2 * number] == ">{name}"
+      expect given.get(name) == "{before}{rows[2 * number + 1].replace("-", "")}{after}"
+    }
+
+    // Another gene's stop may add a column.
+    for record in lines_in("whole/codons.fasta").chunks(2) {
+      at = rows.find(record[0]) else panic("it's still threaded")
+      expect rows[at + 1].strip_prefix(record[1]) is some("" | "---")
+    }
+  })
+}
+
+test "a flank that changes at any moment gives the old results or the new" with scenarios {
+  set_time_limit(120s)
+
+  // The inputs are read once more, for flanks.tsv.
+  last = last_operation + 100
+  operation = each(1..=last)
+
+  // This moves the coding part, and leaves the row as it was.
+  moved = transcripts.replace("cATGAAATTTg", "ATGAAATTTgg")
+  with_program(main_in_batches, () => {
+    write_file("genes", transcripts)
+    (ran, changed) = sim.pause_at_file_operation(
+      operation,
+      1m,
+      () => run_command("{command} --flanks"),
+      _ => change_quietly("genes", moved),
+    )
+
+    if operation == last { expect changed is none }
+    expect ran.exit_code == 0
+    expect [transcripts, moved].any(given => {
+      plain.results(standard_code(), proteins, given, 5, allows_flanks: true)
+        .all((name, contents) => read_file_bytes("out/{name}") == contents)
+    })
+  })
+}
+
 // Gives each line an ending of its own.
 fn with_any_endings(lines: [List<u8>]) -> List<u8> {
   var file = List<u8>()
@@ -794,20 +889,22 @@ fn with_any_endings(lines: [List<u8>]) -> List<u8> {
   file
 }
 
-fn check_endings(count: Int, size: Int) {
+fn check_endings(count: Int, size: Int, allows_flanks: Bool = false) {
   drawn = List.filled_by(count, n => any_sample("gene{n}", size))
   var table_lines = plain.lines_of(standard_table)
   table_lines.insert(Sim.below(table_lines.size), sim.one_of(["", "# note", "TTT L"]).bytes)
+  gene_file =
+    untidy_fasta(drawn, sample => if allows_flanks { sample.transcript() } else { sample.gene() })
   inputs = [
     ("proteins", plain.lines_of(untidy_fasta(drawn, sample => sample.protein()))),
-    ("genes", plain.lines_of(untidy_fasta(drawn, sample => sample.gene()))),
+    ("genes", plain.lines_of(gene_file)),
     ("table", table_lines),
   ]
 
   for (name, lines) in inputs { write_file(name, lines.join("\n".bytes)) }
-  expected = run_command(command)
+  expected = run_command(command + flanks_option(allows_flanks))
   for (name, lines) in inputs { write_file(name, with_any_endings(lines)) }
-  expect run_command("proteins genes -t table -o mixed") == expected
+  expect run_command("proteins genes -t table -o mixed" + flanks_option(allows_flanks)) == expected
   if expected.exit_code == 2 { return }
   for name in main_host().run_function(() => io.list_names("out")) {
     expect read_file_bytes("mixed/{name}") == read_file_bytes("out/{name}")
@@ -820,6 +917,10 @@ test "the kind of line ending changes no file and no message" (count: u8, size: 
   } else {
     with_tool(() => check_endings(1 + Int(count % 6), 1 + Int(size)))
   }
+}
+
+test "nor does it with --flanks" (count: u8, size: u8) with scenarios {
+  with_program(main_in_pieces, () => check_endings(1 + Int(count % 6), 1 + Int(size), true))
 }
 
 test "a damaged input is threaded or refused, and never crashes the program" (

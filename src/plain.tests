@@ -1,5 +1,6 @@
 // A plain version of the whole command, which holds everything in memory and goes a letter at a
-// time. It shares only the codon table and the proved check of a gene with the program.
+// time. It shares only the codon table, the proved checks of a codon and of a whole gene, and the
+// wording of a disagreement with the program.
 import ./encoding
 import ./genetic_code { Code }
 
@@ -48,21 +49,52 @@ pub fn lines_of(file: [u8]) -> List<List<u8>> {
 
 pub fn residues_of(protein: [u8]) -> List<u8> { protein.replace("-", "").replace(".", "") }
 
+// Whether each residue agrees, if the first one's codon is at `start`.
+fn agreements(code: Code, gene: [u8], residues: [u8], start: Int) -> List<Bool> {
+  codons = gene[start..].chunks(3).list()
+  List.filled_by(residues.size, index => {
+    codon = codons.get(index) else return false
+    (codon.size == 3 or index == residues.size - 1)
+      and encoding.agrees(code, concat([codon, "NN"])[..3], residues[index], index == 0)
+  })
+}
+
+type Verdict = coding(start: Int, end: Int) | refused(Text)
+
+fn judge(code: Code, gene: [u8], residues: [u8], allows_flanks: Bool) -> Verdict {
+  if not allows_flanks or residues.is_empty() {
+    index = encoding.first_disagreement(code, gene, residues) else return :coding(0, gene.size)
+    return :refused(encoding.describe(code, gene, residues, index))
+  }
+
+  places = List.filled_by(max(gene.size, 1), start => agreements(code, gene, residues, start))
+  if places.find_where(place => not place.has(false)) is some(start) {
+    end = min(start + 3 * residues.size, gene.size)
+    has_stop = gene.slice(end, end + 3) is some(next) and code.translate(next) == '*'
+    return :coding(start, if has_stop { end + 3 } else { end })
+  }
+
+  runs = places.map(place => place[1..].find(false) else residues.size - 1)
+  guess = runs.find_where(run => run == runs.max()) else panic("there's a place")
+  index = places[guess].find(false) else panic("it fits nowhere")
+  :refused(encoding.describe(code, gene, residues, index, guess))
+}
+
 // A gene's codon in each column, or none for a gap. The last column is for a final stop.
 type Row { header: List<u8>, cells: List<List<u8>?> }
 
-fn row_of(gene: Record, protein: [u8]) -> Row {
+fn row_of(header: [u8], coding: [u8], protein: [u8]) -> Row {
   var cells = List<List<u8>?>(), at = 0
   for letter in concat([protein, "*"]) {
-    if letter is '-' | '.' or at == gene.letters.size {
+    if letter is '-' | '.' or at >= coding.size {
       cells.push(none)
     } else {
-      cells.push(copy gene.letters[at..at + 3])
+      cells.push(copy concat([coding[at..], "--"])[..3])
       at += 3
     }
   }
 
-  Row { header: gene.header, cells }
+  Row { header, cells }
 }
 
 // Returns each file's contents by its name, at an occupancy of so many tenths.
@@ -71,6 +103,7 @@ pub fn results(
   protein_file: [u8],
   gene_file: [u8],
   tenths: Int,
+  allows_flanks: Bool = false,
 ) -> Map<Text, List<u8>> {
   proteins = records_of("proteins", protein_file)
   genes = records_of("genes", gene_file)
@@ -85,6 +118,7 @@ pub fn results(
   }
 
   var rows = List<Row>(), set_aside = copy "name\treason\n".bytes
+  var flanks = copy "name\tstart\tend\tbefore\tafter\n".bytes
   for protein in proteins {
     residues = residues_of(protein.letters)
     gene = genes.first_where(gene => gene.name == protein.name) else {
@@ -92,11 +126,20 @@ pub fn results(
       continue
     }
 
-    if encoding.first_disagreement(code, gene.letters, residues) is some(index) {
-      reason = encoding.describe(code, gene.letters, residues, index)
-      set_aside.append(concat([protein.name, "\t{reason}\n"]))
-    } else {
-      rows.push(row_of(gene, protein.letters))
+    bases = gene.letters
+    match judge(code, bases, residues, allows_flanks) {
+      :refused(reason) => set_aside.append(concat([protein.name, "\t{reason}\n"]))
+      :coding(start, end) => {
+        rows.push(row_of(gene.header, bases[start..end], protein.letters))
+        flanks.append(concat([
+          gene.name,
+          "\t{start + 1}\t{end}\t",
+          bases[..start],
+          "\t",
+          bases[end..],
+          "\n",
+        ]))
+      }
     }
   }
 
@@ -122,6 +165,7 @@ pub fn results(
 
   files["columns.tsv"] = map.into_bytes()
   files["set-aside.tsv"] = set_aside
+  if allows_flanks { files["flanks.tsv"] = flanks }
   files
 }
 
