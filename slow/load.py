@@ -1,10 +1,11 @@
 #!/usr/bin/env python3
 """Times builds on a deep gene family and a long alignment, each about 2 GB of FASTA.
 
-    slow/load.py FOLDER [--shuffled] PROGRAM...
+    slow/load.py FOLDER [--shuffled] [--flanks] PROGRAM...
 
 The inputs are made in FOLDER, and kept for the next time. The programs take turns, and have to
-write the same files. With --shuffled, the genes aren't in their proteins' order.
+write the same files. With --shuffled, the genes aren't in their proteins' order. With --flanks,
+each has 100 to 500 random bases at either end, and the programs are given that option.
 """
 import itertools
 import os
@@ -28,6 +29,10 @@ def wrapped(letters):
     return "".join(letters[at : at + 60] + "\n" for at in range(0, len(letters), 60))
 
 
+def random_flank():
+    return "".join(random.choices("ACGT", k=random.randint(100, 500))) if has_flanks else ""
+
+
 def random_row(stretches, is_wrong):
     """Returns a protein and its gene. Each stretch of columns is either all gaps or has none."""
     protein, gene = [], []
@@ -37,7 +42,8 @@ def random_row(stretches, is_wrong):
         gene += codons
     if is_wrong:
         gene[random.randrange(len(gene))] = "TAG"
-    return wrapped("".join(protein)), wrapped("".join(gene) + ("TAA" if random.random() < 0.8 else ""))
+    coding = "".join(gene) + ("TAA" if random.random() < 0.8 else "")
+    return wrapped("".join(protein)), wrapped(random_flank() + coding + random_flank())
 
 
 def make_inputs(proteins, genes, gene_count, width, is_shuffled):
@@ -82,9 +88,11 @@ def checksum(folder):
 
 
 is_shuffled = "--shuffled" in sys.argv
-folder, *programs = [word for word in sys.argv[1:] if word != "--shuffled"]
+has_flanks = "--flanks" in sys.argv
+folder, *programs = [word for word in sys.argv[1:] if word not in ["--shuffled", "--flanks"]]
 for load, gene_count, width in [("deep", 1_000_000, 700), ("long", 2_000, 300_000)]:
     load += "-shuffled" if is_shuffled else ""
+    load += "-flanks" if has_flanks else ""
     proteins, genes, out = (Path(folder, f"{load}.{kind}") for kind in ["proteins", "genes", "out"])
     if not genes.exists():
         make_inputs(proteins, genes, gene_count, width, is_shuffled)
@@ -92,7 +100,8 @@ for load, gene_count, width in [("deep", 1_000_000, 700), ("long", 2_000, 300_00
     runs, checksums = {program: [] for program in programs}, set()
     for turn in range(ROUNDS):
         for program in programs:
-            runs[program].append(measure([program, proteins, genes, "-t", TABLE, "-o", out], out))
+            command = [program, proteins, genes, "-t", TABLE, "-o", out]
+            runs[program].append(measure(command + ["--flanks"] * has_flanks, out))
             if turn == 0:
                 checksums.add(checksum(out))
     shutil.rmtree(out)

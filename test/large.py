@@ -132,6 +132,38 @@ def check_mapped_changes():
             shutil.rmtree(out)
 
 
+def check_flanks(name, gene_count, width):
+    """The odd rows are transcripts that have a stop, and the even ones end in mid-codon."""
+    rows, proteins, genes, fields, befores, afters = random_rows(width), [], [], [], 0, 0
+    for n, row in enumerate(rows):
+        row.append("GCA")
+        proteins.append(wrapped("".join(LETTERS[codon] for codon in row)))
+        row[-1:] = ["GCA", "TAA"] if n % 2 else ["GC-", GAP]
+        coding = "".join(row).replace("-", "")
+        before = "".join(random.choices("ACGTacgtN-", k=100 + 37 * n))
+        after = "".join(random.choices("ACGTacgtN-", k=n % 2 * 41 * n))
+        genes.append(wrapped(before + coding + after))
+        fields.append(f"{len(before) + 1}\t{len(before + coding)}\t{before}\t{after}")
+        befores += len(before) * gene_count // ROW_COUNT
+        afters += len(after) * gene_count // ROW_COUNT
+
+    # One more gene has an odd start codon.
+    Path("proteins").write_text(fasta(proteins, gene_count) + f">wrong\nM{'KW' * (width // 2)}\n")
+    Path("genes").write_text(f">wrong\nATGAAACACG{'AAATGG' * (width // 2)}\n" + fasta(genes, gene_count))
+    start = time.monotonic()
+    run = subprocess.run([*command("genes", name), "--flanks", "-m", "0"], capture_output=True, text=True)
+    print(f"{name[:20]}: {gene_count} genes by {width} columns in {time.monotonic() - start:.2f}s")
+    assert run.returncode == 1, run.stderr
+    assert run.stderr.splitlines()[:-1] == [
+        "set aside wrong: residue 1 is M, but ACG at bases 8-10 encodes T",
+        f"flanks cut from {gene_count} genes: {befores} bases before, {afters} after",
+    ], run.stderr
+
+    assert Path(name, "codons.fasta").read_text() == fasta(["".join(row) for row in rows], gene_count)
+    lines = "".join(f"gene{n}\t{fields[n % ROW_COUNT]}\n" for n in range(gene_count))
+    assert Path(name, "flanks.tsv").read_text() == "name\tstart\tend\tbefore\tafter\n" + lines
+
+
 random.seed(1)
 Path("table").write_text("".join(f"{codon} {letter}\n" for codon, letter in TABLE.items()))
 check("long", 200, 100_003, from_a_pipe)
@@ -142,6 +174,9 @@ check("cr", 30_000, 301, with_endings("\r"))
 check("mixed-endings", 100, 100_003, with_endings("\r", "\n", "\r\n"))
 check("changed", 20_000, 301, while_proteins_change)
 check_mapped_changes()
+check_flanks("long-flanks", 200, 100_002)
+check_flanks("deep-flanks", 100_000, 300)
 
 # With so long a name, the unfinished folder can't be found, and its files are written in turn.
 check("n" * 250, 20_000, 301, from_files)
+check_flanks("f" * 250, 20_000, 300)
