@@ -7,12 +7,25 @@ pub type Cuts { pub readonly count: Size, sizes: Numbers }
 
 pub fn Cuts.new(count: Size) -> Cuts { Cuts { count, sizes: Numbers.zeros(0) } }
 
+pub spec fn Cuts.at(self, number: Int) -> Cut {
+  Cut {
+    before: Size.of(@sizes.at(2 * number)) else 0,
+    after: Size.of(@sizes.at(2 * number + 1)) else 0,
+  }
+}
+
 pub inline fn Cuts.get(self, number: Size) -> Cut {
+  claim result == @at(number)
+
   if @sizes.count() == 0 { return Cut {} }
   Cut { before: @sizes.get(2 * number), after: @sizes.get(2 * number + 1) }
 }
 
 pub inline fn Cuts.set(edit self, number: Size, cut: Cut) {
+  claim every other: Int {
+    @at(other) == if other == number { cut } else { (old self).at(other) }
+  }
+
   if @sizes.count() == 0 {
     if cut.is_empty() { return }
     @sizes = Numbers.zeros(2 * @count)

@@ -4,7 +4,9 @@ part proofs/grid
 
 import ./columns { Mask }
 import ./encoding
+import ./flanks { Cut }
 import ./genetic_code { Code }
+import ./sequence
 
 pub table Track | file_name: Str    | bases_per_column: Size {
   codons        | "codons.fasta"    | 3
@@ -14,7 +16,7 @@ pub table Track | file_name: Str    | bases_per_column: Size {
 }
 
 // A residue that's past the gene's last codon gets a gap, which is how a gene with no final stop
-// goes in the stop column.
+// goes in the stop column. So does each base that a fragment's last codon lacks.
 pub spec fn base_at(gene: [u8], protein: [u8], column: Int, position: Int) -> u8 {
   if not columns.is_filled(protein, column) { return '-' }
   gene.get(3 * columns.residues_before(protein, column) + position) else '-'
@@ -102,4 +104,73 @@ pub proof fn row_holds_gene(
   gene_has_no_gaps(code, gene, residues)
   columns.residues_are_counted(protein, protein.size)
   row_has_bases_so_far(gene, letters, all, letters.size)
+}
+
+// Rules 1 and 10, for any gene that's accepted with --flanks. Its row is made from its coding part.
+pub proof fn flanks_and_row_hold_gene(
+  code: Code,
+  gene: [u8],
+  cut: Cut,
+  protein: [u8],
+  has_stop_column: Bool,
+  all: Mask,
+) {
+  spec residues = columns.without_gaps(protein)
+  spec letters = laid_out(protein, has_stop_column)
+  spec coding = cut.coding_part(gene)
+
+  require flanks.is_cut(code, gene, residues, cut),
+    has_stop_column or coding.size <= 3 * residues.size
+  require every column in 0..letters.size { all.includes(column) }
+
+  // Before trimming, the flanks and the row without its gaps join to give the gene exactly.
+  claim cut.before + cut.after <= gene.size
+    and gene[..cut.before]
+        + row(:codons, coding, letters, all, letters.size).filter(base => base != '-')
+        + gene[gene.size - cut.after..]
+      == gene
+
+  // Each residue's column has a codon that encodes it, with N for any base that's missing, and each
+  // gap's has three gaps.
+  claim every column in 0..protein.size {
+    codon = cell(:codons, coding, letters, column)
+    if columns.is_filled(protein, column) {
+      holds_residue(code, codon, protein, column)
+    } else {
+      codon == "---".bytes
+    }
+  } by {
+    column_has_coding(code, coding, protein, has_stop_column, column)
+  }
+
+  // The stop column has the coding part's final stop, or else three gaps.
+  claim if has_stop_column {
+    codon = cell(:codons, coding, letters, protein.size)
+    if coding.size > 3 * residues.size {
+      code.surely_encodes(codon, '*') and not codon.has('-')
+    } else {
+      codon == "---".bytes
+    }
+  }
+
+  flanks.cut_leaves_coding(code, gene, residues, cut)
+  coding_has_no_gaps(code, coding, residues)
+  columns.residues_are_counted(protein, protein.size)
+  row_has_bases_so_far(coding, letters, all, letters.size)
+}
+
+// Only the last residue's codon may have gaps, and only at its end.
+spec fn holds_residue(code: Code, codon: [u8], protein: [u8], column: Int) -> Bool {
+  require codon.size == 3, 0 <= column < protein.size
+
+  index = columns.residues_before(protein, column)
+  second = if codon[1] == '-' { 'N' } else { codon[1] }
+  third = if codon[2] == '-' { 'N' } else { codon[2] }
+  encoding.stands_for(code, [codon[0], second, third], protein[column], index == 0)
+    and codon[0] != '-'
+    and if codon[2] == '-' {
+      index == columns.without_gaps(protein).size - 1
+    } else {
+      codon[1] != '-'
+    }
 }

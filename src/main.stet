@@ -91,6 +91,8 @@ fn open_input(path: Path, name: Str, sizes: Sizes) -> Source {
 }
 
 fn thread_and_save(options: Options, code: Code, inputs: Inputs, sizes: Sizes) -> u8 {
+  claim before threading.thread(allows_flanks: allowed) { allowed == options.flanks }
+
   seed = u64(Random.below(1 << 62))
   threaded = threading.thread(code, inputs, sizes, seed, options.flanks) catch e {
     fail match e {

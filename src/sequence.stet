@@ -49,12 +49,20 @@ pub inline fn Sequence.push(edit self, letter: u8) {
 
 // Replaces the letters with these bases, and a gap for each one that their last codon lacks.
 pub fn Sequence.set_codons(edit self, bases: [u8]) {
+  claim @size == bases.size.round_up(3) and is_padded(@letters(), bases)
+
   @clear()
   @make_room(bases.size)
   @buffer[..bases.size].copy_from(bases)
   pad(edit @buffer, bases.size)
   @size = bases.size
   while @size % 3 != 0 { @push(gap) }
+}
+
+// Whether the two differ only by gaps at their ends.
+pub spec fn is_padded(padded: [u8], letters: [u8]) -> Bool {
+  opaque
+  every at: Int { (padded.get(at) else gap) == (letters.get(at) else gap) }
 }
 
 // Adds the bytes of `text` that come before its first ">", except for spaces and line breaks.

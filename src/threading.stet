@@ -37,21 +37,41 @@ pub data SetAside { name: List<u8>, protein: Size?, reason: Text }
 // A gene as it was read, and the protein that was found for it. Only proofs keep these.
 spec type Gene {
   code: Code,
+  allows_flanks: Bool,
   name: List<u8>,
   start: Int,
   bases: List<u8>,
   protein: Int?,
   protein_name: List<u8> = [],
   aligned: List<u8> = [],
+  cut: Cut = Cut {},
 }
   claim @protein is none or @protein_name == @name
+  claim if @is_threaded() { is_placed(@code, @allows_flanks, @bases, @aligned, @cut) }
 
 spec fn Gene.is_threaded(self) -> Bool {
   opaque
-  @protein is not none and encoding.is_encoded(@code, @bases, columns.without_gaps(@aligned))
+  @protein is not none and is_accepted(@code, @allows_flanks, @bases, @aligned)
 }
 
-spec fn Gene.has_final_stop(self) -> Bool { @bases.size > 3 * columns.without_gaps(@aligned).size }
+spec fn is_accepted(code: Code, allows_flanks: Bool, gene: [u8], protein: [u8]) -> Bool {
+  residues = columns.without_gaps(protein)
+  if allows_flanks { return flanks.fits(code, gene, residues) }
+  encoding.is_encoded(code, gene, residues)
+}
+
+spec fn is_placed(code: Code, allows_flanks: Bool, gene: [u8], protein: [u8], cut: Cut) -> Bool {
+  opaque
+  if allows_flanks {
+    return flanks.is_cut(code, gene, columns.without_gaps(protein), cut)
+  }
+
+  cut.is_empty()
+}
+
+spec fn Gene.has_final_stop(self) -> Bool {
+  @bases.size - @cut.before - @cut.after > 3 * columns.without_gaps(@aligned).size
+}
 
 spec fn threaded_count(genes: [Gene]) -> Int { genes.count(gene => gene.is_threaded()) }
 
@@ -86,7 +106,7 @@ pub type Threading {
   // A gene that encodes its protein has a row of the alignment's width, and any other is set aside.
   claim every gene in @genes {
     if gene.is_threaded() {
-      gene.aligned.size == @width and has_row(@pairings, gene)
+      gene.aligned.size == @width and has_row(@pairings, @cuts, gene)
     } else {
       @set_aside.any(entry => entry.name == gene.name)
     }
@@ -114,8 +134,11 @@ spec fn has_orphan(genes: [Gene], name: [u8]) -> Bool {
   genes.any(gene => gene.protein is none and gene.name == name)
 }
 
-spec fn has_row(pairings: Numbers, gene: Gene) -> Bool {
-  gene.protein is some(number) and gene.start >= 0 and pairings.at(number) == paired + gene.start
+spec fn has_row(pairings: Numbers, cuts: Cuts, gene: Gene) -> Bool {
+  gene.protein is some(number)
+    and gene.start >= 0
+    and pairings.at(number) == paired + gene.start
+    and cuts.at(number) == gene.cut
 }
 
 // Some consecutive proteins, whose rows are written together.
@@ -160,6 +183,12 @@ pub fn thread(
   allows_flanks: Bool = false,
 ) -> Threading {
   claim if succeeds { result.pairings.count() == result.protein_starts.count() }
+
+  // Every gene is judged, and later written, by the rule that was asked for.
+  claim if succeeds {
+    result.allows_flanks == allows_flanks
+      and every gene in result.genes { gene.allows_flanks == allows_flanks }
+  }
 
   proteins = catalog.build(inputs.proteins, sizes, seed)
   if misalignment_of(proteins) is some(problem) {
@@ -244,6 +273,9 @@ fn check_part(
   sizes: Sizes,
 ) -> Findings {
   claim if succeeds { result.genes.size == Reader.read_record.calls.size }
+  claim if succeeds {
+    every gene in result.genes { gene.allows_flanks == allows_flanks }
+  }
 
   var gene = inputs.gene_reader(proteins.count(), proteins.width, sizes)
   var protein = inputs.protein_reader(proteins.count(), proteins.width, sizes)
@@ -260,8 +292,16 @@ fn check_part(
     number = proteins.find(name, if is_in_step { next } else { none }, edit protein) else {
       findings.orphans.push(name)
       findings.genes = proof_only(
-        findings.genes
-          + [Gene { code, name, start: gene_start, bases: gene.letters.letters(), protein: none }]
+        findings.genes + [
+          Gene {
+            code,
+            allows_flanks,
+            name,
+            start: gene_start,
+            bases: gene.letters.letters(),
+            protein: none,
+          },
+        ]
       )
       continue
     }
@@ -271,35 +311,59 @@ fn check_part(
     protein.read_letters()
     if protein.letters.size != proteins.width { fail inputs.proteins.failure(:changed) }
 
-    spec both = Gene {
-      code,
-      name,
-      start: gene_start,
-      bases: gene.letters.letters(),
-      protein: number,
-      protein_name: protein.name(),
-      aligned: protein.letters.letters(),
-    }
-
-    if placement_of(code, allows_flanks, gene.letters, protein.letters) is some(placement) {
-      findings.tally.add(protein.letters)
-      findings.stop_count += Int(placement.fit == :with_final_stop)
-      findings.rows.push(Row {
-        protein: number,
-        gene_start,
-        cut: placement.cut,
-        header_size: gene.header().size,
-        checksum: checksum_of(number, gene, protein),
-      })
-    } else {
-      reason = complaint(code, allows_flanks, gene.letters.letters(), protein.letters.letters())
-      findings.rejections.push(SetAside { name, protein: number, reason })
-    }
-
-    findings.genes = proof_only(findings.genes + [both])
+    findings.judge(code, allows_flanks, gene, gene_start, protein, number)
   }
 
   findings
+}
+
+// Gives a row to the gene that's just been read, or else sets it aside.
+inline fn Findings.judge(
+  edit self,
+  code: Code,
+  allows_flanks: Bool,
+  gene: Reader,
+  gene_start: Size,
+  protein: Reader,
+  number: Size,
+) {
+  proved require protein.name() == gene.name()
+  claim @genes.size == (old @genes).size + 1
+  claim every judged in @genes {
+    (old @genes).has(judged) or judged.allows_flanks == allows_flanks
+  }
+
+  found = placement_of(code, allows_flanks, gene.letters, protein.letters)
+  spec both = Gene {
+    code,
+    allows_flanks,
+    name: gene.name(),
+    start: gene_start,
+    bases: gene.letters.letters(),
+    protein: number,
+    protein_name: protein.name(),
+    aligned: protein.letters.letters(),
+    cut: found?.cut else Cut {},
+  }
+
+  prove both.is_threaded() == (found is not none)
+  if found is some(placement) {
+    prove both.cut == placement.cut and both.has_final_stop() == (placement.fit == :with_final_stop)
+    @tally.add(protein.letters)
+    @stop_count += Int(placement.fit == :with_final_stop)
+    @rows.push(Row {
+      protein: number,
+      gene_start,
+      cut: placement.cut,
+      header_size: gene.header().size,
+      checksum: checksum_of(number, gene, protein),
+    })
+  } else {
+    reason = complaint(code, allows_flanks, gene.letters.letters(), protein.letters.letters())
+    @rejections.push(SetAside { name: gene.name(), protein: number, reason })
+  }
+
+  @genes = proof_only(@genes + [both])
 }
 
 inline fn placement_of(
@@ -308,6 +372,14 @@ inline fn placement_of(
   gene: Sequence,
   protein: Sequence,
 ) -> Placement? {
+  claim (result is not none) == is_accepted(code, allows_flanks, gene.letters(), protein.letters())
+  claim if result is some(found) {
+    is_placed(code, allows_flanks, gene.letters(), protein.letters(), found.cut)
+      and (found.fit == :with_final_stop)
+        == (gene.size - found.cut.before - found.cut.after
+          > 3 * columns.without_gaps(protein.letters()).size)
+  }
+
   if allows_flanks { return flanks.find(code, gene, protein) }
   Placement { fit: try encoding.fit_of(code, gene, protein) }
 }
@@ -338,7 +410,7 @@ type Totals {
   claim if @is_whole {
     every gene in @genes {
       if gene.is_threaded() {
-        has_row(@pairings, gene)
+        has_row(@pairings, @cuts, gene)
       } else {
         @orphans.has(gene.name) or @rejections.any(entry => entry.name == gene.name)
       }
@@ -413,7 +485,13 @@ fn add_rows(
   }
 
   claim if succeeds {
-    every row in added { pairings.at(row.protein) == paired + row.gene_start }
+    every row in added {
+      pairings.at(row.protein) == paired + row.gene_start and cuts.at(row.protein) == row.cut
+    }
+  }
+
+  claim every number: Int {
+    if (old pairings).at(number) != unpaired { cuts.at(number) == (old cuts).at(number) }
   }
 
   claim every number: Int {
@@ -584,6 +662,11 @@ spec fn Threading.rows_among(self, first: Int, end: Int) -> Int {
   }
 }
 
+// What a row is made from.
+spec fn Threading.threaded_part(self, number: Size, gene: [u8]) -> [u8] {
+  if @allows_flanks { @cuts.at(number).coding_part(gene) } else { gene }
+}
+
 // Returns the checksum of what it read. `coding` is room for a gene without its flanks.
 inline fn Threading.write_row<E>(
   self,
@@ -602,12 +685,13 @@ inline fn Threading.write_row<E>(
   }
 
   claim if succeeds {
+    threaded = @threaded_part(number, gene.letters.letters())
     letters =
       grid.laid_out(protein.letters.letters().first_items(@width), final_stop_count(@genes) > 0)
     every track: Track {
       writer.contents(track)
         == (old writer).contents(track)
-          + grid.record(track, gene.header(), gene.letters.letters(), letters, trim.kept)
+          + grid.record(track, gene.header(), threaded, letters, trim.kept)
     }
   }
 
@@ -618,11 +702,28 @@ inline fn Threading.write_row<E>(
   }
 
   bases = if @allows_flanks { coding } else { gene.letters }
+  spec part = @threaded_part(number, gene.letters.letters())
+  prove sequence.is_padded(bases.letters(), part)
   has_stop_column = @fill_counts.size > @width
   if has_stop_column { protein.letters.push(genetic_code.stop) }
   needed = writer.add_row(gene.header(), bases, protein.letters, trim, write)
+  proof grid.gaps_change_no_record(
+    gene.header(),
+    part,
+    bases.letters(),
+    protein.letters.letters(),
+    trim.kept,
+  )
   if needed != bases.size and not (has_stop_column and needed == bases.size + 3) {
     fail inputs.genes.failure(:changed)
+  }
+
+  prove protein.letters.letters()
+    == grid.laid_out(protein.letters.letters().first_items(@width), final_stop_count(@genes) > 0)
+  prove every track: Track {
+    writer.contents(track)
+      == (old writer).contents(track)
+        + grid.record(track, gene.header(), part, protein.letters.letters(), trim.kept)
   }
 
   checksum
@@ -636,6 +737,11 @@ inline fn Threading.read_row(
   edit gene: Reader,
   edit protein: Reader,
 ) -> u64 {
+  claim if succeeds {
+    gene.header_start == @pairings.at(number) - paired
+      and protein.header_start == @protein_starts.at(number)
+  }
+
   protein.seek(@protein_starts.get(number))
   protein.read_record()
   if protein.letters.size != @width { fail inputs.proteins.failure(:changed) }

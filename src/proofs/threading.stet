@@ -10,7 +10,7 @@ spec fn are_counted(genes: [Gene], tally: Tally, stop_count: Int) -> Bool {
 }
 
 spec fn is_row_of(row: Row, gene: Gene) -> Bool {
-  gene.protein == row.protein and gene.start == row.gene_start
+  gene.protein == row.protein and gene.start == row.gene_start and gene.cut == row.cut
 }
 
 spec data Added { parts: Int }
