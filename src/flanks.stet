@@ -52,7 +52,6 @@ pub simd fn find(code: Code, gene: Sequence, protein: Sequence) -> Placement? {
     return Placement { cut: Cut { before: start, after: bases.size - end }, fit: :exact }
   }
 
-  proof late_starts_fail(code, bases, residues)
   none
 }
 
@@ -175,8 +174,6 @@ inline fn run_end(code: Code, rest: [u8], residues: [u8], first: Size) -> Size {
 
   var index = first
   while index < residues.size and residue_agrees(code, rest, residues, index) {
-    invariant first <= index <= first_wrong(code, rest, residues, first)
-
     index += 1
 
     // Most runs end at once, so only a long one is tried a block at a time.

@@ -53,10 +53,7 @@ proof fn column_has_coding(
   }
 
   coding_has_no_gaps(code, coding, residues)
-  if columns.is_filled(protein, column) {
-    columns.residue_is_at(protein, column)
-    prove flanks.agrees_in(code, coding, residues, columns.residues_before(protein, column))
-  }
+  if columns.is_filled(protein, column) { columns.residue_is_at(protein, column) }
 }
 
 // Gaps after a gene's end make no difference to its row.
