@@ -27,6 +27,20 @@ It's 0.5 by default. With 0, you get the alignment before trimming.
 If a gene ends with a stop codon that its protein leaves out, that codon goes in an extra last
 column, which is trimmed like any other. NOTES.md has the rules for ambiguous letters.
 
+## Transcripts and fragments
+With `--flanks`, the part of each gene that encodes its protein is found and threaded. This coding
+part may start at any base of the given strand, and the earliest place that fits is taken. A sure
+stop straight after it belongs to it. If the gene ends in the last residue's codon, the row has gaps
+for the missing bases, as in `GC-`.
+
+What comes before and after are the flanks. They may hold any characters, and go only in flanks.tsv.
+Before the summary, a line such as `flanks cut from 2 genes: 7 bases before, 5 after` totals them.
+They don't change the exit code.
+
+A gene that fits nowhere is set aside, with its first disagreement at the place where most residues
+agree in a row, from the second on. **That place is a guess.** Long repeats may be slow to search,
+since the protein can nearly fit at each of their bases.
+
 ## Output
 `--out` names a new or empty folder, which gets all of these files or none.
 
@@ -36,6 +50,7 @@ column, which is trimmed like any other. NOTES.md has the rules for ambiguous le
 | position1.fasta, position2.fasta, position3.fasta | The first, second and third base of each of its codons |
 | columns.tsv | For each of its codon columns, counting from 1: the column of the protein alignment that it came from, its first and last base in the untrimmed alignment, and how many genes fill it |
 | set-aside.tsv | Each name that was left out, and why |
+| flanks.tsv | Only with `--flanks`. For each row: the gene's name, the first and last base of its coding part, and its two flanks as they were given. Bases count from 1, so an empty coding part is 1 to 0. Trimming doesn't change it |
 
 An empty folder is replaced by a new one, so it can't be `.`. It's refused, and left as it is, if the
 new one wouldn't have its group or its access list, or would let in somebody new. Name a new folder
@@ -64,6 +79,10 @@ time goes on writing to the disk. `slow/load.py FOLDER PROGRAM` makes the inputs
 Memory grows with the number of proteins (about 14 bytes each), their length and the list of what's
 set aside. An input that's a pipe is read into memory whole.
 
+`--flanks` takes 8 more bytes for each protein, and one core reads the inputs a third time to write
+flanks.tsv. On a machine where the table's first row took 1.3 s, a million such genes with 100 to
+500 bases of flank at each end took 2.7 s and 40 MB, or 4.8 s in another order.
+
 ## What's proved, and what's tested
 The proofs start from the sequences as they were read, and end with the rows and lists that are made
 from them. Reading the inputs, and getting all that's made into the files, are only tested. The
@@ -71,11 +90,17 @@ proofs cover the vector code that ships. src/grid.stet says what a row has to ho
 proofs are in src/proofs/.
 
 Proved:
-- **A gene is accepted exactly when it encodes its protein.** That's by your table, and by NOTES.md's
-  rules for ambiguous codons, B, Z, J, X, starts and a final stop. For a gene that's refused, the
-  first disagreement is found. Putting it into words is only tested.
-- **Before trimming, removing the gaps from an accepted gene's row restores it exactly.** Each
-  residue's column has a codon that encodes it, and each gap's has three gaps.
+- **Without `--flanks`, a gene is accepted exactly when it encodes its protein.** That's by your
+  table, and by NOTES.md's rules for ambiguous codons, B, Z, J, X, starts and a final stop. For a gene
+  that's refused, the first disagreement is found. Putting it into words is only tested.
+- **Before trimming, removing the gaps from that gene's row restores it exactly.** Each residue's
+  column has a codon that encodes it, and each gap's has three gaps.
+- **With `--flanks`, a gene is accepted exactly when its protein fits somewhere in it.** Its row is
+  made from the earliest such place and any sure stop after it, and a gene that's accepted without
+  the option loses nothing. For a gene that's refused, the place is guessed by the rule above, and
+  the first disagreement there is found.
+- **Its two flanks and its untrimmed row without gaps join to give that gene exactly.** Only the last
+  residue's codon may lack bases. Copying the flanks into flanks.tsv is only tested.
 - **A column's count is the number of accepted genes that fill it,** over all cores and for the stop
   column too. It's kept exactly when that reaches the threshold, with no rounding.
 - **A row has just the kept columns, in order and as whole codons,** however long it is. Each
@@ -92,6 +117,7 @@ Checked on every run, before the folder appears:
 - **The rows are made from the sequences that were checked.** They're read a second time, and each
   batch's headers, genes and proteins must have the same 64-bit checksum as at first. An input on
   disk must also still have its size and modification time. If not, the run starts again in memory.
+  The same goes for the reading that makes flanks.tsv.
   The checksum is for accidents, and wouldn't stop someone who set out to fool it.
 - **Where the cores write at once, each byte of the four FASTA files was written exactly once.**
   The test for that is proved never to pass a hole or an overlap. If it fails, the program panics.
@@ -105,7 +131,8 @@ Only tested:
 - The index of names, and refusing a repeated name or proteins that aren't aligned.
 - Cutting the proteins into batches, and that every row, line of the map and name that's set aside
   reaches its place in the right file.
-- The text of the map, of set-aside.tsv and of the messages, and the exit codes.
+- The text of the map, of set-aside.tsv, of flanks.tsv and of the messages, including the flanks'
+  totals, and the exit codes.
 - That the folder appears whole or not at all, despite a kill, a power cut, a failing disk or a
   second run.
 - That an empty `--out` keeps its group and access list and lets in nobody new, or else is refused.
