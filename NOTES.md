@@ -1,7 +1,9 @@
 # Notes
 
 ## Open questions
-None.
+- Should `--replace` work in a folder that has my own files beside the results, such as a tree that
+  was made from them? It's refused for now. The results can only be replaced all at once by replacing
+  their folder, which would take those files with it, and rule 6 comes first.
 
 ## Rules that must always hold
 1. Before trimming, removing the gaps from a row gives back my gene exactly, letter for letter, and
@@ -14,11 +16,16 @@ None.
    is threaded exactly when its protein fits somewhere in it, and the place that I'm shown is a guess.
 4. No sequence vanishes. Each name in my files is either in the alignment or listed as set aside.
 5. The three position files and the map describe the very alignment that's written beside them.
-6. A run never overwrites a file of mine, and never leaves half of a result that looks whole.
-7. A run never opens my results to someone whom my `--out` folder kept out.
+6. A run never overwrites or removes a file of mine, and never leaves half of a result that looks
+   whole. Only `--replace` removes anything, and then just earlier results that aren't its inputs.
+7. A run never opens my results to someone whom my `--out` folder, or the result that it replaces,
+   kept out.
 8. The kind of line ending never changes a result, in a file of any size.
 9. A gene that's threaded without `--flanks` keeps its codons in the same columns with it.
 10. A flank never reaches a row or counts toward occupancy.
+11. After a run with `--replace` has saved, each result file is byte for byte what that run would have
+    written to a new folder, and no earlier result is left among them. Until then, the earlier
+    results stay as they were.
 
 ## Other rules
 - Names are case-sensitive. A name that's in only one file is set aside, and one that's repeated in
@@ -53,13 +60,22 @@ None.
 - A threshold may have up to 16 decimal places.
 - Standard error shows the first ten names that were set aside, and set-aside.tsv has them all.
 - The folder that holds `--out` has to exist already.
-- An empty `--out` is refused if its replacement would inherit an access list that gives a user or
+- A folder holds earlier results if it has columns.tsv, and all that's in it are plain files that are
+  named as results and begin as they do: a table with its header line, and an alignment with `>` or
+  nothing. So some may be missing, and one that I've edited further down is still replaced.
+- An existing `--out` is refused if its replacement would inherit an access list that gives a user or
   another group a right that the folder didn't give to everybody.
-- If an empty `--out` has a name of over 238 bytes, its replacement's access lists can't be seen. It's
-  then also refused if it has a list, or if its group has other rights than everybody else.
-- An empty `--out` is checked before the files are written and again after, but a change to its
-  permissions during the last sync isn't noticed. Only Linux's access lists are seen.
-- If `--out` is a link, the results go where it leads, which has to be new or empty. The link stays.
+- A result keeps the mode, group and access list of the file that it replaces, or else the run is
+  refused. One that had no such file gets those of codons.fasta, or of columns.tsv if that's gone.
+- If an existing `--out` has a name of over 238 bytes, its replacement's access lists can't be seen.
+  It's then also refused if it has a list, or if its group has other rights than everybody else. Its
+  files' permissions can't be kept either, so it's refused if others may enter it and one of its
+  files has a list or is closed to some of them.
+- An existing `--out` is checked before the files are written and again after, but a change to its
+  permissions during the last sync isn't noticed. Nor is a file that's put among earlier results in
+  that moment, which goes with them. Only Linux's access lists are seen.
+- If `--out` is a link, the results go where it leads, which is judged as `--out` would be. The link
+  stays.
 - If an input file changes during a run, judging by its size and modification time, the run starts
   again with the new contents, which it then holds in memory. It also does if the rows that it reads
   to write differ from those that it checked, and then it holds both inputs.
