@@ -7,15 +7,13 @@ import ./access
 import ./coverage { Coverage }
 import ./flanks { Cut }
 import ./grid { Track }
+import ./reports { Report }
 import ./rows
 import ./shuffle { Trim }
 import ./sizes { Sizes }
 import ./staging
 import ./threading { Batch, Inputs, SetAside, Threading }
 import ./trimming { Occupancy }
-
-const map_name = "columns.tsv"
-const flanks_name = "flanks.tsv"
 
 // A trimmed alignment, whose rows are still in the inputs.
 pub type Alignment {
@@ -61,7 +59,10 @@ fn save_folder<E>(folder: Path, alignment: Alignment, add_files: fn(edit TreeWri
   file_trees.save_tree_with(folder, options, (edit tree) => {
     access.check_replaceable(folder)
     add_files(edit tree)
-    tree.add_file("set-aside.tsv", fill: add => write_set_aside(alignment.threaded.set_aside, add))
+    tree.add_file(
+      Report.set_aside.file_name,
+      fill: add => write_set_aside(alignment.threaded.set_aside, add),
+    )
 
     // The rows have to have come from the sequences that were checked.
     alignment.inputs.proteins.check_unchanged()
@@ -86,9 +87,9 @@ fn save_in_turn(folder: Path, alignment: Alignment, sizes: Sizes) {
       })
     }
 
-    tree.add_file(map_name, fill: add => write_map(alignment, sizes, add))
+    tree.add_file(Report.map.file_name, fill: add => write_map(alignment, sizes, add))
     if alignment.threaded.allows_flanks {
-      tree.add_file(flanks_name, fill: add => write_flanks(alignment, sizes, add))
+      tree.add_file(Report.flanks.file_name, fill: add => write_flanks(alignment, sizes, add))
     }
   })
 }
@@ -142,9 +143,9 @@ fn save_at_once(folder: Path, alignment: Alignment, sizes: Sizes) {
     })
 
     // A table can be as much work as a batch, or more, so the tables are the first jobs.
-    files.push(staging.add_file(edit tree, folder, map_name, 0))
+    files.push(staging.add_file(edit tree, folder, Report.map.file_name, 0))
     if alignment.threaded.allows_flanks {
-      files.push(staging.add_file(edit tree, folder, flanks_name, 0))
+      files.push(staging.add_file(edit tree, folder, Report.flanks.file_name, 0))
     }
 
     tables = files[Track.all.size..]
@@ -189,7 +190,7 @@ fn write_map<E>(alignment: Alignment, sizes: Sizes, add: fn([u8]) fails E) {
 
   claim if succeeds { add_map_line.calls.size == kept.count_before(kept.width) }
 
-  var lines = "codon\toriginal_codon\toriginal_start\toriginal_end\tgenes\n", codon = 0
+  var lines = copy Report.map.header, codon = 0
   for column, fill_count in alignment.threaded.fill_counts {
     invariant codon == kept.count_before(column) and codon == add_map_line.calls.size
 
@@ -211,7 +212,7 @@ inline fn add_map_line(edit lines: Text, codon: Int, column: Size, fill_count: I
 
 // Writes a line for each row that says where its gene's coding part is, and has its flanks.
 fn write_flanks<E>(alignment: Alignment, sizes: Sizes, add: fn([u8]) fails E) {
-  var lines = copy "name\tstart\tend\tbefore\tafter\n".bytes
+  var lines = copy Report.flanks.header.bytes
   for batch in alignment.threaded.batches {
     alignment.threaded.each_gene(batch, alignment.inputs, sizes, (name, gene, cut) => {
       add_flanks_line(edit lines, name, gene, cut)
@@ -236,6 +237,6 @@ inline fn add_flanks_line(edit lines: List<u8>, name: [u8], gene: [u8], cut: Cut
 }
 
 fn write_set_aside(entries: [SetAside], add: fn([u8]) fails error.Error) {
-  add("name\treason\n")
+  add(Report.set_aside.header)
   for entry in entries { add(concat([entry.name, "\t{entry.reason}\n"])) }
 }

@@ -1,0 +1,36 @@
+// Tells an earlier run's results from the user's own files, which must never be removed with them.
+import io
+import ./grid { Track }
+import ./reports { Report }
+
+// Something in the folder that has to stay, by its name there.
+pub type InTheWay = not_a_result(Text) | input(Text)
+
+// Fails unless all that's in `folder` is an earlier run's, and none of it is among `inputs`.
+pub fn check_only_results(folder: Path, inputs: [Path]) {
+  opened = io.Folder.open_to_read(folder) catch io.Error { reason: :missing, .. } { return }
+  names = opened.list_names()
+  for name in names {
+    if not is_like_a_result(opened, name) { fail InTheWay.not_a_result(name) }
+    if inputs.any(input => io.is_same_file(input, "{folder}/{name}")) { fail InTheWay.input(name) }
+  }
+
+  // Anybody might have a codons.fasta. It's the map's header that shows whose these files are.
+  if names.first() is some(name) and not names.has(Report.map.file_name) {
+    fail InTheWay.not_a_result(name)
+  }
+}
+
+fn is_like_a_result(folder: io.Folder, name: Str) -> Bool {
+  some(stat) = folder.stat(name) else return false
+  if stat.kind is not :file { return false }
+  if Track.all.any(track => track.file_name == name) {
+    return stat.size == 0 or begins_with(folder.open(name), ">")
+  }
+
+  Report.all.any(
+    report => report.file_name == name and begins_with(folder.open(name), report.header)
+  )
+}
+
+fn begins_with(file: io.File, start: [u8]) -> Bool { file.read_exact(0, start.size) == start }
