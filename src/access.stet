@@ -1,4 +1,4 @@
-// Who may use a folder. An empty one is only replaced if that doesn't change for the worse.
+// Who may use a folder. It's only replaced if that doesn't change for the worse.
 import file_details
 import io
 import system { OpenFile }

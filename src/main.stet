@@ -1,13 +1,15 @@
 // codon-thread PROTEINS GENES --table FILE --out FOLDER [--min-occupancy SHARE] [--flanks]
+//   [--replace]
 import cli
 import error
 import file_details
 import io
 import system
 import ./access
+import ./earlier { InTheWay }
 import ./fasta_reader
 import ./genetic_code { Code }
-import ./outputs { Alignment }
+import ./outputs { Alignment, Destination }
 import ./sizes { Sizes }
 import ./source { Source, Unreadable }
 import ./threading { Inputs, NotAligned }
@@ -15,12 +17,13 @@ import ./trimming { Occupancy }
 
 // Spreads genes out to match an alignment of their proteins, and trims its sparse columns.
 data Options {
-  proteins: cli.File,              // the aligned proteins, in FASTA
-  genes: cli.File,                 // their coding sequences under the same names, in FASTA
-  table: cli.File,                 // the codon table, with lines such as "TTT F" and "GTG V start"
-  out: cli.File,                   // a new or empty folder for the results
+  proteins: cli.File,  // the aligned proteins, in FASTA
+  genes: cli.File,  // their coding sequences under the same names, in FASTA
+  table: cli.File,  // the codon table, with lines such as "TTT F" and "GTG V start"
+  out: cli.File,  // a folder for the results, new or empty unless --replace is given
   min_occupancy: Occupancy = 0.5,  // keep a column if this share of the genes fill it, from 0 to 1
-  flanks: Bool,                    // find and thread the part of each gene that encodes its protein
+  flanks: Bool,  // find and thread the part of each gene that encodes its protein
+  replace: Bool,  // replace an earlier run's results, if they're all that --out holds
 }
 
 Options is cli.Cli {
@@ -29,7 +32,8 @@ Options is cli.Cli {
   table as "-t --table FILE",
   out as "-o --out FOLDER",
   min_occupancy as "-m --min-occupancy SHARE",
-  flanks as "--flanks"
+  flanks as "--flanks",
+  replace as "--replace"
 }
 
 // The ways that a run can fail. Each one holds the message for the user.
@@ -103,12 +107,13 @@ fn thread_and_save(options: Options, code: Code, inputs: Inputs, sizes: Sizes) -
   }
 
   alignment = Alignment.new(inputs, threaded, options.min_occupancy)
-  outputs.save(file_details.resolve_link(options.out.path()), alignment, sizes) catch e {
+  outputs.save(options.destination(), alignment, sizes) catch e {
     fail match e {
       Unreadable(input) => unreadable(input.cause)
       io.Error(problem) => not_saved(options.out, problem.error())
       error.Error(problem) => not_saved(options.out, problem)
       outputs.Nameless(_) => not_replaced(options.out, "it can't be replaced")
+      InTheWay(found) => in_the_way(options.out, found)
       access.WouldChange(_) => {
         not_replaced(options.out, "replacing it could change its group or access list")
       }
@@ -117,6 +122,14 @@ fn thread_and_save(options: Options, code: Code, inputs: Inputs, sizes: Sizes) -
 
   print_summary(alignment)
   if threaded.set_aside.is_empty() { 0 } else { 1 }
+}
+
+fn Options.destination(self) -> Destination {
+  Destination {
+    folder: file_details.resolve_link(@out.path()),
+    may_replace: @replace,
+    inputs: [@proteins.path(), @genes.path(), @table.path()],
+  }
 }
 
 fn unreadable(cause: io.Error) -> Failure {
@@ -140,6 +153,15 @@ fn not_saved(folder: cli.File, problem: error.Error) -> Failure {
 
 fn not_replaced(folder: cli.File, reason: Str) -> Failure {
   :not_saved("can't save {folder.text()}: {reason}, so name a new folder inside it")
+}
+
+fn in_the_way(folder: cli.File, found: InTheWay) -> Failure {
+  reason = match found {
+    :not_a_result(name) => "it holds {name}, which isn't an earlier run's result"
+    :input(name) => "it holds {name}, which is an input"
+  }
+
+  :not_saved("can't save {folder.text()}: {reason}")
 }
 
 fn print_summary(alignment: Alignment) {

@@ -556,6 +556,151 @@ test "two runs into one folder don't mix their results" with scenarios {
   })
 }
 
+const replacing = "{command} --replace"
+
+fn names_in(folder: Path) -> List<Text> { main_host().run_function(() => io.list_names(folder)) }
+
+fn files_in(folder: Path) -> Map<Text, List<u8>?> {
+  Map.of(names_in(folder), name => (name, read_file_bytes("{folder.display()}/{name}")))
+}
+
+fn write_two_genes() {
+  write_file("proteins", ">a\nMK-W\n>b\nMKAW\n")
+  write_file("genes", ">a\nATGAAATGGTAA\n>b\nATGAAGGCTTGG\n")
+  write_file("table", standard_table.replace("L start", "L"))
+}
+
+fn summary(kept: Int, width: Int) -> CommandResult {
+  CommandResult { stderr: "2 genes threaded, 0 set aside, {kept} of {width} codon columns kept\n" }
+}
+
+test "with --replace, each run's results take the place of the last" with scenarios {
+  with_tool(() => {
+    write_two_genes()
+    beside = names_in(".")
+    expect run_command("{command} --min-occupancy 0") == summary(5, 5)
+    expect run_command("{replacing} --min-occupancy 1") == summary(3, 5)
+    expect read_file("out/codons.fasta") == ">a\nATGAAATGG\n>b\nATGAAGTGG\n"
+
+    before = files_in("out")
+    expect run_command(command)
+      == refused(3, "can't save out: it exists, and isn't an empty folder")
+    write_file("table", "ATG M start\nAA K\n")
+    expect run_command(replacing)
+      == refused(2, "table:2: a codon has to be three of A, C, G, T and U")
+    expect files_in("out") == before
+
+    write_two_genes()
+    write_file("genes", ">a\nccATGAAATGGTAAt\n>b\nATGAAGGCTTTT\n")
+    expect run_command("{replacing} --flanks") == CommandResult {
+      exit_code: 1,
+      stderr: """
+        set aside b: residue 4 is W, but TTT at bases 10-12 encodes F
+        flanks cut from 1 gene: 2 bases before, 1 after
+        1 gene threaded, 1 set aside, 4 of 5 codon columns kept
+
+        """,
+    }
+
+    expect names_in("out").size == 7
+    write_file("genes", ">a\nATGAAATGG\n>b\nATGAAGGCTTGG\n")
+    expect run_command(replacing) == summary(4, 4)
+    expect names_in("out").size == 6
+    expect names_in(".").filter(name => name != "out") == beside
+  })
+}
+
+test "with a new or empty folder, --replace changes nothing" with scenarios {
+  is_new = each(true, false)
+  with_tool(() => {
+    write_two_genes()
+    if not is_new { main_host().run_function(() => io.make_folders("out")) }
+    expect run_command(replacing) == summary(5, 5)
+    expect run_command("proteins genes -t table -o new") == summary(5, 5)
+    expect files_in("out") == files_in("new")
+
+    make_lab_folder("lab/out")
+    expect run_command("proteins genes -t table -o lab/out --replace")
+      == run_command("proteins genes -t table -o lab/out")
+  })
+}
+
+test "--help describes --replace" with scenarios {
+  with_tool(() => {
+    lines = run_command("--help").stdout.lines().map(line => line.words().list().join(" "))
+    expect lines.any(line => line.starts_with("--replace replace an earlier run's results"))
+  })
+}
+
+// Leaves seven files in `out`, which all differ from those that `command` writes.
+fn run_earlier() {
+  write_file("old", transcripts.replace("ATGAAGCT", "CCC"))
+  expect run_command("proteins old -t table -o out --flanks -m 0").exit_code == 1
+}
+
+test "an input or an option that can't be used leaves the earlier results" with scenarios {
+  bad = each(BadInput.all)
+  with_tool(() => {
+    run_earlier()
+    before = files_in("out")
+    expect run_command("{replacing} -m 2").exit_code == 2
+    write_file(bad.file, bad.contents)
+    expect run_command(replacing) == refused(2, bad.message)
+    expect files_in("out") == before
+  })
+}
+
+fn holds_mine(name: Str) -> CommandResult {
+  refused(3, "can't save out: it holds {name}, which isn't an earlier run's result")
+}
+
+test "--replace never removes a file of the user's" with scenarios {
+  has_results = each(true, false)
+  mine = each("notes.txt", "trees/best.nwk", "flanks.tsv")
+  with_tool(() => {
+    if has_results { run_earlier() }
+    write_file("out/{mine}", "mine")
+    before = files_in("out")
+    expect run_command(replacing) == holds_mine(mine.cut('/').0)
+    expect files_in("out") == before and read_file("out/{mine}") == "mine"
+  })
+}
+
+test "nor a lone alignment of the user's, nor a file that's named as the folder" with scenarios {
+  with_tool(() => {
+    write_file("out/codons.fasta", genes)
+    expect run_command(replacing) == holds_mine("codons.fasta")
+    expect run_command("proteins genes -t table -o genes --replace")
+      == refused(3, "can't save genes: it exists, and isn't an empty folder")
+    expect read_file("out/codons.fasta") == genes and read_file("genes") == genes
+  })
+}
+
+test "nor an earlier result that's one of its inputs" with scenarios {
+  (inputs, name) = each(
+    ("proteins out/codons.fasta", "codons.fasta"),
+    ("out/position1.fasta genes", "position1.fasta"),
+  )
+
+  with_tool(() => {
+    run_earlier()
+    before = files_in("out")
+    expect run_command("{inputs} -t table -o out --replace")
+      == refused(3, "can't save out: it holds {name}, which is an input")
+    expect files_in("out") == before
+  })
+}
+
+test "results are replaced where a link leads, and the link stays" with scenarios {
+  with_program(main_in_batches, () => {
+    link_out_to("near")
+    run_earlier()
+    expect run_command(replacing).exit_code == 0
+    expect has_plain_results(proteins, genes, "far/empty") and names_in("far/empty").size == 6
+    expect main_host().run_function(() => file_details.link_target("out")) == "near".bytes
+  })
+}
+
 // The model starts from the answer, a grid of codons, and makes the inputs from that. It shares no
 // code with the program.
 type Cell { letter: Text = "-", codon: Text = "---" }
@@ -814,6 +959,33 @@ test "untidy transcripts give what the plain version does" (count: u8, size: u8)
     with_program(main_in_pieces, () => expect_plain_results(protein_file, gene_file, tenths, true))
   } else {
     with_tool(() => expect_plain_results(protein_file, gene_file, tenths, true))
+  }
+}
+
+fn check_runs_again(count: Int, size: Int) {
+  run_earlier()
+  for turn in 0..3 {
+    drawn = List.filled_by(1 + Sim.below(count), n => any_sample("gene{n}", 1 + Sim.below(size)))
+    write_file("proteins", untidy_fasta(drawn, sample => sample.protein()))
+    write_file("genes", untidy_fasta(drawn, sample => sim.one_of([
+      sample.gene(),
+      sample.transcript(),
+    ])))
+
+    options = "-m {sim.one_of(["0", "0.5", "1"])}{flanks_option(Sim.below(2) == 0)}"
+    before = files_in("out")
+    expected = run_command("proteins genes -t table -o new{turn} {options}")
+    expect run_command("{replacing} {options}") == expected
+    expect files_in("out") == if expected.exit_code == 2 { before } else { files_in("new{turn}") }
+  }
+}
+
+test "replacing results is just like writing to a new folder" (count: u8, size: u8) with scenarios {
+  most_genes = 1 + Int(count % 6)
+  if each(false, true) {
+    with_program(main_in_pieces, () => check_runs_again(most_genes, 1 + Int(size)))
+  } else {
+    with_tool(() => check_runs_again(most_genes, 1 + Int(size)))
   }
 }
 

@@ -5,6 +5,7 @@ import io
 import system
 import ./access
 import ./coverage { Coverage }
+import ./earlier
 import ./flanks { Cut }
 import ./grid { Track }
 import ./reports { Report }
@@ -39,25 +40,42 @@ pub fn Alignment.new(inputs: Inputs, threaded: Threading, threshold: Occupancy) 
 // A folder can't be replaced by a path such as "." or "..".
 pub data Nameless {}
 
-// Creates the folder with all of its files, or else leaves nothing. It may replace an empty folder,
-// but nothing else, so it can't overwrite an input or an earlier result.
-pub fn save(folder: Path, alignment: Alignment, sizes: Sizes) {
-  if folder.name() is none and io.exists(folder) { fail Nameless {} }
-  if alignment.threaded.batches.size == 1 { return save_in_turn(folder, alignment, sizes) }
-  save_at_once(folder, alignment, sizes) catch staging.NotFound(_) {
-    save_in_turn(folder, alignment, sizes)
+// Where the results go. With `may_replace`, the folder may hold earlier ones that aren't `inputs`.
+pub data Destination { folder: Path, may_replace: Bool, inputs: List<Path> }
+
+// Creates the folder with all of its files, or else changes nothing. It may replace an empty folder
+// or, if asked, one that has only earlier results, so it can't overwrite a file of the user's.
+pub fn save(out: Destination, alignment: Alignment, sizes: Sizes) {
+  if out.folder.name() is none and io.exists(out.folder) { fail Nameless {} }
+  if alignment.threaded.batches.size == 1 { return save_in_turn(out, alignment, sizes) }
+  save_at_once(out, alignment, sizes) catch staging.NotFound(_) {
+    save_in_turn(out, alignment, sizes)
   }
 }
 
-fn save_folder<E>(folder: Path, alignment: Alignment, add_files: fn(edit TreeWriter) fails E) {
+// A folder that isn't empty is refused before any file is written, so it's cheap to try that first.
+fn save_folder<E>(out: Destination, alignment: Alignment, add_files: fn(edit TreeWriter) fails E) {
+  save_tree(out, is_replacing: false, alignment, add_files) catch error.Error(problem) {
+    if not (out.may_replace and problem.code == "exists") { fail problem }
+    save_tree(out, is_replacing: true, alignment, add_files)
+  }
+}
+
+fn save_tree<E>(
+  out: Destination,
+  is_replacing: Bool,
+  alignment: Alignment,
+  add_files: fn(edit TreeWriter) fails E,
+) {
   options = system.TreeOptions {
     max_total_bytes: system.no_limit,
     mode: 0o666,
     allow_empty_target: true,
+    replace_target: is_replacing,
   }
 
-  file_trees.save_tree_with(folder, options, (edit tree) => {
-    access.check_replaceable(folder)
+  file_trees.save_tree_with(out.folder, options, (edit tree) => {
+    check_folder(out, is_replacing)
     add_files(edit tree)
     tree.add_file(
       Report.set_aside.file_name,
@@ -68,14 +86,19 @@ fn save_folder<E>(folder: Path, alignment: Alignment, add_files: fn(edit TreeWri
     alignment.inputs.proteins.check_unchanged()
     alignment.inputs.genes.check_unchanged()
 
-    // The folder's permissions may have changed while the files were written.
-    access.check_replaceable(folder)
+    // The folder's contents or permissions may have changed while the files were written.
+    check_folder(out, is_replacing)
   })
 }
 
+fn check_folder(out: Destination, is_replacing: Bool) {
+  if is_replacing { earlier.check_only_results(out.folder, out.inputs) }
+  access.check_replaceable(out.folder)
+}
+
 // Writes one file after another, on one core, and so makes each row four times.
-fn save_in_turn(folder: Path, alignment: Alignment, sizes: Sizes) {
-  save_folder(folder, alignment, (edit tree) => {
+fn save_in_turn(out: Destination, alignment: Alignment, sizes: Sizes) {
+  save_folder(out, alignment, (edit tree) => {
     for wanted in Track.all {
       tree.add_file(wanted.file_name, fill: add => {
         var writer = rows.Writer.new(sizes.piece, _ => 0)
@@ -127,7 +150,7 @@ fn Ledger.note(edit self, track: Track, at: Size, size: Size) { @files[Int(track
 fn Ledger.fills(self, track: Track, size: Size) -> Bool { @files[Int(track)].is_exactly(size) }
 
 // Has all cores write batches of rows, each to its own place in the four files.
-fn save_at_once(folder: Path, alignment: Alignment, sizes: Sizes) {
+fn save_at_once(out: Destination, alignment: Alignment, sizes: Sizes) {
   column_count = alignment.trim.kept.count()
   batches = alignment.threaded.batches
   var total = Extent {}, starts = List<Extent>()
@@ -137,15 +160,15 @@ fn save_at_once(folder: Path, alignment: Alignment, sizes: Sizes) {
     total.header_bytes += batch.header_bytes
   }
 
-  save_folder(folder, alignment, (edit tree) => {
+  save_folder(out, alignment, (edit tree) => {
     var files = Track.all.map(track => {
-      staging.add_file(edit tree, folder, track.file_name, total.bytes_in(track, column_count))
+      staging.add_file(edit tree, out.folder, track.file_name, total.bytes_in(track, column_count))
     })
 
     // A table can be as much work as a batch, or more, so the tables are the first jobs.
-    files.push(staging.add_file(edit tree, folder, Report.map.file_name, 0))
+    files.push(staging.add_file(edit tree, out.folder, Report.map.file_name, 0))
     if alignment.threaded.allows_flanks {
-      files.push(staging.add_file(edit tree, folder, Report.flanks.file_name, 0))
+      files.push(staging.add_file(edit tree, out.folder, Report.flanks.file_name, 0))
     }
 
     tables = files[Track.all.size..]
