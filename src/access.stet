@@ -3,12 +3,14 @@ import file_details
 import io
 import system { OpenFile }
 import unix
+import ./grid { Track }
+import ./reports { Report }
 import ./staging
 
 // Replacing the folder might lose its group or an access list, or let in somebody new.
 pub data WouldChange {}
 
-// A folder's access lists as they're stored, by the names of their attributes.
+// A folder's or a file's access lists as they're stored, by the names of their attributes.
 type Lists = Map<Text, List<u8>>
 
 // `lists` is none if they couldn't be read.
@@ -20,6 +22,8 @@ const posix_list = "system.posix_acl_access"
 const default_list = "system.posix_acl_default"
 
 const set_group_id = 0o2000
+const others_may_enter = 0o011
+const others_may_read = 0o044
 
 // Fails unless `folder` is missing, or can be replaced by the one that `save_tree_with` is
 // building.
@@ -36,14 +40,38 @@ pub fn check_replaceable(folder: Path) {
   if not is_kept { fail WouldChange {} }
 }
 
-fn access_of(folder: OpenFile) -> Access {
-  metadata = file_details.metadata_of(folder)
-  Access { group: metadata.group, mode: metadata.mode, lists: lists_of(folder) }
+// Gives each of `new_files` the permissions of the earlier result in `folder` that it will replace.
+// The list is empty if they couldn't be found.
+pub fn pass_on_permissions(folder: Path, new_files: [io.File]) {
+  opened = io.Folder.open_to_read(folder) catch io.Error { reason: :missing, .. } { return }
+  names = opened.list_names()
+  if new_files.is_empty() and access_of(opened.handle).mode & others_may_enter != 0 {
+    if not names.all(name => access_of(opened.open(name).handle).is_public()) {
+      fail WouldChange {}
+    }
+  }
+
+  for file in new_files {
+    models: List<Str> = [file.name, Track.codons.file_name, Report.map.file_name]
+    model = models.first_where(name => names.has(name)) else continue
+    if not file_details.copy_permissions(opened.open(model), file) { fail WouldChange {} }
+  }
+}
+
+// Fails if a new folder in this one's place would have another group.
+pub fn check_group(folder: Path) {
+  some(metadata) = file_details.metadata(folder, true) else return
+  if group_beside(folder) is some(group) and group != metadata.group { fail WouldChange {} }
+}
+
+fn access_of(opened: OpenFile) -> Access {
+  metadata = file_details.metadata_of(opened)
+  Access { group: metadata.group, mode: metadata.mode, lists: lists_of(opened) }
 }
 
 // Other kinds of disk have other kinds of list, such as system.nfs4_acl.
-fn lists_of(folder: OpenFile) -> Lists? {
-  attributes = match FileInfo.read_attributes(folder) {
+fn lists_of(opened: OpenFile) -> Lists? {
+  attributes = match FileInfo.read_attributes(opened) {
     :ok(names) => names
     :failed(:unsupported) => []
     :failed(_) => return none
@@ -53,7 +81,7 @@ fn lists_of(folder: OpenFile) -> Lists? {
   for attribute in attributes {
     if not (attribute.starts_with("system.") and attribute.contains("acl")) { continue }
     name = attribute.utf8_lossy()
-    :ok(list) = FileInfo.get_attribute(folder, name) else return none
+    :ok(list) = FileInfo.get_attribute(opened, name) else return none
     lists[name] = list
   }
 
@@ -71,6 +99,10 @@ fn group_beside(folder: Path) -> Int? {
 fn Access.group_rights(self) -> Int { (@mode >> 3) & 7 }
 
 fn Access.other_rights(self) -> Int { @mode & 7 }
+
+fn Access.is_public(self) -> Bool {
+  @mode & others_may_read == others_may_read and @lists is some(lists) and lists.is_empty()
+}
 
 fn Access.is_kept_by(self, new: Access) -> Bool {
   lists = @lists else return false

@@ -691,6 +691,51 @@ test "nor an earlier result that's one of its inputs" with scenarios {
   })
 }
 
+fn set_mode(path: Path, mode: Int) {
+  main_host().run_function(() => file_details.chmod(path, mode))
+}
+
+test "results that would lose their group are refused" with scenarios {
+  mode = each(0o2750, 0o755, 0o700)
+  with_tool(() => {
+    run_earlier()
+    make_lab_folder("out")
+    set_mode("out", mode)
+    before = files_in("out")
+    expect run_command(replacing) == refused(3, changes_hands)
+    expect files_in("out") == before and metadata_of("out").group == lab
+  })
+}
+
+fn check_closed_results(program: concurrent fn() -> u8) {
+  with_program(program, () => {
+    expect run_command(command).exit_code == 0
+    set_mode("out", 0o750)
+    set_mode("out/codons.fasta", 0o600)
+    set_mode("out/position1.fasta", 0o440)
+    main_host().run_function(() => file_details.chown("out/position1.fasta", none, lab))
+    expect run_command("{replacing} --flanks").exit_code == 0
+    expect metadata_of("out").mode == 0o750
+    expect metadata_of("out/position1.fasta").group == lab
+    for (name, mode) in [
+      ("codons.fasta", 0o600),
+      ("position1.fasta", 0o440),
+      ("position2.fasta", 0o644),
+      ("flanks.tsv", 0o600),
+    ] {
+      expect metadata_of("out/{name}").mode == mode
+    }
+  })
+}
+
+test "new results are as closed as those that they replace" with scenarios {
+  check_closed_results(main)
+}
+
+test "they're as closed when the cores write at once, too" with scenarios {
+  check_closed_results(main_in_batches)
+}
+
 test "results are replaced where a link leads, and the link stays" with scenarios {
   with_program(main_in_batches, () => {
     link_out_to("near")

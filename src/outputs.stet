@@ -57,7 +57,11 @@ pub fn save(out: Destination, alignment: Alignment, sizes: Sizes) {
 fn save_folder<E>(out: Destination, alignment: Alignment, add_files: fn(edit TreeWriter) fails E) {
   save_tree(out, is_replacing: false, alignment, add_files) catch error.Error(problem) {
     if not (out.may_replace and problem.code == "exists") { fail problem }
-    save_tree(out, is_replacing: true, alignment, add_files)
+    save_tree(out, is_replacing: true, alignment, add_files) catch error.Error(refusal) {
+      // This is all that `save_tree_with` says of a folder that would lose its group.
+      if refusal.code == "denied" { access.check_group(out.folder) }
+      fail refusal
+    }
   }
 }
 
@@ -88,6 +92,9 @@ fn save_tree<E>(
 
     // The folder's contents or permissions may have changed while the files were written.
     check_folder(out, is_replacing)
+    if is_replacing {
+      access.pass_on_permissions(out.folder, staging.open_files(out.folder))
+    }
   })
 }
 

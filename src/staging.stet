@@ -51,6 +51,20 @@ pub fn open_unfinished(folder: Path) -> List<OpenFile> {
   trees
 }
 
+// Opens the files of the tree that will become `folder`, which has to have some by now. The list is
+// empty if that tree can't be found, or can't be told from one that an earlier run has left.
+pub fn open_files(folder: Path) -> List<io.File> {
+  [tree] = open_unfinished(folder) else return []
+  :ok(entries) = FileInfo.read_folder(tree) else return []
+  var files = List<io.File>()
+  for entry in entries {
+    :ok(handle) = Disk.open(tree.below(entry.name), :write, :default) else return []
+    files.push(io.File.of(handle, entry.text()))
+  }
+
+  files
+}
+
 locked port Jobs = JobCounts { start_next, finish_one, are_finished }
 
 type JobCounts { total: Size, started: Size = 0, finished: Size = 0 }

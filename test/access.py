@@ -1,5 +1,5 @@
 #!/usr/bin/env python3
-"""Runs the built program, $PROGRAM, on empty folders with many groups, modes and access lists.
+"""Runs the built program, $PROGRAM, on folders with many groups, modes and access lists.
 
 The simulated disk doesn't pass access lists on to new folders, so this uses the real one.
 """
@@ -74,6 +74,10 @@ def rights_in(folder):
     return [rights(*person) for person in PEOPLE]
 
 
+def permissions_of(path):
+    return path.stat().st_mode, path.stat().st_gid, lists_of(path)
+
+
 def state_of(folder):
     stat = folder.stat()
     return stat.st_ino, stat.st_ctime_ns, stat.st_mode, stat.st_gid, lists_of(folder), os.listdir(folder)
@@ -88,20 +92,24 @@ def keeps_access(old, new):
     )
 
 
+def set_permissions(path, group, mode, lists):
+    if lists is not None:
+        for name in lists_of(path):
+            os.removexattr(path, name)
+        for name, stored in lists.items():
+            os.setxattr(path, name, stored)
+    os.chown(path, -1, group)
+    path.chmod(mode)
+
+
 def make_folder(folder, group, mode, lists):
     folder.mkdir()
-    if lists is not None:
-        for name in lists_of(folder):
-            os.removexattr(folder, name)
-        for name, stored in lists.items():
-            os.setxattr(folder, name, stored)
-    os.chown(folder, -1, group)
-    folder.chmod(mode)
+    set_permissions(folder, group, mode, lists)
     return folder
 
 
-def run(out):
-    command = [os.environ["PROGRAM"], "proteins", "genes", "-t", "table", "-o", out]
+def run(out, *options):
+    command = [os.environ["PROGRAM"], "proteins", "genes", "-t", "table", "-o", out, *options]
     return subprocess.run(command, capture_output=True, text=True)
 
 
@@ -111,16 +119,24 @@ def check_advice(folder):
     assert run(folder / "new").returncode == 0
     assert state_of(folder / "new")[2:5] == state_of(folder / "expected")[2:5]
 
+    # Whatever it inherited, its results can be replaced.
+    assert run(folder / "new", "--replace").returncode == 0
+    assert state_of(folder / "new")[2:5] == state_of(folder / "expected")[2:5]
 
-def check(name, parent_mode, inherited, group, mode, lists):
+
+def check(name, has_results, parent_mode, inherited, group, mode, lists):
     """Returns whether the folder was replaced, and whether a new one would be as good as it."""
     parent = make_folder(Path("parent"), LAB, parent_mode, {DEFAULT: inherited} if inherited else {})
     out, copy = (make_folder(parent / each, group, mode, lists) for each in [name, "copy"])
     (parent / "new").mkdir(mode & 0o777)
     is_replaceable = keeps_access(out, parent / "new")
 
+    if has_results:
+        shutil.copyfile("results/columns.tsv", out / "columns.tsv")
+        (out / "columns.tsv").chmod(0o644)
+
     before = state_of(out)
-    ran = run(out)
+    ran = run(out, *["--replace"] * has_results)
     if ran.returncode == 0:
         assert keeps_access(copy, out), "the folder changed hands"
         assert (out / "codons.fasta").read_text() == ">a\nATG\n"
@@ -134,6 +150,24 @@ def check(name, parent_mode, inherited, group, mode, lists):
     assert sorted(os.listdir(parent)) == sorted([name, "copy", "new"])
     shutil.rmtree(parent)
     return ran.returncode == 0, is_replaceable
+
+
+def check_file(name, inherited, group, mode, lists):
+    """Returns whether results were replaced after codons.fasta was given these permissions."""
+    parent = make_folder(Path("parent"), MINE, 0o755, {DEFAULT: inherited} if inherited else {})
+    out = parent / name
+    assert run(out).returncode == 0
+    set_permissions(out / "codons.fasta", group, mode, lists)
+    before = {file.name: permissions_of(file) for file in out.iterdir()}
+    ran = run(out, "--replace", "--flanks")
+    if ran.returncode != 0:
+        assert ran.returncode == 3 and ran.stderr.endswith("name a new folder inside it\n"), ran
+        assert {file.name: permissions_of(file) for file in out.iterdir()} == before
+    elif name == "out":
+        before["flanks.tsv"] = before["codons.fasta"]
+        assert {file.name: permissions_of(file) for file in out.iterdir()} == before
+    shutil.rmtree(parent)
+    return ran.returncode == 0
 
 
 def has_access_lists():
@@ -157,7 +191,8 @@ if not has_access_lists():
     INHERITED, OWN_LISTS = [None], [None]
 
 MODES = [0o700, 0o705, 0o2750, 0o755, 0o775]
-for case in itertools.product([0o755, 0o2755], INHERITED, [MINE, LAB], MODES, OWN_LISTS):
+assert run("results").returncode == 0
+for case in itertools.product([False, True], [0o755, 0o2755], INHERITED, [MINE, LAB], MODES, OWN_LISTS):
     mode, lists = case[-2:]
     try:
         was_replaced, is_replaceable = check("out", *case)
@@ -165,8 +200,15 @@ for case in itertools.product([0o755, 0o2755], INHERITED, [MINE, LAB], MODES, OW
 
         # With so long a name, the program can't see the lists that its new folder has.
         was_replaced, _ = check("n" * 250, *case)
-        has_lists = bool(case[1] if lists is None else lists)
+        has_lists = bool(case[2] if lists is None else lists)
         assert was_replaced == (is_replaceable and not has_lists and mode in [0o700, 0o755])
     except AssertionError:
-        print("The parent's mode and list, and the folder's group, mode and lists:", case)
+        print("Whether it has results, the parent's mode and list, and its group, mode and lists:", case)
         raise
+
+FILE_LISTS = [lists for lists in OWN_LISTS if DEFAULT not in (lists or {})]
+for case in itertools.product(INHERITED, [MINE, LAB], [0o600, 0o640, 0o604, 0o444, 0o664], FILE_LISTS):
+    inherited, _, mode, lists = case
+    assert check_file("out", *case), case
+    if inherited is None:
+        assert check_file("n" * 250, *case) == (mode in [0o444, 0o664] and not lists), case
