@@ -746,6 +746,103 @@ test "results are replaced where a link leads, and the link stays" with scenario
   })
 }
 
+fn check_all_replaced() {
+  run_earlier()
+  check_all_or_nothing(replacing)
+}
+
+test "whatever fails, the folder has all of the earlier results or all of the new" with scenarios {
+  set_time_limit(120s)
+  with_tool(check_all_replaced)
+}
+
+test "it has one or the other when the cores write at once, too" with scenarios {
+  set_time_limit(120s)
+  with_program(main_in_batches, check_all_replaced)
+}
+
+test "a disk that fills up leaves the earlier results" with scenarios {
+  with_program(main_in_batches, () => {
+    run_earlier()
+    before = files_in("out")
+    main_host().edit_disk((edit disk) => { disk.free_bytes = 100 })
+    expect run_command(replacing) == refused(3, "can't save out: the disk is full")
+    expect files_in("out") == before
+  })
+}
+
+test "results are replaced on a disk that can't swap two folders" with scenarios {
+  with_tool(() => {
+    main_host().edit_disk((edit disk) => { disk.supports_swaps = false })
+    run_earlier()
+    expect run_command(replacing).exit_code == 0
+    expect has_plain_results(proteins, genes) and names_in("out").size == 6
+  })
+}
+
+test "two runs with --replace don't mix their results" with scenarios {
+  set_time_limit(120s)
+  has_results = each(true, false)
+  with_tool(() => {
+    if has_results { run_earlier() }
+    write_file("others", ">a\nM-KF\n>b\nMD-F\n>c\nMF--\n>d\nM-KL\n")
+    check_concurrent(replacing, "others genes -t table -o out --replace --flanks", busy: ["busy"])
+  })
+}
+
+// By now, a run that replaces results has written all of its files.
+const last_replacing_operation = 500
+
+test "a file that's put among the results while new ones are written is kept" with scenarios {
+  set_time_limit(120s)
+  operation = 5 * each(1..=last_replacing_operation / 5)
+  with_program(main_in_batches, () => {
+    run_earlier()
+    before = files_in("out")
+    (ran, was_in_time) = sim.pause_at_file_operation(
+      operation,
+      1m,
+      () => run_command(replacing),
+      _ => {
+        write_file("out/notes.txt", "mine")
+
+        // The earlier run's flanks.tsv is still there, and the new run's last file isn't yet.
+        main_host().edit_disk(disk => {
+          disk.files.has("out/flanks.tsv")
+            and disk.files.count((path, _) => path.ends_with("set-aside.tsv")) == 1
+        })
+      },
+    )
+
+    if operation == 5 { expect was_in_time == true }
+    if operation == last_replacing_operation { expect was_in_time != true }
+    if was_in_time == true {
+      expect ran == holds_mine("notes.txt") and read_file("out/notes.txt") == "mine"
+      expect before.all((name, contents) => read_file_bytes("out/{name}") == contents)
+    }
+  })
+}
+
+test "an input that changes while results are replaced gives its old results or its new"
+    with scenarios {
+  set_time_limit(120s)
+  operation = 5 * each(1..=last_replacing_operation / 5)
+  changed = Change.bad_codon.applied_to("genes", genes)
+  with_program(main_in_batches, () => {
+    run_earlier()
+    (ran, _) = sim.pause_at_file_operation(
+      operation,
+      1m,
+      () => run_command(replacing),
+      _ => change_quietly("genes", changed),
+    )
+
+    expect ran.exit_code is 0 | 1
+    expect has_plain_results(proteins, if ran.exit_code == 0 { genes } else { changed })
+    expect names_in("out").size == 6
+  })
+}
+
 // The model starts from the answer, a grid of codons, and makes the inputs from that. It shares no
 // code with the program.
 type Cell { letter: Text = "-", codon: Text = "---" }

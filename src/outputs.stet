@@ -86,16 +86,23 @@ fn save_tree<E>(
       fill: add => write_set_aside(alignment.threaded.set_aside, add),
     )
 
+    if is_replacing { prepare_to_replace(out.folder) }
+
     // The rows have to have come from the sequences that were checked.
     alignment.inputs.proteins.check_unchanged()
     alignment.inputs.genes.check_unchanged()
 
     // The folder's contents or permissions may have changed while the files were written.
     check_folder(out, is_replacing)
-    if is_replacing {
-      access.pass_on_permissions(out.folder, staging.open_files(out.folder))
-    }
   })
+}
+
+// A file that's put in the old folder after its last check is removed with it. `save_tree_with`
+// syncs in that time, so this leaves it little to wait for.
+fn prepare_to_replace(folder: Path) {
+  files = staging.open_files(folder)
+  for file in files { file.sync() }
+  access.pass_on_permissions(folder, files)
 }
 
 fn check_folder(out: Destination, is_replacing: Bool) {
