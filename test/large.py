@@ -164,6 +164,27 @@ def check_flanks(name, gene_count, width):
     assert Path(name, "flanks.tsv").read_text() == "name\tstart\tend\tbefore\tafter\n" + lines
 
 
+def check_replace(name):
+    """Runs the last inputs again, with and without --flanks, into a folder of other results."""
+    for options in [["--flanks"], []]:
+        expected = subprocess.run([*command("genes", "new"), *options], capture_output=True)
+        run = subprocess.run([*command("genes", name), *options, "--replace"], capture_output=True)
+        assert (run.returncode, run.stderr) == (expected.returncode, expected.stderr), run.stderr
+        assert files_in(name) == files_in("new"), "replacing gave other files"
+        shutil.rmtree("new")
+
+    before = files_in(name)
+    with open(Path(name, "codons.fasta")) as rows:
+        run = subprocess.run([*command("/dev/stdin", name), "--replace"], stdin=rows, capture_output=True)
+    assert run.returncode == 3 and run.stderr.endswith(b"which is an input\n"), run.stderr
+    assert files_in(name) == before, "an input was replaced"
+    assert not list(Path().glob(".partial-*")), "the earlier results were left behind"
+
+
+def files_in(folder):
+    return {file.name: file.read_bytes() for file in Path(folder).iterdir()}
+
+
 random.seed(1)
 Path("table").write_text("".join(f"{codon} {letter}\n" for codon, letter in TABLE.items()))
 check("long", 200, 100_003, from_a_pipe)
@@ -176,7 +197,9 @@ check("changed", 20_000, 301, while_proteins_change)
 check_mapped_changes()
 check_flanks("long-flanks", 200, 100_002)
 check_flanks("deep-flanks", 100_000, 300)
+check_replace("long-flanks")
 
 # With so long a name, the unfinished folder can't be found, and its files are written in turn.
 check("n" * 250, 20_000, 301, from_files)
 check_flanks("f" * 250, 20_000, 300)
+check_replace("n" * 250)
