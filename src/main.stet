@@ -96,6 +96,7 @@ fn open_input(path: Path, name: Str, sizes: Sizes) -> Source {
 
 fn thread_and_save(options: Options, code: Code, inputs: Inputs, sizes: Sizes) -> u8 {
   claim before threading.thread(allows_flanks: allowed) { allowed == options.flanks }
+  claim before outputs.save(out, _, _) { out.may_replace == options.replace }
 
   seed = u64(Random.below(1 << 62))
   threaded = threading.thread(code, inputs, sizes, seed, options.flanks) catch e {
@@ -125,6 +126,8 @@ fn thread_and_save(options: Options, code: Code, inputs: Inputs, sizes: Sizes) -
 }
 
 fn Options.destination(self) -> Destination {
+  claim if succeeds { result.may_replace == @replace }
+
   Destination {
     folder: file_details.resolve_link(@out.path()),
     may_replace: @replace,

@@ -46,6 +46,10 @@ pub data Destination { folder: Path, may_replace: Bool, inputs: List<Path> }
 // Creates the folder with all of its files, or else changes nothing. It may replace an empty folder
 // or, if asked, one that has only earlier results, so it can't overwrite a file of the user's.
 pub fn save(out: Destination, alignment: Alignment, sizes: Sizes) {
+  claim before file_trees.save_tree_with(_, options, _) {
+    out.may_replace or not options.replace_target
+  }
+
   if out.folder.name() is none and io.exists(out.folder) { fail Nameless {} }
   if alignment.threaded.batches.size == 1 { return save_in_turn(out, alignment, sizes) }
   save_at_once(out, alignment, sizes) catch staging.NotFound(_) {
