@@ -75,6 +75,11 @@ fn save_tree<E>(
   alignment: Alignment,
   add_files: fn(edit TreeWriter) fails E,
 ) {
+  claim before file_trees.save_tree_with(_, given, _) { given.replace_target == is_replacing }
+  claim if succeeds and is_replacing {
+    earlier.check_only_results(out.folder, out.inputs) returned _
+  }
+
   options = system.TreeOptions {
     max_total_bytes: system.no_limit,
     mode: 0o666,
