@@ -42,7 +42,8 @@ agree in a row, from the second on. **That place is a guess.** Long repeats may 
 since the protein can nearly fit at each of their bases.
 
 ## Output
-`--out` names a new or empty folder, which gets all of these files or none.
+`--out` names a new or empty folder, which gets all of these files or none. To use a folder again,
+see `--replace` below.
 
 | File | What it holds |
 |-|-|
@@ -61,6 +62,23 @@ large as the results. Remove it, or the next run with that `--out` will.
 
 The exit code is 0 if every gene was threaded, 1 if the results were written but something was set
 aside, 2 if an option or an input can't be used, and 3 if saving failed.
+
+## Running again
+With `--replace`, `--out` may also be a folder of an earlier run's results, whatever that run's inputs
+and options were. The new results take their place all at once, and an old flanks.tsv goes too. The
+files, the messages and the exit code are those that a new folder would get. With a new or empty
+folder the option changes nothing, so a script can always give it.
+
+The earlier results stay until the new ones are complete, so the disk needs room for both. If an
+option or an input can't be used, or the files can't be written, they're left as they were.
+
+**Keep your own files elsewhere.** A folder that holds anything but results is refused with exit code
+3, and so is one whose results include an input of this run. The message names the file. A result is
+known by its name and how it begins, so one that you've edited may be replaced like any other.
+
+The folder is replaced by a new one, on the same terms as an empty folder, and each file keeps its
+permissions. On a disk that can't swap two folders, such as NFS, `--out` is missing for a moment. If
+the run is killed just then, the next one puts the earlier results back first.
 
 ## Speed
 The inputs aren't held in memory. The proteins are indexed by name, a pass over both files checks
@@ -82,6 +100,8 @@ set aside. An input that's a pipe is read into memory whole.
 `--flanks` takes 8 more bytes for each protein, and one core reads the inputs a third time to write
 flanks.tsv. On a machine where the table's first row took 1.3 s, a million such genes with 100 to
 500 bases of flank at each end took 2.7 s and 40 MB, or 4.8 s in another order.
+
+`--replace` adds the time that it takes to remove the old files, about 0.5 s for the table's first row.
 
 ## What's proved, and what's tested
 The proofs start from the sequences as they were read, and end with the rows and lists that are made
@@ -112,6 +132,8 @@ Proved:
   as set aside. A gene is only paired with a protein that has its name, and only set aside if it's
   refused or no protein was found for it.
 - Joining a sequence's lines keeps every letter, and drops only spaces, tabs and line breaks.
+- **Only `--replace` lets a folder that isn't empty be replaced,** and such a save only succeeds if
+  the folder passed the check that it holds just earlier results. That check is only tested.
 
 Checked on every run, before the folder appears:
 - **The rows are made from the sequences that were checked.** They're read a second time, and each
@@ -135,7 +157,10 @@ Only tested:
   totals, and the exit codes.
 - That the folder appears whole or not at all, despite a kill, a power cut, a failing disk or a
   second run.
-- That an empty `--out` keeps its group and access list and lets in nobody new, or else is refused.
+- That `--replace` leaves all of the earlier results or all of the new despite those, that the new
+  are what a new folder would get, and that a folder with a file of yours or an input is refused.
+- That an existing `--out`, and each result in it, keeps its group and access list and lets in nobody
+  new, or else is refused.
 - That if one sequence is changed during a run, the results are those for the old input or the new.
   If several are, and the file keeps its size and time, a gene may be set aside for its old letters
   while another is judged by its new ones.
