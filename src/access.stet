@@ -54,7 +54,13 @@ pub fn pass_on_permissions(folder: Path, new_files: [io.File]) {
   for file in new_files {
     models: List<Str> = [file.name, Track.codons.file_name, Report.map.file_name]
     model = models.first_where(name => names.has(name)) else continue
-    if not file_details.copy_permissions(opened.open(model), file) { fail WouldChange {} }
+    replaced = opened.open(model)
+    is_copied = file_details.copy_permissions(replaced, file)
+
+    // That copies only one kind of access list.
+    if not (is_copied and access_of(replaced.handle).is_kept_by(access_of(file.handle))) {
+      fail WouldChange {}
+    }
   }
 }
 

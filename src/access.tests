@@ -1,0 +1,14 @@
+import system { FakeDisk }
+
+with Fs, Disk, FileInfo, FileControl = FakeDisk.new()
+
+test "a result that has a kind of access list which isn't copied can't be replaced" {
+  io.make_folders("out")
+  io.save("out/codons.fasta", ">a\nATG\n")
+  new_files: List<io.File> = [io.open_to_write("codons.fasta")]
+  pass_on_permissions("out", new_files)
+
+  // The fake disk can't store such a list, so it's only named here.
+  FileInfo.read_attributes.answer_next(:ok([copy "system.nfs4_acl".bytes]))
+  expect pass_on_permissions("out", new_files) fails WouldChange {}
+}
