@@ -49,3 +49,60 @@ them all, and README.md and NOTES.md say what holds now.
 - One change to two genes through a memory map gave a result for neither the old file nor the new:
   the first gene was set aside as it had been, and the last as it became. Every row was still one
   that had been checked. README.md now limits that sentence to a change in one sequence.
+
+## 2027-01-09: a review after `--flanks` and `--replace`
+One bug was found, in saving after an interrupted run. No run broke a rule about what the results hold.
+
+### What was tried
+- About 5,000 generated runs into one folder with `--replace`, most with `--flanks`, against a model
+  written from README.md and NOTES.md. They had repeats, fragments, odd tables and all line endings.
+- 4.5 GB of transcripts, also interrupted and added to during a run, and a gene of 200 million bases.
+- About 2,000 replacing runs with a kill or a disk error at one system call, with and without a disk
+  that can swap folders. Each left all of the old results or all of the new, or the next run put
+  the old back. Also 600 runs, four at a time, into one folder.
+- Own files with odd names among the results, a result as an input, about 40 ways to spell `--out`,
+  links, and read-only or closed files and folders. All runs were root's, a few with no capabilities.
+
+### Bug, not yet fixed
+1. **Once an interrupted run's hidden folder has been copied or opened to others, later runs change
+   the results' permissions, or are refused.** With a umask of 022, save to `out`, and stop a second
+   run with `--replace` by Ctrl-C while it writes. Then share the project with `chmod -R go+rX .`,
+   or copy it with `cp -r` or `cp -a` and work in the copy. The next run should remove
+   .partial-tree-of-out and replace the results, each with the mode that it had (README.md, and
+   NOTES.md's "or else the run is refused"). What happened:
+   - **Modes are lost, with exit code 0 and no warning.** Results at 444 came back as 644. Under a
+     umask of 002, results at 644 came back as 664, so the group can change them, against rule 7.
+   - **Good folders are refused.** With codons.fasta at 600, or `out` at 750, the run exits with 3 and
+     says "replacing it could change its group or access list". So does one into an empty `out` at
+     750, without `--replace`. The message doesn't name the hidden folder, though removing it by
+     hand makes the same command work.
+   - **The hidden folder is never removed.** It held 5.7 GB in one try.
+
+### For the owner to decide
+README.md or NOTES.md allows each of these, but they could hurt.
+1. **With `--flanks`, a gene can silently get the next gene's DNA.** A header that doesn't begin its
+   line counts as flank, as after `cat` of a file with no last line break. For the protein `>a`,
+   `MKW`, the genes `>a`, `ATGAAATTT>b`, `ATGAAGTGG` give a the row `ATGAAGTGG`, which is b's. The
+   exit code is 0, and b isn't listed as set aside unless it has a protein. A header after a space
+   or a byte order mark is swallowed too. Should a `>` in a flank set the gene aside?
+2. **`--replace` removes work of yours that looks like a result.** A codons.fasta that had been
+   rewritten by hand went without a word, as did a note at the end of set-aside.tsv. A result that's
+   piped in, as by `cat out/codons.fasta |`, isn't known to be an input.
+3. **A file that's saved in `--out` just before the swap is lost.** With one saved at a random moment
+   in the first 20 ms of a small run, that happened in 6 runs of 300. None was reported.
+4. **A slip in the command replaces good results with empty ones.** With the two inputs swapped, or
+   an empty file of genes, no gene is threaded. The exit code is 1, as for a single bad gene.
+5. **The folder's own mode isn't kept.** Under a umask of 022, 775 became 755 and 2770 became 750, so
+   a lab can no longer write there. Under 077, 755 became 700. There's no warning. A read-only
+   result is replaced like any other.
+6. **If `--out` has a name of over 238 bytes, others may gain the right to write.** Under a umask of
+   002, results at 644 came back as 664. NOTES.md says that they can't be kept, but rule 7 forbids it.
+7. **A run of X against a run of N is slow with `--flanks`.** A protein that begins with 1,000 X took
+   3.5 s in a gene with a million N. With 3,000 and ten million, it was stopped after 100 s.
+
+### What was called proved
+Four slips at once passed `stet prove`, in a scratch copy. README.md now says that these are only tested.
+- Checking the folder only after it had been replaced. That build removed a file of the user's.
+- Using 0.5 and not the `--min-occupancy` that was given.
+- Describing a gene that fits nowhere from its first base, and not from the guessed place.
+- Dropping a sequence's earlier letters when its next piece is read.
