@@ -105,24 +105,25 @@ flanks.tsv. On a machine where the table's first row took 1.3 s, a million such 
 
 ## What's proved, and what's tested
 The proofs start from the sequences as they were read, and end with the rows and lists that are made
-from them. Reading the inputs, and getting all that's made into the files, are only tested. The
-proofs cover the vector code that ships. src/grid.stet says what a row has to hold, and the longer
-proofs are in src/proofs/.
+from them. Reading the inputs and options, and getting all that's made into the files, are only
+tested. The proofs cover the vector code that ships. src/grid.stet says what a row has to hold, and
+the longer proofs are in src/proofs/.
 
 Proved:
 - **Without `--flanks`, a gene is accepted exactly when it encodes its protein.** That's by your
-  table, and by NOTES.md's rules for ambiguous codons, B, Z, J, X, starts and a final stop. For a gene
-  that's refused, the first disagreement is found. Putting it into words is only tested.
+  table, and by NOTES.md's rules for ambiguous codons, B, Z, J, X, starts and a final stop.
 - **Before trimming, removing the gaps from that gene's row restores it exactly.** Each residue's
   column has a codon that encodes it, and each gap's has three gaps.
 - **With `--flanks`, a gene is accepted exactly when its protein fits somewhere in it.** Its row is
-  made from the earliest such place and any sure stop after it, and a gene that's accepted without
-  the option loses nothing. For a gene that's refused, the place is guessed by the rule above, and
-  the first disagreement there is found.
+  made from the earliest such place and any sure stop after it. A gene that's accepted without the
+  option is still accepted, and has nothing cut off.
 - **Its two flanks and its untrimmed row without gaps join to give that gene exactly.** Only the last
   residue's codon may lack bases. Copying the flanks into flanks.tsv is only tested.
+- **The search in a refused gene finds the first disagreement.** With `--flanks`, that's the first at
+  the guessed place. That the message shows what this search found is only tested.
 - **A column's count is the number of accepted genes that fill it,** over all cores and for the stop
-  column too. It's kept exactly when that reaches the threshold, with no rounding.
+  column too. It's kept exactly when that reaches the threshold, with no rounding. That the
+  threshold is the one you gave is only tested.
 - **A row has just the kept columns, in order and as whole codons,** however long it is. Each
   position's row has one base of those same codons. Rows are made in batches, and a batch makes each
   of its rows once, in order.
@@ -131,9 +132,11 @@ Proved:
 - **No gene that was read is lost, and no protein that was indexed.** Each has a row or is listed
   as set aside. A gene is only paired with a protein that has its name, and only set aside if it's
   refused or no protein was found for it.
-- Joining a sequence's lines keeps every letter, and drops only spaces, tabs and line breaks.
-- **Only `--replace` lets a folder that isn't empty be replaced,** and such a save only succeeds if
-  the folder passed the check that it holds just earlier results. That check is only tested.
+- **Joining lines keeps every letter,** and drops only spaces, tabs and line breaks. A file is read in
+  pieces, and putting a sequence together from those is only tested.
+- **Only `--replace` lets a folder that isn't empty be replaced.** Such a run can't succeed without
+  checking what the folder holds. That your own files are safe is only tested: both that the check
+  notices them, and that it comes before anything is removed.
 
 Checked on every run, before the folder appears:
 - **The rows are made from the sequences that were checked.** They're read a second time, and each
@@ -145,7 +148,8 @@ Checked on every run, before the folder appears:
   The test for that is proved never to pass a hole or an overlap. If it fails, the program panics.
 - **The search by name missed nothing,** in that a gene and a protein of one name aren't both set
   aside as lacking the other.
-- The program can read only its three inputs, and change only `--out` and the hidden folder beside it.
+- The program can change only `--out` and the hidden folder beside it. Outside those, it can read only
+  its three inputs.
 
 Only tested:
 - Reading the table's lines, and splitting a FASTA file into its records, names and cores' shares.
@@ -160,7 +164,7 @@ Only tested:
 - That `--replace` leaves all of the earlier results or all of the new despite those, that the new
   are what a new folder would get, and that a folder with a file of yours or an input is refused.
 - That an existing `--out`, and each result in it, keeps its group and access list and lets in nobody
-  new, or else is refused.
+  new, or else is refused. REVIEWS.md has a known bug in this, after an interrupted run.
 - That if one sequence is changed during a run, the results are those for the old input or the new.
   If several are, and the file keeps its size and time, a gene may be set aside for its old letters
   while another is judged by its new ones.
