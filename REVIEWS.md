@@ -106,3 +106,57 @@ Four slips at once passed `stet prove`, in a scratch copy. README.md now says th
 - Using 0.5 and not the `--min-occupancy` that was given.
 - Describing a gene that fits nowhere from its first base, and not from the guessed place.
 - Dropping a sequence's earlier letters when its next piece is read.
+
+## 2027-01-09: a review of shared folders, slow disks and large inputs with `--flanks`
+Two bugs were found, both in saving. No run gave a wrong alignment, position file, map or flank.
+The last review's bug is still there.
+
+### What was tried
+- About 1,300 generated cases against a new model, each on a plain build, one without AVX-512 and a
+  release. They had tens of MB, headers within three bytes of where the cores' shares meet, one to
+  four cores, pipes and all line endings. Most had `--flanks`.
+- 1,200 runs, 16 at a time, into different folders with one parent. Also 3 GB through a pipe, odd
+  bytes in names, far dates on the inputs, limits on memory, and speed against the last ticket's build.
+- Folders and files that another user owns, and `--replace` twice under 128 mixes of umask, group and
+  inherited access list. All runs were root's, some with no capabilities, and `chown` made the owners.
+- About 50 runs suspended for up to five minutes, calls that stall for 75 s, and 24 ways for a disk or
+  a kernel to refuse a call every time. NFS and slow disks were only imitated, with strace.
+
+### Bugs, not yet fixed
+1. **On a disk that can't swap folders, a kill and then `mkdir -p out` spoil later runs.** Save to
+   `out`, and kill a run with `--replace` in the moment when `out` is missing. To imitate that, put
+   `strace -f -e inject=renameat2:error=EINVAL -e inject=renameat:signal=KILL:when=2` before it. Then
+   run a script that does `mkdir -p out` before the command. README.md says that the next run puts
+   the earlier results back and removes the hidden folder, and that each file keeps its permissions.
+   That run saved its results, but .partial-tree-of-out stayed, with two whole sets of results in it.
+   From then on, with `--replace`:
+   - **Modes are lost, with no warning.** Results at 444 came back as 644. Under a umask of 002, those
+     at 644 came back as 664, against rule 7. With codons.fasta at 600, the run is wrongly refused.
+     The last review's bug does the same, but here nobody copied the hidden folder or opened it.
+   - **Old results come back.** Several good runs later, after `rm -r out`, a run without `--replace`
+     should save to the new folder. It exited with 3, said "it exists, and isn't an empty folder", and
+     left `out` holding the results from before the kill. That also happens without the `mkdir`, if
+     the kill comes just after the new results are in place (`when=3`) and `out` is then removed.
+2. **An empty folder that another user owns is said not to be empty.** After `mkdir -m 777 e; chown
+   1234 e`, `-o e` exits with 3 and says "it exists, and isn't an empty folder". So does a folder that
+   a colleague made for the lab at 2775, and it's the same for root, as under `sudo`. README.md allows
+   an empty folder unless its group or access would change, so the run should save, or else give the
+   true reason and say to name a new folder inside it. With `--replace`, which should change nothing
+   for an empty folder, the message is "it belongs to another user".
+
+### For the owner to decide
+1. **Lab members can't rerun each other's work, and README.md doesn't say so.** `--replace` refuses
+   results in a folder that somebody else owns. And after somebody else's run is killed, each run with
+   that `--out` says only "it's busy", though nothing is running. It doesn't name the hidden folder.
+2. **A folder's sticky bit is dropped without a warning.** Under a umask of 002, 3775 became 2775 in a
+   lab's folder, and 1775 became 775. The group can then remove or swap results that it couldn't before.
+3. **Your own empty folder is refused if you can't write to its parent,** as with a /scratch/NAME
+   that was made for you. The message is just "access is denied". A new folder inside it would do.
+4. **A read that stalls stops the run.** With an input that wasn't cached, stalls of 20 s were waited
+   out, but those of 40 s gave "it's busy" and exit code 2, as for a bad input. The earlier results
+   stayed. A file that has to come from tape may take that long. Writes are waited for.
+5. **Missing data makes a bad gene slow to describe with `--flanks`.** This is like the last review's
+   item 7, but needs no flank. A row of 300,000 residues whose first third is X and N, with one wrong
+   codon, took 8 s, and 0.01 s without the option. A long alignment may have many such rows.
+
+What's called proved wasn't checked again, as the issue asked.
