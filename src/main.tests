@@ -349,6 +349,33 @@ test "input that can't be used is refused, and nothing is written" with scenario
   })
 }
 
+const stray_marker = "a sequence holds >, so a header may have run into it"
+
+test "a header that doesn't begin its line stops the run" with scenarios {
+  (place, protein_file, gene_file) = each(
+    ("genes:2", ">a\nMKW\n", ">a\nATGAAATTT>b\nATGAAGTGG\n"),
+    ("genes:3", ">a\nMKW\n>b\nMKW\n", ">a\nATGAAATGG\n >b\nATGAAGTGG>c\nATG\n"),
+    ("genes:4", ">a\nMKW\n>b\nMKW\n", ">a\r\nATGAAA\r\nTGG\r\n\u{feff}>b\r\nATGAAGTGG\r\n"),
+    ("proteins:2", ">a\nMKW>b\nMKW\n", ">a\nATGAAATGG\n>b\nATGAAGTGG\n"),
+  )
+
+  with_tool(() => {
+    expect run_with_gtg_start(protein_file, gene_file, each("", "--flanks"))
+      == refused(2, "{place}: {stray_marker}")
+    expect names_in(".") == ["genes", "proteins", "table"]
+  })
+}
+
+test "a header may hold >, and a file may begin with a byte order mark or a space" with scenarios {
+  given = each("\u{feff}", " ") + ">a 5'->3'\nc-?ATGAAATGG\n>b A>G\nATGAAGTGG\n"
+  with_tool(() => {
+    expect run_with_gtg_start(">a\nMKW\n>b\nMKW\n", given, "--flanks") == CommandResult {
+      stderr: "flanks cut from 1 gene: 3 bases before, 0 after\n"
+        + "2 genes threaded, 0 set aside, 3 of 3 codon columns kept\n",
+    }
+  })
+}
+
 test "a missing file or option is refused" with scenarios {
   with_tool(() => {
     expect run_command("proteins x -t table -o out") == refused(2, "x: no such file or folder")
