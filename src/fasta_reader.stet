@@ -150,6 +150,8 @@ pub fn Reader.seek_part(edit self, part: Part) {
 
 // Reads the record that starts here, and stops at the next.
 pub fn Reader.read_record(edit self) {
+  claim if succeeds { is_one_sequence(@letters.letters()) }
+
   @read_header()
   @read_letters()
 }
@@ -190,8 +192,16 @@ simd fn first_line_size(text: [u8]) -> Size {
   at + text[at..].find_in_or_end(line_end)
 }
 
+// Whatever follows a ">" is another record's, wherever that is in its line.
+pub spec fn is_one_sequence(letters: [u8]) -> Bool {
+  opaque
+  not letters.has('>')
+}
+
 // Reads the lines below a header into `letters`.
 pub fn Reader.read_letters(edit self) {
+  claim if succeeds { is_one_sequence(@letters.letters()) }
+
   @letters.clear()
   var is_line_start = true
   while @fill() {

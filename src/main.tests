@@ -1131,6 +1131,41 @@ test "untidy transcripts give what the plain version does" (count: u8, size: u8)
   }
 }
 
+// Only a gene's own row has its codon for K, though any of the genes would fit any protein.
+fn check_joined_genes(count: Int) {
+  codons = List.filled_by(count, n => ["AAA", "AAG", "aaa", "aag", "AAR", "aar"][n])
+  var file = "", first_hidden: Int? = none
+  for n, codon in codons {
+    file += sim.one_of(["", "", "", " ", "\t", if n == 0 { "\u{feff}" } else { "\u{feff} " }])
+    if n > 0 and not (file.ends_with("\n") or file.ends_with("\r")) {
+      first_hidden = first_hidden else plain.lines_of(file).size
+    }
+
+    ending = sim.one_of(["\n", "\r\n", "\r"])
+    file += ">gene{n} A>G{ending}{"c".repeat(Sim.below(300))}{ending}ATG{codon}"
+    file += sim.one_of([ending, ending, ending, ""])
+  }
+
+  write_file("proteins", List.filled_by(count, n => ">gene{n}\nMK\n").join(""))
+  write_file("genes", file)
+  ran = run_command("{command} --flanks")
+  if first_hidden is some(line) {
+    expect ran == refused(2, "genes:{line}: {stray_marker}")
+  } else {
+    expect read_file("out/codons.fasta")
+      == List.filled_by(count, n => ">gene{n} A>G\nATG{codons[n]}\n").join("")
+  }
+}
+
+test "however files are joined, each gene has its own row or the run stops" (count: u8)
+    with scenarios {
+  if each(false, true) {
+    with_program(main_in_pieces, () => check_joined_genes(1 + Int(count % 6)))
+  } else {
+    with_tool(() => check_joined_genes(1 + Int(count % 6)))
+  }
+}
+
 fn check_runs_again(count: Int, size: Int) {
   run_earlier()
   for turn in 0..3 {

@@ -8,7 +8,7 @@ import ./catalog { Catalog }
 import ./columns
 import ./cuts { Cuts }
 import ./encoding
-import ./fasta_reader { Part, Reader }
+import ./fasta_reader { Part, Reader, is_one_sequence }
 import ./flanks { Cut, Placement }
 import ./genetic_code { Code }
 import ./grid { Track }
@@ -47,6 +47,7 @@ spec type Gene {
   cut: Cut = Cut {},
 }
   claim @protein is none or @protein_name == @name
+  claim @protein is none or (is_one_sequence(@bases) and is_one_sequence(@aligned))
   claim if @is_threaded() { is_placed(@code, @allows_flanks, @bases, @aligned, @cut) }
 
 spec fn Gene.is_threaded(self) -> Bool {
@@ -328,6 +329,8 @@ inline fn Findings.judge(
   number: Size,
 ) {
   proved require protein.name() == gene.name()
+  proved require is_one_sequence(gene.letters.letters())
+  proved require is_one_sequence(protein.letters.letters())
   claim @genes.size == (old @genes).size + 1
   claim every judged in @genes {
     (old @genes).has(judged) or judged.allows_flanks == allows_flanks
