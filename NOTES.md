@@ -26,10 +26,13 @@
 11. After a run with `--replace` has saved, each result file is byte for byte what that run would have
     written to a new folder, and no earlier result is left among them. Until then, the earlier
     results stay as they were.
+12. A row never holds another record's DNA.
 
 ## Other rules
 - Names are case-sensitive. A name that's in only one file is set aside, and one that's repeated in
   a file stops the run.
+- If a FASTA file has several mistakes, such as a repeated name and a `>` in a sequence, the first
+  is reported.
 - The proteins must all have the same length, which isn't 0, or the run stops.
 - In a protein, `-` and `.` are gaps. A gene that has a gap of its own is set aside, unless it's in
   a flank.

@@ -17,6 +17,9 @@ disagreement is shown.
 The aligned proteins and the genes are FASTA files, paired by the first word of each header. In
 them and in the table, LF, CRLF and CR alone each end one line. The results always use LF.
 
+A header has to begin its line. A `>` within a sequence, as after `cat` of a file with no last line
+break, stops the run, and the message gives its file and line.
+
 `--table` has a line for each codon, such as `TTT F` or `TAA *`, and `#` starts a comment. A line
 such as `GTG V start` also lets that codon stand for M at the start of a gene. tables/ has the
 standard code and the plastid one.
@@ -33,9 +36,9 @@ part may start at any base of the given strand, and the earliest place that fits
 stop straight after it belongs to it. If the gene ends in the last residue's codon, the row has gaps
 for the missing bases, as in `GC-`.
 
-What comes before and after are the flanks. They may hold any characters, and go only in flanks.tsv.
-Before the summary, a line such as `flanks cut from 2 genes: 7 bases before, 5 after` totals them.
-They don't change the exit code.
+What comes before and after are the flanks. They may hold any character but `>`, and go only in
+flanks.tsv. Before the summary, a line such as `flanks cut from 2 genes: 7 bases before, 5 after`
+totals them. They don't change the exit code.
 
 A gene that fits nowhere is set aside, with its first disagreement at the place where most residues
 agree in a row, from the second on. **That place is a guess.** Long repeats may be slow to search,
@@ -132,6 +135,8 @@ Proved:
 - **No gene that was read is lost, and no protein that was indexed.** Each has a row or is listed
   as set aside. A gene is only paired with a protein that has its name, and only set aside if it's
   refused or no protein was found for it.
+- **No gene or protein that's paired holds a `>`,** so neither runs on past another record's header.
+  The message, and the line that it gives, are only tested.
 - **Joining lines keeps every letter,** and drops only spaces, tabs and line breaks. A file is read in
   pieces, and putting a sequence together from those is only tested.
 - **Only `--replace` lets a folder that isn't empty be replaced.** Such a run can't succeed without

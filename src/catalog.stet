@@ -1,7 +1,7 @@
 // Finds a FASTA file's records by name. It keeps no names, and reads one again to be sure of it.
 import cores
 import xxh
-import ./fasta_reader { Part, Reader }
+import ./fasta_reader { Part, Problem, Reader, StrayMarker }
 import ./numbers { Numbers }
 import ./sizes { Sizes }
 import ./source { Source }
@@ -21,14 +21,16 @@ pub type Catalog {
 
 pub data Uneven { name: Text, width: Size }
 
-// What's in one part of a file. Its scan stops at a header that has no name.
+// What's in one part of a file. Its scan stops at a header that has no name, or a stray ">".
 type Scan {
   end: Size,
   starts: List<Size> = [],
   hashes: List<u32> = [],
   uneven: Uneven? = none,
-  nameless: Size? = none,
+  mistake: Mistake? = none,
 }
+
+type Mistake { at: Size, problem: Problem }
 
 // The hashes are only kept while the table may have to grow.
 type Draft { catalog: Catalog, hashes: List<u32> = [] }
@@ -52,7 +54,9 @@ pub fn build(file: Source, sizes: Sizes, seed: u64) -> Catalog {
 fn width_at(file: Source, start: Size, sizes: Sizes) -> Size {
   var reader = Reader.new(file, sizes.window, 0)
   reader.seek(start)
-  reader.read_record()
+
+  // The scan reports this, unless the header has a mistake too.
+  reader.read_record() catch StrayMarker(_) {}
   reader.letters.size
 }
 
@@ -62,17 +66,21 @@ fn scan(file: Source, part: Part, sizes: Sizes, width: Size, seed: u64) -> Scan 
   reader.seek_part(part)
   while reader.position() < part.end {
     start = reader.position()
-    reader.read_record()
-    name = reader.name()
-    if name.is_empty() {
-      found.nameless = start
+    reader.read_header()
+    if reader.name().is_empty() {
+      found.mistake = Mistake { at: start, problem: :no_name }
       break
     }
 
     found.starts.push(start)
-    found.hashes.push(hash_of(name, seed))
+    found.hashes.push(hash_of(reader.name(), seed))
+    reader.read_letters() catch StrayMarker(_) {
+      found.mistake = Mistake { at: reader.position(), problem: :stray_marker }
+      break
+    }
+
     if reader.letters.size != width and found.uneven is none {
-      found.uneven = Uneven { name: name.utf8_lossy(), width: reader.letters.size }
+      found.uneven = Uneven { name: reader.name().utf8_lossy(), width: reader.letters.size }
     }
   }
 
@@ -104,7 +112,7 @@ fn Draft.add(edit self, file: Source, found: Scan) {
     @hashes.push(hash)
   }
 
-  if found.nameless is some(start) { fail fasta_reader.invalid(file, start, :no_name) }
+  if found.mistake is some(first) { fail fasta_reader.invalid(file, first.at, first.problem) }
   if @catalog.uneven is none { @catalog.uneven = found.uneven }
 }
 

@@ -15,7 +15,7 @@ fn numbers_of(text: Str, part: Int, names: [Text], guess: Size? = none) -> List<
 test "a name is found whatever the guess, and wherever the parts end" {
   guess: Size? = each(none, 0, 1, 3)
   for part in 1..30 {
-    expect numbers_of(" >ab x\nA>\n> a\n\n>b\nAC", part, ["a", "b", "ab", "x", "A"], guess)
+    expect numbers_of(" >ab x>\nA\n> a\n\n>b\nAC", part, ["a", "b", "ab", "x", "A"], guess)
       == [1, 2, 0, none, none]
   }
 }
@@ -43,6 +43,17 @@ test "the first mistake is reported with its line" {
       ..,
     }
   }
+}
+
+test "a > in a sequence takes its turn among the mistakes" {
+  (text, line, problem) = each(
+    (">a\nA\nT>b\n>a\n >c", 3, fasta_reader.Problem.stray_marker),
+    (">a\nATG\n>b\nA\n >\n>\n", 5, :stray_marker),
+    (">\nA>b\n", 1, :no_name),
+    (">a\n>a\nA>b\n", 2, :repeated_name),
+  )
+
+  expect build_from(text, each(1..20)) fails Invalid { file: "file", line, problem }
 }
 
 test "the first record of another width is noted" {

@@ -13,9 +13,13 @@ pub table Problem | message: Str {
   no_header       | "expected a FASTA header, which starts with >"
   no_name         | "the header has no name"
   repeated_name   | "an earlier sequence has the same name"
+  stray_marker    | "a sequence holds >, so a header may have run into it"
 }
 
 pub data Invalid { file: Text, line: Int, problem: Problem }
+
+// The reader has stopped at a ">" that doesn't begin its line.
+pub data StrayMarker {}
 
 // Describes a problem at this position.
 pub fn invalid(file: Source, at: Size, problem: Problem) -> Invalid {
@@ -205,15 +209,12 @@ pub fn Reader.read_letters(edit self) {
   @letters.clear()
   var is_line_start = true
   while @fill() {
-    if @window[@at] != '>' {
-      @at += @letters.add_lines(@window[@at..@end])
-    } else if is_line_start {
-      return
-    } else {
-      @letters.push('>')
-      @at += 1
+    if @window[@at] == '>' {
+      if is_line_start { return }
+      fail StrayMarker {}
     }
 
+    @at += @letters.add_lines(@window[@at..@end])
     is_line_start = line_end.has(@window[@at - 1])
   }
 }

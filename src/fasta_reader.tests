@@ -45,8 +45,9 @@ test "blank lines and spaces are ignored" {
   expect described("\n\n> a\tx \nATG AAA\t\n\n>b\n") == ["a|a\tx|ATGAAA", "b|b|"]
 }
 
-test "only a > at the start of a line begins a record" {
-  expect described(">a 5'->3'\nAT>G\n>b") == ["a|a 5'->3'|AT>G", "b|b|"]
+test "a header may hold a >, and a sequence may not" {
+  expect described(">a 5'->3'\nATG\n>b") == ["a|a 5'->3'|ATG", "b|b|"]
+  expect records_of(">a 5'->3'\nAT>G\n>b", each(1..20)) fails StrayMarker {}
 }
 
 test "an empty file has no records" { expect described(each("", " \n")).is_empty() }
@@ -73,7 +74,16 @@ table Piece | text: Str {
 }
 
 test "no letter of a file is lost" (pieces: List<Piece>, window_size: u8) {
-  file = ">first\n" + pieces.map(piece => piece.text).join("")
+  var file = ">first\n"
+  for piece in pieces {
+    line = file.replace("\r", "\n").split('\n').last() else ""
+    if piece is :marker and line != "" and not line.starts_with(">") {
+      expect records_of(file + ">", 1 + Int(window_size)) fails StrayMarker {}
+    } else {
+      file += piece.text
+    }
+  }
+
   records = records_of(file, 1 + Int(window_size))
   lines = plain.lines_of(file).map(line => line.utf8_lossy())
   expect records.size == lines.count(line => line.starts_with(">"))

@@ -302,10 +302,10 @@ fn check_flanks_file(program: concurrent fn() -> u8) {
   threshold = each(0, 1)
   with_program(program, () => {
     write_file("proteins", ">empty\n--\n>stop\n--\n>wrong\nKK\n>odd\nM-\n")
-    write_file("genes", ">odd one\n-u >\r\n\"A\nTG.\té\n>wrong\nCCC\n>stop\nTAA\n>empty\n")
+    write_file("genes", ">odd one\n-u <\r\n\"A\nTG.\té\n>wrong\nCCC\n>stop\nTAA\n>empty\n")
     expect run_command("--flanks {command} -m {threshold}").exit_code == 1
     expect read_file("out/flanks.tsv")
-      == "{flanks_header}empty\t1\t0\t\t\nstop\t1\t3\t\t\nodd\t5\t7\t-u>\"\t.é\n"
+      == "{flanks_header}empty\t1\t0\t\t\nstop\t1\t3\t\t\nodd\t5\t7\t-u<\"\t.é\n"
   })
 }
 
@@ -360,9 +360,10 @@ test "a header that doesn't begin its line stops the run" with scenarios {
   )
 
   with_tool(() => {
+    before = names_in(".")
     expect run_with_gtg_start(protein_file, gene_file, each("", "--flanks"))
       == refused(2, "{place}: {stray_marker}")
-    expect names_in(".") == ["genes", "proteins", "table"]
+    expect names_in(".") == before
   })
 }
 
@@ -1089,6 +1090,30 @@ test "an input that changes at any moment gives the old results or the new" with
 test "it does so at any moment of writing the files in turn, too" with scenarios {
   set_time_limit(120s)
   check_change(main_in_pieces)
+}
+
+test "a > that appears at any moment gives the old results, or stops the run" with scenarios {
+  set_time_limit(120s)
+  (file, changed) = each(
+    ("genes", genes.replace("ATGGATTTC", "ATGGAT>TC")),
+    ("proteins", proteins.replace("M-DF", "M->F")),
+  )
+
+  operation = 3 * each(1..=last_operation / 3)
+  with_program(main_in_batches, () => {
+    (ran, _) = sim.pause_at_file_operation(
+      operation,
+      1m,
+      () => run_command(command),
+      _ => change_quietly(file, changed),
+    )
+
+    if ran.exit_code == 0 {
+      expect has_plain_results(proteins, genes)
+    } else {
+      expect ran == refused(2, "{file}:4: {stray_marker}")
+    }
+  })
 }
 
 test "untidy files give what the plain version does" (count: u8, size: u8) with scenarios {

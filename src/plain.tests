@@ -25,6 +25,10 @@ pub fn records_of(file_name: Str, file: [u8]) -> List<Record> {
 
       records.push(Record { name, header, letters: [] })
     } else if edit records.last() is some(record) {
+      if line.has('>') {
+        fail Refusal { message: "{place}: a sequence holds >, so a header may have run into it" }
+      }
+
       record.letters.extend(line.filter(byte => not blank.has(byte)))
     } else if not line.is_empty() {
       fail Refusal { message: "{place}: expected a FASTA header, which starts with >" }

@@ -8,7 +8,7 @@ import ./catalog { Catalog }
 import ./columns
 import ./cuts { Cuts }
 import ./encoding
-import ./fasta_reader { Part, Reader, is_one_sequence }
+import ./fasta_reader { Part, Reader, StrayMarker, is_one_sequence }
 import ./flanks { Cut, Placement }
 import ./genetic_code { Code }
 import ./grid { Track }
@@ -205,8 +205,8 @@ pub fn thread(
     Totals.new(proteins, sizes),
     part => check_part(code, allows_flanks, inputs, proteins, part, sizes),
     (edit totals, take findings) => totals.add(findings),
-  ) catch BadName(_) {
-    // This finds which name is the first that's wrong, unless the file has changed.
+  ) catch BadName(_) | StrayMarker(_) {
+    // This finds the genes' first mistake, unless a file has changed.
     _ = catalog.build(inputs.genes, sizes, seed)
     fail inputs.genes.failure(:changed)
   }
@@ -746,11 +746,11 @@ inline fn Threading.read_row(
   }
 
   protein.seek(@protein_starts.get(number))
-  protein.read_record()
+  protein.read_record() catch StrayMarker(_) { fail inputs.proteins.failure(:changed) }
   if protein.letters.size != @width { fail inputs.proteins.failure(:changed) }
 
   gene.seek(@pairings.get(number) - paired)
-  gene.read_record()
+  gene.read_record() catch StrayMarker(_) { fail inputs.genes.failure(:changed) }
   cut = @cuts.get(number)
   if cut.before + cut.after > gene.letters.size { fail inputs.genes.failure(:changed) }
   checksum_of(number, gene, protein)
