@@ -1,0 +1,74 @@
+#!/usr/bin/env python3
+"""Runs the built program, $PROGRAM, on the real disk, and has strace hold it up or kill it."""
+import contextlib
+import os
+import shutil
+import subprocess
+import sys
+import time
+from pathlib import Path
+
+HIDDEN = Path(".partial-tree-of-out")
+SUMMARY = "1 gene threaded, 0 set aside, 1 of 1 codon columns kept\n"
+
+# This imitates NFS, which can't swap two folders.
+NO_SWAPS = "renameat2:error=EINVAL"
+
+
+def command(codon, *options, faults=(), out="out"):
+    """Each run has a codon of its own, which shows whose results a folder holds."""
+    Path("genes").write_text(f">a\n{codon}\n")
+    tracer = ["strace", "-f", "-o", "trace", *(f"--inject={fault}" for fault in faults)] if faults else []
+    return [*tracer, os.environ["PROGRAM"], "proteins", "genes", "-t", "table", "-o", out, *options]
+
+
+def run(*arguments, **choices):
+    return subprocess.run(command(*arguments, **choices), capture_output=True, text=True)
+
+
+def save(codon, *options, out="out"):
+    ran = run(codon, *options, out=out)
+    assert ran.returncode == 0 and ran.stderr.endswith(SUMMARY), ran
+    assert codon_in(out) == codon
+    return ran.stderr
+
+
+def codon_in(folder):
+    return Path(folder, "codons.fasta").read_text().split()[1]
+
+
+@contextlib.contextmanager
+def project(umask=0o022):
+    os.umask(umask)
+    os.makedirs("work/project")
+    with contextlib.chdir("work/project"):
+        Path("proteins").write_text(">a\nA\n")
+        Path("table").write_text("GCT A\nGCC A\nGCA A\nGCG A\n")
+        yield
+    shutil.rmtree("work")
+
+
+def check_late_file(out, faults, rename):
+    """Saves a file in `out` after the run's last look at it."""
+    with project():
+        save("GCT", out=out)
+        held_up = command("GCC", "--replace", faults=[*faults, f"{rename}:delay_enter=500ms:when=1"], out=out)
+        Path("trace").touch()
+        with subprocess.Popen(held_up, stderr=subprocess.PIPE, text=True) as program:
+            while f"{rename}(" not in Path("trace").read_text():
+                assert program.poll() is None
+                time.sleep(0.005)
+            Path(out, "tree.nwk").write_text("mine")
+            assert program.stderr.read() == SUMMARY
+        assert codon_in(out) == "GCC"
+        assert run("GCA", "--replace", out=out).returncode == 3
+        assert Path(out, "tree.nwk").read_text() == "mine"
+
+
+if not shutil.which("strace"):
+    print("There's no strace here, so nothing was tried.")
+    sys.exit()
+
+for out in ["out", "n" * 250]:
+    check_late_file(out, [], "renameat2")
+    check_late_file(out, [NO_SWAPS], "renameat")
