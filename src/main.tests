@@ -851,6 +851,72 @@ test "a file that's put among the results while new ones are written is kept" wi
   })
 }
 
+fn paths_holding(contents: [u8]) -> List<Text> {
+  main_host().edit_disk(disk => {
+    disk.files.filter_map((path, held) => if held == contents { copy path } else { none })
+  })
+}
+
+// Sets up a disk and the earlier results, and returns their map, which no later run has.
+fn start_on_disk(can_swap: Bool) -> List<u8> {
+  main_host().edit_disk((edit disk) => {
+    disk.supports_swaps = can_swap
+    disk.supports_new_renames = can_swap
+  })
+
+  run_earlier()
+  read_file_bytes("out/columns.tsv") else panic("it was written")
+}
+
+fn is_named(path: Str, ran: CommandResult) -> Bool {
+  ran.stderr.lines().any(line => line.ends_with(" {path.cut_last('/').0}"))
+}
+
+// The file follows the earlier results wherever they're moved, as one does that a shell in `out`
+// saves. If `is_killed`, the run ends just then.
+fn check_late_file(name: Str, can_swap: Bool, is_killed: Bool) {
+  operation = 3 * each(1..=last_replacing_operation / 3) - Int(can_swap) - Int(is_killed)
+  with_tool(() => {
+    map = start_on_disk(can_swap)
+    (ran, was_saved) = sim.pause_at_file_operation(
+      operation,
+      1m,
+      () => run_command(replacing),
+      caller => {
+        beside = paths_holding(map).first() else return false
+        write_file("{beside.cut_last('/').0}/{name}", "mine")
+        if is_killed { sim.kill(caller) }
+        true
+      },
+    )
+
+    if operation > last_replacing_operation - 5 { expect was_saved is none }
+    if was_saved != true { return }
+    [path] = paths_holding("mine") else panic("the file was lost")
+    if not is_killed {
+      expect ran.exit_code == 3 or has_plain_results(proteins, genes)
+      expect path == "out/{name}" or (ran.exit_code == 0 and is_named(path, ran))
+    }
+
+    for later in [replacing, command] {
+      again = run_command(later)
+      [now] = paths_holding("mine") else panic("a later run removed the file")
+      expect now == "out/{name}" or is_named(now, again)
+    }
+  })
+}
+
+test "a file of the user's is kept, whenever it arrives and whenever the run is killed"
+    with scenarios {
+  set_time_limit(120s)
+  check_late_file("trees/best.nwk", each(true, false), each(true, false))
+}
+
+test "so is one that has a result's name" with scenarios {
+  set_time_limit(120s)
+  check_late_file("set-aside.tsv", each(true, false), each(true, false))
+}
+
 test "an input that changes while results are replaced gives its old results or its new"
     with scenarios {
   set_time_limit(120s)
