@@ -65,6 +65,35 @@ def check_late_file(out, faults, rename):
         assert Path(out, "tree.nwk").read_text() == "mine"
 
 
+def stop(*faults):
+    assert run("GCC", "--replace", faults=faults).returncode < 0 and HIDDEN.exists()
+
+
+def modes_in(folder):
+    return {file.name: file.stat().st_mode for file in Path(folder).iterdir()}
+
+
+def set_modes(mode):
+    for file in Path("out").iterdir():
+        file.chmod(mode)
+
+
+def check_replaced(codon):
+    before = modes_in("out")
+    assert save(codon, "--replace") == SUMMARY
+    assert modes_in("out") == before and not HIDDEN.exists()
+
+
+def check_shared(umask, mode, sharing):
+    with project(umask):
+        save("GCT")
+        stop("pwrite64:signal=INT:when=2")
+        subprocess.run(sharing, shell=True, check=True)
+        os.chdir("../copy" if "copy" in sharing else ".")
+        set_modes(mode)
+        check_replaced("GCA")
+
+
 if not shutil.which("strace"):
     print("There's no strace here, so nothing was tried.")
     sys.exit()
@@ -72,3 +101,7 @@ if not shutil.which("strace"):
 for out in ["out", "n" * 250]:
     check_late_file(out, [], "renameat2")
     check_late_file(out, [NO_SWAPS], "renameat")
+
+for umask, mode in [(0o022, 0o444), (0o002, 0o644), (0o022, 0o600)]:
+    for sharing in ["cp -r . ../copy", "cp -a . ../copy", "chmod -R go+rX ."]:
+        check_shared(umask, mode, sharing)
