@@ -917,6 +917,80 @@ test "so is one that has a result's name" with scenarios {
   check_late_file("set-aside.tsv", each(true, false), each(true, false))
 }
 
+const hidden = ".partial-tree-of-out"
+const saved = CommandResult { stderr: "4 genes threaded, 0 set aside, 3 of 4 codon columns kept\n" }
+
+fn kill_at(operation: Int) {
+  (_, killed) = sim.pause_at_file_operation(
+    operation,
+    1m,
+    () => run_command(replacing),
+    caller => sim.kill(caller),
+  )
+
+  if operation == last_replacing_operation { expect killed is none }
+}
+
+fn close_results() {
+  for name in names_in("out") { set_mode("out/{name}", 0o440) }
+}
+
+fn has_results_at(mode: Int) -> Bool {
+  has_plain_results(proteins, genes)
+    and names_in("out").all(name => metadata_of("out/{name}").mode == mode)
+}
+
+// Does what `chmod -R go+rX` does.
+fn open_to_others(path: Path) {
+  found = metadata_of(path)
+  set_mode(path, found.mode | if found.kind is :folder { 0o055 } else { 0o044 })
+  if found.kind is :folder {
+    for name in names_in(path) { open_to_others("{path}/{name}") }
+  }
+}
+
+test "whenever a run is killed, the next saves as if it had left nothing" with scenarios {
+  set_time_limit(120s)
+  can_swap = each(true, false)
+  is_opened = each(true, false)
+  operation = 2 * each(1..=last_replacing_operation / 2) - Int(is_opened)
+  with_tool(() => {
+    _ = start_on_disk(can_swap)
+    close_results()
+    beside = names_in(".")
+    kill_at(operation)
+    if not names_in(".").has(hidden) { return }
+    if is_opened { open_to_others(".partial-tree-of-out") }
+    has_folder = names_in(".").has("out")
+    expect run_command(replacing) == saved and names_in(".") == beside
+    expect has_results_at(if is_opened and not has_folder { 0o444 } else { 0o440 })
+  })
+}
+
+test "so it does after an earlier version's run, with a hidden folder that's open to others"
+    with scenarios {
+  with_tool(() => {
+    run_earlier()
+    close_results()
+    write_file("{hidden}/.partial-tree-lock", "")
+    write_file("{hidden}/.partial-tree-9978067/codons.fasta", each(">a\nATG", "\0\0\0"))
+    expect run_command(replacing) == saved and not names_in(".").has(hidden)
+    expect has_results_at(0o440)
+  })
+}
+
+test "what's in the hidden folder that no run put there stays, and is named" with scenarios {
+  (mine, place) = each(("notes", "notes"), (".partial-tree-7/notes", ".partial-tree-7"))
+  with_tool(() => {
+    run_earlier()
+    close_results()
+    write_file("{hidden}/{mine}", "mine")
+    warning = "what may be yours, or couldn't be removed, is left in {hidden}/{place}\n"
+    expect run_command(replacing) == CommandResult { stderr: warning + saved.stderr }
+    expect has_results_at(0o440) and read_file("{hidden}/{mine}") == "mine"
+  })
+}
+
 test "an input that changes while results are replaced gives its old results or its new"
     with scenarios {
   set_time_limit(120s)
