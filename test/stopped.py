@@ -94,6 +94,21 @@ def check_shared(umask, mode, sharing):
         check_replaced("GCA")
 
 
+def check_no_return(renames, makes_folder):
+    with project():
+        save("GCT")
+        set_modes(0o444)
+        before = modes_in("out")
+        stop(NO_SWAPS, f"renameat:signal=KILL:when={renames}")
+        if makes_folder:
+            Path("out").mkdir(exist_ok=True)
+            assert save("GCA", "--replace") == SUMMARY and modes_in("out") == before
+            set_modes(0o600)
+            check_replaced("GCC")
+        shutil.rmtree("out")
+        assert save("GCG") == SUMMARY and not HIDDEN.exists()
+
+
 if not shutil.which("strace"):
     print("There's no strace here, so nothing was tried.")
     sys.exit()
@@ -105,3 +120,6 @@ for out in ["out", "n" * 250]:
 for umask, mode in [(0o022, 0o444), (0o002, 0o644), (0o022, 0o600)]:
     for sharing in ["cp -r . ../copy", "cp -a . ../copy", "chmod -R go+rX ."]:
         check_shared(umask, mode, sharing)
+
+for renames, makes_folder in [(2, True), (3, True), (3, False)]:
+    check_no_return(renames, makes_folder)
