@@ -991,6 +991,110 @@ test "what's in the hidden folder that no run put there stays, and is named" wit
   })
 }
 
+// Kills a run on a disk that can't swap folders, at each moment that the earlier results are in the
+// hidden folder. `scene` is given their map.
+fn with_results_moved(scene: fn([u8])) {
+  operation = each(1..=last_replacing_operation)
+  with_tool(() => {
+    map = start_on_disk(false)
+    close_results()
+    kill_at(operation)
+    if paths_holding(map).any(path => path.starts_with(hidden)) { scene(map) }
+  })
+}
+
+fn make_out() { main_host().run_function(() => io.make_folders("out")) }
+
+fn remove_out() { main_host().run_function(() => io.remove_tree("out")) }
+
+test "after a kill, results come back if they were never replaced, and only then" with scenarios {
+  set_time_limit(120s)
+  with_results_moved(map => {
+    was_replaced = names_in(".").has("out")
+    remove_out()
+    if each(true, false) { open_to_others(".partial-tree-of-out") }
+    ran = run_command(command)
+    if was_replaced {
+      expect ran == saved and has_results_at(0o644)
+    } else {
+      expect ran == refused(3, "can't save out: it exists, and isn't an empty folder")
+      expect read_file_bytes("out/columns.tsv") == map and names_in("out").size == 7
+    }
+
+    expect not names_in(".").has(hidden)
+  })
+}
+
+test "results that are saved in a folder which was made after a kill take their place for good"
+    with scenarios {
+  set_time_limit(120s)
+  with_results_moved(map => {
+    if names_in(".").has("out") { return }
+    make_out()
+    is_replacing = each(true, false)
+    ran = run_command(if is_replacing { replacing } else { command })
+    expect ran.exit_code == 0 and has_results_at(0o440)
+
+    // Only --replace removes them.
+    expect paths_holding(map).size == Int(not is_replacing)
+    expect paths_holding(map).all(path => is_named(path, ran))
+
+    remove_out()
+    if each(true, false) { make_out() }
+    expect run_command(command).exit_code == 0 and has_results_at(0o644)
+    expect run_command(replacing) == saved and not names_in(".").has(hidden)
+  })
+}
+
+test "a run that can't tell whether results were replaced changes nothing" with scenarios {
+  with_tool(() => {
+    // An earlier version left this after a kill, whether or not it saved again.
+    write_file("{hidden}/.partial-tree-7/codons.fasta", ">new\n")
+    write_file("{hidden}/.partial-tree-7-old/codons.fasta", ">old\n")
+    if each(true, false) { write_file("{hidden}/.partial-tree-lock", "") }
+    before = main_host().edit_disk(disk => copy disk.files)
+    reason =
+      "a stopped run left results in {hidden}, and it can't be told whether they were replaced"
+    expect run_command(each(command, replacing))
+      == refused(3, "can't save out: {reason}, so move or remove that folder")
+    expect main_host().edit_disk(disk => copy disk.files) == before
+  })
+}
+
+test "nor does one that can't get past the hidden folder" with scenarios {
+  with_tool(() => {
+    run_earlier()
+    obstacle = each("file", "link", "read-only", "another user's")
+    main_host().run_function(() => match obstacle {
+      "file" => io.save(".partial-tree-of-out", "mine")
+      "link" => file_details.make_symlink("out", ".partial-tree-of-out")
+      "read-only" => file_details.make_folder(".partial-tree-of-out", 0o500)
+      else => {
+        io.make_folders(".partial-tree-of-out")
+        file_details.chown(".partial-tree-of-out", 1234, none)
+      }
+    })
+
+    before = main_host().edit_disk(disk => copy disk.files)
+    expect run_command(replacing)
+      == refused(3, "can't save out: {hidden} is in the way, so move or remove it")
+    expect main_host().edit_disk(disk => copy disk.files) == before and names_in(".").has(hidden)
+  })
+}
+
+test "whatever fails on a disk that can't swap, the next run finds one whole set of results"
+    with scenarios {
+  set_time_limit(120s)
+  with_tool(() => {
+    _ = start_on_disk(false)
+    before = files_in("out")
+    _ = simulate(() => run_command(replacing))
+    expect run_command(command).exit_code == 3
+    expect files_in("out") == before
+      or (has_plain_results(proteins, genes) and names_in("out").size == 6)
+  })
+}
+
 test "an input that changes while results are replaced gives its old results or its new"
     with scenarios {
   set_time_limit(120s)
