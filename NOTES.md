@@ -70,10 +70,6 @@
   another group a right that the folder didn't give to everybody.
 - A result keeps the mode, group and access list of the file that it replaces, or else the run is
   refused. One that had no such file gets those of codons.fasta, or of columns.tsv if that's gone.
-- If an existing `--out` has a name of over 238 bytes, its replacement's access lists can't be seen.
-  It's then also refused if it has a list, or if its group has other rights than everybody else. Its
-  files' permissions can't be kept either, so it's refused if others may enter it and one of its
-  files has a list or is closed to some of them.
 - An existing `--out` is checked before the files are written and again after, but a change to its
   permissions during the last sync isn't noticed. Nor is a file that's put among earlier results in
   that moment, which goes with them. Only Linux's access lists are seen.

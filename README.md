@@ -61,7 +61,8 @@ new one wouldn't have its group or its access list, or would let in somebody new
 inside it, which inherits what any other would.
 
 A run that's interrupted leaves a hidden folder, .partial-tree-of-NAME, beside `--out`. It can be as
-large as the results. Remove it, or the next run with that `--out` will.
+large as the results. The next run with that `--out` removes it, even if it has been copied or opened
+to others. Anything in it that no run wrote stays, and standard error says where, before the summary.
 
 The exit code is 0 if every gene was threaded, 1 if the results were written but something was set
 aside, 2 if an option or an input can't be used, and 3 if saving failed.

@@ -5,10 +5,11 @@ with Fs, Disk, FileInfo, FileControl = FakeDisk.new()
 test "a result that has a kind of access list which isn't copied can't be replaced" {
   io.make_folders("out")
   io.save("out/codons.fasta", ">a\nATG\n")
+  folder = io.Folder.open_to_read("out")
   new_files: List<io.File> = [io.open_to_write("codons.fasta")]
-  pass_on_permissions("out", new_files)
+  pass_on_permissions(folder, new_files)
 
   // The fake disk can't store such a list, so it's only named here.
   FileInfo.read_attributes.answer_next(:ok([copy "system.nfs4_acl".bytes]))
-  expect pass_on_permissions("out", new_files) fails WouldChange {}
+  expect pass_on_permissions(folder, new_files) fails WouldChange {}
 }

@@ -21,6 +21,11 @@ pub fn check_only_results(folder: Path, inputs: [Path]) {
   }
 }
 
+pub fn is_named_as_a_result(name: Str) -> Bool {
+  Track.all.any(track => track.file_name == name)
+    or Report.all.any(report => report.file_name == name)
+}
+
 fn is_like_a_result(folder: io.Folder, name: Str) -> Bool {
   some(stat) = folder.stat(name) else return false
   if stat.kind is not :file { return false }

@@ -1,7 +1,6 @@
 // codon-thread PROTEINS GENES --table FILE --out FOLDER [--min-occupancy SHARE] [--flanks]
 //   [--replace]
 import cli
-import error
 import file_details
 import io
 import system
@@ -9,9 +8,11 @@ import ./access
 import ./earlier { InTheWay }
 import ./fasta_reader
 import ./genetic_code { Code }
-import ./outputs { Alignment, Destination }
+import ./hidden_folder { Blocked }
+import ./outputs { Alignment }
 import ./sizes { Sizes }
 import ./source { Source, Unreadable }
+import ./staging { Destination, Unusable }
 import ./threading { Inputs, NotAligned }
 import ./trimming { Occupancy }
 
@@ -111,9 +112,11 @@ fn thread_and_save(options: Options, code: Code, inputs: Inputs, sizes: Sizes) -
   outputs.save(options.destination(), alignment, sizes) catch e {
     fail match e {
       Unreadable(input) => unreadable(input.cause)
-      io.Error(problem) => not_saved(options.out, problem.error())
-      error.Error(problem) => not_saved(options.out, problem)
-      outputs.Nameless(_) => not_replaced(options.out, "it can't be replaced")
+      io.Error(problem) => not_saved(options.out, "{problem.error()}")
+      Unusable(:nameless) => not_replaced(options.out, "it can't be replaced")
+      Unusable(:taken) => not_saved(options.out, "it exists, and isn't an empty folder")
+      Unusable(:another_users) => not_saved(options.out, "it belongs to another user")
+      Blocked(hidden) => not_saved(options.out, "{hidden.path} is in the way, so move or remove it")
       InTheWay(found) => in_the_way(options.out, found)
       access.WouldChange(_) => {
         not_replaced(options.out, "replacing it could change its group or access list")
@@ -144,13 +147,7 @@ fn bad_line(file: Str, line: Int, message: Str) -> Failure {
   :bad_input("{file}:{line}: {message}")
 }
 
-fn not_saved(folder: cli.File, problem: error.Error) -> Failure {
-  reason = if problem.code == "exists" {
-    "it exists, and isn't an empty folder"
-  } else {
-    "{problem}"
-  }
-
+fn not_saved(folder: cli.File, reason: Str) -> Failure {
   :not_saved("can't save {folder.text()}: {reason}")
 }
 

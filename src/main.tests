@@ -869,7 +869,7 @@ fn start_on_disk(can_swap: Bool) -> List<u8> {
 }
 
 fn is_named(path: Str, ran: CommandResult) -> Bool {
-  ran.stderr.lines().any(line => line.ends_with(" {path.cut_last('/').0}"))
+  ran.stderr.words().any(word => word.starts_with("{hidden}/") and path.starts_with("{word}/"))
 }
 
 // The file follows the earlier results wherever they're moved, as one does that a shell in `out`

@@ -1,18 +1,13 @@
 // The files that a run writes.
-import error
-import file_trees { TreeWriter }
 import io
-import system
-import ./access
 import ./coverage { Coverage }
-import ./earlier
 import ./flanks { Cut }
 import ./grid { Track }
 import ./reports { Report }
 import ./rows
 import ./shuffle { Trim }
 import ./sizes { Sizes }
-import ./staging
+import ./staging { Destination }
 import ./threading { Batch, Inputs, SetAside, Threading }
 import ./trimming { Occupancy }
 
@@ -37,107 +32,60 @@ pub fn Alignment.new(inputs: Inputs, threaded: Threading, threshold: Occupancy) 
   Alignment { inputs, threaded, trim: Trim.new(kept), threshold }
 }
 
-// A folder can't be replaced by a path such as "." or "..".
-pub data Nameless {}
-
-// Where the results go. With `may_replace`, the folder may hold earlier ones that aren't `inputs`.
-pub data Destination { folder: Path, may_replace: Bool, inputs: List<Path> }
-
-// Creates the folder with all of its files, or else changes nothing. It may replace an empty folder
-// or, if asked, one that has only earlier results, so it can't overwrite a file of the user's.
+// Creates the folder with all of its files, or else changes nothing.
 pub fn save(out: Destination, alignment: Alignment, sizes: Sizes) {
-  claim before file_trees.save_tree_with(_, options, _) {
-    out.may_replace or not options.replace_target
-  }
+  claim before staging.save_folder(given, _) { given.may_replace == out.may_replace }
 
-  if out.folder.name() is none and io.exists(out.folder) { fail Nameless {} }
-  if alignment.threaded.batches.size == 1 { return save_in_turn(out, alignment, sizes) }
-  save_at_once(out, alignment, sizes) catch staging.NotFound(_) {
-    save_in_turn(out, alignment, sizes)
-  }
-}
-
-// A folder that isn't empty is refused before any file is written, so it's cheap to try that first.
-fn save_folder<E>(out: Destination, alignment: Alignment, add_files: fn(edit TreeWriter) fails E) {
-  save_tree(out, is_replacing: false, alignment, add_files) catch error.Error(problem) {
-    if not (out.may_replace and problem.code == "exists") { fail problem }
-    save_tree(out, is_replacing: true, alignment, add_files) catch error.Error(refusal) {
-      // This is all that `save_tree_with` says of a folder that would lose its group.
-      if refusal.code == "denied" { access.check_group(out.folder) }
-      fail refusal
+  staging.save_folder(out, tree => {
+    var files = if alignment.threaded.batches.size == 1 {
+      write_in_turn(tree, alignment, sizes)
+    } else {
+      write_at_once(tree, alignment, sizes)
     }
-  }
-}
 
-fn save_tree<E>(
-  out: Destination,
-  is_replacing: Bool,
-  alignment: Alignment,
-  add_files: fn(edit TreeWriter) fails E,
-) {
-  claim before file_trees.save_tree_with(_, given, _) { given.replace_target == is_replacing }
-  claim if succeeds and is_replacing {
-    earlier.check_only_results(out.folder, out.inputs) returned _
-  }
-
-  options = system.TreeOptions {
-    max_total_bytes: system.no_limit,
-    mode: 0o666,
-    allow_empty_target: true,
-    replace_target: is_replacing,
-  }
-
-  file_trees.save_tree_with(out.folder, options, (edit tree) => {
-    check_folder(out, is_replacing)
-    add_files(edit tree)
-    tree.add_file(
-      Report.set_aside.file_name,
-      fill: add => write_set_aside(alignment.threaded.set_aside, add),
-    )
-
-    if is_replacing { prepare_to_replace(out.folder) }
+    files.push(write_file(tree, Report.set_aside.file_name, add => {
+      write_set_aside(alignment.threaded.set_aside, sizes, add)
+    }))
 
     // The rows have to have come from the sequences that were checked.
     alignment.inputs.proteins.check_unchanged()
     alignment.inputs.genes.check_unchanged()
-
-    // The folder's contents or permissions may have changed while the files were written.
-    check_folder(out, is_replacing)
+    files
   })
 }
 
-// A file that's put in the old folder after its last check is removed with it. `save_tree_with`
-// syncs in that time, so this leaves it little to wait for.
-fn prepare_to_replace(folder: Path) {
-  files = staging.open_files(folder)
-  for file in files { file.sync() }
-  access.pass_on_permissions(folder, files)
-}
-
-fn check_folder(out: Destination, is_replacing: Bool) {
-  if is_replacing { earlier.check_only_results(out.folder, out.inputs) }
-  access.check_replaceable(out.folder)
+fn write_file<E>(
+  tree: io.Folder,
+  name: Str,
+  fill: fn(fn([u8]) fails io.Error) fails E | io.Error,
+) -> io.File {
+  file = staging.add_file(tree, name)
+  fill(bytes => file.add(bytes))
+  file
 }
 
 // Writes one file after another, on one core, and so makes each row four times.
-fn save_in_turn(out: Destination, alignment: Alignment, sizes: Sizes) {
-  save_folder(out, alignment, (edit tree) => {
-    for wanted in Track.all {
-      tree.add_file(wanted.file_name, fill: add => {
-        var writer = rows.Writer.new(sizes.piece, _ => 0)
-        for batch in alignment.threaded.batches {
-          alignment.write_batch(batch, sizes, edit writer, (track, _, bytes) => {
-            if track == wanted { add(bytes) }
-          })
-        }
-      })
-    }
+fn write_in_turn(tree: io.Folder, alignment: Alignment, sizes: Sizes) -> List<io.File> {
+  var files = List<io.File>()
+  for wanted in Track.all {
+    files.push(write_file(tree, wanted.file_name, add => {
+      var writer = rows.Writer.new(sizes.piece, _ => 0)
+      for batch in alignment.threaded.batches {
+        alignment.write_batch(batch, sizes, edit writer, (track, _, bytes) => {
+          if track == wanted { add(bytes) }
+        })
+      }
+    }))
+  }
 
-    tree.add_file(Report.map.file_name, fill: add => write_map(alignment, sizes, add))
-    if alignment.threaded.allows_flanks {
-      tree.add_file(Report.flanks.file_name, fill: add => write_flanks(alignment, sizes, add))
-    }
-  })
+  files.push(write_file(tree, Report.map.file_name, add => write_map(alignment, sizes, add)))
+  if alignment.threaded.allows_flanks {
+    files.push(
+      write_file(tree, Report.flanks.file_name, add => write_flanks(alignment, sizes, add))
+    )
+  }
+
+  files
 }
 
 fn Alignment.write_batch<E>(
@@ -173,7 +121,7 @@ fn Ledger.note(edit self, track: Track, at: Size, size: Size) { @files[Int(track
 fn Ledger.fills(self, track: Track, size: Size) -> Bool { @files[Int(track)].is_exactly(size) }
 
 // Has all cores write batches of rows, each to its own place in the four files.
-fn save_at_once(out: Destination, alignment: Alignment, sizes: Sizes) {
+fn write_at_once(tree: io.Folder, alignment: Alignment, sizes: Sizes) -> List<io.File> {
   column_count = alignment.trim.kept.count()
   batches = alignment.threaded.batches
   var total = Extent {}, starts = List<Extent>()
@@ -183,45 +131,45 @@ fn save_at_once(out: Destination, alignment: Alignment, sizes: Sizes) {
     total.header_bytes += batch.header_bytes
   }
 
-  save_folder(out, alignment, (edit tree) => {
-    var files = Track.all.map(track => {
-      staging.add_file(edit tree, out.folder, track.file_name, total.bytes_in(track, column_count))
+  var files = Track.all.map(track => {
+    staging.add_file(tree, track.file_name, total.bytes_in(track, column_count))
+  })
+
+  // A table can be as much work as a batch, or more, so the tables are the first jobs.
+  files.push(staging.add_file(tree, Report.map.file_name))
+  if alignment.threaded.allows_flanks {
+    files.push(staging.add_file(tree, Report.flanks.file_name))
+  }
+
+  tables = files[Track.all.size..]
+  with Written = Ledger.new() {
+    staging.fill(files, tables.size + batches.size, job => {
+      if job == 0 {
+        return write_map(alignment, sizes, bytes => tables[job].add(bytes))
+      }
+
+      if job < tables.size {
+        return write_flanks(alignment, sizes, bytes => tables[job].add(bytes))
+      }
+
+      number = job - tables.size
+      start = starts[number]
+      var writer = rows.Writer.new(sizes.piece, track => start.bytes_in(track, column_count))
+      alignment.write_batch(batches[number], sizes, edit writer, (track, at, bytes) => {
+        files[Int(track)].write_at(at, bytes)
+        Written.note(track, at, bytes.size)
+      })
     })
 
-    // A table can be as much work as a batch, or more, so the tables are the first jobs.
-    files.push(staging.add_file(edit tree, out.folder, Report.map.file_name, 0))
-    if alignment.threaded.allows_flanks {
-      files.push(staging.add_file(edit tree, out.folder, Report.flanks.file_name, 0))
-    }
-
-    tables = files[Track.all.size..]
-    with Written = Ledger.new() {
-      staging.fill(files, tables.size + batches.size, job => {
-        if job == 0 {
-          return write_map(alignment, sizes, bytes => tables[job].add(bytes))
-        }
-
-        if job < tables.size {
-          return write_flanks(alignment, sizes, bytes => tables[job].add(bytes))
-        }
-
-        number = job - tables.size
-        start = starts[number]
-        var writer = rows.Writer.new(sizes.piece, track => start.bytes_in(track, column_count))
-        alignment.write_batch(batches[number], sizes, edit writer, (track, at, bytes) => {
-          files[Int(track)].write_at(at, bytes)
-          Written.note(track, at, bytes.size)
-        })
-      })
-
-      // A hole would hold zeros, in a file that looks whole.
-      for track in Track.all {
-        if not Written.fills(track, files[Int(track)].size()) {
-          panic("the batches didn't fill a file exactly")
-        }
+    // A hole would hold zeros, in a file that looks whole.
+    for track in Track.all {
+      if not Written.fills(track, files[Int(track)].size()) {
+        panic("the batches didn't fill a file exactly")
       }
     }
-  })
+  }
+
+  files
 }
 
 // Writes a line for each kept column that says where it was before trimming, counting from 1.
@@ -282,7 +230,16 @@ inline fn add_flanks_line(edit lines: List<u8>, name: [u8], gene: [u8], cut: Cut
   lines.push('\n')
 }
 
-fn write_set_aside(entries: [SetAside], add: fn([u8]) fails error.Error) {
-  add(Report.set_aside.header)
-  for entry in entries { add(concat([entry.name, "\t{entry.reason}\n"])) }
+fn write_set_aside<E>(entries: [SetAside], sizes: Sizes, add: fn([u8]) fails E) {
+  var lines = copy Report.set_aside.header.bytes
+  for entry in entries {
+    lines.extend(entry.name)
+    lines.extend("\t{entry.reason}\n")
+    if lines.size >= sizes.piece {
+      add(lines)
+      lines.clear()
+    }
+  }
+
+  add(lines)
 }

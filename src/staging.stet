@@ -1,68 +1,173 @@
-// Opens the files of a folder that `file_trees.save_tree_with` is building, so that several cores
-// can write them at once. Locking, syncing, renaming and cleaning up are still left to that call.
+// Builds a folder of results in the hidden folder, and then puts it in the place of --out.
 import cores
-import file_trees { TreeWriter }
+import file_details
 import io
-import system { OpenFile }
+import system
 import tasks
 import unix
+import ./access
+import ./earlier
+import ./hidden_folder { Hidden, Place }
+import ./leftovers { Run }
 
-// The unfinished folder isn't where it's documented to be, as when its name would be too long.
-pub data NotFound {}
+// Where the results go. With `may_replace`, the folder may hold earlier ones that aren't `inputs`.
+pub data Destination { folder: Path, may_replace: Bool, inputs: List<Path> }
 
-// Adds a file to the tree that will become `folder`, and opens it with `size` bytes to overwrite.
-pub fn add_file(edit tree: TreeWriter, folder: Path, name: Str, size: Size) -> io.File {
-  // Only the file that was just added can have these bytes, whatever an earlier run has left.
-  mark = Random.bytes(16)
-  tree.add_file(name, fill: add => add(mark))
-  handle = find_marked(folder, name, mark) else fail NotFound {}
-  file = io.File.of(handle, name)
-  file.resize(size)
+// Why --out can't be used. It's `nameless` if it's a path such as "." or "..".
+pub type Unusable = nameless | taken | another_users
 
-  // This only makes the writes quicker. They'll fail themselves if there's no room.
-  if size > 0 { _ = Disk.reserve(file.handle, 0, size) }
+// What's at --out.
+type Target = missing | empty | results
+
+// Creates the folder with the files that `write` adds and returns, or else changes nothing. It may
+// replace an empty folder or, if asked, one that has only earlier results.
+pub fn save_folder<E>(out: Destination, write: fn(io.Folder) -> List<io.File> fails E) {
+  claim before exchange(_, _) {
+    out.may_replace and earlier.check_only_results(out.folder, out.inputs) returned _
+  }
+
+  if out.folder.name() is none and io.exists(out.folder) { fail Unusable.nameless }
+  place = Place.new(out.folder)
+
+  if place.has_hidden_folder() {
+    // It's made afresh where it can be, so that the results inherit what they would without it.
+    open_tidied(place).close()
+  } else if not out.may_replace {
+    // This needs no lock, and so nothing is touched if the folder is refused.
+    _ = check_target(out, place)
+  }
+
+  hidden = open_tidied(place)
+  build_and_publish(out, hidden, write) catch e {
+    finish(hidden)
+    fail e
+  }
+
+  finish(hidden)
+}
+
+fn open_tidied(place: Place) -> Hidden {
+  hidden = hidden_folder.open(place)
+  tidy(hidden) catch e {
+    if hidden.is_new { hidden.close() } else { hidden.abandon() }
+    fail e
+  }
+
+  hidden
+}
+
+fn tidy(hidden: Hidden) {
+  leftovers.recover(hidden)
+  leftovers.clear(hidden)
+}
+
+fn finish(take hidden: Hidden) {
+  tidy(hidden) catch _ {}
+  leftovers.report(hidden)
+  hidden.close()
+}
+
+fn check_target(out: Destination, place: Place) -> Target {
+  claim if succeeds and result is :results {
+    out.may_replace and earlier.check_only_results(out.folder, out.inputs) returned _
+  }
+
+  some(found) = place.out_metadata() else return :missing
+  if found.kind is not :folder { fail Unusable.taken }
+  if io.list_names(out.folder).is_empty() { return :empty }
+  if not out.may_replace { fail Unusable.taken }
+  earlier.check_only_results(out.folder, out.inputs)
+  :results
+}
+
+fn build_and_publish<E>(
+  out: Destination,
+  hidden: Hidden,
+  write: fn(io.Folder) -> List<io.File> fails E,
+) {
+  _ = check_target(out, hidden.place)
+  if not hidden.is_new { hidden.reset_permissions() }
+  run = leftovers.new_run(hidden)
+  mode = (hidden.place.out_metadata()?.mode else 0o777) & 0o777
+  hidden.folder.make_folders(run.name(:tree), mode: mode | 0o700, durable: false)
+  tree = hidden.folder.subfolder(run.name(:tree))
+  check_replaceable(out.folder, tree)
+
+  // The folder's contents or permissions may change while the files are written.
+  files = write(tree)
+  target = check_target(out, hidden.place)
+  if target is :results {
+    access.pass_on_permissions(io.Folder.open_to_read(out.folder), files)
+  }
+
+  for file in take files { file.sync() }
+  tree.sync()
+  check_replaceable(out.folder, tree)
+
+  if target is :results { exchange(hidden, run) } else { move_in(hidden, run) }
+  io.sync_parent(out.folder)
+}
+
+// Fails unless `folder` is missing, or `tree` can take its place.
+fn check_replaceable(folder: Path, tree: io.Folder) {
+  given = io.Folder.open_to_read(folder) catch io.Error { reason: :missing, .. } { return }
+  if not is_on_one_mount(given, tree) { fail io.error(folder, :cross_device) }
+  if file_details.metadata_of(given).user != file_details.metadata_of(tree).user {
+    fail Unusable.another_users
+  }
+
+  access.check_kept(given, tree)
+}
+
+fn is_on_one_mount(first: io.Folder, second: io.Folder) -> Bool {
+  match (FileInfo.id_of(first.handle), FileInfo.id_of(second.handle)) {
+    (:ok(one), :ok(other)) => one.mount == other.mount
+    else => file_details.metadata_of(first).device == file_details.metadata_of(second).device
+  }
+}
+
+// The system refuses this if there's anything at --out but an empty folder.
+fn move_in(hidden: Hidden, run: Run) {
+  place = hidden.place
+  match Fs.rename(hidden.folder.handle.below(run.name(:tree)), place.parent.entry(place.out_name)) {
+    :done => {}
+    :failed(:exists | :not_empty | :not_folder) => fail Unusable.taken
+    :failed(reason) => fail io.error(place.out, reason)
+  }
+}
+
+// Makes the run's tree and --out change places.
+fn exchange(hidden: Hidden, run: Run) {
+  place = hidden.place
+  hidden.sync_moves()
+  match FileControl.swap_in(hidden.folder.handle, run.name(:tree), place.parent, place.out_name) {
+    :done => return
+    :failed(reason) => fail io.error(place.out, reason)
+    :unsupported => {}
+  }
+
+  old = run.name(:old)
+  if Fs.rename(place.parent.entry(place.out_name), hidden.folder.handle.below(old))
+      is :failed(reason) {
+    fail io.error(place.out, reason)
+  }
+
+  move_in(hidden, run)
+  hidden.sync_moves()
+  hidden.folder.rename(old, run.name(:tree), durable: false)
+}
+
+// Adds a file to a tree, with `size` bytes to overwrite.
+pub fn add_file(tree: io.Folder, name: Str, size: Size = 0) -> io.File {
+  file = io.File.of(tree.create_new(name, none, mode: 0o666).into_handle(), name)
+  if size > 0 {
+    file.resize(size)
+
+    // This only makes the writes quicker. They'll fail themselves if there's no room.
+    _ = Disk.reserve(file.handle, 0, size)
+  }
+
   file
-}
-
-fn find_marked(folder: Path, name: Str, mark: [u8]) -> OpenFile? {
-  for unfinished in open_unfinished(folder) {
-    :ok(handle) = Disk.open(unfinished.below(name), :write, :default) else continue
-    if (handle.read_exact(0, mark.size) catch _ { none }) == mark { return handle }
-  }
-
-  none
-}
-
-// Opens the tree that will become `folder`, and any that an earlier run has left beside it. The
-// list is empty if they can't be found.
-pub fn open_unfinished(folder: Path) -> List<OpenFile> {
-  name = folder.name() else return []
-  private_name = concat([".partial-tree-of-", name.bytes])
-  :ok(parent) = FileInfo.open_parent(folder, :manage) else return []
-  :ok(private) = Disk.open(parent.entry(private_name), :manage, :default) else return []
-  :ok(entries) = FileInfo.read_folder(private) else return []
-  var trees = List<OpenFile>()
-  for entry in entries {
-    if entry.kind is :file { continue }
-    :ok(tree) = Disk.open(private.below(entry.name), :manage, :default) else return []
-    trees.push(tree)
-  }
-
-  trees
-}
-
-// Opens the files of the tree that will become `folder`, which has to have some by now. The list is
-// empty if that tree can't be found, or can't be told from one that an earlier run has left.
-pub fn open_files(folder: Path) -> List<io.File> {
-  [tree] = open_unfinished(folder) else return []
-  :ok(entries) = FileInfo.read_folder(tree) else return []
-  var files = List<io.File>()
-  for entry in entries {
-    :ok(handle) = Disk.open(tree.below(entry.name), :write, :default) else return []
-    files.push(io.File.of(handle, entry.text()))
-  }
-
-  files
 }
 
 locked port Jobs = JobCounts { start_next, finish_one, are_finished }

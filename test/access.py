@@ -163,7 +163,7 @@ def check_file(name, inherited, group, mode, lists):
     if ran.returncode != 0:
         assert ran.returncode == 3 and ran.stderr.endswith("name a new folder inside it\n"), ran
         assert {file.name: permissions_of(file) for file in out.iterdir()} == before
-    elif name == "out":
+    else:
         before["flanks.tsv"] = before["codons.fasta"]
         assert {file.name: permissions_of(file) for file in out.iterdir()} == before
     shutil.rmtree(parent)
@@ -190,25 +190,20 @@ if not has_access_lists():
     print("This disk has no access lists, so none was tried.")
     INHERITED, OWN_LISTS = [None], [None]
 
+# With a long name, the hidden folder is named in another way.
+NAMES = ["out", "n" * 250]
 MODES = [0o700, 0o705, 0o2750, 0o755, 0o775]
 assert run("results").returncode == 0
 for case in itertools.product([False, True], [0o755, 0o2755], INHERITED, [MINE, LAB], MODES, OWN_LISTS):
-    mode, lists = case[-2:]
     try:
-        was_replaced, is_replaceable = check("out", *case)
-        assert was_replaced == is_replaceable, "the folder was refused for no reason"
-
-        # With so long a name, the program can't see the lists that its new folder has.
-        was_replaced, _ = check("n" * 250, *case)
-        has_lists = bool(case[2] if lists is None else lists)
-        assert was_replaced == (is_replaceable and not has_lists and mode in [0o700, 0o755])
+        for name in NAMES:
+            was_replaced, is_replaceable = check(name, *case)
+            assert was_replaced == is_replaceable, "the folder was refused for no reason"
     except AssertionError:
         print("Whether it has results, the parent's mode and list, and its group, mode and lists:", case)
         raise
 
 FILE_LISTS = [lists for lists in OWN_LISTS if DEFAULT not in (lists or {})]
 for case in itertools.product(INHERITED, [MINE, LAB], [0o600, 0o640, 0o604, 0o444, 0o664], FILE_LISTS):
-    inherited, _, mode, lists = case
-    assert check_file("out", *case), case
-    if inherited is None:
-        assert check_file("n" * 250, *case) == (mode in [0o444, 0o664] and not lists), case
+    for name in NAMES:
+        assert check_file(name, *case), case

@@ -199,7 +199,7 @@ check_flanks("long-flanks", 200, 100_002)
 check_flanks("deep-flanks", 100_000, 300)
 check_replace("long-flanks")
 
-# With so long a name, the unfinished folder can't be found, and its files are written in turn.
+# With so long a name, the hidden folder is named in another way.
 check("n" * 250, 20_000, 301, from_files)
 check_flanks("f" * 250, 20_000, 300)
 check_replace("n" * 250)

@@ -1,0 +1,92 @@
+// What runs keep in the hidden folder, and what becomes of it when they finish or are stopped.
+import io
+import system
+import ./earlier
+import ./hidden_folder { Hidden }
+
+// The names that one run uses in the hidden folder. Earlier versions had another `prefix`.
+pub data Run { prefix: Text, number: Int }
+
+const run_prefix = "run-"
+const earlier_prefix = ".partial-tree-"
+
+// - `tree` is the folder that the run builds, and then the one that it has replaced.
+// - `old` is --out while it's being replaced on a disk that can't swap. Until the `tree` has gone,
+//   nothing has taken its place.
+pub table Role | suffix: Str {
+  tree         | ""
+  old          | "-old"
+}
+
+pub fn Run.name(self, role: Role) -> Text { "{@prefix}{@number}{role.suffix}" }
+
+fn parse(name: Str) -> (Run, Role)? {
+  for prefix in [run_prefix, earlier_prefix] {
+    rest = name.strip_prefix(prefix) else continue
+    run = Run { prefix, number: try rest.cut('-').0.to_int() }
+    return (run, try Role.all.first_where(role => run.name(role) == name))
+  }
+
+  none
+}
+
+// Lists the runs that have left something in this role, from the earliest.
+fn runs_with(hidden: Hidden, wanted: Role) -> List<Run> {
+  hidden.names()
+    .filter_map(name => if parse(name) is some((run, role)) and role == wanted {
+      run
+    } else {
+      none
+    })
+    .sorted_by(run => (run.prefix[..], run.number))
+}
+
+pub fn new_run(hidden: Hidden) -> Run {
+  numbers = hidden.names().filter_map(name => parse(name).map(found => found.0.number))
+  latest = numbers.max() else 0
+  Run { prefix: run_prefix, number: latest.checked_add(1) else fail hidden.blocked() }
+}
+
+fn is_between_moves(hidden: Hidden, run: Run) -> Bool {
+  hidden.folder.exists(run.name(:old)) and hidden.folder.exists(run.name(:tree))
+}
+
+// Puts back the results that a run had moved away, if it didn't get to replace them.
+pub fn recover(hidden: Hidden) {
+  place = hidden.place
+  for run in runs_with(hidden, :old) {
+    if not is_between_moves(hidden, run) or place.out_metadata() is not none { continue }
+    moved = hidden.folder.handle.below(run.name(:old))
+    if Fs.rename(moved, place.parent.entry(place.out_name)) is not :done { fail hidden.blocked() }
+    hidden.sync_moves()
+  }
+}
+
+// Removes the files that runs have finished with. What can't be removed is left for `report`.
+pub fn clear(hidden: Hidden) {
+  for name in hidden.names() {
+    (run, _) = parse(name) else continue
+    if not is_between_moves(hidden, run) {
+      remove_results(hidden, name) catch _ {}
+    }
+  }
+}
+
+fn remove_results(hidden: Hidden, name: Str) {
+  // A power cut mustn't put it back at --out with some of its files gone.
+  hidden.sync_moves()
+  tree = hidden.folder.subfolder(name)
+  for file in tree.list_names() {
+    if earlier.is_named_as_a_result(file) { tree.remove(file, durable: false) }
+  }
+
+  _ = hidden.folder.remove_folder_if_empty(name, durable: false)
+}
+
+// Tells the user about all that's still in the hidden folder.
+pub fn report(hidden: Hidden) {
+  paths = hidden.names().map(name => hidden.folder.name_of(name)) catch _ { [hidden.folder.name] }
+  for path in paths {
+    io.print_error("what may be yours, or couldn't be removed, is left in {path}")
+  }
+}
