@@ -1,9 +1,7 @@
 # Notes
 
 ## Open questions
-- Should `--replace` work in a folder that has my own files beside the results, such as a tree that
-  was made from them? It's refused for now. The results can only be replaced all at once by replacing
-  their folder, which would take those files with it, and rule 6 comes first.
+There are none.
 
 ## Rules that must always hold
 1. Before trimming, removing the gaps from a row gives back my gene exactly, letter for letter, and
@@ -71,8 +69,8 @@
 - A result keeps the mode, group and access list of the file that it replaces, or else the run is
   refused. One that had no such file gets those of codons.fasta, or of columns.tsv if that's gone.
 - An existing `--out` is checked before the files are written and again after, but a change to its
-  permissions during the last sync isn't noticed. Nor is a file that's put among earlier results in
-  that moment, which goes with them. Only Linux's access lists are seen.
+  permissions during the last sync isn't noticed. Only Linux's access lists are seen.
+- Writing into a result that's already open counts as editing it, so that goes with the result.
 - If `--out` is a link, the results go where it leads, which is judged as `--out` would be. The link
   stays.
 - If an input file changes during a run, judging by its size and modification time, the run starts

@@ -80,6 +80,10 @@ option or an input can't be used, or the files can't be written, they're left as
 3, and so is one whose results include an input of this run. The message names the file. A result is
 known by its name and how it begins, so one that you've edited may be replaced like any other.
 
+A file that arrives too late for the run to be refused is moved to the new `--out`. If its name is
+taken there, or the run is killed first, it stays in the hidden folder. No run removes it, and each
+says where it is.
+
 The folder is replaced by a new one, on the same terms as an empty folder, and each file keeps its
 permissions. On a disk that can't swap two folders, such as NFS, `--out` is missing for a moment. If
 the run is killed just then, the next one puts the earlier results back first.

@@ -1,4 +1,5 @@
 // Tells an earlier run's results from the user's own files, which must never be removed with them.
+import file_details
 import io
 import ./grid { Track }
 import ./reports { Report }
@@ -11,8 +12,8 @@ pub fn check_only_results(folder: Path, inputs: [Path]) {
   opened = io.Folder.open_to_read(folder) catch io.Error { reason: :missing, .. } { return }
   names = opened.list_names()
   for name in names {
-    if not is_like_a_result(opened, name) { fail InTheWay.not_a_result(name) }
-    if inputs.any(input => io.is_same_file(input, "{folder}/{name}")) { fail InTheWay.input(name) }
+    if not is_like_a_result(opened, name, name) { fail InTheWay.not_a_result(name) }
+    if is_input(opened, name, inputs) { fail InTheWay.input(name) }
   }
 
   // Anybody might have a codons.fasta. It's the map's header that shows whose these files are.
@@ -26,16 +27,22 @@ pub fn is_named_as_a_result(name: Str) -> Bool {
     or Report.all.any(report => report.file_name == name)
 }
 
-fn is_like_a_result(folder: io.Folder, name: Str) -> Bool {
+// Whether the entry `name` is a plain file that begins as the result called `result_name` does.
+pub fn is_like_a_result(folder: io.Folder, name: Str, result_name: Str) -> Bool {
   some(stat) = folder.stat(name) else return false
   if stat.kind is not :file { return false }
-  if Track.all.any(track => track.file_name == name) {
+  if Track.all.any(track => track.file_name == result_name) {
     return stat.size == 0 or begins_with(folder.open(name), ">")
   }
 
   Report.all.any(
-    report => report.file_name == name and begins_with(folder.open(name), report.header)
+    report => report.file_name == result_name and begins_with(folder.open(name), report.header)
   )
+}
+
+pub fn is_input(folder: io.Folder, name: Str, inputs: [Path]) -> Bool {
+  some(file) = file_details.metadata_in(folder, name) else return false
+  inputs.any(path => file_details.metadata(path, true) is some(input) and input.is_same_file(file))
 }
 
 fn begins_with(file: io.File, start: [u8]) -> Bool { file.read_exact(0, start.size) == start }

@@ -11,10 +11,13 @@ const run_prefix = "run-"
 const earlier_prefix = ".partial-tree-"
 
 // - `tree` is the folder that the run builds, and then the one that it has replaced.
+// - `ready` is an empty file that's made before the two change places. From then on, the `tree` may
+//   hold files of the user's.
 // - `old` is --out while it's being replaced on a disk that can't swap. Until the `tree` has gone,
 //   nothing has taken its place.
 pub table Role | suffix: Str {
   tree         | ""
+  ready        | "-ready"
   old          | "-old"
 }
 
@@ -63,29 +66,77 @@ pub fn recover(hidden: Hidden) {
 }
 
 // Removes the files that runs have finished with. What can't be removed is left for `report`.
-pub fn clear(hidden: Hidden) {
+pub fn clear(hidden: Hidden, inputs: [Path]) {
+  claim never uses io.Folder.remove_tree
+
   for name in hidden.names() {
-    (run, _) = parse(name) else continue
-    if not is_between_moves(hidden, run) {
-      remove_results(hidden, name) catch _ {}
+    (run, role) = parse(name) else continue
+    if role is :ready or is_between_moves(hidden, run) { continue }
+    was_out = role is :old or hidden.folder.exists(run.name(:ready))
+    remove_results(hidden, name, was_out, inputs) catch _ {}
+  }
+
+  for run in runs_with(hidden, :ready) {
+    if not hidden.folder.exists(run.name(:tree)) {
+      hidden.folder.remove(run.name(:ready), durable: false)
     }
   }
 }
 
-fn remove_results(hidden: Hidden, name: Str) {
+// The system only removes the folder if it's empty, so a file that arrives meanwhile stays.
+fn remove_results(hidden: Hidden, name: Str, was_out: Bool, inputs: [Path]) {
   // A power cut mustn't put it back at --out with some of its files gone.
-  hidden.sync_moves()
+  if was_out { hidden.sync_moves() }
   tree = hidden.folder.subfolder(name)
   for file in tree.list_names() {
-    if earlier.is_named_as_a_result(file) { tree.remove(file, durable: false) }
+    if earlier.is_input(tree, file, inputs) { continue }
+    if was_out {
+      remove_if_result(tree, file)
+    } else if earlier.is_named_as_a_result(file) {
+      tree.remove(file, durable: false)
+    }
   }
 
   _ = hidden.folder.remove_folder_if_empty(name, durable: false)
 }
 
+const removing_prefix = ".removing-"
+
+// A program that was working in --out can still save under a result's name. So the file is judged
+// again once it has another.
+fn remove_if_result(tree: io.Folder, name: Str) {
+  claim before io.Folder.remove(_, removed, _) {
+    last earlier.is_like_a_result(name: removed) returned true
+  }
+
+  result_name = name.trim_prefix(removing_prefix)
+  new_name = "{removing_prefix}{result_name}"
+  if name != new_name {
+    if not earlier.is_like_a_result(tree, name, name) or tree.exists(new_name) { return }
+    tree.rename(name, new_name, durable: false)
+  }
+
+  if earlier.is_like_a_result(tree, new_name, result_name) { tree.remove(new_name, durable: false) }
+}
+
+// Gives `out` the files of the user's that reached the folder which it replaced. One whose name is
+// taken stays where it is.
+pub fn return_late_files(hidden: Hidden, run: Run, out: io.Folder) {
+  replaced = hidden.folder.subfolder(run.name(:tree))
+  for name in replaced.list_names() {
+    if earlier.is_like_a_result(replaced, name, name) { continue }
+    replaced.rename_new(name, name, into: out) catch _ {}
+  }
+}
+
 // Tells the user about all that's still in the hidden folder.
 pub fn report(hidden: Hidden) {
-  paths = hidden.names().map(name => hidden.folder.name_of(name)) catch _ { [hidden.folder.name] }
+  paths = hidden.names()
+      .filter(name => parse(name) is not some((_, :ready)))
+      .map(name => hidden.folder.name_of(name)) catch _ {
+    [hidden.folder.name]
+  }
+
   for path in paths {
     io.print_error("what may be yours, or couldn't be removed, is left in {path}")
   }

@@ -979,6 +979,15 @@ test "so it does after an earlier version's run, with a hidden folder that's ope
   })
 }
 
+test "an input in the hidden folder stays too" with scenarios {
+  path = "{hidden}/{each("run-1", "run-1-old")}/codons.fasta"
+  with_tool(() => {
+    write_file(path, genes)
+    ran = run_command("proteins {path} -t table -o out --replace")
+    expect ran.exit_code == 0 and is_named(path, ran) and read_file(path) == genes
+  })
+}
+
 test "what's in the hidden folder that no run put there stays, and is named" with scenarios {
   (mine, place) = each(("notes", "notes"), (".partial-tree-7/notes", ".partial-tree-7"))
   with_tool(() => {

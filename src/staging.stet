@@ -31,24 +31,24 @@ pub fn save_folder<E>(out: Destination, write: fn(io.Folder) -> List<io.File> fa
 
   if place.has_hidden_folder() {
     // It's made afresh where it can be, so that the results inherit what they would without it.
-    open_tidied(place).close()
+    open_tidied(out, place).close()
   } else if not out.may_replace {
     // This needs no lock, and so nothing is touched if the folder is refused.
     _ = check_target(out, place)
   }
 
-  hidden = open_tidied(place)
+  hidden = open_tidied(out, place)
   build_and_publish(out, hidden, write) catch e {
-    finish(hidden)
+    finish(out, hidden)
     fail e
   }
 
-  finish(hidden)
+  finish(out, hidden)
 }
 
-fn open_tidied(place: Place) -> Hidden {
+fn open_tidied(out: Destination, place: Place) -> Hidden {
   hidden = hidden_folder.open(place)
-  tidy(hidden) catch e {
+  tidy(out, hidden) catch e {
     if hidden.is_new { hidden.close() } else { hidden.abandon() }
     fail e
   }
@@ -56,13 +56,13 @@ fn open_tidied(place: Place) -> Hidden {
   hidden
 }
 
-fn tidy(hidden: Hidden) {
+fn tidy(out: Destination, hidden: Hidden) {
   leftovers.recover(hidden)
-  leftovers.clear(hidden)
+  leftovers.clear(hidden, out.inputs)
 }
 
-fn finish(take hidden: Hidden) {
-  tidy(hidden) catch _ {}
+fn finish(out: Destination, take hidden: Hidden) {
+  tidy(out, hidden) catch _ {}
   leftovers.report(hidden)
   hidden.close()
 }
@@ -106,6 +106,11 @@ fn build_and_publish<E>(
 
   if target is :results { exchange(hidden, run) } else { move_in(hidden, run) }
   io.sync_parent(out.folder)
+
+  // The results are saved, and what can't be returned is reported.
+  if target is :results {
+    leftovers.return_late_files(hidden, run, tree) catch _ {}
+  }
 }
 
 // Fails unless `folder` is missing, or `tree` can take its place.
@@ -139,6 +144,7 @@ fn move_in(hidden: Hidden, run: Run) {
 // Makes the run's tree and --out change places.
 fn exchange(hidden: Hidden, run: Run) {
   place = hidden.place
+  _ = hidden.folder.create_new(run.name(:ready), none)
   hidden.sync_moves()
   match FileControl.swap_in(hidden.folder.handle, run.name(:tree), place.parent, place.out_name) {
     :done => return
