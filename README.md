@@ -88,6 +88,20 @@ The folder is replaced by a new one, on the same terms as an empty folder, and e
 permissions. On a disk that can't swap two folders, such as NFS, `--out` is missing for a moment. If
 the run is killed just then, the next one puts the earlier results back first.
 
+They never come back once newer results have taken their place, or a run has found another `--out`,
+as after `mkdir -p out`. The next results in that empty folder get their permissions. They stay in
+the hidden folder, and standard error says where, until a run with `--replace` saves.
+
+**A run may need you to move or remove the hidden folder.** It then exits with 3, names that folder
+and changes nothing. That happens if:
+- it isn't a folder, belongs to another user or can't be written, or the disk has no locks to show
+  that its run has ended.
+- `--out` is missing, and an earlier version of this program was killed in that moment. Such a version
+  may have saved again since, so a run can't tell whether those results are the latest.
+
+A run only knows what runs have done. If you put results at `--out` yourself after a kill, and remove
+them before the next run, the earlier ones do come back.
+
 ## Speed
 The inputs aren't held in memory. The proteins are indexed by name, a pass over both files checks
 the genes and counts the columns, and another writes the rows. Each uses every core, and the files

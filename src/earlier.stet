@@ -1,6 +1,7 @@
 // Tells an earlier run's results from the user's own files, which must never be removed with them.
 import file_details
 import io
+import unix { Metadata }
 import ./grid { Track }
 import ./reports { Report }
 
@@ -8,7 +9,7 @@ import ./reports { Report }
 pub type InTheWay = not_a_result(Text) | input(Text)
 
 // Fails unless all that's in `folder` is an earlier run's, and none of it is among `inputs`.
-pub fn check_only_results(folder: Path, inputs: [Path]) {
+pub fn check_only_results(folder: Path, inputs: [Metadata]) {
   opened = io.Folder.open_to_read(folder) catch io.Error { reason: :missing, .. } { return }
   names = opened.list_names()
   for name in names {
@@ -40,9 +41,14 @@ pub fn is_like_a_result(folder: io.Folder, name: Str, result_name: Str) -> Bool 
   )
 }
 
-pub fn is_input(folder: io.Folder, name: Str, inputs: [Path]) -> Bool {
+// Notes which files these paths lead to, so that they're still known if they're moved.
+pub fn identify(paths: [Path]) -> List<Metadata> {
+  paths.filter_map(path => file_details.metadata(path, true))
+}
+
+pub fn is_input(folder: io.Folder, name: Str, inputs: [Metadata]) -> Bool {
   some(file) = file_details.metadata_in(folder, name) else return false
-  inputs.any(path => file_details.metadata(path, true) is some(input) and input.is_same_file(file))
+  inputs.any(input => input.is_same_file(file))
 }
 
 fn begins_with(file: io.File, start: [u8]) -> Bool { file.read_exact(0, start.size) == start }

@@ -22,7 +22,7 @@ fn disk_with_results() -> FakeDisk {
 with Fs, Disk, FileInfo, FileControl = disk_with_results()
 
 fn in_the_way(folder: Path = "out", inputs: [Path] = ["genes", "gone"]) -> InTheWay? {
-  check_only_results(folder, inputs) catch InTheWay(found) { return found }
+  check_only_results(folder, identify(inputs)) catch InTheWay(found) { return found }
   none
 }
 

@@ -1,6 +1,7 @@
 // What runs keep in the hidden folder, and what becomes of it when they finish or are stopped.
 import io
 import system
+import unix { Metadata }
 import ./earlier
 import ./hidden_folder { Hidden }
 
@@ -15,11 +16,20 @@ const earlier_prefix = ".partial-tree-"
 //   hold files of the user's.
 // - `old` is --out while it's being replaced on a disk that can't swap. Until the `tree` has gone,
 //   nothing has taken its place.
+// - `waiting` was `old` until somebody made another --out. It never goes back, but it passes on its
+//   permissions to the next results.
+// - `kept` was `waiting` until a run without --replace saved those.
 pub table Role | suffix: Str {
   tree         | ""
   ready        | "-ready"
   old          | "-old"
+  waiting      | "-waiting"
+  kept         | "-kept"
 }
+
+// Results may have been saved and removed since these were moved away. This has the hidden
+// folder's path.
+pub data Undecidable { path: Text }
 
 pub fn Run.name(self, role: Role) -> Text { "{@prefix}{@number}{role.suffix}" }
 
@@ -54,37 +64,66 @@ fn is_between_moves(hidden: Hidden, run: Run) -> Bool {
   hidden.folder.exists(run.name(:old)) and hidden.folder.exists(run.name(:tree))
 }
 
-// Puts back the results that a run had moved away, if it didn't get to replace them.
+// Settles the results that a run had moved away and didn't get to replace. This comes before any
+// others are saved, so those that it puts back are the latest.
 pub fn recover(hidden: Hidden) {
   place = hidden.place
   for run in runs_with(hidden, :old) {
-    if not is_between_moves(hidden, run) or place.out_metadata() is not none { continue }
-    moved = hidden.folder.handle.below(run.name(:old))
-    if Fs.rename(moved, place.parent.entry(place.out_name)) is not :done { fail hidden.blocked() }
+    if not is_between_moves(hidden, run) { continue }
+    old = run.name(:old)
+    if place.out_metadata() is not none {
+      hidden.folder.rename(old, run.name(:waiting), durable: false)
+    } else if run.prefix == earlier_prefix {
+      // Those versions saved again without settling this.
+      fail Undecidable { path: hidden.folder.name }
+    } else if Fs.rename(hidden.folder.handle.below(old), place.parent.entry(place.out_name))
+        is :failed(reason) {
+      fail io.error(place.out, reason)
+    }
+
     hidden.sync_moves()
   }
 }
 
+// Opens the latest results that are waiting to be replaced.
+pub fn open_waiting(hidden: Hidden) -> io.Folder? {
+  run = try runs_with(hidden, :waiting).last()
+  hidden.folder.subfolder(run.name(:waiting))
+}
+
+// Call this once new results are saved. Only --replace removes those that it took the place of.
+pub fn retire_waiting(hidden: Hidden, may_replace: Bool, inputs: [Metadata]) {
+  claim if not may_replace { remove_results never called }
+
+  for run in runs_with(hidden, :waiting) {
+    hidden.folder.rename(run.name(:waiting), run.name(:kept), durable: false)
+  }
+
+  if not may_replace { return }
+  for run in runs_with(hidden, :kept) {
+    remove_results(hidden, run.name(:kept), was_out: true, inputs)
+  }
+}
+
 // Removes the files that runs have finished with. What can't be removed is left for `report`.
-pub fn clear(hidden: Hidden, inputs: [Path]) {
+pub fn clear(hidden: Hidden, inputs: [Metadata]) {
   claim never uses io.Folder.remove_tree
 
   for name in hidden.names() {
     (run, role) = parse(name) else continue
-    if role is :ready or is_between_moves(hidden, run) { continue }
+    if role is not :tree | :old or is_between_moves(hidden, run) { continue }
     was_out = role is :old or hidden.folder.exists(run.name(:ready))
     remove_results(hidden, name, was_out, inputs) catch _ {}
   }
 
   for run in runs_with(hidden, :ready) {
-    if not hidden.folder.exists(run.name(:tree)) {
-      hidden.folder.remove(run.name(:ready), durable: false)
-    }
+    if hidden.folder.exists(run.name(:tree)) { continue }
+    hidden.folder.remove(run.name(:ready), durable: false) catch _ {}
   }
 }
 
 // The system only removes the folder if it's empty, so a file that arrives meanwhile stays.
-fn remove_results(hidden: Hidden, name: Str, was_out: Bool, inputs: [Path]) {
+fn remove_results(hidden: Hidden, name: Str, was_out: Bool, inputs: [Metadata]) {
   // A power cut mustn't put it back at --out with some of its files gone.
   if was_out { hidden.sync_moves() }
   tree = hidden.folder.subfolder(name)
@@ -92,7 +131,7 @@ fn remove_results(hidden: Hidden, name: Str, was_out: Bool, inputs: [Path]) {
     if earlier.is_input(tree, file, inputs) { continue }
     if was_out {
       remove_if_result(tree, file)
-    } else if earlier.is_named_as_a_result(file) {
+    } else if earlier.is_named_as_a_result(file.trim_prefix(removing_prefix)) {
       tree.remove(file, durable: false)
     }
   }
@@ -131,13 +170,16 @@ pub fn return_late_files(hidden: Hidden, run: Run, out: io.Folder) {
 
 // Tells the user about all that's still in the hidden folder.
 pub fn report(hidden: Hidden) {
-  paths = hidden.names()
-      .filter(name => parse(name) is not some((_, :ready)))
-      .map(name => hidden.folder.name_of(name)) catch _ {
-    [hidden.folder.name]
-  }
-
-  for path in paths {
-    io.print_error("what may be yours, or couldn't be removed, is left in {path}")
+  unknown = "what may be yours, or couldn't be removed, is left in"
+  names = hidden.names() catch _ { return io.print_error("{unknown} {hidden.folder.name}") }
+  for name in names {
+    path = hidden.folder.name_of(name)
+    match parse(name) {
+      some((run, :ready)) if names.has(run.name(:tree)) => {}
+      some((_, :waiting | :kept)) => {
+        io.print_error("what --out held before a run was stopped is left in {path}")
+      }
+      else => io.print_error("{unknown} {path}")
+    }
   }
 }

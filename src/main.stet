@@ -9,6 +9,7 @@ import ./earlier { InTheWay }
 import ./fasta_reader
 import ./genetic_code { Code }
 import ./hidden_folder { Blocked }
+import ./leftovers { Undecidable }
 import ./outputs { Alignment }
 import ./sizes { Sizes }
 import ./source { Source, Unreadable }
@@ -117,6 +118,7 @@ fn thread_and_save(options: Options, code: Code, inputs: Inputs, sizes: Sizes) -
       Unusable(:taken) => not_saved(options.out, "it exists, and isn't an empty folder")
       Unusable(:another_users) => not_saved(options.out, "it belongs to another user")
       Blocked(hidden) => not_saved(options.out, "{hidden.path} is in the way, so move or remove it")
+      Undecidable(hidden) => undecidable(options.out, hidden.path)
       InTheWay(found) => in_the_way(options.out, found)
       access.WouldChange(_) => {
         not_replaced(options.out, "replacing it could change its group or access list")
@@ -134,7 +136,7 @@ fn Options.destination(self) -> Destination {
   Destination {
     folder: file_details.resolve_link(@out.path()),
     may_replace: @replace,
-    inputs: [@proteins.path(), @genes.path(), @table.path()],
+    inputs: earlier.identify([@proteins.path(), @genes.path(), @table.path()]),
   }
 }
 
@@ -153,6 +155,11 @@ fn not_saved(folder: cli.File, reason: Str) -> Failure {
 
 fn not_replaced(folder: cli.File, reason: Str) -> Failure {
   :not_saved("can't save {folder.text()}: {reason}, so name a new folder inside it")
+}
+
+fn undecidable(folder: cli.File, hidden: Str) -> Failure {
+  reason = "a stopped run left results in {hidden}, and it can't be told whether they were replaced"
+  not_saved(folder, "{reason}, so move or remove that folder")
 }
 
 fn in_the_way(folder: cli.File, found: InTheWay) -> Failure {

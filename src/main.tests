@@ -1055,18 +1055,46 @@ test "results that are saved in a folder which was made after a kill take their 
   })
 }
 
+test "an input among the results that a kill left is kept, wherever they go" with scenarios {
+  path = "{hidden}/run-1-old/codons.fasta"
+  has_folder = each(true, false)
+  with_tool(() => {
+    write_file(path, genes)
+    write_file("{hidden}/run-1/codons.fasta", "")
+    if has_folder { make_out() }
+    ran = run_command("proteins {path} -t table -o out --replace")
+    if has_folder {
+      expect ran.exit_code == 0 and paths_holding(genes).any(kept => is_named(kept, ran))
+    } else {
+      expect ran == refused(3, "can't save out: it holds codons.fasta, which is an input")
+      expect read_file("out/codons.fasta") == genes
+    }
+  })
+}
+
+// The fake disk lists a removed file under a name that begins with NUL.
+fn all_files() -> List<(Text, List<u8>)> {
+  main_host().edit_disk(disk => {
+    disk.files.filter_map((path, held) => if path.starts_with("\0") {
+      none
+    } else {
+      (copy path, copy held)
+    })
+  })
+}
+
 test "a run that can't tell whether results were replaced changes nothing" with scenarios {
   with_tool(() => {
     // An earlier version left this after a kill, whether or not it saved again.
     write_file("{hidden}/.partial-tree-7/codons.fasta", ">new\n")
     write_file("{hidden}/.partial-tree-7-old/codons.fasta", ">old\n")
     if each(true, false) { write_file("{hidden}/.partial-tree-lock", "") }
-    before = main_host().edit_disk(disk => copy disk.files)
+    before = all_files()
     reason =
       "a stopped run left results in {hidden}, and it can't be told whether they were replaced"
     expect run_command(each(command, replacing))
       == refused(3, "can't save out: {reason}, so move or remove that folder")
-    expect main_host().edit_disk(disk => copy disk.files) == before
+    expect all_files() == before
   })
 }
 
@@ -1084,10 +1112,10 @@ test "nor does one that can't get past the hidden folder" with scenarios {
       }
     })
 
-    before = main_host().edit_disk(disk => copy disk.files)
+    before = all_files()
     expect run_command(replacing)
       == refused(3, "can't save out: {hidden} is in the way, so move or remove it")
-    expect main_host().edit_disk(disk => copy disk.files) == before and names_in(".").has(hidden)
+    expect all_files() == before and names_in(".").has(hidden)
   })
 }
 

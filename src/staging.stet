@@ -11,7 +11,7 @@ import ./hidden_folder { Hidden, Place }
 import ./leftovers { Run }
 
 // Where the results go. With `may_replace`, the folder may hold earlier ones that aren't `inputs`.
-pub data Destination { folder: Path, may_replace: Bool, inputs: List<Path> }
+pub data Destination { folder: Path, may_replace: Bool, inputs: List<unix.Metadata> }
 
 // Why --out can't be used. It's `nameless` if it's a path such as "." or "..".
 pub type Unusable = nameless | taken | another_users
@@ -49,7 +49,14 @@ pub fn save_folder<E>(out: Destination, write: fn(io.Folder) -> List<io.File> fa
 fn open_tidied(out: Destination, place: Place) -> Hidden {
   hidden = hidden_folder.open(place)
   tidy(out, hidden) catch e {
-    if hidden.is_new { hidden.close() } else { hidden.abandon() }
+    if hidden.is_new {
+      hidden.close()
+      fail e
+    }
+
+    blocked = hidden.blocked()
+    hidden.abandon()
+    if e is io.Error(_) { fail blocked }
     fail e
   }
 
@@ -96,8 +103,8 @@ fn build_and_publish<E>(
   // The folder's contents or permissions may change while the files are written.
   files = write(tree)
   target = check_target(out, hidden.place)
-  if target is :results {
-    access.pass_on_permissions(io.Folder.open_to_read(out.folder), files)
+  if open_replaced(out, hidden, target) is some(replaced) {
+    access.pass_on_permissions(replaced, files)
   }
 
   for file in take files { file.sync() }
@@ -107,9 +114,20 @@ fn build_and_publish<E>(
   if target is :results { exchange(hidden, run) } else { move_in(hidden, run) }
   io.sync_parent(out.folder)
 
-  // The results are saved, and what can't be returned is reported.
+  // The results are saved, and what can't be done now is reported.
   if target is :results {
     leftovers.return_late_files(hidden, run, tree) catch _ {}
+  }
+
+  leftovers.retire_waiting(hidden, out.may_replace, out.inputs) catch _ {}
+}
+
+// Opens the folder of the results that the new ones take the place of.
+fn open_replaced(out: Destination, hidden: Hidden, target: Target) -> io.Folder? {
+  match target {
+    :missing => none
+    :empty => leftovers.open_waiting(hidden)
+    :results => io.Folder.open_to_read(out.folder)
   }
 }
 
@@ -160,7 +178,9 @@ fn exchange(hidden: Hidden, run: Run) {
 
   move_in(hidden, run)
   hidden.sync_moves()
-  hidden.folder.rename(old, run.name(:tree), durable: false)
+
+  // The results are saved by now, and the old ones are removed under either name.
+  hidden.folder.rename(old, run.name(:tree), durable: false) catch _ {}
 }
 
 // Adds a file to a tree, with `size` bytes to overwrite.
