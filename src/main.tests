@@ -735,6 +735,20 @@ test "results that would lose their group are refused" with scenarios {
   })
 }
 
+// Returns the mode that `out` has after a run that saves.
+fn mode_after(has_results: Bool, umask: Int, mode: Int) -> Int {
+  if has_results { run_earlier() } else { make_out() }
+  set_mode("out", mode)
+  main_host().edit_disk((edit disk) => { disk.default_umask = umask })
+  expect run_command(if has_results { replacing } else { command }) == saved
+  metadata_of("out").mode
+}
+
+test "a shared folder keeps its mode" with scenarios {
+  (umask, mode) = each((0o022, 0o775), (0o022, 0o2770), (0o002, 0o1775))
+  with_tool(() => { expect mode_after(each(true, false), umask, mode) == mode })
+}
+
 fn check_closed_results(program: concurrent fn() -> u8) {
   with_program(program, () => {
     expect run_command(command).exit_code == 0
