@@ -71,6 +71,8 @@ fn Access.group_rights(self) -> Int { (@mode >> 3) & 7 }
 fn Access.other_rights(self) -> Int { @mode & 7 }
 
 fn Access.is_kept_by(self, new: Access) -> Bool {
+  claim if result { new.mode == @mode and new.group == @group }
+
   lists = @lists else return false
   new_lists = new.lists else return false
   new.group == @group

@@ -749,6 +749,28 @@ test "a shared folder keeps its mode" with scenarios {
   with_tool(() => { expect mode_after(each(true, false), umask, mode) == mode })
 }
 
+test "any folder keeps its whole mode, under any umask" (bits: u16, umask: u8) with scenarios {
+  mode = (Int(bits) & 0o7777) | 0o700
+  with_tool(() => {
+    if each(true, false) { set_mode(".", 0o2755) }
+    expect mode_after(each(true, false), Int(umask) & 0o077, mode) == mode
+  })
+}
+
+test "a folder that can't keep its mode is refused, and nothing is left" with scenarios {
+  has_results = each(true, false)
+  with_tool(() => {
+    if has_results { run_earlier() } else { make_out() }
+
+    // Only root can move a folder that its owner can't write.
+    main_host().run_function(() => file_details.chmod("out", 0o555))
+    before = all_files()
+    expect run_command(replacing) == refused(3, "can't save out: access is denied")
+    expect metadata_of("out").mode == 0o555
+    expect all_files() == before and not names_in(".").has(hidden)
+  })
+}
+
 fn check_closed_results(program: concurrent fn() -> u8) {
   with_program(program, () => {
     expect run_command(command).exit_code == 0

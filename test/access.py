@@ -84,9 +84,10 @@ def state_of(folder):
 
 
 def keeps_access(old, new):
-    """Whether `new` has the group and the lists of `old`, and gives nobody more rights."""
+    """Whether `new` has the mode, the group and the lists of `old`, and gives nobody more rights."""
     return (
-        new.stat().st_gid == old.stat().st_gid
+        new.stat().st_mode == old.stat().st_mode
+        and new.stat().st_gid == old.stat().st_gid
         and lists_of(old).items() <= lists_of(new).items()
         and all(now <= before for before, now in zip(rights_in(old), rights_in(new)))
     )
@@ -128,7 +129,8 @@ def check(name, has_results, parent_mode, inherited, group, mode, lists):
     """Returns whether the folder was replaced, and whether a new one would be as good as it."""
     parent = make_folder(Path("parent"), LAB, parent_mode, {DEFAULT: inherited} if inherited else {})
     out, copy = (make_folder(parent / each, group, mode, lists) for each in [name, "copy"])
-    (parent / "new").mkdir(mode & 0o777)
+    (parent / "new").mkdir()
+    (parent / "new").chmod(mode)
     is_replaceable = keeps_access(out, parent / "new")
 
     if has_results:
@@ -192,7 +194,7 @@ if not has_access_lists():
 
 # With a long name, the hidden folder is named in another way.
 NAMES = ["out", "n" * 250]
-MODES = [0o700, 0o705, 0o2750, 0o755, 0o775]
+MODES = [0o700, 0o705, 0o2750, 0o755, 0o1775]
 assert run("results").returncode == 0
 for case in itertools.product([False, True], [0o755, 0o2755], INHERITED, [MINE, LAB], MODES, OWN_LISTS):
     try:
