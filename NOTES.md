@@ -25,8 +25,8 @@ There are none.
     written to a new folder, and no earlier result is left among them. Until then, the earlier
     results stay as they were.
 12. A row never holds another record's DNA.
-13. Each replaced result keeps its mode, whatever a stopped run left, and results only come back if no
-    newer ones have taken their place.
+13. An existing `--out` and each replaced result keep their whole modes, whatever a stopped run left.
+14. Results only come back if no newer ones have taken their place.
 
 ## Other rules
 - Names are case-sensitive. A name that's in only one file is set aside, and one that's repeated in

@@ -56,9 +56,10 @@ see `--replace` below.
 | set-aside.tsv | Each name that was left out, and why |
 | flanks.tsv | Only with `--flanks`. For each row: the gene's name, the first and last base of its coding part, and its two flanks as they were given. Bases count from 1, so an empty coding part is 1 to 0. Trimming doesn't change it |
 
-An empty folder is replaced by a new one, so it can't be `.`. It's refused, and left as it is, if the
-new one wouldn't have its group or its access list, or would let in somebody new. Name a new folder
-inside it, which inherits what any other would.
+An empty folder is replaced by a new one, so it can't be `.`. That has its whole mode, with the
+set-group-ID and sticky bits, whatever the umask. It's refused, and left as it is, if the new one
+wouldn't have its owner, mode, group or access list, or would let in somebody new. Name a new folder
+inside it, which inherits what any other would. Only root can replace a folder that's read-only.
 
 A run that's interrupted leaves a hidden folder, .partial-tree-of-NAME, beside `--out`. It can be as
 large as the results. The next run with that `--out` removes it, even if it has been copied or opened

@@ -6,8 +6,8 @@ import unix
 import ./grid { Track }
 import ./reports { Report }
 
-// Replacing the folder might lose its group or an access list, or let in somebody new.
-pub data WouldChange {}
+// What replacing a folder or a file might change. A new list could let in somebody new.
+pub type WouldChange = mode | group_or_list
 
 // A folder's or a file's access lists as they're stored, by the names of their attributes.
 type Lists = Map<Text, List<u8>>
@@ -20,9 +20,35 @@ const posix_list = "system.posix_acl_access"
 // This one only says what a new file inherits.
 const default_list = "system.posix_acl_default"
 
-// Fails unless `replacement` would let in just those that `folder` does.
-pub fn check_kept(folder: io.Folder, replacement: io.Folder) {
-  if not access_of(folder.handle).is_kept_by(access_of(replacement.handle)) { fail WouldChange {} }
+// Gives `replacement` the mode of `folder`, and fails unless it then has its group and lists too.
+pub fn pass_on_mode(folder: io.Folder, replacement: io.Folder) {
+  keep(access_of(folder.handle), replacement.handle)
+}
+
+fn keep(given: Access, replacement: OpenFile) {
+  claim if succeeds { Access.is_kept_by(given) returned true }
+
+  // Even setting the same mode can clear the set-group-ID bit. Whether it worked is seen below.
+  if file_details.metadata_of(replacement).mode != given.mode {
+    file_details.set_metadata(replacement, mode: given.mode) catch io.Error {
+      reason: :denied | :unsupported,
+      ..,
+    } {}
+  }
+
+  new = access_of(replacement)
+  if given.is_kept_by(new) { return }
+  fail if new.group == given.group and new.mode != given.mode {
+    WouldChange.mode
+  } else {
+    :group_or_list
+  }
+}
+
+// Lets this user change what's in a folder of theirs, whatever mode it has been given.
+pub fn make_writable(folder: io.Folder) {
+  mode = file_details.metadata_of(folder).mode
+  if mode & 0o700 != 0o700 { file_details.set_metadata(folder, mode: mode | 0o700) }
 }
 
 // Gives each of `new_files` the permissions of the earlier result in `folder` that it will replace.
@@ -32,12 +58,10 @@ pub fn pass_on_permissions(folder: io.Folder, new_files: [io.File]) {
     models: List<Str> = [file.name, Track.codons.file_name, Report.map.file_name]
     model = models.first_where(name => names.has(name)) else continue
     replaced = folder.open(model)
-    is_copied = file_details.copy_permissions(replaced, file)
+    if not file_details.copy_permissions(replaced, file) { fail WouldChange.group_or_list }
 
-    // That copies only one kind of access list.
-    if not (is_copied and access_of(replaced.handle).is_kept_by(access_of(file.handle))) {
-      fail WouldChange {}
-    }
+    // That copies only nine bits of the mode, and one kind of access list.
+    keep(access_of(replaced.handle), file.handle)
   }
 }
 
@@ -76,7 +100,7 @@ fn Access.is_kept_by(self, new: Access) -> Bool {
   lists = @lists else return false
   new_lists = new.lists else return false
   new.group == @group
-    and new.mode & ~@mode & 0o077 == 0
+    and new.mode == @mode
     and lists.all((name, list) => new_lists.get(name) == list)
     and new_lists.all((name, list) => {
       lists.has(name) or name == default_list or (name == posix_list and @can_gain(list))

@@ -102,7 +102,7 @@ fn open_and_lock(place: Place, is_new: Bool) -> Hidden {
   // Earlier versions lock this byte too.
   if Disk.lock(lock.handle, 1 << 62, 1, :exclusive) is :failed(reason) {
     // On a disk that has no locks, the folder belongs to the run that made it.
-    if not (reason is :unsupported and is_new) {
+    if not (reason is :unsupported | :invalid and is_new) {
       if reason is not :busy and not had_lock_file { folder.remove(lock_name, durable: false) }
       fail lock.error(reason)
     }

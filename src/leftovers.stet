@@ -2,6 +2,7 @@
 import io
 import system
 import unix { Metadata }
+import ./access
 import ./earlier
 import ./hidden_folder { Hidden }
 
@@ -127,6 +128,7 @@ fn remove_results(hidden: Hidden, name: Str, was_out: Bool, inputs: [Metadata]) 
   // A power cut mustn't put it back at --out with some of its files gone.
   if was_out { hidden.sync_moves() }
   tree = hidden.folder.subfolder(name)
+  access.make_writable(tree)
   for file in tree.list_names() {
     if earlier.is_input(tree, file, inputs) { continue }
     if was_out {

@@ -120,7 +120,8 @@ fn thread_and_save(options: Options, code: Code, inputs: Inputs, sizes: Sizes) -
       Blocked(hidden) => not_saved(options.out, "{hidden.path} is in the way, so move or remove it")
       Undecidable(hidden) => undecidable(options.out, hidden.path)
       InTheWay(found) => in_the_way(options.out, found)
-      access.WouldChange(_) => {
+      access.WouldChange(:mode) => not_replaced(options.out, "replacing it would change a mode")
+      access.WouldChange(:group_or_list) => {
         not_replaced(options.out, "replacing it could change its group or access list")
       }
     }

@@ -777,6 +777,7 @@ fn check_closed_results(program: concurrent fn() -> u8) {
     set_mode("out", 0o750)
     set_mode("out/codons.fasta", 0o600)
     set_mode("out/position1.fasta", 0o440)
+    set_mode("out/position3.fasta", 0o3640)
     main_host().run_function(() => file_details.chown("out/position1.fasta", none, lab))
     expect run_command("{replacing} --flanks").exit_code == 0
     expect metadata_of("out").mode == 0o750
@@ -785,6 +786,7 @@ fn check_closed_results(program: concurrent fn() -> u8) {
       ("codons.fasta", 0o600),
       ("position1.fasta", 0o440),
       ("position2.fasta", 0o644),
+      ("position3.fasta", 0o3640),
       ("flanks.tsv", 0o600),
     ] {
       expect metadata_of("out/{name}").mode == mode

@@ -98,7 +98,8 @@ fn build_and_publish<E>(
   mode = (hidden.place.out_metadata()?.mode else 0o777) & 0o777
   hidden.folder.make_folders(run.name(:tree), mode: mode | 0o700, durable: false)
   tree = hidden.folder.subfolder(run.name(:tree))
-  check_replaceable(out.folder, tree)
+  prepare_to_replace(out.folder, tree)
+  access.make_writable(tree)
 
   // The folder's contents or permissions may change while the files are written.
   files = write(tree)
@@ -108,8 +109,8 @@ fn build_and_publish<E>(
   }
 
   for file in take files { file.sync() }
+  prepare_to_replace(out.folder, tree)
   tree.sync()
-  check_replaceable(out.folder, tree)
 
   if target is :results { exchange(hidden, run) } else { move_in(hidden, run) }
   io.sync_parent(out.folder)
@@ -131,15 +132,15 @@ fn open_replaced(out: Destination, hidden: Hidden, target: Target) -> io.Folder?
   }
 }
 
-// Fails unless `folder` is missing, or `tree` can take its place.
-fn check_replaceable(folder: Path, tree: io.Folder) {
+// If `folder` exists, gives `tree` its mode, and fails unless it can then take its place.
+fn prepare_to_replace(folder: Path, tree: io.Folder) {
   given = io.Folder.open_to_read(folder) catch io.Error { reason: :missing, .. } { return }
   if not is_on_one_mount(given, tree) { fail io.error(folder, :cross_device) }
   if file_details.metadata_of(given).user != file_details.metadata_of(tree).user {
     fail Unusable.another_users
   }
 
-  access.check_kept(given, tree)
+  access.pass_on_mode(given, tree)
 }
 
 fn is_on_one_mount(first: io.Folder, second: io.Folder) -> Bool {

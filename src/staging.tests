@@ -1,4 +1,4 @@
-import server/scenarios { read_file, run_command }
+import server/scenarios { CommandResult, main_host, read_file, run_command }
 
 // Saves a file whose letters are each written by a job of their own.
 fn save_letters() -> u8 {
@@ -22,5 +22,22 @@ test "the files are filled by several jobs, whatever the folder is called" with 
     folder = out.trim_end_chars("/")
     expect read_file("{folder}/size5") == "ABCDE"
     expect read_file("{folder}/size0") == ""
+  })
+}
+
+test "a disk that ignores modes, gives files another owner or syncs no folders can be saved to"
+    with scenarios {
+  scenarios.run(save_letters, autostart: false, () => {
+    main_host().edit_disk((edit disk) => {
+      if each(true, false) { disk.fixed_mode = 0o777 }
+      if each(true, false) { disk.mapped_user = 65534 }
+      disk.can_sync_folders = each(true, false)
+    })
+
+    // A stopped run left this.
+    main_host().run_function(() => io.make_folders(".partial-tree-of-out/run-1"))
+    expect run_command("out") == CommandResult {}
+    expect read_file("out/size5") == "ABCDE"
+    expect not main_host().run_function(() => io.exists(".partial-tree-of-out"))
   })
 }
