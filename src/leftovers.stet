@@ -113,7 +113,9 @@ pub fn clear(hidden: Hidden, inputs: [Metadata]) {
   for name in hidden.names() {
     (run, role) = parse(name) else continue
     if role is not :tree | :old or is_between_moves(hidden, run) { continue }
-    was_out = role is :old or hidden.folder.exists(run.name(:ready))
+
+    // Earlier versions left no sign of whether a tree had been --out.
+    was_out = role is :old or run.prefix == earlier_prefix or hidden.folder.exists(run.name(:ready))
     remove_results(hidden, name, was_out, inputs) catch _ {}
   }
 

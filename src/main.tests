@@ -856,7 +856,7 @@ test "two runs with --replace don't mix their results" with scenarios {
   })
 }
 
-// By now, a run that replaces results has written all of its files.
+// By now, a run that replaces results has written all of its files, and one on one core has ended.
 const last_replacing_operation = 500
 
 test "a file that's put among the results while new ones are written is kept" with scenarios {
@@ -1011,7 +1011,7 @@ test "so it does after an earlier version's run, with a hidden folder that's ope
     run_earlier()
     close_results()
     write_file("{hidden}/.partial-tree-lock", "")
-    write_file("{hidden}/.partial-tree-9978067/codons.fasta", each(">a\nATG", "\0\0\0"))
+    write_file("{hidden}/.partial-tree-9978067/codons.fasta", each(">a\nATG", ""))
     expect run_command(replacing) == saved and not names_in(".").has(hidden)
     expect has_results_at(0o440)
   })
@@ -1027,7 +1027,13 @@ test "an input in the hidden folder stays too" with scenarios {
 }
 
 test "what's in the hidden folder that no run put there stays, and is named" with scenarios {
-  (mine, place) = each(("notes", "notes"), (".partial-tree-7/notes", ".partial-tree-7"))
+  (mine, place) = each(
+    ("notes", "notes"),
+    ("run-7/notes", "run-7"),
+    (".partial-tree-7/notes", ".partial-tree-7"),
+    (".partial-tree-7/codons.fasta", ".partial-tree-7"),
+  )
+
   with_tool(() => {
     run_earlier()
     close_results()
