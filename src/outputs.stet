@@ -234,7 +234,9 @@ fn write_set_aside<E>(entries: [SetAside], sizes: Sizes, add: fn([u8]) fails E) 
   var lines = copy Report.set_aside.header.bytes
   for entry in entries {
     lines.extend(entry.name)
-    lines.extend("\t{entry.reason}\n")
+    lines.push('\t')
+    lines.extend(entry.reason)
+    lines.push('\n')
     if lines.size >= sizes.piece {
       add(lines)
       lines.clear()
