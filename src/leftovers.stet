@@ -108,8 +108,6 @@ pub fn retire_waiting(hidden: Hidden, may_replace: Bool, inputs: [Metadata]) {
 
 // Removes the files that runs have finished with. What can't be removed is left for `report`.
 pub fn clear(hidden: Hidden, inputs: [Metadata]) {
-  claim never uses io.Folder.remove_tree
-
   for name in hidden.names() {
     (run, role) = parse(name) else continue
     if role is not :tree | :old or is_between_moves(hidden, run) { continue }

@@ -26,6 +26,9 @@ pub fn save_folder<E>(out: Destination, write: fn(io.Folder) -> List<io.File> fa
     out.may_replace and earlier.check_only_results(out.folder, out.inputs) returned _
   }
 
+  claim never uses FileControl.swap_in except [exchange, write]
+  claim never uses io.Folder.remove_tree except [write]
+
   if out.folder.name() is none and io.exists(out.folder) { fail Unusable.nameless }
   place = Place.new(out.folder)
 
