@@ -1,7 +1,9 @@
 # Notes
 
 ## Open questions
-There are none.
+- If a kill leaves `--out` missing and a script then does `mkdir -p out`, which mode should the folder
+  end with? For now it keeps the one that `mkdir` gave it, as any existing `--out` does, and only the
+  files get the earlier modes. So it may be more open than the folder from before the kill.
 
 ## Rules that must always hold
 1. Before trimming, removing the gaps from a row gives back my gene exactly, letter for letter, and
@@ -73,6 +75,10 @@ There are none.
 - An existing `--out` is checked before the files are written and again after, but a change to its
   permissions during the last sync isn't noticed. Only Linux's access lists are seen.
 - Writing into a result that's already open counts as editing it, so that goes with the result.
+- A run without `--replace` also removes earlier results that a stopped `--replace` had already
+  replaced, since it only finishes that run's work.
+- If the hidden folder has to stay because of what's in it, new results inherit its default access
+  list, even if that of the folder above has changed since.
 - If `--out` is a link, the results go where it leads, which is judged as `--out` would be. The link
   stays.
 - If an input file changes during a run, judging by its size and modification time, the run starts

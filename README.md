@@ -159,9 +159,11 @@ Proved:
   The message, and the line that it gives, are only tested.
 - **Joining lines keeps every letter,** and drops only spaces, tabs and line breaks. A file is read in
   pieces, and putting a sequence together from those is only tested.
-- **Only `--replace` lets a folder that isn't empty be replaced.** Such a run can't succeed without
-  checking what the folder holds. That your own files are safe is only tested: both that the check
-  notices them, and that it comes before anything is removed.
+- **A folder of results is only swapped out with `--replace`,** and after what it holds has been
+  checked. That the check notices your own files is only tested.
+- **When a replaced folder is emptied, each file is checked just before it's removed.** That the check
+  tells a result from your file, and that a later run knows a replaced folder from an unfinished one,
+  are only tested.
 
 Checked on every run, before the folder appears:
 - **The rows are made from the sequences that were checked.** They're read a second time, and each
@@ -173,6 +175,9 @@ Checked on every run, before the folder appears:
   The test for that is proved never to pass a hole or an overlap. If it fails, the program panics.
 - **The search by name missed nothing,** in that a gene and a protein of one name aren't both set
   aside as lacking the other.
+- **The new folder has the mode and group of an existing `--out`,** and each result those of the file
+  that it replaces. They're read back, and the test is proved never to pass a difference. If it fails,
+  the run is refused. Choosing the file to compare with is only tested.
 - The program can change only `--out` and the hidden folder beside it. Outside those, it can read only
   its three inputs.
 
@@ -188,8 +193,10 @@ Only tested:
   second run.
 - That `--replace` leaves all of the earlier results or all of the new despite those, that the new
   are what a new folder would get, and that a folder with a file of yours or an input is refused.
-- That an existing `--out`, and each result in it, keeps its group and access list and lets in nobody
-  new, or else is refused. REVIEWS.md has a known bug in this, after an interrupted run.
+- That an existing `--out`, and each result in it, keeps its access list and lets in nobody new, or
+  else is refused.
+- That a file of yours is kept whenever it arrives, and that after a kill at any moment the next run
+  keeps the modes, names what it leaves and puts back only results that weren't replaced.
 - That if one sequence is changed during a run, the results are those for the old input or the new.
   If several are, and the file keeps its size and time, a gene may be set aside for its old letters
   while another is judged by its new ones.

@@ -63,7 +63,7 @@ One bug was found, in saving after an interrupted run. No run broke a rule about
 - Own files with odd names among the results, a result as an input, about 40 ways to spell `--out`,
   links, and read-only or closed files and folders. All runs were root's, a few with no capabilities.
 
-### Bug, not yet fixed
+### Bug, since fixed
 1. **Once an interrupted run's hidden folder has been copied or opened to others, later runs change
    the results' permissions, or are refused.** With a umask of 022, save to `out`, and stop a second
    run with `--replace` by Ctrl-C while it writes. Then share the project with `chmod -R go+rX .`,
@@ -79,7 +79,7 @@ One bug was found, in saving after an interrupted run. No run broke a rule about
    - **The hidden folder is never removed.** It held 5.7 GB in one try.
 
 ### For the owner to decide
-README.md or NOTES.md allows each of these, but they could hurt.
+README.md or NOTES.md allowed each of these, but they could hurt. 1, 3, 5 and 6 have since been mended.
 1. **With `--flanks`, a gene can silently get the next gene's DNA.** A header that doesn't begin its
    line counts as flank, as after `cat` of a file with no last line break. For the protein `>a`,
    `MKW`, the genes `>a`, `ATGAAATTT>b`, `ATGAAGTGG` give a the row `ATGAAGTGG`, which is b's. The
@@ -122,7 +122,7 @@ The last review's bug is still there.
 - About 50 runs suspended for up to five minutes, calls that stall for 75 s, and 24 ways for a disk or
   a kernel to refuse a call every time. NFS and slow disks were only imitated, with strace.
 
-### Bugs, not yet fixed
+### Bugs, since fixed
 1. **On a disk that can't swap folders, a kill and then `mkdir -p out` spoil later runs.** Save to
    `out`, and kill a run with `--replace` in the moment when `out` is missing. To imitate that, put
    `strace -f -e inject=renameat2:error=EINVAL -e inject=renameat:signal=KILL:when=2` before it. Then
@@ -150,6 +150,7 @@ The last review's bug is still there.
    that `--out` says only "it's busy", though nothing is running. It doesn't name the hidden folder.
 2. **A folder's sticky bit is dropped without a warning.** Under a umask of 002, 3775 became 2775 in a
    lab's folder, and 1775 became 775. The group can then remove or swap results that it couldn't before.
+   This has since been mended.
 3. **Your own empty folder is refused if you can't write to its parent,** as with a /scratch/NAME
    that was made for you. The message is just "access is denied". A new folder inside it would do.
 4. **A read that stalls stops the run.** With an input that wasn't cached, stalls of 20 s were waited
