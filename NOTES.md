@@ -1,14 +1,13 @@
 # Notes
 
 ## Open questions
-- If a kill leaves `--out` missing and a script then does `mkdir -p out`, which mode should the folder
-  end with? For now it keeps the one that `mkdir` gave it, as any existing `--out` does, and only the
-  files get the earlier modes. So it may be more open than the folder from before the kill.
+None.
 
 ## Rules that must always hold
-1. Before trimming, removing the gaps from a row gives back my gene exactly, letter for letter, and
-   each codon is in the column of the amino acid that it encodes. With `--flanks`, it's `before`,
-   that row without its gaps and `after` that join to give my gene.
+1. A row holds its own gene's DNA and no other record's, with each codon in the column of the amino
+   acid that it encodes. Before trimming, removing its gaps gives back my gene exactly, letter for
+   letter. With `--flanks`, it's `before`, that row without its gaps and `after` that join to give my
+   gene, and a flank never reaches a row or counts toward occupancy.
 2. Trimming never breaks a codon. A column is kept, in every row, exactly when the share of genes
    that fill it reaches my threshold.
 3. A gene that doesn't encode its protein never gets into the alignment, and I'm shown the first
@@ -18,17 +17,14 @@
 5. The three position files and the map describe the very alignment that's written beside them.
 6. A run never overwrites or removes a file of mine, and never leaves half of a result that looks
    whole. Only `--replace` removes anything, and then just earlier results that aren't its inputs.
+   Those stay as they were until it has saved. After that, each result file is byte for byte what it
+   would have written to a new folder, and no earlier one is left among them. Results only come back
+   if no newer ones have taken their place.
 7. A run never opens my results to someone whom my `--out` folder, or the result that it replaces,
-   kept out.
+   kept out. An existing `--out` and each replaced result keep their whole modes, whatever a stopped
+   run left.
 8. The kind of line ending never changes a result, in a file of any size.
 9. A gene that's threaded without `--flanks` keeps its codons in the same columns with it.
-10. A flank never reaches a row or counts toward occupancy.
-11. After a run with `--replace` has saved, each result file is byte for byte what that run would have
-    written to a new folder, and no earlier result is left among them. Until then, the earlier
-    results stay as they were.
-12. A row never holds another record's DNA.
-13. An existing `--out` and each replaced result keep their whole modes, whatever a stopped run left.
-14. Results only come back if no newer ones have taken their place.
 
 ## Other rules
 - Names are case-sensitive. A name that's in only one file is set aside, and one that's repeated in
@@ -60,7 +56,6 @@
   agrees counts in that run. An empty gene is described from its start.
 - A protein that's all gaps goes only with an empty gene or a lone stop, even with `--flanks`.
 - Any codon fills its column, even NNN, a stop or one that's cut short.
-- A row that trimming leaves all gaps is written like any other.
 - If no gene is threaded, no column is kept, and the files are still written.
 - A threshold may have up to 16 decimal places.
 - Standard error shows the first ten names that were set aside, and set-aside.tsv has them all.

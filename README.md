@@ -25,7 +25,8 @@ such as `GTG V start` also lets that codon stand for M at the start of a gene. t
 standard code and the plastid one.
 
 `--min-occupancy` is the share of the threaded genes that have to fill a column for it to be kept.
-It's 0.5 by default. With 0, you get the alignment before trimming.
+It's 0.5 by default. With 0, you get the alignment before trimming. Every threaded gene has a row,
+even if trimming leaves it all gaps.
 
 If a gene ends with a stop codon that its protein leaves out, that codon goes in an extra last
 column, which is trimmed like any other. NOTES.md has the rules for ambiguous letters.
@@ -91,7 +92,8 @@ the run is killed just then, the next one puts the earlier results back first.
 
 They never come back once newer results have taken their place, or a run has found another `--out`,
 as after `mkdir -p out`. The next results in that empty folder get their permissions. They stay in
-the hidden folder, and standard error says where, until a run with `--replace` saves.
+the hidden folder, and standard error says where, until a run with `--replace` saves. The folder
+itself keeps the mode that `mkdir` gave it, which may be more open than before.
 
 **A run may need you to move or remove the hidden folder.** It then exits with 3, names that folder
 and changes nothing. That happens if:

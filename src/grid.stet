@@ -106,7 +106,7 @@ pub proof fn row_holds_gene(
   row_has_bases_so_far(gene, letters, all, letters.size)
 }
 
-// Rules 1 and 10, for any gene that's accepted with --flanks. Its row is made from its coding part.
+// Rule 1, for any gene that's accepted with --flanks. Its row is made from its coding part.
 pub proof fn flanks_and_row_hold_gene(
   code: Code,
   gene: [u8],
