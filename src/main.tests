@@ -1,23 +1,29 @@
 // These tests run the real main on a simulated machine.
-import file_details
+import sim
 import server/scenarios {
   CommandResult, check_all_or_nothing, check_concurrent, main_host, read_file, read_file_bytes,
   run_command, write_file,
 }
-import sim
-import unix
 import ./plain
 import ./samples { standard_code, standard_table }
-
-const command = "proteins genes --table table --out out"
-const proteins = ">a\nMK-F\n>b\nM-DF\n>c\nM--F\n>d\nMK-L\n"
-const genes = ">a rice\nATGAAATTT\n>b\nATGGATTTC\n>c\natgttt\n>d\nATGAAGCTG\n"
-
-fn with_tool(scene: fn()) { with_program(main, scene) }
+import ./tests/commands {
+  BadInput, atg_start_table, command, genes, gtg_start_table, has_plain_results, hidden,
+  last_operation, last_replacing_operation, other_proteins, out_is_taken, proteins, refused,
+  replacing, run_earlier, run_on, saved, stray_marker, summary, transcripts, write_inputs,
+}
+import ./tests/machine {
+  all_files, files_in, lab, link_out_to, make_folder, make_lab_folder, metadata_of, names_in,
+  paths_holding, set_mode,
+}
 
 // Treats small files as it would large ones, which are read from disk and cut into many parts.
 fn main_in_pieces() -> u8 {
   run_command_line(Sizes { min_streamed: 1, window: 200, part: 150, batch: 500, piece: 64 })
+}
+
+// With so narrow an alignment, each gene is a batch of its own.
+fn main_in_batches() -> u8 {
+  run_command_line(Sizes { min_streamed: 1, part: 16, batch: 1 })
 }
 
 fn with_program(program: concurrent fn() -> u8, scene: fn()) {
@@ -32,8 +38,11 @@ fn with_program(program: concurrent fn() -> u8, scene: fn()) {
   )
 }
 
-fn refused(exit_code: Int, message: Str) -> CommandResult {
-  CommandResult { exit_code, stderr: "codon-thread: {message}\n" }
+fn with_tool(scene: fn()) { with_program(main, scene) }
+
+// Plays the scene once with the real main, and once with its inputs in pieces.
+fn with_either_program(scene: fn()) {
+  if each(false, true) { with_program(main_in_pieces, scene) } else { with_tool(scene) }
 }
 
 test "at an occupancy of 0, it writes the genes as their proteins are aligned" with scenarios {
@@ -104,13 +113,6 @@ const start_table = "ATG M start\nCTG L start\nTTG L start\nGTG V\nAAA K\n"
 const two_letter_table = "ATG M start\nAAT N\nAAC N\nGAT D\nGAC D\nAAA K\nAAG K\n"
   + "GAA E\nGAG E\nCAA Q\nCAG Q\nATT I\nCTT L\n"
 
-fn run_on(protein_file: Str, gene_file: Str, table_file: Str) -> CommandResult {
-  write_file("proteins", protein_file)
-  write_file("genes", gene_file)
-  write_file("table", table_file)
-  run_command(command)
-}
-
 test "a gene may begin with an ambiguous codon whose readings are all starts" with scenarios {
   with_tool(() => {
     given = ">a\nYTGAAA\n>b\nhugaaa\n"
@@ -162,9 +164,7 @@ test "a line may end in CR alone, in all three inputs" with scenarios {
       "# a table\r" + start_table.replace("\n", "\r"),
     ) == CommandResult { stderr: "2 genes threaded, 0 set aside, 2 of 2 codon columns kept\n" }
     expect read_file("out/codons.fasta") == ">a one\nATGAAA\n>b two\nATGAAA\n"
-    for name in main_host().run_function(() => io.list_names("out")) {
-      expect read_file("out/{name}")?.has('\r') == false
-    }
+    for name in names_in("out") { expect read_file("out/{name}")?.has('\r') == false }
   })
 }
 
@@ -191,18 +191,10 @@ test "the terminal shows ten that are set aside, and the file has them all" with
 
 const flanks_header = "name\tstart\tend\tbefore\tafter\n"
 
-// Unlike the standard table, this has GTG as a start, and not CTG or TTG.
-fn run_with_gtg_start(protein_file: Str, gene_file: Str, options: Str) -> CommandResult {
-  write_file("proteins", protein_file)
-  write_file("genes", gene_file)
-  write_file("table", standard_table.replace("L start", "L").replace("GTG V", "GTG V start"))
-  run_command("{command} {options}")
-}
-
 test "with --flanks, a transcript's coding part is threaded" with scenarios {
   with_tool(() => {
     given = ">a\nccgATGAAATGGTAAtttaaaa\n>b\nATGAAGGCTTGG\n"
-    expect run_with_gtg_start(">a\nMK-W\n>b\nMKAW\n", given, "--flanks --min-occupancy 0")
+    expect run_on(">a\nMK-W\n>b\nMKAW\n", given, gtg_start_table, "--flanks --min-occupancy 0")
       == CommandResult {
         stderr: "flanks cut from 1 gene: 3 bases before, 7 after\n"
           + "2 genes threaded, 0 set aside, 5 of 5 codon columns kept\n",
@@ -216,10 +208,11 @@ test "with --flanks, a transcript's coding part is threaded" with scenarios {
 test "a fragment may begin and end in mid-codon" with scenarios {
   with_tool(() => {
     given = ">a\nCAAATGGGC\n>b\nTCAAGTGGG\n>c\nAAATGGGA\n"
-    expect run_with_gtg_start(">a\nKWA\n>b\nKWX\n>c\nKW-\n", given, "--flanks") == CommandResult {
-      stderr: "flanks cut from 3 genes: 3 bases before, 2 after\n"
-        + "3 genes threaded, 0 set aside, 3 of 3 codon columns kept\n",
-    }
+    expect run_on(">a\nKWA\n>b\nKWX\n>c\nKW-\n", given, gtg_start_table, "--flanks")
+      == CommandResult {
+        stderr: "flanks cut from 3 genes: 3 bases before, 2 after\n"
+          + "3 genes threaded, 0 set aside, 3 of 3 codon columns kept\n",
+      }
 
     expect read_file("out/codons.fasta") == ">a\nAAATGGGC-\n>b\nAAGTGGG--\n>c\nAAATGG---\n"
     expect read_file("out/position2.fasta") == ">a\nAGC\n>b\nAG-\n>c\nAG-\n"
@@ -231,7 +224,7 @@ test "a fragment may begin and end in mid-codon" with scenarios {
 
 test "a protein that fits twice is threaded at the earlier place" with scenarios {
   with_tool(() => {
-    expect run_with_gtg_start(">a\nMKK\n", ">a\nATGCCCGTGAAAAAGATGAAAAAATAA\n", "--flanks")
+    expect run_on(">a\nMKK\n", ">a\nATGCCCGTGAAAAAGATGAAAAAATAA\n", gtg_start_table, "--flanks")
       == CommandResult {
         stderr: "flanks cut from 1 gene: 6 bases before, 12 after\n"
           + "1 gene threaded, 0 set aside, 3 of 3 codon columns kept\n",
@@ -255,7 +248,7 @@ test "a gene that fits nowhere is set aside" with scenarios {
 
   with_tool(() => {
     given = ">a\n{wrong}\n>b\n{right}\n"
-    expect run_with_gtg_start(">a\n{protein}\n>b\n{protein}\n", given, "--flanks")
+    expect run_on(">a\n{protein}\n>b\n{protein}\n", given, gtg_start_table, "--flanks")
       == CommandResult {
         exit_code: 1,
         stderr: "set aside a: residue {reason}\nflanks cut from 0 genes: 0 bases before, 0 after\n"
@@ -267,7 +260,7 @@ test "a gene that fits nowhere is set aside" with scenarios {
 test "a protein that's all gaps gets no flanks, and a final stop isn't one" with scenarios {
   with_tool(() => {
     given = ">a\nGCTGCT\n>b\nATGAAATAR\n>c\nTTTCAT\n"
-    expect run_with_gtg_start(">a\n--\n>b\nMK\n>c\nMK\n", given, "--flanks") == CommandResult {
+    expect run_on(">a\n--\n>b\nMK\n>c\nMK\n", given, gtg_start_table, "--flanks") == CommandResult {
       exit_code: 1,
       stderr: """
         set aside a: the protein ends after 0 residues, but the gene has 6 more bases, starting with GCT
@@ -283,7 +276,7 @@ test "a protein that's all gaps gets no flanks, and a final stop isn't one" with
 test "without --flanks, a gene with a flank or a short codon is set aside" with scenarios {
   with_tool(() => {
     given = ">a\nCATGAAAGCT\n>b\nATGAAAGC\n>c\nATGAAAGCTTAAC\n>d\nATGAAAGCT\n"
-    expect run_with_gtg_start(">a\nMKA\n>b\nMKA\n>c\nMKA\n>d\nMKA\n", given, "") == CommandResult {
+    expect run_on(">a\nMKA\n>b\nMKA\n>c\nMKA\n>d\nMKA\n", given, gtg_start_table) == CommandResult {
       exit_code: 1,
       stderr: """
         set aside a: residue 1 is M, but CAT at bases 1-3 encodes H
@@ -329,17 +322,6 @@ test "if no gene is threaded, flanks.tsv has only its header" with scenarios {
   })
 }
 
-table BadInput | file: Str  | contents: Str       | message: Str {
-  codon_twice  | "table"    | "TTT F\nTTT L"      | "table:2: this codon is already in the table"
-  empty_table  | "table"    | ""                  | "table: there are no codons in it"
-  only_notes   | "table"    | "# nothing yet\n\n" | "table: there are no codons in it"
-  no_header    | "genes"    | "ATG"               | "genes:1: expected a FASTA header, which starts with >"
-  name_twice   | "proteins" | ">a\nM\n>a\nM"      | "proteins:3: an earlier sequence has the same name"
-  no_proteins  | "proteins" | ""                  | "proteins: there are no proteins in it"
-  uneven       | "proteins" | ">a\nM-\n>b\nM"
-    | "proteins: the proteins aren't aligned, since b has length 1 and the first has 2"
-}
-
 test "input that can't be used is refused, and nothing is written" with scenarios {
   bad = each(BadInput.all)
   with_tool(() => {
@@ -348,8 +330,6 @@ test "input that can't be used is refused, and nothing is written" with scenario
     expect read_file("out/codons.fasta") is none
   })
 }
-
-const stray_marker = "a sequence holds >, so a header may have run into it"
 
 test "a header that doesn't begin its line stops the run" with scenarios {
   (place, protein_file, gene_file) = each(
@@ -361,7 +341,7 @@ test "a header that doesn't begin its line stops the run" with scenarios {
 
   with_tool(() => {
     before = names_in(".")
-    expect run_with_gtg_start(protein_file, gene_file, each("", "--flanks"))
+    expect run_on(protein_file, gene_file, gtg_start_table, each("", "--flanks"))
       == refused(2, "{place}: {stray_marker}")
     expect names_in(".") == before
   })
@@ -370,7 +350,7 @@ test "a header that doesn't begin its line stops the run" with scenarios {
 test "a header may hold >, and a file may begin with a byte order mark or a space" with scenarios {
   given = each("\u{feff}", " ") + ">a 5'->3'\nc-?ATGAAATGG\n>b A>G\nATGAAGTGG\n"
   with_tool(() => {
-    expect run_with_gtg_start(">a\nMKW\n>b\nMKW\n", given, "--flanks") == CommandResult {
+    expect run_on(">a\nMKW\n>b\nMKW\n", given, gtg_start_table, "--flanks") == CommandResult {
       stderr: "flanks cut from 1 gene: 3 bases before, 0 after\n"
         + "2 genes threaded, 0 set aside, 3 of 3 codon columns kept\n",
     }
@@ -387,8 +367,7 @@ test "a missing file or option is refused" with scenarios {
 test "an input or an earlier result is never overwritten" with scenarios {
   with_tool(() => {
     write_file("out/codons.fasta", "mine")
-    expect run_command(command)
-      == refused(3, "can't save out: it exists, and isn't an empty folder")
+    expect run_command(command) == out_is_taken
     expect run_command("proteins genes -t table -o genes")
       == refused(3, "can't save genes: it exists, and isn't an empty folder")
     expect read_file("out/codons.fasta") == "mine"
@@ -396,20 +375,7 @@ test "an input or an earlier result is never overwritten" with scenarios {
   })
 }
 
-const lab = 50
 const changes_hands = "can't save out: replacing it could change its group or access list, so name a new folder inside it"
-
-fn make_lab_folder(folder: Path) {
-  main_host().run_function(() => {
-    io.make_folders(folder)
-    file_details.chown(folder, none, lab)
-    file_details.chmod(folder, 0o2750)
-  })
-}
-
-fn metadata_of(folder: Path) -> unix.Metadata {
-  main_host().run_function(() => file_details.metadata(folder, true)) else panic("it exists")
-}
 
 fn check_lab_folder(program: concurrent fn() -> u8) {
   with_program(program, () => {
@@ -418,7 +384,7 @@ fn check_lab_folder(program: concurrent fn() -> u8) {
     expect run_command(command) == refused(3, changes_hands)
     after = metadata_of("out")
     expect after.is_same_file(before) and after.group == lab and after.mode == 0o2750
-    expect main_host().run_function(() => io.list_names("out")).is_empty()
+    expect names_in("out").is_empty()
 
     expect run_command("proteins genes -t table -o out/new").exit_code == 0
     expect has_plain_results(proteins, genes, "out/new")
@@ -437,7 +403,7 @@ test "that's so when the cores write at once, too" with scenarios {
 test "a folder that's closed to others while the files are written stays closed" with scenarios {
   is_by_mode = each(true, false)
   with_program(main_in_batches, () => {
-    main_host().run_function(() => io.make_folders("out"))
+    make_folder("out")
     operation = 5 * each(1..=last_operation / 5)
     (ran, was_in_time) = sim.pause_at_file_operation(
       operation,
@@ -468,7 +434,7 @@ test "a folder that's closed to others while the files are written stays closed"
 test "a folder that's named by a dot gets the same advice" with scenarios {
   out = each(".", "./", "..", "far/.")
   with_tool(() => {
-    main_host().run_function(() => io.make_folders("far"))
+    make_folder("far")
     expect run_command("proteins genes -t table -o {out}")
       == refused(3, "can't save {out}: it can't be replaced, so name a new folder inside it")
   })
@@ -478,18 +444,11 @@ test "whatever fails, the results are all there or none are" with scenarios {
   with_tool(() => check_all_or_nothing(command))
 }
 
-// With so narrow an alignment, each gene is a batch of its own.
-fn main_in_batches() -> u8 {
-  run_command_line(Sizes { min_streamed: 1, part: 16, batch: 1 })
-}
-
 test "whatever fails while the cores write at once, the results are all there or none are"
     with scenarios {
   set_time_limit(120s)
   with_program(main_in_batches, () => check_all_or_nothing(command))
 }
-
-const transcripts = ">a rice\ncATGAAATTTg\n>b\nATGGATTTCCC\n>c\nCCatgttt\n>d\nATGAAGCT\n"
 
 fn check_all_seven() {
   write_file("genes", transcripts)
@@ -504,15 +463,6 @@ test "whatever fails, flanks.tsv appears with the other files or not at all" wit
 test "it appears with them when the cores write at once, too" with scenarios {
   set_time_limit(120s)
   with_program(main_in_batches, check_all_seven)
-}
-
-// Makes `out` a link to `target`. There's an empty folder at far/empty, and `near` is a link to it.
-fn link_out_to(target: Path) {
-  main_host().run_function(() => {
-    io.make_folders("far/empty")
-    file_details.make_symlink("far/empty", "near")
-    file_details.make_symlink(target, "out")
-  })
 }
 
 fn check_links(program: concurrent fn() -> u8) {
@@ -539,8 +489,7 @@ test "nothing is overwritten through a link" with scenarios {
   with_tool(() => {
     link_out_to(target)
     write_file("far/codons.fasta", "mine")
-    expect run_command(command)
-      == refused(3, "can't save out: it exists, and isn't an empty folder")
+    expect run_command(command) == out_is_taken
     expect read_file("far/codons.fasta") == "mine"
     expect read_file("genes") == genes
   })
@@ -572,54 +521,37 @@ test "a disk that fills up is reported, and nothing is left" with scenarios {
 
 test "two runs that write on several cores don't mix their results" with scenarios {
   with_program(main_in_batches, () => {
-    write_file("others", ">a\nM-KF\n>b\nMD-F\n>c\nMF--\n>d\nM-KL\n")
+    write_file("others", other_proteins)
     check_concurrent(command, "others genes --table table --out out", busy: ["busy"])
   })
 }
 
 test "two runs into one folder don't mix their results" with scenarios {
   with_tool(() => {
-    write_file("others", ">a\nM-KF\n>b\nMD-F\n>c\nMF--\n>d\nM-KL\n")
+    write_file("others", other_proteins)
     check_concurrent(command, "others genes --table table --out out", busy: ["busy"])
   })
 }
 
-const replacing = "{command} --replace"
-
-fn names_in(folder: Path) -> List<Text> { main_host().run_function(() => io.list_names(folder)) }
-
-fn files_in(folder: Path) -> Map<Text, List<u8>?> {
-  Map.of(names_in(folder), name => (name, read_file_bytes("{folder.display()}/{name}")))
-}
-
-fn write_two_genes() {
-  write_file("proteins", ">a\nMK-W\n>b\nMKAW\n")
-  write_file("genes", ">a\nATGAAATGGTAA\n>b\nATGAAGGCTTGG\n")
-  write_file("table", standard_table.replace("L start", "L"))
-}
-
-fn summary(kept: Int, width: Int) -> CommandResult {
-  CommandResult { stderr: "2 genes threaded, 0 set aside, {kept} of {width} codon columns kept\n" }
-}
+const two_proteins = ">a\nMK-W\n>b\nMKAW\n"
+const two_genes = ">a\nATGAAATGGTAA\n>b\nATGAAGGCTTGG\n"
 
 test "with --replace, each run's results take the place of the last" with scenarios {
   with_tool(() => {
-    write_two_genes()
+    write_inputs(two_proteins, two_genes, atg_start_table)
     beside = names_in(".")
-    expect run_command("{command} --min-occupancy 0") == summary(5, 5)
-    expect run_command("{replacing} --min-occupancy 1") == summary(3, 5)
+    expect run_command("{command} --min-occupancy 0") == summary(2, 5, 5)
+    expect run_command("{replacing} --min-occupancy 1") == summary(2, 3, 5)
     expect read_file("out/codons.fasta") == ">a\nATGAAATGG\n>b\nATGAAGTGG\n"
 
     before = files_in("out")
-    expect run_command(command)
-      == refused(3, "can't save out: it exists, and isn't an empty folder")
+    expect run_command(command) == out_is_taken
     write_file("table", "ATG M start\nAA K\n")
     expect run_command(replacing)
       == refused(2, "table:2: a codon has to be three of A, C, G, T and U")
     expect files_in("out") == before
 
-    write_two_genes()
-    write_file("genes", ">a\nccATGAAATGGTAAt\n>b\nATGAAGGCTTTT\n")
+    write_inputs(two_proteins, ">a\nccATGAAATGGTAAt\n>b\nATGAAGGCTTTT\n", atg_start_table)
     expect run_command("{replacing} --flanks") == CommandResult {
       exit_code: 1,
       stderr: """
@@ -632,7 +564,7 @@ test "with --replace, each run's results take the place of the last" with scenar
 
     expect names_in("out").size == 7
     write_file("genes", ">a\nATGAAATGG\n>b\nATGAAGGCTTGG\n")
-    expect run_command(replacing) == summary(4, 4)
+    expect run_command(replacing) == summary(2, 4, 4)
     expect names_in("out").size == 6
     expect names_in(".").filter(name => name != "out") == beside
   })
@@ -641,10 +573,10 @@ test "with --replace, each run's results take the place of the last" with scenar
 test "with a new or empty folder, --replace changes nothing" with scenarios {
   is_new = each(true, false)
   with_tool(() => {
-    write_two_genes()
-    if not is_new { main_host().run_function(() => io.make_folders("out")) }
-    expect run_command(replacing) == summary(5, 5)
-    expect run_command("proteins genes -t table -o new") == summary(5, 5)
+    write_inputs(two_proteins, two_genes, atg_start_table)
+    if not is_new { make_folder("out") }
+    expect run_command(replacing) == summary(2, 5, 5)
+    expect run_command("proteins genes -t table -o new") == summary(2, 5, 5)
     expect files_in("out") == files_in("new")
 
     make_lab_folder("lab/out")
@@ -658,12 +590,6 @@ test "--help describes --replace" with scenarios {
     lines = run_command("--help").stdout.lines().map(line => line.words().list().join(" "))
     expect lines.any(line => line.starts_with("--replace replace an earlier run's results"))
   })
-}
-
-// Leaves seven files in `out`, which all differ from those that `command` writes.
-fn run_earlier() {
-  write_file("old", transcripts.replace("ATGAAGCT", "CCC"))
-  expect run_command("proteins old -t table -o out --flanks -m 0").exit_code == 1
 }
 
 test "an input or an option that can't be used leaves the earlier results" with scenarios {
@@ -719,10 +645,6 @@ test "nor an earlier result that's one of its inputs" with scenarios {
   })
 }
 
-fn set_mode(path: Path, mode: Int) {
-  main_host().run_function(() => file_details.chmod(path, mode))
-}
-
 test "results that would lose their group are refused" with scenarios {
   mode = each(0o2750, 0o755, 0o700)
   with_tool(() => {
@@ -737,7 +659,7 @@ test "results that would lose their group are refused" with scenarios {
 
 // Returns the mode that `out` has after a run that saves.
 fn mode_after(has_results: Bool, umask: Int, mode: Int) -> Int {
-  if has_results { run_earlier() } else { make_out() }
+  if has_results { run_earlier() } else { make_folder("out") }
   set_mode("out", mode)
   main_host().edit_disk((edit disk) => { disk.default_umask = umask })
   expect run_command(if has_results { replacing } else { command }) == saved
@@ -760,10 +682,10 @@ test "any folder keeps its whole mode, under any umask" (bits: u16, umask: u8) w
 test "a folder that can't keep its mode is refused, and nothing is left" with scenarios {
   has_results = each(true, false)
   with_tool(() => {
-    if has_results { run_earlier() } else { make_out() }
+    if has_results { run_earlier() } else { make_folder("out") }
 
     // Only root can move a folder that its owner can't write.
-    main_host().run_function(() => file_details.chmod("out", 0o555))
+    set_mode("out", 0o555)
     before = all_files()
     expect run_command(replacing) == refused(3, "can't save out: access is denied")
     expect metadata_of("out").mode == 0o555
@@ -851,13 +773,10 @@ test "two runs with --replace don't mix their results" with scenarios {
   has_results = each(true, false)
   with_tool(() => {
     if has_results { run_earlier() }
-    write_file("others", ">a\nM-KF\n>b\nMD-F\n>c\nMF--\n>d\nM-KL\n")
+    write_file("others", other_proteins)
     check_concurrent(replacing, "others genes -t table -o out --replace --flanks", busy: ["busy"])
   })
 }
-
-// By now, a run that replaces results has written all of its files, and one on one core has ended.
-const last_replacing_operation = 500
 
 test "a file that's put among the results while new ones are written is kept" with scenarios {
   set_time_limit(120s)
@@ -886,12 +805,6 @@ test "a file that's put among the results while new ones are written is kept" wi
       expect ran == holds_mine("notes.txt") and read_file("out/notes.txt") == "mine"
       expect before.all((name, contents) => read_file_bytes("out/{name}") == contents)
     }
-  })
-}
-
-fn paths_holding(contents: [u8]) -> List<Text> {
-  main_host().edit_disk(disk => {
-    disk.files.filter_map((path, held) => if held == contents { copy path } else { none })
   })
 }
 
@@ -954,9 +867,6 @@ test "so is one that has a result's name" with scenarios {
   set_time_limit(120s)
   check_late_file("set-aside.tsv", each(true, false), each(true, false))
 }
-
-const hidden = ".partial-tree-of-out"
-const saved = CommandResult { stderr: "4 genes threaded, 0 set aside, 3 of 4 codon columns kept\n" }
 
 fn kill_at(operation: Int) {
   (_, killed) = sim.pause_at_file_operation(
@@ -1056,8 +966,6 @@ fn with_results_moved(scene: fn([u8])) {
   })
 }
 
-fn make_out() { main_host().run_function(() => io.make_folders("out")) }
-
 fn remove_out() { main_host().run_function(() => io.remove_tree("out")) }
 
 test "after a kill, results come back if they were never replaced, and only then" with scenarios {
@@ -1070,7 +978,7 @@ test "after a kill, results come back if they were never replaced, and only then
     if was_replaced {
       expect ran == saved and has_results_at(0o644)
     } else {
-      expect ran == refused(3, "can't save out: it exists, and isn't an empty folder")
+      expect ran == out_is_taken
       expect read_file_bytes("out/columns.tsv") == map and names_in("out").size == 7
     }
 
@@ -1083,7 +991,7 @@ test "results that are saved in a folder which was made after a kill take their 
   set_time_limit(120s)
   with_results_moved(map => {
     if names_in(".").has("out") { return }
-    make_out()
+    make_folder("out")
     is_replacing = each(true, false)
     ran = run_command(if is_replacing { replacing } else { command })
     expect ran.exit_code == 0 and has_results_at(0o440)
@@ -1093,7 +1001,7 @@ test "results that are saved in a folder which was made after a kill take their 
     expect paths_holding(map).all(path => is_named(path, ran))
 
     remove_out()
-    if each(true, false) { make_out() }
+    if each(true, false) { make_folder("out") }
     expect run_command(command).exit_code == 0 and has_results_at(0o644)
     expect run_command(replacing) == saved and not names_in(".").has(hidden)
   })
@@ -1105,7 +1013,7 @@ test "an input among the results that a kill left is kept, wherever they go" wit
   with_tool(() => {
     write_file(path, genes)
     write_file("{hidden}/run-1/codons.fasta", "")
-    if has_folder { make_out() }
+    if has_folder { make_folder("out") }
     ran = run_command("proteins {path} -t table -o out --replace")
     if has_folder {
       expect ran.exit_code == 0 and paths_holding(genes).any(kept => is_named(kept, ran))
@@ -1113,17 +1021,6 @@ test "an input among the results that a kill left is kept, wherever they go" wit
       expect ran == refused(3, "can't save out: it holds codons.fasta, which is an input")
       expect read_file("out/codons.fasta") == genes
     }
-  })
-}
-
-// The fake disk lists a removed file under a name that begins with NUL.
-fn all_files() -> List<(Text, List<u8>)> {
-  main_host().edit_disk(disk => {
-    disk.files.filter_map((path, held) => if path.starts_with("\0") {
-      none
-    } else {
-      (copy path, copy held)
-    })
   })
 }
 
@@ -1199,6 +1096,7 @@ test "an input that changes while results are replaced gives its old results or 
 // The model starts from the answer, a grid of codons, and makes the inputs from that. It shares no
 // code with the program.
 type Cell { letter: Text = "-", codon: Text = "---" }
+
 type Sample { name: Text, cells: List<Cell>, final_stop: Text, complaint: Text? }
 
 const codon_samples = [
@@ -1373,11 +1271,6 @@ fn change_quietly(file: Str, contents: Str) {
   main_host().edit_disk((edit disk) => { disk.files[file] = contents.bytes })
 }
 
-fn has_plain_results(protein_file: Str, gene_file: Str, folder: Str = "out") -> Bool {
-  files = plain.results(standard_code(), protein_file, gene_file, 5)
-  files.all((name, contents) => read_file_bytes("{folder}/{name}") == contents)
-}
-
 fn check_change(program: concurrent fn() -> u8) {
   change = each(Change.all)
   operation = each(1..=last_operation)
@@ -1403,9 +1296,6 @@ fn check_change(program: concurrent fn() -> u8) {
     }
   })
 }
-
-// No run in those tests makes this many.
-const last_operation = 300
 
 test "an input that changes at any moment gives the old results or the new" with scenarios {
   set_time_limit(120s)
@@ -1447,11 +1337,7 @@ test "untidy files give what the plain version does" (count: u8, size: u8) with 
   protein_file = untidy_fasta(drawn, sample => sample.protein().replace("-", gap))
   gene_file = untidy_fasta(drawn, sample => sample.gene())
   tenths = Sim.below(11)
-  if each(false, true) {
-    with_program(main_in_pieces, () => expect_plain_results(protein_file, gene_file, tenths))
-  } else {
-    with_tool(() => expect_plain_results(protein_file, gene_file, tenths))
-  }
+  with_either_program(() => expect_plain_results(protein_file, gene_file, tenths))
 }
 
 // With so few letters, a protein often fits in several places, or nearly does.
@@ -1474,11 +1360,7 @@ test "untidy transcripts give what the plain version does" (count: u8, size: u8)
   protein_file = untidy_fasta(drawn, sample => sample.protein())
   gene_file = untidy_fasta(drawn, sample => sample.transcript())
   tenths = Sim.below(11)
-  if each(false, true) {
-    with_program(main_in_pieces, () => expect_plain_results(protein_file, gene_file, tenths, true))
-  } else {
-    with_tool(() => expect_plain_results(protein_file, gene_file, tenths, true))
-  }
+  with_either_program(() => expect_plain_results(protein_file, gene_file, tenths, true))
 }
 
 // Only a gene's own row has its codon for K, though any of the genes would fit any protein.
@@ -1509,11 +1391,7 @@ fn check_joined_genes(count: Int) {
 
 test "however files are joined, each gene has its own row or the run stops" (count: u8)
     with scenarios {
-  if each(false, true) {
-    with_program(main_in_pieces, () => check_joined_genes(1 + Int(count % 6)))
-  } else {
-    with_tool(() => check_joined_genes(1 + Int(count % 6)))
-  }
+  with_either_program(() => check_joined_genes(1 + Int(count % 6)))
 }
 
 fn check_runs_again(count: Int, size: Int) {
@@ -1536,11 +1414,7 @@ fn check_runs_again(count: Int, size: Int) {
 
 test "replacing results is just like writing to a new folder" (count: u8, size: u8) with scenarios {
   most_genes = 1 + Int(count % 6)
-  if each(false, true) {
-    with_program(main_in_pieces, () => check_runs_again(most_genes, 1 + Int(size)))
-  } else {
-    with_tool(() => check_runs_again(most_genes, 1 + Int(size)))
-  }
+  with_either_program(() => check_runs_again(most_genes, 1 + Int(size)))
 }
 
 fn lines_in(file: Str) -> List<Text> {
@@ -1632,17 +1506,13 @@ fn check_endings(count: Int, size: Int, allows_flanks: Bool = false) {
   for (name, lines) in inputs { write_file(name, with_any_endings(lines)) }
   expect run_command("proteins genes -t table -o mixed" + flanks_option(allows_flanks)) == expected
   if expected.exit_code == 2 { return }
-  for name in main_host().run_function(() => io.list_names("out")) {
+  for name in names_in("out") {
     expect read_file_bytes("mixed/{name}") == read_file_bytes("out/{name}")
   }
 }
 
 test "the kind of line ending changes no file and no message" (count: u8, size: u8) with scenarios {
-  if each(false, true) {
-    with_program(main_in_pieces, () => check_endings(1 + Int(count % 6), 1 + Int(size)))
-  } else {
-    with_tool(() => check_endings(1 + Int(count % 6), 1 + Int(size)))
-  }
+  with_either_program(() => check_endings(1 + Int(count % 6), 1 + Int(size)))
 }
 
 test "nor does it with --flanks" (count: u8, size: u8) with scenarios {
