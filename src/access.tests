@@ -14,7 +14,7 @@ test "a result that has a kind of access list which isn't copied can't be replac
   expect pass_on_permissions(folder, new_files) fails :group_or_list
 }
 
-test "nor can a folder whose mode the disk won't set" {
+test "a folder whose mode the disk won't set can't be replaced" {
   file_details.make_folder("out", 0o750)
   file_details.make_folder("new", 0o755)
   FileControl.chmod_in.answer_next(each(:done, :failed(:denied)))

@@ -15,7 +15,7 @@ test "a hole isn't made up for by an overlap" {
 
 type Small = Int where 0 <= it < 4
 
-test "it agrees with a count for each byte" (writes: List<(Small, Small)>) {
+test "Coverage agrees with a count for each byte" (writes: List<(Small, Small)>) {
   few: List<(Int, Int)> = writes.first_items(4).map(((start, size)) => (Int(start), Int(size)))
   for size in 0..8 {
     is_filled = List.filled_by(8, at => {

@@ -49,13 +49,13 @@ test "a file with another name isn't a result, whatever it holds" {
   expect in_the_way() == :not_a_result(name)
 }
 
-test "nor is one that only has a result's name" {
+test "a file that only has a result's name isn't a result" {
   (name, _) = each(results)
   io.save("out/{name}", each("mine", "name\treason\tmy notes\n", "name\treason"))
   expect in_the_way() == :not_a_result(name)
 }
 
-test "nor is a folder, a link or a pipe" {
+test "a folder, a link or a pipe isn't a result" {
   (name, _) = each(results)
   io.rename("out/{name}", "moved")
   match each("folder", "link", "pipe") {

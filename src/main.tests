@@ -45,7 +45,7 @@ fn with_either_program(scene: fn()) {
   if each(false, true) { with_program(main_in_pieces, scene) } else { with_tool(scene) }
 }
 
-test "at an occupancy of 0, it writes the genes as their proteins are aligned" with scenarios {
+test "at an occupancy of 0, the genes are written as their proteins are aligned" with scenarios {
   with_tool(() => {
     expect run_command("{command} --min-occupancy 0")
       == CommandResult { stderr: "4 genes threaded, 0 set aside, 4 of 4 codon columns kept\n" }
@@ -55,7 +55,7 @@ test "at an occupancy of 0, it writes the genes as their proteins are aligned" w
   })
 }
 
-test "by default, it keeps the columns that half of the genes fill" with scenarios {
+test "by default, the columns that half of the genes fill are kept" with scenarios {
   with_tool(() => {
     expect run_command(command)
       == CommandResult { stderr: "4 genes threaded, 0 set aside, 3 of 4 codon columns kept\n" }
@@ -122,7 +122,7 @@ test "a gene may begin with an ambiguous codon whose readings are all starts" wi
   })
 }
 
-test "such a codon isn't M later on, or if one reading isn't a start" with scenarios {
+test "an ambiguous start isn't M later in a gene, or if one reading isn't a start" with scenarios {
   with_tool(() => {
     expect run_on(">a\nMK\n>b\nMM\n>c\nMK\n", ">a\nNTGAAA\n>b\nATGYTG\n>c\nWTGAAA\n", start_table)
       == CommandResult {
@@ -143,7 +143,8 @@ test "B, Z and J agree with the codons of their two amino acids" with scenarios 
   })
 }
 
-test "they don't if a reading encodes something else, or isn't in the table" with scenarios {
+test "B, Z and J don't agree if a reading encodes something else, or isn't in the table"
+    with scenarios {
   with_tool(() => {
     given = ">a\nATGRAN\n>b\nATGRAY\n>c\nATGMTY\n>d\nATGRAT\n"
     expect run_on(">a\nMB\n>b\nMD\n>c\nMJ\n>d\nMB\n", given, two_letter_table) == CommandResult {
@@ -234,7 +235,7 @@ test "a protein that fits twice is threaded at the earlier place" with scenarios
   })
 }
 
-test "a gene that fits nowhere is set aside" with scenarios {
+test "with --flanks, a gene that fits nowhere is set aside" with scenarios {
   (protein, wrong, right, reason) = each(
     ("MNFP", "ATGAATACGAATTTTCCTTAAGG", "ATGAACTTCCCA", "1 is M, but ACG at bases 7-9 encodes T"),
     (
@@ -306,7 +307,7 @@ test "flanks.tsv has each row's flanks as they were given, however it's trimmed"
   check_flanks_file(main)
 }
 
-test "it has them when the cores write at once, too" with scenarios {
+test "flanks.tsv has each row's flanks when the cores write at once" with scenarios {
   check_flanks_file(main_in_batches)
 }
 
@@ -396,7 +397,7 @@ test "an empty folder that would lose its group is refused, and a new one inside
   check_lab_folder(main)
 }
 
-test "that's so when the cores write at once, too" with scenarios {
+test "a folder that would lose its group is refused when the cores write at once" with scenarios {
   check_lab_folder(main_in_batches)
 }
 
@@ -431,7 +432,7 @@ test "a folder that's closed to others while the files are written stays closed"
   })
 }
 
-test "a folder that's named by a dot gets the same advice" with scenarios {
+test "a folder that's named by a dot is refused, with advice to name one inside it" with scenarios {
   out = each(".", "./", "..", "far/.")
   with_tool(() => {
     make_folder("far")
@@ -460,7 +461,8 @@ test "whatever fails, flanks.tsv appears with the other files or not at all" wit
   with_tool(check_all_seven)
 }
 
-test "it appears with them when the cores write at once, too" with scenarios {
+test "whatever fails while the cores write at once, flanks.tsv appears with the rest or not at all"
+    with scenarios {
   set_time_limit(120s)
   with_program(main_in_batches, check_all_seven)
 }
@@ -480,7 +482,7 @@ fn check_links(program: concurrent fn() -> u8) {
 
 test "the results go where a link leads" with scenarios { check_links(main) }
 
-test "they go through a link when the cores write at once, too" with scenarios {
+test "the results go where a link leads when the cores write at once" with scenarios {
   check_links(main_in_batches)
 }
 
@@ -620,7 +622,8 @@ test "--replace never removes a file of the user's" with scenarios {
   })
 }
 
-test "nor a lone alignment of the user's, nor a file that's named as the folder" with scenarios {
+test "--replace never removes a lone alignment of the user's, or a file that's named as --out"
+    with scenarios {
   with_tool(() => {
     write_file("out/codons.fasta", genes)
     expect run_command(replacing) == holds_mine("codons.fasta")
@@ -630,7 +633,7 @@ test "nor a lone alignment of the user's, nor a file that's named as the folder"
   })
 }
 
-test "nor an earlier result that's one of its inputs" with scenarios {
+test "--replace never removes an earlier result that's one of its inputs" with scenarios {
   (inputs, name) = each(
     ("proteins out/codons.fasta", "codons.fasta"),
     ("out/position1.fasta genes", "position1.fasta"),
@@ -720,7 +723,7 @@ test "new results are as closed as those that they replace" with scenarios {
   check_closed_results(main)
 }
 
-test "they're as closed when the cores write at once, too" with scenarios {
+test "new results are as closed as the earlier ones when the cores write at once" with scenarios {
   check_closed_results(main_in_batches)
 }
 
@@ -744,7 +747,8 @@ test "whatever fails, the folder has all of the earlier results or all of the ne
   with_tool(check_all_replaced)
 }
 
-test "it has one or the other when the cores write at once, too" with scenarios {
+test "whatever fails while the cores write at once, the results are all earlier or all new"
+    with scenarios {
   set_time_limit(120s)
   with_program(main_in_batches, check_all_replaced)
 }
@@ -863,7 +867,7 @@ test "a file of the user's is kept, whenever it arrives and whenever the run is 
   check_late_file("trees/best.nwk", each(true, false), each(true, false))
 }
 
-test "so is one that has a result's name" with scenarios {
+test "a file of the user's that has a result's name is kept, whenever it arrives" with scenarios {
   set_time_limit(120s)
   check_late_file("set-aside.tsv", each(true, false), each(true, false))
 }
@@ -915,7 +919,7 @@ test "whenever a run is killed, the next saves as if it had left nothing" with s
   })
 }
 
-test "so it does after an earlier version's run, with a hidden folder that's open to others"
+test "a legacy run's hidden folder is cleared and changes no mode, though it's open to others"
     with scenarios {
   with_tool(() => {
     run_earlier()
@@ -927,7 +931,7 @@ test "so it does after an earlier version's run, with a hidden folder that's ope
   })
 }
 
-test "an input in the hidden folder stays too" with scenarios {
+test "an input in the hidden folder stays, and is named" with scenarios {
   path = "{hidden}/{each("run-1", "run-1-old")}/codons.fasta"
   with_tool(() => {
     write_file(path, genes)
@@ -1039,7 +1043,7 @@ test "a run that can't tell whether results were replaced changes nothing" with 
   })
 }
 
-test "nor does one that can't get past the hidden folder" with scenarios {
+test "a run that can't get past the hidden folder changes nothing" with scenarios {
   with_tool(() => {
     run_earlier()
     obstacle = each("file", "link", "read-only", "another user's")
@@ -1302,7 +1306,8 @@ test "an input that changes at any moment gives the old results or the new" with
   check_change(main_in_batches)
 }
 
-test "it does so at any moment of writing the files in turn, too" with scenarios {
+test "an input that changes while the files are written in turn gives the old results or the new"
+    with scenarios {
   set_time_limit(120s)
   check_change(main_in_pieces)
 }
@@ -1515,7 +1520,8 @@ test "the kind of line ending changes no file and no message" (count: u8, size: 
   with_either_program(() => check_endings(1 + Int(count % 6), 1 + Int(size)))
 }
 
-test "nor does it with --flanks" (count: u8, size: u8) with scenarios {
+test "with --flanks, the kind of line ending changes no file and no message" (count: u8, size: u8)
+    with scenarios {
   with_program(main_in_pieces, () => check_endings(1 + Int(count % 6), 1 + Int(size), true))
 }
 

@@ -8,7 +8,7 @@ table Sample | number: Size {
 
 type Step = push(Sample) | set(u8, Sample)
 
-test "it agrees with a plain list, past four gigabytes too" (steps: List<Step>) {
+test "Numbers agrees with a plain list, past four gigabytes too" (steps: List<Step>) {
   var numbers = Numbers.zeros(2), model: List<Size> = [0, 0]
   for step in steps {
     match step {

@@ -107,7 +107,7 @@ test "rows aren't written from sequences that no longer fit" {
   expect threading.untrimmed(inputs_of(proteins, genes), Sizes {}) fails source.Unreadable { .. }
 }
 
-test "nor are they if a flank has changed" {
+test "rows and flanks aren't written if a flank has changed" {
   threading = thread(standard_code(), inputs_of(">a\nM", ">a\nCCATGCC"), Sizes {}, 0, true)
   genes = each(">a\nCTATGCC", ">a\nCCATGCT", ">a\nCATGCCC", ">a\nCCA\n\n\n\n")
   changed = inputs_of(">a\nM", genes)

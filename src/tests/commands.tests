@@ -7,14 +7,15 @@ pub const command = "proteins genes --table table --out out"
 pub const replacing = "{command} --replace"
 pub const hidden = ".partial-tree-of-out"
 
-// Each scene starts with these two inputs, and with the standard table.
+// Each scene starts with these proteins and genes, and with the standard table.
 pub const proteins = ">a\nMK-F\n>b\nM-DF\n>c\nM--F\n>d\nMK-L\n"
 
 pub const genes = ">a rice\nATGAAATTT\n>b\nATGGATTTC\n>c\natgttt\n>d\nATGAAGCTG\n"
 
-// The same genes with flanks, and another alignment of their proteins.
+// The same genes with flanks.
 pub const transcripts = ">a rice\ncATGAAATTTg\n>b\nATGGATTTCCC\n>c\nCCatgttt\n>d\nATGAAGCT\n"
 
+// Another alignment of the same proteins.
 pub const other_proteins = ">a\nM-KF\n>b\nMD-F\n>c\nMF--\n>d\nM-KL\n"
 
 // The standard table has CTG and TTG as starts too. These have ATG alone, and ATG and GTG.
