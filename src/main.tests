@@ -4,29 +4,29 @@ import server/scenarios {
   CommandResult, check_all_or_nothing, check_concurrent, main_host, read_file, read_file_bytes,
   run_command, write_file,
 }
-import ./plain
-import ./samples { standard_code, standard_table }
+import ./samples { standard_table }
 import ./tests/commands {
-  BadInput, atg_start_table, command, genes, gtg_start_table, has_plain_results, hidden,
+  BadInput, atg_start_table, command, flanks_option, genes, has_plain_results, hidden,
   last_operation, last_replacing_operation, other_proteins, out_is_taken, proteins, refused,
-  replacing, run_earlier, run_on, saved, stray_marker, summary, transcripts, write_inputs,
+  replacing, run_earlier, saved, summary, transcripts, write_inputs,
 }
+import ./tests/drawn { any_sample, untidy_fasta }
 import ./tests/machine {
   all_files, files_in, lab, link_out_to, make_folder, make_lab_folder, metadata_of, names_in,
   paths_holding, set_mode,
 }
 
 // Treats small files as it would large ones, which are read from disk and cut into many parts.
-fn main_in_pieces() -> u8 {
+pub fn main_in_pieces() -> u8 {
   run_command_line(Sizes { min_streamed: 1, window: 200, part: 150, batch: 500, piece: 64 })
 }
 
 // With so narrow an alignment, each gene is a batch of its own.
-fn main_in_batches() -> u8 {
+pub fn main_in_batches() -> u8 {
   run_command_line(Sizes { min_streamed: 1, part: 16, batch: 1 })
 }
 
-fn with_program(program: concurrent fn() -> u8, scene: fn()) {
+pub fn with_program(program: concurrent fn() -> u8, scene: fn()) {
   scenarios.run(
     program,
     autostart: false,
@@ -38,331 +38,11 @@ fn with_program(program: concurrent fn() -> u8, scene: fn()) {
   )
 }
 
-fn with_tool(scene: fn()) { with_program(main, scene) }
+pub fn with_tool(scene: fn()) { with_program(main, scene) }
 
 // Plays the scene once with the real main, and once with its inputs in pieces.
-fn with_either_program(scene: fn()) {
+pub fn with_either_program(scene: fn()) {
   if each(false, true) { with_program(main_in_pieces, scene) } else { with_tool(scene) }
-}
-
-test "at an occupancy of 0, the genes are written as their proteins are aligned" with scenarios {
-  with_tool(() => {
-    expect run_command("{command} --min-occupancy 0")
-      == CommandResult { stderr: "4 genes threaded, 0 set aside, 4 of 4 codon columns kept\n" }
-    expect read_file("out/codons.fasta")
-      == ">a rice\nATGAAA---TTT\n>b\nATG---GATTTC\n>c\natg------ttt\n>d\nATGAAG---CTG\n"
-    expect read_file("out/set-aside.tsv") == "name\treason\n"
-  })
-}
-
-test "by default, the columns that half of the genes fill are kept" with scenarios {
-  with_tool(() => {
-    expect run_command(command)
-      == CommandResult { stderr: "4 genes threaded, 0 set aside, 3 of 4 codon columns kept\n" }
-    expect read_file("out/codons.fasta")
-      == ">a rice\nATGAAATTT\n>b\nATG---TTC\n>c\natg---ttt\n>d\nATGAAGCTG\n"
-  })
-}
-
-test "the positions and the map are those of the trimmed alignment" with scenarios {
-  with_tool(() => {
-    expect run_command(command).exit_code == 0
-    expect read_file("out/position1.fasta") == ">a rice\nAAT\n>b\nA-T\n>c\na-t\n>d\nAAC\n"
-    expect read_file("out/position2.fasta") == ">a rice\nTAT\n>b\nT-T\n>c\nt-t\n>d\nTAT\n"
-    expect read_file("out/position3.fasta") == ">a rice\nGAT\n>b\nG-C\n>c\ng-t\n>d\nGGG\n"
-    expect read_file("out/columns.tsv") == """
-      codon\toriginal_codon\toriginal_start\toriginal_end\tgenes
-      1\t1\t1\t3\t4
-      2\t2\t4\t6\t2
-      3\t4\t10\t12\t4
-
-      """
-  })
-}
-
-test "an occupancy has to be a number from 0 to 1" with scenarios {
-  with_tool(() => {
-    for share in ["-0.1", "1.01", "50"] {
-      expect run_command("{command} -m {share}")
-        == refused(2, "--min-occupancy: has to be from 0 to 1 (see --help)")
-    }
-
-    expect run_command("{command} -m half") == refused(
-      2,
-      "--min-occupancy has to be a number with at most 16 decimal places (see --help)",
-    )
-  })
-}
-
-test "a gene that disagrees is set aside, and doesn't count toward occupancy" with scenarios {
-  with_tool(() => {
-    write_file("genes", genes.replace("ATGAAGCTG", "ATGGATGAT"))
-    reason = "residue 2 is K, but GAT at bases 4-6 encodes D"
-    expect run_command(command) == CommandResult {
-      exit_code: 1,
-      stderr: "set aside d: {reason}\n3 genes threaded, 1 set aside, 2 of 4 codon columns kept\n",
-    }
-
-    expect read_file("out/codons.fasta") == ">a rice\nATGTTT\n>b\nATGTTC\n>c\natgttt\n"
-    expect read_file("out/set-aside.tsv") == "name\treason\nd\t{reason}\n"
-  })
-}
-
-const start_table = "ATG M start\nCTG L start\nTTG L start\nGTG V\nAAA K\n"
-
-const two_letter_table = "ATG M start\nAAT N\nAAC N\nGAT D\nGAC D\nAAA K\nAAG K\n"
-  + "GAA E\nGAG E\nCAA Q\nCAG Q\nATT I\nCTT L\n"
-
-test "a gene may begin with an ambiguous codon whose readings are all starts" with scenarios {
-  with_tool(() => {
-    given = ">a\nYTGAAA\n>b\nhugaaa\n"
-    expect run_on(">a\nMK\n>b\nmk\n", given, start_table)
-      == CommandResult { stderr: "2 genes threaded, 0 set aside, 2 of 2 codon columns kept\n" }
-    expect read_file("out/codons.fasta") == given
-  })
-}
-
-test "an ambiguous start isn't M later in a gene, or if one reading isn't a start" with scenarios {
-  with_tool(() => {
-    expect run_on(">a\nMK\n>b\nMM\n>c\nMK\n", ">a\nNTGAAA\n>b\nATGYTG\n>c\nWTGAAA\n", start_table)
-      == CommandResult {
-        exit_code: 1,
-        stderr: "set aside a: residue 1 is M, but NTG at bases 1-3 is ambiguous\n"
-          + "set aside b: residue 2 is M, but YTG at bases 4-6 encodes L\n"
-          + "1 gene threaded, 2 set aside, 2 of 2 codon columns kept\n",
-      }
-  })
-}
-
-test "B, Z and J agree with the codons of their two amino acids" with scenarios {
-  with_tool(() => {
-    given = ">a\nATGRAYSARMTT\n>b\nATGGATCAACTT\n"
-    expect run_on(">a\nMBZJ\n>b\nmbzj\n", given, two_letter_table)
-      == CommandResult { stderr: "2 genes threaded, 0 set aside, 4 of 4 codon columns kept\n" }
-    expect read_file("out/codons.fasta") == given
-  })
-}
-
-test "B, Z and J don't agree if a reading encodes something else, or isn't in the table"
-    with scenarios {
-  with_tool(() => {
-    given = ">a\nATGRAN\n>b\nATGRAY\n>c\nATGMTY\n>d\nATGRAT\n"
-    expect run_on(">a\nMB\n>b\nMD\n>c\nMJ\n>d\nMB\n", given, two_letter_table) == CommandResult {
-      exit_code: 1,
-      stderr: "set aside a: residue 2 is B, but RAN at bases 4-6 is ambiguous\n"
-        + "set aside b: residue 2 is D, but RAY at bases 4-6 is ambiguous\n"
-        + "set aside c: residue 2 is J, but MTY at bases 4-6 is ambiguous\n"
-        + "1 gene threaded, 3 set aside, 2 of 2 codon columns kept\n",
-    }
-  })
-}
-
-test "a line may end in CR alone, in all three inputs" with scenarios {
-  with_tool(() => {
-    expect run_on(
-      ">a\rM\rK\r>b\rMK\r",
-      ">a one\rATG\rAAA\r\n>b two\nATGAAA\r",
-      "# a table\r" + start_table.replace("\n", "\r"),
-    ) == CommandResult { stderr: "2 genes threaded, 0 set aside, 2 of 2 codon columns kept\n" }
-    expect read_file("out/codons.fasta") == ">a one\nATGAAA\n>b two\nATGAAA\n"
-    for name in names_in("out") { expect read_file("out/{name}")?.has('\r') == false }
-  })
-}
-
-test "LF, CRLF and CR each count as one line in a message" with scenarios {
-  with_tool(() => {
-    expect run_on(">a\nMK\n", ">a\nATGAAA\n", "ATG M\r\nAAA K\rAA F\n")
-      == refused(2, "table:3: a codon has to be three of A, C, G, T and U")
-    expect run_on(">a\r\nM\rK\n\r>a\rMK", ">a\nATGAAA\n", start_table)
-      == refused(2, "proteins:5: an earlier sequence has the same name")
-  })
-}
-
-test "the terminal shows ten that are set aside, and the file has them all" with scenarios {
-  with_tool(() => {
-    write_file("genes", genes + List.filled_by(12, n => ">extra{n}\nATG\n").join(""))
-    expect run_command(command).stderr.lines()[9..] == [
-      "set aside extra9: no protein has this name",
-      "and 2 more, which are in set-aside.tsv",
-      "4 genes threaded, 12 set aside, 3 of 4 codon columns kept",
-    ]
-    expect read_file("out/set-aside.tsv")?.count("no protein") == 12
-  })
-}
-
-const flanks_header = "name\tstart\tend\tbefore\tafter\n"
-
-test "with --flanks, a transcript's coding part is threaded" with scenarios {
-  with_tool(() => {
-    given = ">a\nccgATGAAATGGTAAtttaaaa\n>b\nATGAAGGCTTGG\n"
-    expect run_on(">a\nMK-W\n>b\nMKAW\n", given, gtg_start_table, "--flanks --min-occupancy 0")
-      == CommandResult {
-        stderr: "flanks cut from 1 gene: 3 bases before, 7 after\n"
-          + "2 genes threaded, 0 set aside, 5 of 5 codon columns kept\n",
-      }
-
-    expect read_file("out/codons.fasta") == ">a\nATGAAA---TGGTAA\n>b\nATGAAGGCTTGG---\n"
-    expect read_file("out/flanks.tsv") == "{flanks_header}a\t4\t15\tccg\ttttaaaa\nb\t1\t12\t\t\n"
-  })
-}
-
-test "a fragment may begin and end in mid-codon" with scenarios {
-  with_tool(() => {
-    given = ">a\nCAAATGGGC\n>b\nTCAAGTGGG\n>c\nAAATGGGA\n"
-    expect run_on(">a\nKWA\n>b\nKWX\n>c\nKW-\n", given, gtg_start_table, "--flanks")
-      == CommandResult {
-        stderr: "flanks cut from 3 genes: 3 bases before, 2 after\n"
-          + "3 genes threaded, 0 set aside, 3 of 3 codon columns kept\n",
-      }
-
-    expect read_file("out/codons.fasta") == ">a\nAAATGGGC-\n>b\nAAGTGGG--\n>c\nAAATGG---\n"
-    expect read_file("out/position2.fasta") == ">a\nAGC\n>b\nAG-\n>c\nAG-\n"
-    expect read_file("out/columns.tsv")?.ends_with("3\t3\t7\t9\t2\n") == true
-    expect read_file("out/flanks.tsv")
-      == "{flanks_header}a\t2\t9\tC\t\nb\t3\t9\tTC\t\nc\t1\t6\t\tGA\n"
-  })
-}
-
-test "a protein that fits twice is threaded at the earlier place" with scenarios {
-  with_tool(() => {
-    expect run_on(">a\nMKK\n", ">a\nATGCCCGTGAAAAAGATGAAAAAATAA\n", gtg_start_table, "--flanks")
-      == CommandResult {
-        stderr: "flanks cut from 1 gene: 6 bases before, 12 after\n"
-          + "1 gene threaded, 0 set aside, 3 of 3 codon columns kept\n",
-      }
-
-    expect read_file("out/codons.fasta") == ">a\nGTGAAAAAG\n"
-  })
-}
-
-test "with --flanks, a gene that fits nowhere is set aside" with scenarios {
-  (protein, wrong, right, reason) = each(
-    ("MNFP", "ATGAATACGAATTTTCCTTAAGG", "ATGAACTTCCCA", "1 is M, but ACG at bases 7-9 encodes T"),
-    (
-      "MAKSW",
-      "ATGGCATGGCTAAATTCTGGTAACC",
-      "ATGGCTAAATCTTGG",
-      "4 is S, but TTC at bases 15-17 encodes F",
-    ),
-    ("KWD", "CAAATGGGA", "AAATGGGAT", "3 is D, but the gene ends after 9 bases"),
-  )
-
-  with_tool(() => {
-    given = ">a\n{wrong}\n>b\n{right}\n"
-    expect run_on(">a\n{protein}\n>b\n{protein}\n", given, gtg_start_table, "--flanks")
-      == CommandResult {
-        exit_code: 1,
-        stderr: "set aside a: residue {reason}\nflanks cut from 0 genes: 0 bases before, 0 after\n"
-          + "1 gene threaded, 1 set aside, {protein.size} of {protein.size} codon columns kept\n",
-      }
-  })
-}
-
-test "a protein that's all gaps gets no flanks, and a final stop isn't one" with scenarios {
-  with_tool(() => {
-    given = ">a\nGCTGCT\n>b\nATGAAATAR\n>c\nTTTCAT\n"
-    expect run_on(">a\n--\n>b\nMK\n>c\nMK\n", given, gtg_start_table, "--flanks") == CommandResult {
-      exit_code: 1,
-      stderr: """
-        set aside a: the protein ends after 0 residues, but the gene has 6 more bases, starting with GCT
-        set aside c: residue 1 is M, but TTT at bases 1-3 encodes F
-        flanks cut from 0 genes: 0 bases before, 0 after
-        1 gene threaded, 2 set aside, 3 of 3 codon columns kept
-
-        """,
-    }
-  })
-}
-
-test "without --flanks, a gene with a flank or a short codon is set aside" with scenarios {
-  with_tool(() => {
-    given = ">a\nCATGAAAGCT\n>b\nATGAAAGC\n>c\nATGAAAGCTTAAC\n>d\nATGAAAGCT\n"
-    expect run_on(">a\nMKA\n>b\nMKA\n>c\nMKA\n>d\nMKA\n", given, gtg_start_table) == CommandResult {
-      exit_code: 1,
-      stderr: """
-        set aside a: residue 1 is M, but CAT at bases 1-3 encodes H
-        set aside b: residue 3 is A, but the gene ends after 8 bases
-        set aside c: the protein ends after 3 residues, but the gene has 4 more bases, starting with TAA
-        1 gene threaded, 3 set aside, 3 of 3 codon columns kept
-
-        """,
-    }
-
-    expect read_file("out/flanks.tsv") is none
-  })
-}
-
-fn check_flanks_file(program: concurrent fn() -> u8) {
-  threshold = each(0, 1)
-  with_program(program, () => {
-    write_file("proteins", ">empty\n--\n>stop\n--\n>wrong\nKK\n>odd\nM-\n")
-    write_file("genes", ">odd one\n-u <\r\n\"A\nTG.\té\n>wrong\nCCC\n>stop\nTAA\n>empty\n")
-    expect run_command("--flanks {command} -m {threshold}").exit_code == 1
-    expect read_file("out/flanks.tsv")
-      == "{flanks_header}empty\t1\t0\t\t\nstop\t1\t3\t\t\nodd\t5\t7\t-u<\"\t.é\n"
-  })
-}
-
-test "flanks.tsv has each row's flanks as they were given, however it's trimmed" with scenarios {
-  check_flanks_file(main)
-}
-
-test "flanks.tsv has each row's flanks when the cores write at once" with scenarios {
-  check_flanks_file(main_in_batches)
-}
-
-test "if no gene is threaded, flanks.tsv has only its header" with scenarios {
-  with_tool(() => {
-    write_file("genes", List.filled_by(7, n => ">extra{n}\nATG\n").join(""))
-    expect run_command("{command} --flanks").stderr.lines()[10..] == [
-      "and 1 more, which are in set-aside.tsv",
-      "flanks cut from 0 genes: 0 bases before, 0 after",
-      "0 genes threaded, 11 set aside, 0 of 4 codon columns kept",
-    ]
-    expect read_file("out/flanks.tsv") == flanks_header
-  })
-}
-
-test "input that can't be used is refused, and nothing is written" with scenarios {
-  bad = each(BadInput.all)
-  with_tool(() => {
-    write_file(bad.file, bad.contents)
-    expect run_command(command) == refused(2, bad.message)
-    expect read_file("out/codons.fasta") is none
-  })
-}
-
-test "a header that doesn't begin its line stops the run" with scenarios {
-  (place, protein_file, gene_file) = each(
-    ("genes:2", ">a\nMKW\n", ">a\nATGAAATTT>b\nATGAAGTGG\n"),
-    ("genes:3", ">a\nMKW\n>b\nMKW\n", ">a\nATGAAATGG\n >b\nATGAAGTGG>c\nATG\n"),
-    ("genes:4", ">a\nMKW\n>b\nMKW\n", ">a\r\nATGAAA\r\nTGG\r\n\u{feff}>b\r\nATGAAGTGG\r\n"),
-    ("proteins:2", ">a\nMKW>b\nMKW\n", ">a\nATGAAATGG\n>b\nATGAAGTGG\n"),
-  )
-
-  with_tool(() => {
-    before = names_in(".")
-    expect run_on(protein_file, gene_file, gtg_start_table, each("", "--flanks"))
-      == refused(2, "{place}: {stray_marker}")
-    expect names_in(".") == before
-  })
-}
-
-test "a header may hold >, and a file may begin with a byte order mark or a space" with scenarios {
-  given = each("\u{feff}", " ") + ">a 5'->3'\nc-?ATGAAATGG\n>b A>G\nATGAAGTGG\n"
-  with_tool(() => {
-    expect run_on(">a\nMKW\n>b\nMKW\n", given, gtg_start_table, "--flanks") == CommandResult {
-      stderr: "flanks cut from 1 gene: 3 bases before, 0 after\n"
-        + "2 genes threaded, 0 set aside, 3 of 3 codon columns kept\n",
-    }
-  })
-}
-
-test "a missing file or option is refused" with scenarios {
-  with_tool(() => {
-    expect run_command("proteins x -t table -o out") == refused(2, "x: no such file or folder")
-    expect run_command("proteins genes -o out").exit_code == 2
-  })
 }
 
 test "an input or an earlier result is never overwritten" with scenarios {
@@ -584,13 +264,6 @@ test "with a new or empty folder, --replace changes nothing" with scenarios {
     make_lab_folder("lab/out")
     expect run_command("proteins genes -t table -o lab/out --replace")
       == run_command("proteins genes -t table -o lab/out")
-  })
-}
-
-test "--help describes --replace" with scenarios {
-  with_tool(() => {
-    lines = run_command("--help").stdout.lines().map(line => line.words().list().join(" "))
-    expect lines.any(line => line.starts_with("--replace replace an earlier run's results"))
   })
 }
 
@@ -1077,328 +750,6 @@ test "whatever fails on a disk that can't swap, the next run finds one whole set
   })
 }
 
-test "an input that changes while results are replaced gives its old results or its new"
-    with scenarios {
-  set_time_limit(120s)
-  operation = 5 * each(1..=last_replacing_operation / 5)
-  changed = Change.bad_codon.applied_to("genes", genes)
-  with_program(main_in_batches, () => {
-    run_earlier()
-    (ran, _) = sim.pause_at_file_operation(
-      operation,
-      1m,
-      () => run_command(replacing),
-      _ => change_quietly("genes", changed),
-    )
-
-    expect ran.exit_code is 0 | 1
-    expect has_plain_results(proteins, if ran.exit_code == 0 { genes } else { changed })
-    expect names_in("out").size == 6
-  })
-}
-
-// The model starts from the answer, a grid of codons, and makes the inputs from that. It shares no
-// code with the program.
-type Cell { letter: Text = "-", codon: Text = "---" }
-
-type Sample { name: Text, cells: List<Cell>, final_stop: Text, complaint: Text? }
-
-const codon_samples = [
-  ("M", "ATG"),
-  ("K", "aaa"),
-  ("f", "UUC"),
-  ("W", "TGG"),
-  ("G", "GgA"),
-  ("P", "CCT"),
-  ("*", "TAG"),
-  ("A", "GCN"),
-  ("B", "RAY"),
-  ("z", "CAA"),
-  ("J", "mtt"),
-  ("X", "NNN"),
-  ("X", "CAT"),
-]
-
-fn any_sample(name: Text, width: Int) -> Sample {
-  gap_percent = sim.one_of([0, 10, 50, 100])
-  is_faulty = Sim.below(4) == 0
-  var cells = List<Cell>(), complaint: Text? = none, residue = 0
-  for _ in 0..width {
-    if Sim.below(100) < gap_percent {
-      cells.push(Cell {})
-      continue
-    }
-
-    residue += 1
-    if is_faulty and Sim.below(20) == 0 {
-      cells.push(Cell { letter: "K", codon: "GAT" })
-      bases = "{3 * residue - 2}-{3 * residue}"
-      complaint = complaint else "residue {residue} is K, but GAT at bases {bases} encodes D"
-    } else {
-      (letter, codon) = sim.one_of(codon_samples)
-      cells.push(Cell { letter, codon })
-    }
-  }
-
-  Sample { name, cells, final_stop: sim.one_of(["", "", "TAA", "uga"]), complaint }
-}
-
-fn Sample.protein(self) -> Text { @cells.map(cell => cell.letter).join("") }
-
-fn Sample.gene(self) -> Text {
-  @cells.map(cell => cell.codon).join("").replace("-", "") + @final_stop
-}
-
-fn Sample.codons(self, has_stop_column: Bool) -> List<Text> {
-  var codons = @cells.map(cell => cell.codon)
-  if has_stop_column { codons.push(@final_stop.pad_end(3, '-')) }
-  codons
-}
-
-fn fasta_of(samples: [Sample], letters: fn(Sample) -> Text) -> Text {
-  samples.map(sample => ">{sample.name}\n{letters(sample)}\n").join("")
-}
-
-fn wrapped(letters: Str) -> Text {
-  letters.bytes.chunks(60).map(line => line.utf8_lossy()).join("\n")
-}
-
-test "every file matches a plain model" (count: u8, size: u8, tenths: u8) with scenarios {
-  width = 1 + Int(size % 100)
-  threshold = Int(tenths % 11)
-  drawn = List.filled_by(1 + Int(count % 6), n => any_sample("gene{n}", width))
-
-  good = drawn.filter(sample => sample.complaint is none)
-  has_stop_column = good.any(sample => sample.final_stop != "")
-  grid = good.map(sample => sample.codons(has_stop_column))
-  var kept = List<Int>(), map = "codon\toriginal_codon\toriginal_start\toriginal_end\tgenes\n"
-  for column in 0..(grid.first()?.size else 0) {
-    filled = grid.count(row => row[column] != "---")
-    if 10 * filled < threshold * good.size { continue }
-    kept.push(column)
-    map += "{kept.size}\t{column + 1}\t{3 * column + 1}\t{3 * column + 3}\t{filled}\n"
-  }
-
-  complaints = drawn.filter_map(sample => sample.complaint.map(why => "{sample.name}\t{why}\n"))
-  with_tool(() => {
-    write_file("proteins", fasta_of(drawn, sample => wrapped(sample.protein())))
-    write_file("genes", fasta_of(drawn.reversed(), sample => wrapped(sample.gene())))
-    exit_code = run_command("{command} -m {threshold / 10}.{threshold % 10}").exit_code
-    expect exit_code == if complaints.is_empty() { 0 } else { 1 }
-    expect read_file("out/set-aside.tsv") == "name\treason\n" + complaints.join("")
-    expect read_file("out/columns.tsv") == map
-    for (name, start, end) in [
-      ("codons", 0, 3),
-      ("position1", 0, 1),
-      ("position2", 1, 2),
-      ("position3", 2, 3),
-    ] {
-      expect read_file("out/{name}.fasta") == fasta_of(good, sample => {
-        codons = sample.codons(has_stop_column)
-        kept.map(column => codons[column][start..end]).join("")
-      })
-    }
-
-    _ = run_command("proteins genes -t table -o untrimmed -m 0")
-    expect read_file("untrimmed/codons.fasta")?.replace("-", "")
-      == fasta_of(good, sample => sample.gene())
-  })
-}
-
-// Lays out a record as some program or person might.
-fn untidy_record(name: Str, letters: Str) -> List<u8> {
-  ending = sim.one_of(["\n", "\n", "\r\n", "\r", " \t\n\n", "\n\r"])
-  header = sim.one_of([name, " {name}", "{name}\t5'->3' ", "{name} {"long ".repeat(30)}"])
-  var record = concat([">{header}{ending}"])
-  for line in letters.bytes.chunks(sim.one_of([1, 10, 60, 60, 63, 64, 80, 1000])) {
-    record.append(concat([line, ending]))
-  }
-
-  record
-}
-
-// Now and then, a record is left out or moved, or a byte is changed.
-fn untidy_fasta(samples: [Sample], letters: fn(Sample) -> Text) -> List<u8> {
-  var records = samples.map(sample => untidy_record(sample.name, letters(sample)))
-  for _ in 0..Sim.below(3) {
-    records.swap(Sim.below(records.size), Sim.below(records.size))
-  }
-
-  if Sim.below(3) == 0 { records.remove(Sim.below(records.size)) }
-  if Sim.below(12) == 0 { records.push(untidy_record(sim.one_of(["", "gene1"]), "")) }
-
-  var file = concat([sim.one_of(["", "", "\u{feff}", "\n  "]), records.flatten()])
-  if Sim.below(3) == 0 { file.pop() }
-  if Sim.below(4) == 0 and not file.is_empty() {
-    at = Sim.below(file.size)
-    file[at] = sim.one_of(">\n\r -.NA\0\u{c}\u{e1}".bytes)
-  }
-
-  file
-}
-
-fn flanks_option(allows_flanks: Bool) -> Str {
-  if allows_flanks { " --flanks" } else { "" }
-}
-
-fn expect_plain_results(
-  protein_file: [u8],
-  gene_file: [u8],
-  tenths: Int,
-  allows_flanks: Bool = false,
-) {
-  write_file("proteins", protein_file)
-  write_file("genes", gene_file)
-  ran = run_command("{command} -m {tenths / 10}.{tenths % 10}{flanks_option(allows_flanks)}")
-  files = plain.results(standard_code(), protein_file, gene_file, tenths, allows_flanks) catch e {
-    expect ran == refused(2, system.unquoted_line(e.message).text())
-    return
-  }
-
-  expect ran.exit_code == if files["set-aside.tsv"] == "name\treason\n".bytes { 0 } else { 1 }
-  for name, contents in files { expect read_file_bytes("out/{name}") == contents }
-}
-
-table Change | file: Str  | before: Str | after: Str {
-  bad_codon  | "genes"    | "ATGGATTTC" | "ATGGAT!!!"
-  new_header | "genes"    | ">a rice"   | ">a corn"
-  moved_gap  | "proteins" | "M-DF"      | "MD-F"
-  new_name   | "proteins" | ">b"        | ">e"
-}
-
-fn Change.applied_to(self, file: Str, contents: Str) -> Text {
-  if file == @file { contents.replace(@before, @after) } else { contents }
-}
-
-// A write through a memory map can leave a file's size and time as they were.
-fn change_quietly(file: Str, contents: Str) {
-  main_host().edit_disk((edit disk) => { disk.files[file] = contents.bytes })
-}
-
-fn check_change(program: concurrent fn() -> u8) {
-  change = each(Change.all)
-  operation = each(1..=last_operation)
-  new_proteins = change.applied_to("proteins", proteins)
-  new_genes = change.applied_to("genes", genes)
-  with_program(program, () => {
-    (ran, changed) = sim.pause_at_file_operation(
-      operation,
-      1m,
-      () => run_command(command),
-      _ => change_quietly(
-        change.file,
-        if change.file == "genes" { new_genes } else { new_proteins },
-      ),
-    )
-
-    if operation == last_operation { expect changed is none }
-    if has_plain_results(proteins, genes) {
-      expect ran.exit_code == 0
-    } else {
-      expect has_plain_results(new_proteins, new_genes)
-      expect ran.exit_code == Int(change is :bad_codon | :new_name)
-    }
-  })
-}
-
-test "an input that changes at any moment gives the old results or the new" with scenarios {
-  set_time_limit(120s)
-  check_change(main_in_batches)
-}
-
-test "an input that changes while the files are written in turn gives the old results or the new"
-    with scenarios {
-  set_time_limit(120s)
-  check_change(main_in_pieces)
-}
-
-test "a > that appears at any moment gives the old results, or stops the run" with scenarios {
-  set_time_limit(120s)
-  (file, changed) = each(
-    ("genes", genes.replace("ATGGATTTC", "ATGGAT>TC")),
-    ("proteins", proteins.replace("M-DF", "M->F")),
-  )
-
-  operation = 3 * each(1..=last_operation / 3)
-  with_program(main_in_batches, () => {
-    (ran, _) = sim.pause_at_file_operation(
-      operation,
-      1m,
-      () => run_command(command),
-      _ => change_quietly(file, changed),
-    )
-
-    if ran.exit_code == 0 {
-      expect has_plain_results(proteins, genes)
-    } else {
-      expect ran == refused(2, "{file}:4: {stray_marker}")
-    }
-  })
-}
-
-test "untidy files give what the plain version does" (count: u8, size: u8) with scenarios {
-  drawn = List.filled_by(1 + Int(count % 12), n => any_sample("gene{n}", 1 + Int(size)))
-  gap = sim.one_of(["-", "."])
-  protein_file = untidy_fasta(drawn, sample => sample.protein().replace("-", gap))
-  gene_file = untidy_fasta(drawn, sample => sample.gene())
-  tenths = Sim.below(11)
-  with_either_program(() => expect_plain_results(protein_file, gene_file, tenths))
-}
-
-// With so few letters, a protein often fits in several places, or nearly does.
-fn any_flank() -> Text {
-  pieces = ["A", "a", "T", "G", "C", "N", "-", "?", "TAA", "ATG", "CTG", "aaa"]
-  List.filled_by(sim.one_of([0, 1, 2, 8]), _ => sim.one_of(pieces)).join("")
-}
-
-// The gene may lose some bases from its end, or have a part of itself again before it.
-fn Sample.transcript(self) -> Text {
-  gene = @gene()
-  decoy = gene.first_bytes(sim.one_of([0, 0, Sim.below(gene.size + 1)]))
-  ending = sim.one_of([any_flank(), ""])
-  any_flank() + decoy + gene[..max(gene.size - sim.one_of([0, 0, 1, 2, 3]), 0)] + ending
-}
-
-test "untidy transcripts give what the plain version does" (count: u8, size: u8) with scenarios {
-  width = 1 + Int(size) % sim.one_of([4, 100])
-  drawn = List.filled_by(1 + Int(count % 12), n => any_sample("gene{n}", width))
-  protein_file = untidy_fasta(drawn, sample => sample.protein())
-  gene_file = untidy_fasta(drawn, sample => sample.transcript())
-  tenths = Sim.below(11)
-  with_either_program(() => expect_plain_results(protein_file, gene_file, tenths, true))
-}
-
-// Only a gene's own row has its codon for K, though any of the genes would fit any protein.
-fn check_joined_genes(count: Int) {
-  codons = List.filled_by(count, n => ["AAA", "AAG", "aaa", "aag", "AAR", "aar"][n])
-  var file = "", first_hidden: Int? = none
-  for n, codon in codons {
-    file += sim.one_of(["", "", "", " ", "\t", if n == 0 { "\u{feff}" } else { "\u{feff} " }])
-    if n > 0 and not (file.ends_with("\n") or file.ends_with("\r")) {
-      first_hidden = first_hidden else plain.lines_of(file).size
-    }
-
-    ending = sim.one_of(["\n", "\r\n", "\r"])
-    file += ">gene{n} A>G{ending}{"c".repeat(Sim.below(300))}{ending}ATG{codon}"
-    file += sim.one_of([ending, ending, ending, ""])
-  }
-
-  write_file("proteins", List.filled_by(count, n => ">gene{n}\nMK\n").join(""))
-  write_file("genes", file)
-  ran = run_command("{command} --flanks")
-  if first_hidden is some(line) {
-    expect ran == refused(2, "genes:{line}: {stray_marker}")
-  } else {
-    expect read_file("out/codons.fasta")
-      == List.filled_by(count, n => ">gene{n} A>G\nATG{codons[n]}\n").join("")
-  }
-}
-
-test "however files are joined, each gene has its own row or the run stops" (count: u8)
-    with scenarios {
-  with_either_program(() => check_joined_genes(1 + Int(count % 6)))
-}
-
 fn check_runs_again(count: Int, size: Int) {
   run_earlier()
   for turn in 0..3 {
@@ -1420,123 +771,4 @@ fn check_runs_again(count: Int, size: Int) {
 test "replacing results is just like writing to a new folder" (count: u8, size: u8) with scenarios {
   most_genes = 1 + Int(count % 6)
   with_either_program(() => check_runs_again(most_genes, 1 + Int(size)))
-}
-
-fn lines_in(file: Str) -> List<Text> {
-  (read_file(file) else panic("it was written")).lines().map(line => "{line}")
-}
-
-test "flanks and rows join to give the genes, and a whole gene's row stays as it was" (
-  count: u8,
-  size: u8,
-) with scenarios {
-  drawn = List.filled_by(1 + Int(count % 8), n => any_sample("gene{n}", 1 + Int(size % 70)))
-  given = Map.of(drawn, sample => (sample.name, sim.one_of([sample.gene(), sample.transcript()])))
-  with_tool(() => {
-    write_file("proteins", fasta_of(drawn, sample => sample.protein()))
-    write_file("genes", given.map((name, gene) => ">{name}\n{gene}\n").join(""))
-    _ = run_command("proteins genes -t table -o whole -m 0")
-    _ = run_command("{command} -m 0 --flanks")
-    rows = lines_in("out/codons.fasta")
-    lines = lines_in("out/flanks.tsv")[1..]
-    expect rows.size == 2 * lines.size
-    for number, line in lines {
-      [name, _, _, before, after] = line.split('\t').list() else panic("it has five fields")
-      expect rows[2 * number] == ">{name}"
-      expect given.get(name) == "{before}{rows[2 * number + 1].replace("-", "")}{after}"
-    }
-
-    // Another gene's stop may add a column.
-    for record in lines_in("whole/codons.fasta").chunks(2) {
-      at = rows.find(record[0]) else panic("it's still threaded")
-      expect rows[at + 1].strip_prefix(record[1]) is some("" | "---")
-    }
-  })
-}
-
-test "a flank that changes at any moment gives the old results or the new" with scenarios {
-  set_time_limit(120s)
-
-  // The inputs are read once more, for flanks.tsv.
-  last = last_operation + 100
-  operation = each(1..=last)
-
-  // This moves the coding part, and leaves the row as it was.
-  moved = transcripts.replace("cATGAAATTTg", "ATGAAATTTgg")
-  with_program(main_in_batches, () => {
-    write_file("genes", transcripts)
-    (ran, changed) = sim.pause_at_file_operation(
-      operation,
-      1m,
-      () => run_command("{command} --flanks"),
-      _ => change_quietly("genes", moved),
-    )
-
-    if operation == last { expect changed is none }
-    expect ran.exit_code == 0
-    expect [transcripts, moved].any(given => {
-      plain.results(standard_code(), proteins, given, 5, allows_flanks: true)
-        .all((name, contents) => read_file_bytes("out/{name}") == contents)
-    })
-  })
-}
-
-// Gives each line an ending of its own.
-fn with_any_endings(lines: [List<u8>]) -> List<u8> {
-  var file = List<u8>()
-  for line in lines {
-    file.extend(line)
-
-    // An LF straight after a CR would join it.
-    file.extend(sim.one_of(["\r", "\r\n", if file.ends_with("\r") { "\r" } else { "\n" }]))
-  }
-
-  file
-}
-
-fn check_endings(count: Int, size: Int, allows_flanks: Bool = false) {
-  drawn = List.filled_by(count, n => any_sample("gene{n}", size))
-  var table_lines = plain.lines_of(standard_table)
-  table_lines.insert(Sim.below(table_lines.size), sim.one_of(["", "# note", "TTT L"]).bytes)
-  gene_file =
-    untidy_fasta(drawn, sample => if allows_flanks { sample.transcript() } else { sample.gene() })
-  inputs = [
-    ("proteins", plain.lines_of(untidy_fasta(drawn, sample => sample.protein()))),
-    ("genes", plain.lines_of(gene_file)),
-    ("table", table_lines),
-  ]
-
-  for (name, lines) in inputs { write_file(name, lines.join("\n".bytes)) }
-  expected = run_command(command + flanks_option(allows_flanks))
-  for (name, lines) in inputs { write_file(name, with_any_endings(lines)) }
-  expect run_command("proteins genes -t table -o mixed" + flanks_option(allows_flanks)) == expected
-  if expected.exit_code == 2 { return }
-  for name in names_in("out") {
-    expect read_file_bytes("mixed/{name}") == read_file_bytes("out/{name}")
-  }
-}
-
-test "the kind of line ending changes no file and no message" (count: u8, size: u8) with scenarios {
-  with_either_program(() => check_endings(1 + Int(count % 6), 1 + Int(size)))
-}
-
-test "with --flanks, the kind of line ending changes no file and no message" (count: u8, size: u8)
-    with scenarios {
-  with_program(main_in_pieces, () => check_endings(1 + Int(count % 6), 1 + Int(size), true))
-}
-
-test "a damaged input is threaded or refused, and never crashes the program" (
-  position: u16,
-  new_byte: u8?,
-) with scenarios {
-  file = each("proteins", "genes", "table")
-  with_tool(() => {
-    var contents = read_file_bytes(file) else panic("with_tool writes it")
-    at = Int(position) % contents.size
-    if new_byte is some(byte) { contents[at] = byte } else { contents.truncate(at) }
-    write_file(file, contents)
-    exit_code = run_command(command).exit_code
-    expect 0 <= exit_code <= 2
-    expect (read_file_bytes("out/codons.fasta") is none) == (exit_code == 2)
-  })
 }

@@ -83,3 +83,9 @@ pub fn has_plain_results(protein_file: Str, gene_file: Str, folder: Str = "out")
   files = plain.results(standard_code(), protein_file, gene_file, 5)
   files.all((name, contents) => read_file_bytes("{folder}/{name}") == contents)
 }
+
+pub fn flanks_option(allows_flanks: Bool) -> Str {
+  if allows_flanks { " --flanks" } else { "" }
+}
+
+pub const start_table = "ATG M start\nCTG L start\nTTG L start\nGTG V\nAAA K\n"
