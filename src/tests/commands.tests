@@ -1,7 +1,8 @@
 // The commands and inputs that the tests of the whole program share, and the answers to expect.
-import server/scenarios { CommandResult, read_file_bytes, run_command, write_file }
+import server/scenarios { CommandResult, main_host, read_file_bytes, run_command, write_file }
 import ../plain
 import ../samples { standard_code, standard_table }
+import ./machine { metadata_of, names_in, set_mode }
 
 pub const command = "proteins genes --table table --out out"
 pub const replacing = "{command} --replace"
@@ -89,3 +90,27 @@ pub fn flanks_option(allows_flanks: Bool) -> Str {
 }
 
 pub const start_table = "ATG M start\nCTG L start\nTTG L start\nGTG V\nAAA K\n"
+
+// Sets up a disk and the earlier results, and returns their map, which no later run has.
+pub fn start_on_disk(can_swap: Bool) -> List<u8> {
+  main_host().edit_disk((edit disk) => {
+    disk.supports_swaps = can_swap
+    disk.supports_new_renames = can_swap
+  })
+
+  run_earlier()
+  read_file_bytes("out/columns.tsv") else panic("it was written")
+}
+
+pub fn is_named(path: Str, ran: CommandResult) -> Bool {
+  ran.stderr.words().any(word => word.starts_with("{hidden}/") and path.starts_with("{word}/"))
+}
+
+pub fn close_results() {
+  for name in names_in("out") { set_mode("out/{name}", 0o440) }
+}
+
+pub fn has_results_at(mode: Int) -> Bool {
+  has_plain_results(proteins, genes)
+    and names_in("out").all(name => metadata_of("out/{name}").mode == mode)
+}
