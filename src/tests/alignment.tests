@@ -1,7 +1,7 @@
 // What's threaded, trimmed and set aside, without --flanks.
 import server/scenarios { CommandResult, read_file, run_command, write_file }
 import ../main { with_tool }
-import ./commands { command, genes, run_on, start_table }
+import ./commands { atg_start_table, command, genes, run_on, start_table, summary }
 
 test "at an occupancy of 0, the genes are written as their proteins are aligned" with scenarios {
   with_tool(() => {
@@ -38,6 +38,17 @@ test "the positions and the map are those of the trimmed alignment" with scenari
   })
 }
 
+test "a column that a third of the genes fill is dropped at an occupancy just over that"
+    with scenarios {
+  with_tool(() => {
+    aligned = ">a\nMK*W\n>b\nM.*W\n>c\nM-*-\n"
+    given = ">a\nATGAAATAATGG\n>b\naugugaugg\n>c\nATGTAR\n"
+    expect run_on(aligned, given, atg_start_table, "--min-occupancy 0.3333333333333334")
+      == summary(3, 3, 4)
+    expect read_file("out/codons.fasta") == ">a\nATGTAATGG\n>b\naugugaugg\n>c\nATGTAR---\n"
+  })
+}
+
 test "a gene that disagrees is set aside, and doesn't count toward occupancy" with scenarios {
   with_tool(() => {
     write_file("genes", genes.replace("ATGAAGCTG", "ATGGATGAT"))
@@ -52,6 +63,15 @@ test "a gene that disagrees is set aside, and doesn't count toward occupancy" wi
   })
 }
 
+test "a gene that has gaps of its own is set aside" with scenarios {
+  with_tool(() => {
+    ran = run_on(">a\nM-W\n>b\nMKW\n", ">a\nATG---TGG\n>b\nATGAAGTGG\n", atg_start_table)
+    expect ran.exit_code == 1
+    expect ran.stderr.ends_with("1 gene threaded, 1 set aside, 3 of 3 codon columns kept\n")
+    expect read_file("out/codons.fasta") == ">b\nATGAAGTGG\n"
+  })
+}
+
 test "the terminal shows ten that are set aside, and the file has them all" with scenarios {
   with_tool(() => {
     write_file("genes", genes + List.filled_by(12, n => ">extra{n}\nATG\n").join(""))
@@ -61,6 +81,18 @@ test "the terminal shows ten that are set aside, and the file has them all" with
       "4 genes threaded, 12 set aside, 3 of 4 codon columns kept",
     ]
     expect read_file("out/set-aside.tsv")?.count("no protein") == 12
+  })
+}
+
+test "names that differ in case aren't paired, and both count among those set aside"
+    with scenarios {
+  with_tool(() => {
+    extras = List.filled_by(10, n => ">x{n}\nATG\n").join("")
+    ran = run_on(">a\nMKW\n>b\nMKW\n", ">A\nATGAAATGG\n>b\nATGAAGTGG\n{extras}", atg_start_table)
+    expect ran.exit_code == 1
+    expect ran.stderr.lines()[..2]
+      == ["set aside a: no gene has this name", "set aside A: no protein has this name"]
+    expect ran.stderr.lines()[10] == "and 2 more, which are in set-aside.tsv"
   })
 }
 

@@ -5,7 +5,8 @@ import ../main { main_in_pieces, with_either_program, with_program, with_tool }
 import ../plain
 import ../samples { standard_table }
 import ./commands {
-  BadInput, command, flanks_option, gtg_start_table, refused, run_on, start_table, stray_marker,
+  BadInput, atg_start_table, command, flanks_option, gtg_start_table, refused, run_on, start_table,
+  stray_marker,
 }
 import ./drawn { any_sample, untidy_fasta }
 import ./machine { names_in }
@@ -44,6 +45,26 @@ test "input that can't be used is refused, and nothing is written" with scenario
     write_file(bad.file, bad.contents)
     expect run_command(command) == refused(2, bad.message)
     expect read_file("out/codons.fasta") is none
+  })
+}
+
+test "proteins that aren't aligned are refused, though each gene encodes its own" with scenarios {
+  with_tool(() => {
+    expect run_on(">a\nMK-W\n>b\nMKW\n", ">a\nATGAAATGG\n>b\nATGAAGTGG\n", atg_start_table)
+      == refused(
+        2,
+        "proteins: the proteins aren't aligned, since b has length 3 and the first has 4",
+      )
+  })
+}
+
+test "of a repeated name and a > after it, the name is reported" with scenarios {
+  with_tool(() => {
+    expect run_on(
+      ">a\nMKW\n>b\nMKW\n",
+      ">a\nATGAAATGG\n>a again\nATGAAGTGG>b\nATG\n",
+      atg_start_table,
+    ) == refused(2, "genes:3: an earlier sequence has the same name")
   })
 }
 

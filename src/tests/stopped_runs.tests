@@ -5,10 +5,13 @@ import sim
 import server/scenarios { main_host, read_file_bytes, run_command, write_file }
 import ../main { with_tool }
 import ./commands {
-  close_results, command, has_results_at, hidden, is_named, last_replacing_operation, out_is_taken,
-  refused, replacing, run_earlier, saved, start_on_disk,
+  atg_start_table, close_results, command, has_results_at, hidden, is_named,
+  last_replacing_operation, out_is_taken, refused, replacing, run_earlier, run_on, saved,
+  start_on_disk, summary,
 }
-import ./machine { all_files, make_folder, metadata_of, names_in, paths_holding, set_mode }
+import ./machine {
+  all_files, files_in, make_folder, metadata_of, names_in, paths_holding, set_mode,
+}
 
 fn kill_at(operation: Int) {
   (_, killed) = sim.pause_at_file_operation(
@@ -89,6 +92,21 @@ test "after a kill, results come back if they were never replaced, and only then
     }
 
     expect not names_in(".").has(hidden)
+  })
+}
+
+// The names are spelled out, since a later version has to know what this one leaves.
+test "results that a kill left in run-1-old are put back, and then aren't overwritten"
+    with scenarios {
+  with_tool(() => {
+    expect run_on(">a\nMKW\n>b\nMKW\n", ">a\nATGAAATGG\n>b\nATGAAGTGG\n", atg_start_table)
+      == summary(2, 3, 3)
+    before = files_in("out")
+    write_file("{hidden}/run-1/codons.fasta", ">new\nATG\n")
+    write_file("{hidden}/run-1-ready", "")
+    main_host().run_function(() => io.rename("out", ".partial-tree-of-out/run-1-old"))
+    expect run_on(">c\nM\n", ">c\nATG\n", atg_start_table) == out_is_taken
+    expect files_in("out") == before and not names_in(".").has(hidden)
   })
 }
 

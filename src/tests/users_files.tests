@@ -5,8 +5,9 @@ import server/scenarios {
 }
 import ../main { main_in_batches, with_program, with_tool }
 import ./commands {
-  close_results, command, genes, has_plain_results, has_results_at, hidden, is_named,
-  last_replacing_operation, proteins, refused, replacing, run_earlier, saved, start_on_disk,
+  atg_start_table, close_results, command, genes, has_plain_results, has_results_at, hidden,
+  is_named, last_replacing_operation, proteins, refused, replacing, run_earlier, run_on, saved,
+  start_on_disk, summary,
 }
 import ./machine { files_in, make_folder, paths_holding }
 
@@ -48,6 +49,18 @@ test "--replace never removes an earlier result that's one of its inputs" with s
     before = files_in("out")
     expect run_command("{inputs} -t table -o out --replace")
       == refused(3, "can't save out: it holds {name}, which is an input")
+    expect files_in("out") == before
+  })
+}
+
+test "--replace is refused if the genes are the earlier alignment, though they'd be threaded"
+    with scenarios {
+  with_tool(() => {
+    expect run_on(">a\nMKW\n>b\nMKW\n", ">a\nATGAAATGG\n>b\nATGAAGTGG\n", atg_start_table)
+      == summary(2, 3, 3)
+    before = files_in("out")
+    expect run_command("proteins out/codons.fasta -t table -o out --replace")
+      == refused(3, "can't save out: it holds codons.fasta, which is an input")
     expect files_in("out") == before
   })
 }
@@ -142,6 +155,16 @@ test "what's in the hidden folder that no run put there stays, and is named" wit
     warning = "what may be yours, or couldn't be removed, is left in {hidden}/{place}\n"
     expect run_command(replacing) == CommandResult { stderr: warning + saved.stderr }
     expect has_results_at(0o440) and read_file("{hidden}/{mine}") == "mine"
+  })
+}
+
+test "notes in the hidden folder stay when a new --out is saved" with scenarios {
+  with_tool(() => {
+    write_file("{hidden}/notes.txt", "mine\n")
+    warning = "what may be yours, or couldn't be removed, is left in {hidden}/notes.txt\n"
+    expect run_on(">a\nMKW\n>b\nMKW\n", ">a\nATGAAATGG\n>b\nATGAAGTGG\n", atg_start_table)
+      == CommandResult { stderr: warning + summary(2, 3, 3).stderr }
+    expect read_file("{hidden}/notes.txt") == "mine\n"
   })
 }
 
