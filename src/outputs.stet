@@ -3,6 +3,7 @@ import io
 import ./coverage { Coverage }
 import ./flanks { Cut }
 import ./grid { Track }
+import ./jobs
 import ./reports { Report }
 import ./rows
 import ./shuffle { Trim }
@@ -143,7 +144,7 @@ fn write_at_once(tree: io.Folder, alignment: Alignment, sizes: Sizes) -> List<io
 
   tables = files[Track.all.size..]
   with Written = Ledger.new() {
-    staging.fill(files, tables.size + batches.size, job => {
+    jobs.fill(files, tables.size + batches.size, job => {
       if job == 0 {
         return write_map(alignment, sizes, bytes => tables[job].add(bytes))
       }

@@ -1,11 +1,12 @@
 import server/scenarios { CommandResult, main_host, read_file, run_command }
+import ./jobs
 
 // Saves a file whose letters are each written by a job of their own.
 fn save_letters() -> u8 {
   [out] = Env.args() else return 2
   save_folder(Destination { folder: "{out}", may_replace: false, inputs: [] }, tree => {
     files = [5, 0].map(size => add_file(tree, "size{size}", size))
-    fill(files, 5, job => files[0].write_at(job, [u8(65 + job)]))
+    jobs.fill(files, 5, job => files[0].write_at(job, [u8(65 + job)]))
     files
   }) catch _ {
     return 1
