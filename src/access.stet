@@ -20,12 +20,13 @@ const posix_list = "system.posix_acl_access"
 // This one only says what a new file inherits.
 const default_list = "system.posix_acl_default"
 
-// Gives `replacement` the mode of `folder`, and fails unless it then has its group and lists too.
-pub fn pass_on_mode(folder: io.Folder, replacement: io.Folder) {
-  keep(access_of(folder.handle), replacement.handle)
+// Makes `replacement` as open as `folder` is and no more, or else fails.
+pub fn match_folder_access(folder: io.Folder, replacement: io.Folder) {
+  set_mode_and_check_access(access_of(folder.handle), replacement.handle)
 }
 
-fn keep(given: Access, replacement: OpenFile) {
+// Gives `replacement` the mode of `given`, and fails unless it then has its group and lists too.
+fn set_mode_and_check_access(given: Access, replacement: OpenFile) {
   claim if succeeds { Access.is_kept_by(given) returned true }
 
   // Even setting the same mode can clear the set-group-ID bit. Whether it worked is seen below.
@@ -51,8 +52,9 @@ pub fn make_writable(folder: io.Folder) {
   if mode & 0o700 != 0o700 { file_details.set_metadata(folder, mode: mode | 0o700) }
 }
 
-// Gives each of `new_files` the permissions of the earlier result in `folder` that it will replace.
-pub fn pass_on_permissions(folder: io.Folder, new_files: [io.File]) {
+// Gives each of `new_files` the mode, group and lists of the earlier result in `folder` that it
+// will replace, or else fails.
+pub fn match_file_access(folder: io.Folder, new_files: [io.File]) {
   names = folder.list_names()
   for file in new_files {
     models: List<Str> = [file.name, Track.codons.file_name, Report.map.file_name]
@@ -61,7 +63,7 @@ pub fn pass_on_permissions(folder: io.Folder, new_files: [io.File]) {
     if not file_details.copy_permissions(replaced, file) { fail WouldChange.group_or_list }
 
     // That copies only nine bits of the mode, and one kind of access list.
-    keep(access_of(replaced.handle), file.handle)
+    set_mode_and_check_access(access_of(replaced.handle), file.handle)
   }
 }
 

@@ -13,7 +13,7 @@ pub fn check_only_results(folder: Path, inputs: [Metadata]) {
   opened = io.Folder.open_to_read(folder) catch io.Error { reason: :missing, .. } { return }
   names = opened.list_names()
   for name in names {
-    if not is_like_a_result(opened, name, name) { fail InTheWay.not_a_result(name) }
+    if not is_like_a_result(opened, name) { fail InTheWay.not_a_result(name) }
     if is_input(opened, name, inputs) { fail InTheWay.input(name) }
   }
 
@@ -28,8 +28,13 @@ pub fn is_named_as_a_result(name: Str) -> Bool {
     or Report.all.any(report => report.file_name == name)
 }
 
+// Whether the entry has a result's name, and begins as that result does.
+pub fn is_like_a_result(folder: io.Folder, name: Str) -> Bool {
+  begins_as_result(folder, name, name)
+}
+
 // Whether the entry `name` is a plain file that begins as the result called `result_name` does.
-pub fn is_like_a_result(folder: io.Folder, name: Str, result_name: Str) -> Bool {
+pub fn begins_as_result(folder: io.Folder, name: Str, result_name: Str) -> Bool {
   some(stat) = folder.stat(name) else return false
   if stat.kind is not :file { return false }
   if Track.all.any(track => track.file_name == result_name) {

@@ -147,17 +147,17 @@ const removing_prefix = ".removing-"
 // again once it has another.
 fn remove_if_result(tree: io.Folder, name: Str) {
   claim before io.Folder.remove(_, removed, _) {
-    last earlier.is_like_a_result(name: removed) returned true
+    last earlier.begins_as_result(name: removed) returned true
   }
 
   result_name = name.trim_prefix(removing_prefix)
   new_name = "{removing_prefix}{result_name}"
   if name != new_name {
-    if not earlier.is_like_a_result(tree, name, name) or tree.exists(new_name) { return }
+    if not earlier.is_like_a_result(tree, name) or tree.exists(new_name) { return }
     tree.rename(name, new_name, durable: false)
   }
 
-  if earlier.is_like_a_result(tree, new_name, result_name) { tree.remove(new_name, durable: false) }
+  if earlier.begins_as_result(tree, new_name, result_name) { tree.remove(new_name, durable: false) }
 }
 
 // Gives `out` the files of the user's that reached the folder which it replaced. One whose name is
@@ -165,7 +165,7 @@ fn remove_if_result(tree: io.Folder, name: Str) {
 pub fn return_late_files(hidden: Hidden, run: Run, out: io.Folder) {
   replaced = hidden.folder.subfolder(run.name(:tree))
   for name in replaced.list_names() {
-    if earlier.is_like_a_result(replaced, name, name) { continue }
+    if earlier.is_like_a_result(replaced, name) { continue }
     replaced.rename_new(name, name, into: out) catch _ {}
   }
 }

@@ -106,7 +106,7 @@ fn build_and_publish<E>(
   files = write(tree)
   target = check_target(out, hidden.place)
   if open_replaced(out, hidden, target) is some(replaced) {
-    access.pass_on_permissions(replaced, files)
+    access.match_file_access(replaced, files)
   }
 
   for file in take files { file.sync() }
@@ -141,7 +141,7 @@ fn prepare_to_replace(folder: Path, tree: io.Folder) {
     fail Unusable.another_users
   }
 
-  access.pass_on_mode(given, tree)
+  access.match_folder_access(given, tree)
 }
 
 fn is_on_one_mount(first: io.Folder, second: io.Folder) -> Bool {
