@@ -5,6 +5,7 @@ import file_details
 import io
 import system
 import ./access
+import ./destination { Destination, Unusable }
 import ./earlier { InTheWay }
 import ./fasta_reader
 import ./genetic_code { Code }
@@ -13,7 +14,6 @@ import ./leftovers { Undecidable }
 import ./outputs { Alignment }
 import ./sizes { Sizes }
 import ./source { Source, Unreadable }
-import ./staging { Destination, Unusable }
 import ./threading { Inputs, NotAligned }
 import ./trimming { Occupancy }
 

@@ -1,6 +1,7 @@
 // The files that a run writes.
 import io
 import ./coverage { Coverage }
+import ./destination { Destination }
 import ./flanks { Cut }
 import ./grid { Track }
 import ./jobs
@@ -8,7 +9,7 @@ import ./reports { Report }
 import ./rows
 import ./shuffle { Trim }
 import ./sizes { Sizes }
-import ./staging { Destination }
+import ./staging
 import ./threading { Batch, Inputs, SetAside, Threading }
 import ./trimming { Occupancy }
 

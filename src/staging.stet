@@ -1,21 +1,11 @@
 // Builds a folder of results in the hidden folder, and then puts it in the place of --out.
-import file_details
 import io
 import system
-import unix
 import ./access
+import ./destination { Destination, Target, Unusable }
 import ./earlier
 import ./hidden_folder { Hidden, Place }
 import ./leftovers { Run }
-
-// Where the results go. With `may_replace`, the folder may hold earlier ones that aren't `inputs`.
-pub data Destination { folder: Path, may_replace: Bool, inputs: List<unix.Metadata> }
-
-// Why --out can't be used. It's `nameless` if it's a path such as "." or "..".
-pub type Unusable = nameless | taken | another_users
-
-// What's at --out.
-type Target = missing | empty | results
 
 // Creates the folder with the files that `write` adds and returns, or else changes nothing. It may
 // replace an empty folder or, if asked, one that has only earlier results.
@@ -27,15 +17,13 @@ pub fn save_folder<E>(out: Destination, write: fn(io.Folder) -> List<io.File> fa
   claim never uses FileControl.swap_in except [exchange, write]
   claim never uses io.Folder.remove_tree except [write]
 
-  if out.folder.name() is none and io.exists(out.folder) { fail Unusable.nameless }
-  place = Place.new(out.folder)
-
+  place = out.place()
   if place.has_hidden_folder() {
     // It's made afresh where it can be, so that the results inherit what they would without it.
     open_tidied(out, place).close()
   } else if not out.may_replace {
     // This needs no lock, and so nothing is touched if the folder is refused.
-    _ = check_target(out, place)
+    _ = out.check_contents(place)
   }
 
   hidden = open_tidied(out, place)
@@ -75,42 +63,29 @@ fn finish(out: Destination, take hidden: Hidden) {
   hidden.close()
 }
 
-fn check_target(out: Destination, place: Place) -> Target {
-  claim if succeeds and result is :results {
-    out.may_replace and earlier.check_only_results(out.folder, out.inputs) returned _
-  }
-
-  some(found) = place.out_metadata() else return :missing
-  if found.kind is not :folder { fail Unusable.taken }
-  if io.list_names(out.folder).is_empty() { return :empty }
-  if not out.may_replace { fail Unusable.taken }
-  earlier.check_only_results(out.folder, out.inputs)
-  :results
-}
-
 fn build_and_publish<E>(
   out: Destination,
   hidden: Hidden,
   write: fn(io.Folder) -> List<io.File> fails E,
 ) {
-  _ = check_target(out, hidden.place)
+  _ = out.check_contents(hidden.place)
   if not hidden.is_new { hidden.reset_permissions() }
   run = leftovers.new_run(hidden)
   mode = (hidden.place.out_metadata()?.mode else 0o777) & 0o777
   hidden.folder.make_folders(run.name(:tree), mode: mode | 0o700, durable: false)
   tree = hidden.folder.subfolder(run.name(:tree))
-  prepare_to_replace(out.folder, tree)
+  out.match_replacement(tree)
   access.make_writable(tree)
 
   // The folder's contents or permissions may change while the files are written.
   files = write(tree)
-  target = check_target(out, hidden.place)
+  target = out.check_contents(hidden.place)
   if open_replaced(out, hidden, target) is some(replaced) {
     access.match_file_access(replaced, files)
   }
 
   for file in take files { file.sync() }
-  prepare_to_replace(out.folder, tree)
+  out.match_replacement(tree)
   tree.sync()
 
   if target is :results { exchange(hidden, run) } else { move_in(hidden, run) }
@@ -130,24 +105,6 @@ fn open_replaced(out: Destination, hidden: Hidden, target: Target) -> io.Folder?
     :missing => none
     :empty => leftovers.open_waiting(hidden)
     :results => io.Folder.open_to_read(out.folder)
-  }
-}
-
-// If `folder` exists, gives `tree` its mode, and fails unless it can then take its place.
-fn prepare_to_replace(folder: Path, tree: io.Folder) {
-  given = io.Folder.open_to_read(folder) catch io.Error { reason: :missing, .. } { return }
-  if not is_on_one_mount(given, tree) { fail io.error(folder, :cross_device) }
-  if file_details.metadata_of(given).user != file_details.metadata_of(tree).user {
-    fail Unusable.another_users
-  }
-
-  access.match_folder_access(given, tree)
-}
-
-fn is_on_one_mount(first: io.Folder, second: io.Folder) -> Bool {
-  match (FileInfo.id_of(first.handle), FileInfo.id_of(second.handle)) {
-    (:ok(one), :ok(other)) => one.mount == other.mount
-    else => file_details.metadata_of(first).device == file_details.metadata_of(second).device
   }
 }
 
