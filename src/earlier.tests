@@ -1,7 +1,7 @@
 import file_details
 import system { FakeDisk }
 
-// These are spelled out, since what earlier versions wrote has to be known too.
+// These are spelled out, since what older versions wrote has to be known too.
 const results = [
   ("codons.fasta", ">a\nATG\n"),
   ("position1.fasta", ">a\nA\n"),

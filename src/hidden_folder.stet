@@ -99,7 +99,7 @@ fn open_and_lock(place: Place, is_new: Bool) -> Hidden {
   had_lock_file = folder.exists(lock_name)
   lock = folder.open_to_write(lock_name, mode: 0o600, durable: false)
 
-  // Earlier versions lock this byte too.
+  // A legacy run (see runs.stet) locks this byte too.
   if Disk.lock(lock.handle, 1 << 62, 1, :exclusive) is :failed(reason) {
     // On a disk that has no locks, the folder belongs to the run that made it.
     if not (reason is :unsupported | :invalid and is_new) {

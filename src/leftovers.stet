@@ -1,107 +1,18 @@
-// What runs keep in the hidden folder, and what becomes of it when they finish or are stopped.
+// Removes what runs have finished with in the hidden folder, and tells the user about the rest.
 import io
-import system
 import unix { Metadata }
 import ./access
 import ./earlier
 import ./hidden_folder { Hidden }
-
-// The names that one run uses in the hidden folder. Earlier versions had another `prefix`.
-pub data Run { prefix: Text, number: Int }
-
-const run_prefix = "run-"
-const earlier_prefix = ".partial-tree-"
-
-// - `tree` is the folder that the run builds, and then the one that it has replaced.
-// - `ready` is an empty file that's made before the two change places. From then on, the `tree` may
-//   hold files of the user's.
-// - `old` is --out while it's being replaced on a disk that can't swap. Until the `tree` has gone,
-//   nothing has taken its place.
-// - `waiting` was `old` until somebody made another --out. It never goes back, but it passes on its
-//   permissions to the next results.
-// - `kept` was `waiting` until a run without --replace saved those.
-pub table Role | suffix: Str {
-  tree         | ""
-  ready        | "-ready"
-  old          | "-old"
-  waiting      | "-waiting"
-  kept         | "-kept"
-}
-
-// Results may have been saved and removed since these were moved away. This has the hidden
-// folder's path.
-pub data Undecidable { path: Text }
-
-pub fn Run.name(self, role: Role) -> Text { "{@prefix}{@number}{role.suffix}" }
-
-fn parse(name: Str) -> (Run, Role)? {
-  for prefix in [run_prefix, earlier_prefix] {
-    rest = name.strip_prefix(prefix) else continue
-    run = Run { prefix, number: try rest.cut('-').0.to_int() }
-    return (run, try Role.all.first_where(role => run.name(role) == name))
-  }
-
-  none
-}
-
-// Lists the runs that have left something in this role, from the earliest.
-fn runs_with(hidden: Hidden, wanted: Role) -> List<Run> {
-  hidden.names()
-    .filter_map(name => if parse(name) is some((run, role)) and role == wanted {
-      run
-    } else {
-      none
-    })
-    .sorted_by(run => (run.prefix[..], run.number))
-}
-
-pub fn new_run(hidden: Hidden) -> Run {
-  numbers = hidden.names().filter_map(name => parse(name).map(found => found.0.number))
-  latest = numbers.max() else 0
-  Run { prefix: run_prefix, number: latest.checked_add(1) else fail hidden.blocked() }
-}
-
-fn is_between_moves(hidden: Hidden, run: Run) -> Bool {
-  hidden.folder.exists(run.name(:old)) and hidden.folder.exists(run.name(:tree))
-}
-
-// Settles the results that a run had moved away and didn't get to replace. This comes before any
-// others are saved, so those that it puts back are the latest.
-pub fn recover(hidden: Hidden) {
-  place = hidden.place
-  for run in runs_with(hidden, :old) {
-    if not is_between_moves(hidden, run) { continue }
-    old = run.name(:old)
-    if place.out_metadata() is not none {
-      hidden.folder.rename(old, run.name(:waiting), durable: false)
-    } else if run.prefix == earlier_prefix {
-      // Those versions saved again without settling this.
-      fail Undecidable { path: hidden.folder.name }
-    } else if Fs.rename(hidden.folder.handle.below(old), place.parent.entry(place.out_name))
-        is :failed(reason) {
-      fail io.error(place.out, reason)
-    }
-
-    hidden.sync_moves()
-  }
-}
-
-// Opens the latest results that are waiting to be replaced.
-pub fn open_waiting(hidden: Hidden) -> io.Folder? {
-  run = try runs_with(hidden, :waiting).last()
-  hidden.folder.subfolder(run.name(:waiting))
-}
+import ./runs { Run }
 
 // Call this once new results are saved. Only --replace removes those that it took the place of.
 pub fn retire_waiting(hidden: Hidden, may_replace: Bool, inputs: [Metadata]) {
   claim if not may_replace { remove_results never called }
 
-  for run in runs_with(hidden, :waiting) {
-    hidden.folder.rename(run.name(:waiting), run.name(:kept), durable: false)
-  }
-
+  runs.end_waiting(hidden)
   if not may_replace { return }
-  for run in runs_with(hidden, :kept) {
+  for run in runs.with_entry(hidden, :kept) {
     remove_results(hidden, run.name(:kept), was_out: true, inputs)
   }
 }
@@ -109,15 +20,13 @@ pub fn retire_waiting(hidden: Hidden, may_replace: Bool, inputs: [Metadata]) {
 // Removes the files that runs have finished with. What can't be removed is left for `report`.
 pub fn clear(hidden: Hidden, inputs: [Metadata]) {
   for name in hidden.names() {
-    (run, role) = parse(name) else continue
-    if role is not :tree | :old or is_between_moves(hidden, run) { continue }
-
-    // Earlier versions left no sign of whether a tree had been --out.
-    was_out = role is :old or run.prefix == earlier_prefix or hidden.folder.exists(run.name(:ready))
+    (run, role) = runs.parse(name) else continue
+    if role is not :tree | :old or run.is_between_moves(hidden) { continue }
+    was_out = run.may_have_been_out(hidden, role)
     remove_results(hidden, name, was_out, inputs) catch _ {}
   }
 
-  for run in runs_with(hidden, :ready) {
+  for run in runs.with_entry(hidden, :ready) {
     if hidden.folder.exists(run.name(:tree)) { continue }
     hidden.folder.remove(run.name(:ready), durable: false) catch _ {}
   }
@@ -176,7 +85,7 @@ pub fn report(hidden: Hidden) {
   names = hidden.names() catch _ { return io.print_error("{unknown} {hidden.folder.name}") }
   for name in names {
     path = hidden.folder.name_of(name)
-    match parse(name) {
+    match runs.parse(name) {
       some((run, :ready)) if names.has(run.name(:tree)) => {}
       some((_, :waiting | :kept)) => {
         io.print_error("what --out held before a run was stopped is left in {path}")

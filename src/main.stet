@@ -10,8 +10,8 @@ import ./earlier { InTheWay }
 import ./fasta_reader
 import ./genetic_code { Code }
 import ./hidden_folder { Blocked }
-import ./leftovers { Undecidable }
 import ./outputs { Alignment }
+import ./runs { Undecidable }
 import ./sizes { Sizes }
 import ./source { Source, Unreadable }
 import ./threading { Inputs, NotAligned }

@@ -2,19 +2,20 @@
 import io
 import system
 import ./access
-import ./destination { Destination, Target, Unusable }
+import ./destination { Destination, Target }
 import ./earlier
 import ./hidden_folder { Hidden, Place }
-import ./leftovers { Run }
+import ./leftovers
+import ./runs { Run }
 
 // Creates the folder with the files that `write` adds and returns, or else changes nothing. It may
 // replace an empty folder or, if asked, one that has only earlier results.
 pub fn save_folder<E>(out: Destination, write: fn(io.Folder) -> List<io.File> fails E) {
-  claim before exchange(_, _) {
+  claim before Run.exchange(_, _) {
     out.may_replace and earlier.check_only_results(out.folder, out.inputs) returned _
   }
 
-  claim never uses FileControl.swap_in except [exchange, write]
+  claim never uses FileControl.swap_in except [Run.exchange, write]
   claim never uses io.Folder.remove_tree except [write]
 
   place = out.place()
@@ -53,7 +54,7 @@ fn open_tidied(out: Destination, place: Place) -> Hidden {
 }
 
 fn tidy(out: Destination, hidden: Hidden) {
-  leftovers.recover(hidden)
+  runs.recover(hidden)
   leftovers.clear(hidden, out.inputs)
 }
 
@@ -70,10 +71,9 @@ fn build_and_publish<E>(
 ) {
   _ = out.check_contents(hidden.place)
   if not hidden.is_new { hidden.reset_permissions() }
-  run = leftovers.new_run(hidden)
+  run = runs.next(hidden)
   mode = (hidden.place.out_metadata()?.mode else 0o777) & 0o777
-  hidden.folder.make_folders(run.name(:tree), mode: mode | 0o700, durable: false)
-  tree = hidden.folder.subfolder(run.name(:tree))
+  tree = run.make_tree(hidden, mode | 0o700)
   out.match_replacement(tree)
   access.make_writable(tree)
 
@@ -88,7 +88,7 @@ fn build_and_publish<E>(
   out.match_replacement(tree)
   tree.sync()
 
-  if target is :results { exchange(hidden, run) } else { move_in(hidden, run) }
+  if target is :results { run.exchange(hidden) } else { run.move_in(hidden) }
   io.sync_parent(out.folder)
 
   // The results are saved, and what can't be done now is reported.
@@ -103,43 +103,9 @@ fn build_and_publish<E>(
 fn open_replaced(out: Destination, hidden: Hidden, target: Target) -> io.Folder? {
   match target {
     :missing => none
-    :empty => leftovers.open_waiting(hidden)
+    :empty => runs.open_waiting(hidden)
     :results => io.Folder.open_to_read(out.folder)
   }
-}
-
-// The system refuses this if there's anything at --out but an empty folder.
-fn move_in(hidden: Hidden, run: Run) {
-  place = hidden.place
-  match Fs.rename(hidden.folder.handle.below(run.name(:tree)), place.parent.entry(place.out_name)) {
-    :done => {}
-    :failed(:exists | :not_empty | :not_folder) => fail Unusable.taken
-    :failed(reason) => fail io.error(place.out, reason)
-  }
-}
-
-// Makes the run's tree and --out change places.
-fn exchange(hidden: Hidden, run: Run) {
-  place = hidden.place
-  _ = hidden.folder.create_new(run.name(:ready), none)
-  hidden.sync_moves()
-  match FileControl.swap_in(hidden.folder.handle, run.name(:tree), place.parent, place.out_name) {
-    :done => return
-    :failed(reason) => fail io.error(place.out, reason)
-    :unsupported => {}
-  }
-
-  old = run.name(:old)
-  if Fs.rename(place.parent.entry(place.out_name), hidden.folder.handle.below(old))
-      is :failed(reason) {
-    fail io.error(place.out, reason)
-  }
-
-  move_in(hidden, run)
-  hidden.sync_moves()
-
-  // The results are saved by now, and the old ones are removed under either name.
-  hidden.folder.rename(old, run.name(:tree), durable: false) catch _ {}
 }
 
 // Adds a file to a tree, with `size` bytes to overwrite.

@@ -133,7 +133,7 @@ test "results that are saved in a folder which was made after a kill take their 
 
 test "a run that can't tell whether results were replaced changes nothing" with scenarios {
   with_tool(() => {
-    // An earlier version left this after a kill, whether or not it saved again.
+    // A legacy run left this after a kill, whether or not it saved again.
     write_file("{hidden}/.partial-tree-7/codons.fasta", ">new\n")
     write_file("{hidden}/.partial-tree-7-old/codons.fasta", ">old\n")
     if each(true, false) { write_file("{hidden}/.partial-tree-lock", "") }
