@@ -9,6 +9,16 @@ import ./reports { Report }
 // What replacing a folder or a file might change. A new list could let in somebody new.
 pub type WouldChange = mode | group_or_list
 
+// This is the way around any folder that can't be replaced.
+pub const advice = "name a new folder inside it"
+
+pub fn WouldChange.message(self) -> Text {
+  match self {
+    :mode => "replacing it would change a mode, so {advice}"
+    :group_or_list => "replacing it could change its group or access list, so {advice}"
+  }
+}
+
 // A folder's or a file's access lists as they're stored, by the names of their attributes.
 type Lists = Map<Text, List<u8>>
 

@@ -13,6 +13,14 @@ pub data Destination { folder: Path, may_replace: Bool, inputs: List<unix.Metada
 // Why --out can't be used. It's `nameless` if it's a path such as "." or "..".
 pub type Unusable = nameless | taken | another_users
 
+pub fn Unusable.message(self) -> Text {
+  match self {
+    :nameless => "it can't be replaced, so {access.advice}"
+    :taken => "it exists, and isn't an empty folder"
+    :another_users => "it belongs to another user"
+  }
+}
+
 // What's at --out.
 pub type Target = missing | empty | results
 

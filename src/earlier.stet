@@ -8,6 +8,13 @@ import ./reports { Report }
 // Something in the folder that has to stay, by its name there.
 pub type InTheWay = not_a_result(Text) | input(Text)
 
+pub fn InTheWay.message(self) -> Text {
+  match self {
+    :not_a_result(name) => "it holds {name}, which isn't an earlier run's result"
+    :input(name) => "it holds {name}, which is an input"
+  }
+}
+
 // Fails unless all that's in `folder` is an earlier run's, and none of it is among `inputs`.
 pub fn check_only_results(folder: Path, inputs: [Metadata]) {
   opened = io.Folder.open_to_read(folder) catch io.Error { reason: :missing, .. } { return }

@@ -9,6 +9,8 @@ import unix
 // A hidden folder that was already there can't be used. This has its path.
 pub data Blocked { path: Text }
 
+pub fn Blocked.message(self) -> Text { "{@path} is in the way, so move or remove it" }
+
 // Where --out and its hidden folder are. `parent` is good for those two names alone.
 pub type Place {
   pub readonly out: Path,

@@ -4,7 +4,7 @@ import cli
 import file_details
 import io
 import system
-import ./access
+import ./access { WouldChange }
 import ./destination { Destination, Unusable }
 import ./earlier { InTheWay }
 import ./fasta_reader
@@ -14,7 +14,7 @@ import ./outputs { Alignment }
 import ./runs { Undecidable }
 import ./sizes { Sizes }
 import ./source { Source, Unreadable }
-import ./threading { Inputs, NotAligned }
+import ./threading { Inputs, NotAligned, Threading }
 import ./trimming { Occupancy }
 
 // Spreads genes out to match an alignment of their proteins, and trims its sparse columns.
@@ -100,35 +100,38 @@ fn thread_and_save(options: Options, code: Code, inputs: Inputs, sizes: Sizes) -
   claim before threading.thread(allows_flanks: allowed) { allowed == options.flanks }
   claim before outputs.save(out, _, _) { out.may_replace == options.replace }
 
+  threaded = thread(options, code, inputs, sizes)
+  alignment = Alignment.new(inputs, threaded, options.min_occupancy)
+  save(options, alignment, sizes)
+  print_summary(alignment)
+  if threaded.set_aside.is_empty() { 0 } else { 1 }
+}
+
+fn thread(options: Options, code: Code, inputs: Inputs, sizes: Sizes) -> Threading {
   seed = u64(Random.below(1 << 62))
-  threaded = threading.thread(code, inputs, sizes, seed, options.flanks) catch e {
+  threading.thread(code, inputs, sizes, seed, options.flanks) catch e {
     fail match e {
       Unreadable(input) => unreadable(input.cause)
       fasta_reader.Invalid(at) => bad_line(at.file, at.line, at.problem.message)
       NotAligned(problem) => Failure.bad_input("{options.proteins.text()}: {problem.message()}")
     }
   }
+}
 
-  alignment = Alignment.new(inputs, threaded, options.min_occupancy)
+fn save(options: Options, alignment: Alignment, sizes: Sizes) {
   outputs.save(options.destination(), alignment, sizes) catch e {
-    fail match e {
-      Unreadable(input) => unreadable(input.cause)
-      io.Error(problem) => not_saved(options.out, "{problem.error()}")
-      Unusable(:nameless) => not_replaced(options.out, "it can't be replaced")
-      Unusable(:taken) => not_saved(options.out, "it exists, and isn't an empty folder")
-      Unusable(:another_users) => not_saved(options.out, "it belongs to another user")
-      Blocked(hidden) => not_saved(options.out, "{hidden.path} is in the way, so move or remove it")
-      Undecidable(hidden) => undecidable(options.out, hidden.path)
-      InTheWay(found) => in_the_way(options.out, found)
-      access.WouldChange(:mode) => not_replaced(options.out, "replacing it would change a mode")
-      access.WouldChange(:group_or_list) => {
-        not_replaced(options.out, "replacing it could change its group or access list")
-      }
+    reason = match e {
+      Unreadable(input) => fail unreadable(input.cause)
+      io.Error(problem) => "{problem.error()}"
+      Unusable(problem) => problem.message()
+      InTheWay(problem) => problem.message()
+      WouldChange(problem) => problem.message()
+      Blocked(problem) => problem.message()
+      Undecidable(problem) => problem.message()
     }
-  }
 
-  print_summary(alignment)
-  if threaded.set_aside.is_empty() { 0 } else { 1 }
+    fail Failure.not_saved("can't save {options.out.text()}: {reason}")
+  }
 }
 
 fn Options.destination(self) -> Destination {
@@ -148,28 +151,6 @@ fn unreadable(cause: io.Error) -> Failure {
 
 fn bad_line(file: Str, line: Int, message: Str) -> Failure {
   :bad_input("{file}:{line}: {message}")
-}
-
-fn not_saved(folder: cli.File, reason: Str) -> Failure {
-  :not_saved("can't save {folder.text()}: {reason}")
-}
-
-fn not_replaced(folder: cli.File, reason: Str) -> Failure {
-  :not_saved("can't save {folder.text()}: {reason}, so name a new folder inside it")
-}
-
-fn undecidable(folder: cli.File, hidden: Str) -> Failure {
-  reason = "a stopped run left results in {hidden}, and it can't be told whether they were replaced"
-  not_saved(folder, "{reason}, so move or remove that folder")
-}
-
-fn in_the_way(folder: cli.File, found: InTheWay) -> Failure {
-  reason = match found {
-    :not_a_result(name) => "it holds {name}, which isn't an earlier run's result"
-    :input(name) => "it holds {name}, which is an input"
-  }
-
-  :not_saved("can't save {folder.text()}: {reason}")
 }
 
 fn print_summary(alignment: Alignment) {

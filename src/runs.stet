@@ -35,6 +35,11 @@ pub table Role | suffix: Str {
 // folder's path.
 pub data Undecidable { path: Text }
 
+pub fn Undecidable.message(self) -> Text {
+  "a stopped run left results in {@path}, and it can't be told whether they were replaced, "
+    + "so move or remove that folder"
+}
+
 pub fn Run.name(self, role: Role) -> Text { "{@version.prefix}{@number}{role.suffix}" }
 
 // This is none if no run would use the name.

@@ -55,6 +55,29 @@ test "a folder isn't given away through a link" with scenarios {
   })
 }
 
+test "another user's folder is refused though it's empty, and a new one inside it isn't"
+    with scenarios {
+  with_tool(() => {
+    make_folder("out")
+    set_mode("out", 0o777)
+    main_host().run_function(() => file_details.chown("out", 1234, none))
+    expect run_command(each(command, replacing))
+      == refused(3, "can't save out: it belongs to another user")
+    expect run_command("proteins genes -t table -o out/new") == saved
+  })
+}
+
+test "a folder whose parent can't be written is refused, and a new one inside it isn't"
+    with scenarios {
+  with_tool(() => {
+    make_folder("scratch/mine")
+    set_mode("scratch", 0o555)
+    expect run_command("proteins genes -t table -o scratch/mine")
+      == refused(3, "can't save scratch/mine: access is denied")
+    expect run_command("proteins genes -t table -o scratch/mine/new") == saved
+  })
+}
+
 test "a folder that's closed to others while the files are written stays closed" with scenarios {
   is_by_mode = each(true, false)
   with_program(main_in_batches, () => {
