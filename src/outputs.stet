@@ -2,7 +2,6 @@
 import io
 import ./coverage { Coverage }
 import ./destination { Destination }
-import ./flanks { Cut }
 import ./grid { Track }
 import ./jobs
 import ./reports { Report }
@@ -12,6 +11,7 @@ import ./sizes { Sizes }
 import ./staging
 import ./threading { Batch, Inputs, SetAside, Threading }
 import ./trimming { Occupancy }
+import ./tsv
 
 // A trimmed alignment, whose rows are still in the inputs.
 pub type Alignment {
@@ -45,15 +45,19 @@ pub fn save(out: Destination, alignment: Alignment, sizes: Sizes) {
       write_at_once(tree, alignment, sizes)
     }
 
-    files.push(write_file(tree, Report.set_aside.file_name, add => {
-      write_set_aside(alignment.threaded.set_aside, sizes, add)
-    }))
+    files.push(add_report(tree, :set_aside, alignment, sizes))
 
     // The rows have to have come from the sequences that were checked.
     alignment.inputs.proteins.check_unchanged()
     alignment.inputs.genes.check_unchanged()
     files
   })
+}
+
+fn add_report(tree: io.Folder, report: Report, alignment: Alignment, sizes: Sizes) -> io.File {
+  file = staging.add_file(tree, report.file_name)
+  write_report(report, file, alignment, sizes)
+  file
 }
 
 fn write_file<E>(
@@ -80,12 +84,8 @@ fn write_in_turn(tree: io.Folder, alignment: Alignment, sizes: Sizes) -> List<io
     }))
   }
 
-  files.push(write_file(tree, Report.map.file_name, add => write_map(alignment, sizes, add)))
-  if alignment.threaded.allows_flanks {
-    files.push(
-      write_file(tree, Report.flanks.file_name, add => write_flanks(alignment, sizes, add))
-    )
-  }
+  files.push(add_report(tree, :map, alignment, sizes))
+  if alignment.threaded.allows_flanks { files.push(add_report(tree, :flanks, alignment, sizes)) }
 
   files
 }
@@ -146,13 +146,9 @@ fn write_at_once(tree: io.Folder, alignment: Alignment, sizes: Sizes) -> List<io
   tables = files[Track.all.size..]
   with Written = Ledger.new() {
     jobs.fill(files, tables.size + batches.size, job => {
-      if job == 0 {
-        return write_map(alignment, sizes, bytes => tables[job].add(bytes))
-      }
+      if job == 0 { return write_report(:map, tables[job], alignment, sizes) }
 
-      if job < tables.size {
-        return write_flanks(alignment, sizes, bytes => tables[job].add(bytes))
-      }
+      if job < tables.size { return write_report(:flanks, tables[job], alignment, sizes) }
 
       number = job - tables.size
       start = starts[number]
@@ -174,8 +170,19 @@ fn write_at_once(tree: io.Folder, alignment: Alignment, sizes: Sizes) -> List<io
   files
 }
 
+fn write_report(report: Report, file: io.File, alignment: Alignment, sizes: Sizes) {
+  var lines = tsv.Writer.new(file, report.header, sizes.piece)
+  match report {
+    :map => write_map(alignment, edit lines)
+    :set_aside => write_set_aside(alignment.threaded.set_aside, edit lines)
+    :flanks => write_flanks(alignment, sizes, edit lines)
+  }
+
+  lines.flush()
+}
+
 // Writes a line for each kept column that says where it was before trimming, counting from 1.
-fn write_map<E>(alignment: Alignment, sizes: Sizes, add: fn([u8]) fails E) {
+fn write_map(alignment: Alignment, edit lines: tsv.Writer) {
   spec kept = alignment.trim.kept
   claim before add_map_line(_, codon, column, fill_count) {
     kept.includes(column)
@@ -186,64 +193,44 @@ fn write_map<E>(alignment: Alignment, sizes: Sizes, add: fn([u8]) fails E) {
 
   claim if succeeds { add_map_line.calls.size == kept.count_before(kept.width) }
 
-  var lines = copy Report.map.header, codon = 0
+  var codon = 0
   for column, fill_count in alignment.threaded.fill_counts {
     invariant codon == kept.count_before(column) and codon == add_map_line.calls.size
 
     if not alignment.trim.kept.has(column) { continue }
     codon += 1
     add_map_line(edit lines, codon, column, fill_count)
-    if lines.size >= sizes.piece {
-      add(lines)
-      lines.clear()
-    }
   }
-
-  add(lines)
 }
 
-inline fn add_map_line(edit lines: Text, codon: Int, column: Size, fill_count: Int) {
-  lines.add("{codon}\t{column + 1}\t{3 * column + 1}\t{3 * column + 3}\t{fill_count}\n")
+inline fn add_map_line(edit lines: tsv.Writer, codon: Int, column: Size, fill_count: Int) {
+  lines.add_number(codon)
+  lines.add_number(column + 1)
+  lines.add_number(3 * column + 1)
+  lines.add_number(3 * column + 3)
+  lines.add_number(fill_count)
+  lines.end_line()
 }
 
 // Writes a line for each row that says where its gene's coding part is, and has its flanks.
-fn write_flanks<E>(alignment: Alignment, sizes: Sizes, add: fn([u8]) fails E) {
-  var lines = copy Report.flanks.header.bytes
+fn write_flanks(alignment: Alignment, sizes: Sizes, edit lines: tsv.Writer) {
   for batch in alignment.threaded.batches {
     alignment.threaded.each_gene(batch, alignment.inputs, sizes, (name, gene, cut) => {
-      add_flanks_line(edit lines, name, gene, cut)
-      if lines.size >= sizes.piece {
-        add(lines)
-        lines.clear()
-      }
+      end = gene.size - cut.after
+      lines.add_field(name)
+      lines.add_number(cut.before + 1)
+      lines.add_number(end)
+      lines.add_field(gene[..cut.before])
+      lines.add_field(gene[end..])
+      lines.end_line()
     })
   }
-
-  add(lines)
 }
 
-inline fn add_flanks_line(edit lines: List<u8>, name: [u8], gene: [u8], cut: Cut) {
-  end = gene.size - cut.after
-  lines.extend(name)
-  lines.extend("\t{cut.before + 1}\t{end}\t")
-  lines.extend(gene[..cut.before])
-  lines.push('\t')
-  lines.extend(gene[end..])
-  lines.push('\n')
-}
-
-fn write_set_aside<E>(entries: [SetAside], sizes: Sizes, add: fn([u8]) fails E) {
-  var lines = copy Report.set_aside.header.bytes
+fn write_set_aside(entries: [SetAside], edit lines: tsv.Writer) {
   for entry in entries {
-    lines.extend(entry.name)
-    lines.push('\t')
-    lines.extend(entry.reason)
-    lines.push('\n')
-    if lines.size >= sizes.piece {
-      add(lines)
-      lines.clear()
-    }
+    lines.add_field(entry.name)
+    lines.add_field(entry.reason)
+    lines.end_line()
   }
-
-  add(lines)
 }
