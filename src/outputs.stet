@@ -39,13 +39,15 @@ pub fn save(out: Destination, alignment: Alignment, sizes: Sizes) {
   claim before staging.save_folder(given, _) { given.may_replace == out.may_replace }
 
   staging.save_folder(out, tree => {
-    var files = if alignment.threaded.batches.size == 1 {
-      write_in_turn(tree, alignment, sizes)
-    } else {
-      write_at_once(tree, alignment, sizes)
+    var files = match alignment.threaded.batches {
+      // One batch can't be shared among cores, and threads and their syncs would slow a small run.
+      [only] => write_in_turn(tree, alignment, only, sizes)
+      else => write_at_once(tree, alignment, sizes)
     }
 
-    files.push(add_report(tree, :set_aside, alignment, sizes))
+    set_aside = staging.add_file(tree, Report.set_aside.file_name)
+    write_report(:set_aside, set_aside, alignment, sizes)
+    files.push(set_aside)
 
     // The rows have to have come from the sequences that were checked.
     alignment.inputs.proteins.check_unchanged()
@@ -54,38 +56,36 @@ pub fn save(out: Destination, alignment: Alignment, sizes: Sizes) {
   })
 }
 
-fn add_report(tree: io.Folder, report: Report, alignment: Alignment, sizes: Sizes) -> io.File {
-  file = staging.add_file(tree, report.file_name)
-  write_report(report, file, alignment, sizes)
-  file
+// The tables that describe the rows, and are written along with them.
+fn Alignment.reports(self) -> List<Report> {
+  if @threaded.allows_flanks { [:map, :flanks] } else { [:map] }
 }
 
-fn write_file<E>(
+// Adds a file for each track, in their order, and then one for each of the alignment's reports.
+fn add_files(tree: io.Folder, alignment: Alignment, size_of: fn(Track) -> Size) -> List<io.File> {
+  var files = Track.all.map(track => staging.add_file(tree, track.file_name, size_of(track)))
+  files.append(alignment.reports().map(report => staging.add_file(tree, report.file_name)))
+  files
+}
+
+// Writes the only batch and then the tables, on this core. Each file grows as it's written.
+fn write_in_turn(
   tree: io.Folder,
-  name: Str,
-  fill: fn(fn([u8]) fails io.Error) fails E | io.Error,
-) -> io.File {
-  file = staging.add_file(tree, name)
-  fill(bytes => file.add(bytes))
-  file
-}
-
-// Writes one file after another, on one core, and so makes each row four times.
-fn write_in_turn(tree: io.Folder, alignment: Alignment, sizes: Sizes) -> List<io.File> {
-  var files = List<io.File>()
-  for wanted in Track.all {
-    files.push(write_file(tree, wanted.file_name, add => {
-      var writer = rows.Writer.new(sizes.piece, _ => 0)
-      for batch in alignment.threaded.batches {
-        alignment.write_batch(batch, sizes, edit writer, (track, _, bytes) => {
-          if track == wanted { add(bytes) }
-        })
-      }
-    }))
+  alignment: Alignment,
+  batch: Batch,
+  sizes: Sizes,
+) -> List<io.File> {
+  files = add_files(tree, alignment, _ => 0)
+  var writer = rows.Writer.new(sizes.piece, _ => 0)
+  alignment.write_batch(
+    batch,
+    sizes,
+    edit writer,
+    (track, _, bytes) => files[Int(track)].add(bytes),
+  )
+  for number, report in alignment.reports() {
+    write_report(report, files[Track.all.size + number], alignment, sizes)
   }
-
-  files.push(add_report(tree, :map, alignment, sizes))
-  if alignment.threaded.allows_flanks { files.push(add_report(tree, :flanks, alignment, sizes)) }
 
   files
 }
@@ -122,41 +122,33 @@ fn Ledger.note(edit self, track: Track, at: Size, size: Size) { @files[Int(track
 
 fn Ledger.fills(self, track: Track, size: Size) -> Bool { @files[Int(track)].is_exactly(size) }
 
-// Has all cores write batches of rows, each to its own place in the four files.
+// What one core writes at a time. A report has the position of its file among those of `add_files`.
+type Job = report(Report, file: Size) | batch(Batch, start: Extent)
+
+// Has all cores write batches of rows, each to its own place in the four files. Those have their
+// whole sizes from the start, and are synced while they're filled.
 fn write_at_once(tree: io.Folder, alignment: Alignment, sizes: Sizes) -> List<io.File> {
-  column_count = alignment.trim.kept.count()
-  batches = alignment.threaded.batches
-  var total = Extent {}, starts = List<Extent>()
-  for batch in batches {
-    starts.push(total)
+  // A table can be as much work as a batch, or more, so the tables are the first jobs.
+  var work = List<Job>(), total = Extent {}
+  for number, report in alignment.reports() { work.push(:report(report, Track.all.size + number)) }
+  for batch in alignment.threaded.batches {
+    work.push(:batch(batch, total))
     total.row_count += batch.row_count
     total.header_bytes += batch.header_bytes
   }
 
-  var files = Track.all.map(track => {
-    staging.add_file(tree, track.file_name, total.bytes_in(track, column_count))
-  })
-
-  // A table can be as much work as a batch, or more, so the tables are the first jobs.
-  files.push(staging.add_file(tree, Report.map.file_name))
-  if alignment.threaded.allows_flanks {
-    files.push(staging.add_file(tree, Report.flanks.file_name))
-  }
-
-  tables = files[Track.all.size..]
+  column_count = alignment.trim.kept.count()
+  files = add_files(tree, alignment, track => total.bytes_in(track, column_count))
   with Written = Ledger.new() {
-    jobs.fill(files, tables.size + batches.size, job => {
-      if job == 0 { return write_report(:map, tables[job], alignment, sizes) }
-
-      if job < tables.size { return write_report(:flanks, tables[job], alignment, sizes) }
-
-      number = job - tables.size
-      start = starts[number]
-      var writer = rows.Writer.new(sizes.piece, track => start.bytes_in(track, column_count))
-      alignment.write_batch(batches[number], sizes, edit writer, (track, at, bytes) => {
-        files[Int(track)].write_at(at, bytes)
-        Written.note(track, at, bytes.size)
-      })
+    jobs.fill(files, work.size, number => match work[number] {
+      :report(report, file) => write_report(report, files[file], alignment, sizes)
+      :batch(batch, start) => {
+        var writer = rows.Writer.new(sizes.piece, track => start.bytes_in(track, column_count))
+        alignment.write_batch(batch, sizes, edit writer, (track, at, bytes) => {
+          files[Int(track)].write_at(at, bytes)
+          Written.note(track, at, bytes.size)
+        })
+      }
     })
 
     // A hole would hold zeros, in a file that looks whole.
