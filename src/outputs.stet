@@ -163,18 +163,15 @@ fn write_at_once(tree: io.Folder, alignment: Alignment, sizes: Sizes) -> List<io
 }
 
 fn write_report(report: Report, file: io.File, alignment: Alignment, sizes: Sizes) {
-  var lines = tsv.Writer.new(file, report.header, sizes.piece)
   match report {
-    :map => write_map(alignment, edit lines)
-    :set_aside => write_set_aside(alignment.threaded.set_aside, edit lines)
-    :flanks => write_flanks(alignment, sizes, edit lines)
+    :map => write_map(alignment, file, sizes)
+    :set_aside => write_set_aside(alignment.threaded.set_aside, file, sizes)
+    :flanks => write_flanks(alignment, file, sizes)
   }
-
-  lines.flush()
 }
 
 // Writes a line for each kept column that says where it was before trimming, counting from 1.
-fn write_map(alignment: Alignment, edit lines: tsv.Writer) {
+fn write_map(alignment: Alignment, file: io.File, sizes: Sizes) {
   spec kept = alignment.trim.kept
   claim before add_map_line(_, codon, column, fill_count) {
     kept.includes(column)
@@ -185,44 +182,47 @@ fn write_map(alignment: Alignment, edit lines: tsv.Writer) {
 
   claim if succeeds { add_map_line.calls.size == kept.count_before(kept.width) }
 
-  var codon = 0
+  var lines = copy Report.map.header, codon = 0
   for column, fill_count in alignment.threaded.fill_counts {
     invariant codon == kept.count_before(column) and codon == add_map_line.calls.size
 
     if not alignment.trim.kept.has(column) { continue }
     codon += 1
     add_map_line(edit lines, codon, column, fill_count)
+    tsv.flush_if_full(edit lines, file, sizes.piece)
   }
+
+  tsv.flush(edit lines, file)
 }
 
-inline fn add_map_line(edit lines: tsv.Writer, codon: Int, column: Size, fill_count: Int) {
-  lines.add_number(codon)
-  lines.add_number(column + 1)
-  lines.add_number(3 * column + 1)
-  lines.add_number(3 * column + 3)
-  lines.add_number(fill_count)
-  lines.end_line()
+inline fn add_map_line(edit lines: Text, codon: Int, column: Size, fill_count: Int) {
+  lines.add("{codon}\t{column + 1}\t{3 * column + 1}\t{3 * column + 3}\t{fill_count}\n")
 }
 
 // Writes a line for each row that says where its gene's coding part is, and has its flanks.
-fn write_flanks(alignment: Alignment, sizes: Sizes, edit lines: tsv.Writer) {
+fn write_flanks(alignment: Alignment, file: io.File, sizes: Sizes) {
+  var lines = tsv.Bytes.new(Report.flanks.header)
   for batch in alignment.threaded.batches {
     alignment.threaded.each_gene(batch, alignment.inputs, sizes, (name, gene, cut) => {
       end = gene.size - cut.after
-      lines.add_field(name)
-      lines.add_number(cut.before + 1)
-      lines.add_number(end)
-      lines.add_field(gene[..cut.before])
-      lines.add_field(gene[end..])
-      lines.end_line()
+      lines.add_field(name, '\t')
+      lines.add_field("{cut.before + 1}\t{end}", '\t')
+      lines.add_field(gene[..cut.before], '\t')
+      lines.add_field(gene[end..], '\n')
+      tsv.flush_if_full(edit lines, file, sizes.piece)
     })
   }
+
+  tsv.flush(edit lines, file)
 }
 
-fn write_set_aside(entries: [SetAside], edit lines: tsv.Writer) {
+fn write_set_aside(entries: [SetAside], file: io.File, sizes: Sizes) {
+  var lines = tsv.Bytes.new(Report.set_aside.header)
   for entry in entries {
-    lines.add_field(entry.name)
-    lines.add_field(entry.reason)
-    lines.end_line()
+    lines.add_field(entry.name, '\t')
+    lines.add_field(entry.reason, '\n')
+    tsv.flush_if_full(edit lines, file, sizes.piece)
   }
+
+  tsv.flush(edit lines, file)
 }
