@@ -92,7 +92,7 @@ test "a mistake in the genes is reported before proteins that aren't aligned" {
 }
 
 test "rows aren't written from sequences that no longer fit" {
-  threading = thread(standard_code(), inputs_of(">a\nMK", ">a \nATGAAA"), Sizes {}, 0)
+  threading = thread(standard_code(), inputs_of(">a\nMK", ">a \nATGAAA"), Sizes {}, 0, false)
   (proteins, genes) = each(
     (">a\nM\n", ">a \nATGAAA"),
     (">a\nM-", ">a \nATGAAA"),
