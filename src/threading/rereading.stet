@@ -23,44 +23,86 @@ pub fn Threading.write_batch<E>(
       and used.kept == trim.kept
   }
 
+  var coding = Sequence.new()
+  @each_row(batch, inputs, sizes, (number, gene, edit protein) => {
+    @write_row(number, inputs, gene, edit protein, edit coding, trim, edit writer, write)
+  })
+}
+
+// Reads a batch's sequences again, and passes `add` the name, the bases and the cut of each gene.
+pub fn Threading.each_gene<E>(
+  self,
+  batch: Batch,
+  inputs: Inputs,
+  sizes: Sizes,
+  add: fn([u8], [u8], Cut) fails E,
+) {
+  @each_row(batch, inputs, sizes, (number, gene, edit _protein) => {
+    add(gene.name(), gene.letters.letters(), @cuts.get(number))
+  })
+}
+
+// Passes `visit` the number, the gene and the protein of each of a batch's rows. At the end, it
+// fails unless they were the ones that had been judged.
+inline fn Threading.each_row<E>(
+  self,
+  batch: Batch,
+  inputs: Inputs,
+  sizes: Sizes,
+  visit: fn(Size, Reader, edit Reader) fails E,
+) {
   count = @pairings.count()
   var gene = inputs.gene_reader(count, @width, sizes)
   var protein = inputs.protein_reader(count, @width, sizes)
-  var coding = Sequence.new(), checksum: u64 = 0
+  var checksum: u64 = 0
   for number in batch.first..batch.end {
     if @pairings.get(number) < paired { continue }
-    checksum +%= @write_row(
-      number,
-      inputs,
-      edit gene,
-      edit protein,
-      edit coding,
-      trim,
-      edit writer,
-      write,
-    )
+    checksum +%= @read_row(number, inputs, edit gene, edit protein)
+    visit(number, gene, edit protein)
   }
 
   if checksum != batch.checksum { fail inputs.genes.failure(:changed) }
 }
 
-// Returns the checksum of what it read. `coding` is room for a gene without its flanks.
-inline fn Threading.write_row<E>(
+// Reads a row's gene and protein again, and returns their checksum.
+inline fn Threading.read_row(
   self,
   number: Size,
   inputs: Inputs,
   edit gene: Reader,
   edit protein: Reader,
-  edit coding: Sequence,
-  trim: Trim,
-  edit writer: rows.Writer,
-  write: fn(Track, Size, [u8]) fails E,
 ) -> u64 {
   claim if succeeds {
     gene.header_start == @pairings.at(number) - paired
       and protein.header_start == @protein_starts.at(number)
   }
 
+  protein.seek(@protein_starts.get(number))
+  protein.read_record() catch StrayMarker(_) { fail inputs.proteins.failure(:changed) }
+  if protein.letters.size != @width { fail inputs.proteins.failure(:changed) }
+
+  gene.seek(@pairings.get(number) - paired)
+  gene.read_record() catch StrayMarker(_) { fail inputs.genes.failure(:changed) }
+  cut = @cuts.get(number)
+  if cut.before + cut.after > gene.letters.size { fail inputs.genes.failure(:changed) }
+  checksum_of(number, gene, protein)
+}
+
+// `coding` is room for a gene without its flanks.
+inline fn Threading.write_row<E>(
+  self,
+  number: Size,
+  inputs: Inputs,
+  gene: Reader,
+  edit protein: Reader,
+  edit coding: Sequence,
+  trim: Trim,
+  edit writer: rows.Writer,
+  write: fn(Track, Size, [u8]) fails E,
+) {
+  proved require gene.header_start == @pairings.at(number) - paired
+  proved require protein.header_start == @protein_starts.at(number)
+  proved require protein.letters.size == @width
   claim if succeeds {
     threaded = @threaded_part(number, gene.letters.letters())
     letters =
@@ -72,7 +114,6 @@ inline fn Threading.write_row<E>(
     }
   }
 
-  checksum = @read_row(number, inputs, edit gene, edit protein)
   if @allows_flanks {
     cut = @cuts.get(number)
     coding.set_codons(gene.letters.letters()[cut.before..gene.letters.size - cut.after])
@@ -102,51 +143,4 @@ inline fn Threading.write_row<E>(
       == (old writer).contents(track)
         + grid.record(track, gene.header(), part, protein.letters.letters(), trim.kept)
   }
-
-  checksum
-}
-
-// Reads a row's gene and protein again, and returns their checksum.
-inline fn Threading.read_row(
-  self,
-  number: Size,
-  inputs: Inputs,
-  edit gene: Reader,
-  edit protein: Reader,
-) -> u64 {
-  claim if succeeds {
-    gene.header_start == @pairings.at(number) - paired
-      and protein.header_start == @protein_starts.at(number)
-  }
-
-  protein.seek(@protein_starts.get(number))
-  protein.read_record() catch StrayMarker(_) { fail inputs.proteins.failure(:changed) }
-  if protein.letters.size != @width { fail inputs.proteins.failure(:changed) }
-
-  gene.seek(@pairings.get(number) - paired)
-  gene.read_record() catch StrayMarker(_) { fail inputs.genes.failure(:changed) }
-  cut = @cuts.get(number)
-  if cut.before + cut.after > gene.letters.size { fail inputs.genes.failure(:changed) }
-  checksum_of(number, gene, protein)
-}
-
-// Reads a batch's sequences again, and passes `add` the name, the bases and the cut of each gene.
-pub fn Threading.each_gene<E>(
-  self,
-  batch: Batch,
-  inputs: Inputs,
-  sizes: Sizes,
-  add: fn([u8], [u8], Cut) fails E,
-) {
-  count = @pairings.count()
-  var gene = inputs.gene_reader(count, @width, sizes)
-  var protein = inputs.protein_reader(count, @width, sizes)
-  var checksum: u64 = 0
-  for number in batch.first..batch.end {
-    if @pairings.get(number) < paired { continue }
-    checksum +%= @read_row(number, inputs, edit gene, edit protein)
-    add(gene.name(), gene.letters.letters(), @cuts.get(number))
-  }
-
-  if checksum != batch.checksum { fail inputs.genes.failure(:changed) }
 }
