@@ -17,6 +17,49 @@ spec type Gene {
   claim @protein is none or (is_one_sequence(@bases) and is_one_sequence(@aligned))
   claim if @is_threaded() { is_placed(@code, @allows_flanks, @bases, @aligned, @cut) }
 
+// The gene that's just been read, for which no protein was found.
+spec fn orphan_of(code: Code, allows_flanks: Bool, gene: Reader, start: Int) -> Gene {
+  Gene {
+    code,
+    allows_flanks,
+    name: gene.name(),
+    start,
+    bases: gene.letters.letters(),
+    protein: none,
+  }
+}
+
+// The gene and the protein that have just been read.
+spec fn pair_of(
+  code: Code,
+  allows_flanks: Bool,
+  gene: Reader,
+  start: Int,
+  protein: Reader,
+  number: Int,
+  cut: Cut,
+) -> Gene {
+  spec bases = gene.letters.letters()
+  spec aligned = protein.letters.letters()
+
+  require protein.name() == gene.name(), is_one_sequence(bases), is_one_sequence(aligned)
+  require if is_accepted(code, allows_flanks, bases, aligned) {
+    is_placed(code, allows_flanks, bases, aligned, cut)
+  }
+
+  Gene {
+    code,
+    allows_flanks,
+    name: gene.name(),
+    start,
+    bases: gene.letters.letters(),
+    protein: number,
+    protein_name: protein.name(),
+    aligned: protein.letters.letters(),
+    cut,
+  }
+}
+
 spec fn Gene.is_threaded(self) -> Bool {
   opaque
   @protein is not none and is_accepted(@code, @allows_flanks, @bases, @aligned)

@@ -53,18 +53,8 @@ fn check_part(
     // The two files are often in the same order.
     number = proteins.find(name, if is_in_step { next } else { none }, edit protein) else {
       findings.orphans.push(name)
-      findings.genes = proof_only(
-        findings.genes + [
-          Gene {
-            code,
-            allows_flanks,
-            name,
-            start: gene_start,
-            bases: gene.letters.letters(),
-            protein: none,
-          },
-        ]
-      )
+      findings.genes =
+        proof_only(findings.genes + [orphan_of(code, allows_flanks, gene, gene_start)])
       continue
     }
 
@@ -98,18 +88,8 @@ inline fn Findings.judge(
   }
 
   found = placement_of(code, allows_flanks, gene.letters, protein.letters)
-  spec both = Gene {
-    code,
-    allows_flanks,
-    name: gene.name(),
-    start: gene_start,
-    bases: gene.letters.letters(),
-    protein: number,
-    protein_name: protein.name(),
-    aligned: protein.letters.letters(),
-    cut: found?.cut else Cut {},
-  }
-
+  spec both =
+    pair_of(code, allows_flanks, gene, gene_start, protein, number, found?.cut else Cut {})
   prove both.is_threaded() == (found is not none)
   if found is some(placement) {
     prove both.cut == placement.cut and both.has_final_stop() == (placement.fit == :with_final_stop)
