@@ -23,6 +23,12 @@ pub fn Threading.write_batch<E>(
       and used.kept == trim.kept
   }
 
+  // Each is made from the gene and the protein that were paired.
+  claim before Threading.write_row(number: number, gene: gene, protein: protein) {
+    gene.header_start == @pairings.at(number) - paired
+      and protein.header_start == @protein_starts.at(number)
+  }
+
   var coding = Sequence.new()
   @each_row(batch, inputs, sizes, (number, gene, edit protein) => {
     @write_row(number, inputs, gene, edit protein, edit coding, trim, edit writer, write)
@@ -100,9 +106,7 @@ inline fn Threading.write_row<E>(
   edit writer: rows.Writer,
   write: fn(Track, Size, [u8]) fails E,
 ) {
-  proved require gene.header_start == @pairings.at(number) - paired
-  proved require protein.header_start == @protein_starts.at(number)
-  proved require protein.letters.size == @width
+  require protein.letters.size == @width
   claim if succeeds {
     threaded = @threaded_part(number, gene.letters.letters())
     letters =
