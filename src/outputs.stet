@@ -206,7 +206,8 @@ fn write_flanks(alignment: Alignment, file: io.File, sizes: Sizes) {
     alignment.threaded.each_gene(batch, alignment.inputs, sizes, (name, gene, cut) => {
       end = gene.size - cut.after
       lines.add_field(name, '\t')
-      lines.add_field("{cut.before + 1}\t{end}", '\t')
+      lines.add_number(cut.before + 1, '\t')
+      lines.add_number(end, '\t')
       lines.add_field(gene[..cut.before], '\t')
       lines.add_field(gene[end..], '\n')
       tsv.flush_if_full(edit lines, file, sizes.piece)

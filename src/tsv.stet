@@ -30,6 +30,11 @@ pub inline fn Bytes.add_field(edit self, field: [u8], ending: u8) {
   @all.push(ending)
 }
 
+pub inline fn Bytes.add_number(edit self, number: Int, ending: u8) {
+  @all.extend_number(number, 10)
+  @all.push(ending)
+}
+
 pub inline fn flush_if_full<T: Lines>(edit lines: T, file: io.File, piece: Size) {
   if lines.contents().size >= piece { flush(edit lines, file) }
 }

@@ -8,7 +8,7 @@ test "a table has each line once, whatever the size of a piece" {
   var lines = Bytes.new("name\tcount\tnote\n")
   for (name, count) in [("a", 0), ("rice", 1200)] {
     lines.add_field(name, '\t')
-    lines.add_field("{count}", '\t')
+    lines.add_number(count, '\t')
     lines.add_field("", '\n')
     flush_if_full(edit lines, file, piece)
   }
