@@ -21,8 +21,8 @@ None.
    would have written to a new folder, and no earlier one is left among them. Results only come back
    if no newer ones have taken their place.
 7. A run never opens my results to someone whom my `--out` folder, or the result that it replaces,
-   kept out. An existing `--out` and each replaced result keep their whole modes, whatever a stopped
-   run left.
+   kept out. An existing `--out` and each replaced result keep their whole modes, with the
+   set-group-ID and sticky bits, whatever the umask and whatever a stopped run left.
 8. The kind of line ending never changes a result, in a file of any size.
 9. A gene that's threaded without `--flanks` keeps its codons in the same columns with it.
 
@@ -51,31 +51,35 @@ None.
 - With `--flanks`, only the last residue's codon may be cut short, and only by the gene's end. Its one
   or two bases agree if they would with N for the missing ones. So GC agrees with A, and G with X,
   but GA doesn't with D. The first codon of the coding part is the one that may be a start.
-- A gene that fits nowhere is described from the base where most residues agree in an unbroken run
-  from the second residue on, and the earliest of those that tie. A last codon that's cut short and
-  agrees counts in that run. An empty gene is described from its start.
+- If places tie as the guess for a gene that fits nowhere, the earliest is taken. A last codon that's
+  cut short and agrees counts toward a place. An empty gene is described from its start.
 - A protein that's all gaps goes only with an empty gene or a lone stop, even with `--flanks`.
 - Any codon fills its column, even NNN, a stop or one that's cut short.
 - If no gene is threaded, no column is kept, and the files are still written.
-- A threshold may have up to 16 decimal places.
 - Standard error shows the first ten names that were set aside, and set-aside.tsv has them all.
-- The folder that holds `--out` has to exist already.
-- A folder holds earlier results if it has columns.tsv, and all that's in it are plain files that are
-  named as results and begin as they do: a table with its header line, and an alignment with `>` or
-  nothing. So some may be missing, and one that I've edited further down is still replaced.
-- An existing `--out` is refused if its replacement would inherit an access list that gives a user or
-  another group a right that the folder didn't give to everybody.
-- A result keeps the mode, group and access list of the file that it replaces, or else the run is
-  refused. One that had no such file gets those of codons.fasta, or of columns.tsv if that's gone.
-- An existing `--out` is checked before the files are written and again after, but a change to its
-  permissions during the last sync isn't noticed. Only Linux's access lists are seen.
-- Writing into a result that's already open counts as editing it, so that goes with the result.
-- A run without `--replace` also removes earlier results that a stopped `--replace` had already
-  replaced, since it only finishes that run's work.
-- If the hidden folder has to stay because of what's in it, new results inherit its default access
-  list, even if that of the folder above has changed since.
+- If an input on disk changes its size or modification time, the run starts again with just that
+  input in memory. If only its letters are seen to differ, the run holds both inputs.
 - If `--out` is a link, the results go where it leads, which is judged as `--out` would be. The link
   stays.
-- If an input file changes during a run, judging by its size and modification time, the run starts
-  again with the new contents, which it then holds in memory. It also does if the rows that it reads
-  to write differ from those that it checked, and then it holds both inputs.
+- A folder holds earlier results if it has columns.tsv, and all that's in it are plain files that are
+  named as results and begin as they do: a table with its header line, and an alignment with `>` or
+  nothing. So some may be missing.
+- An existing `--out` is refused if its replacement would inherit an access list that gives a user or
+  another group a right that the folder didn't give to everybody.
+- A run is refused if a result can't keep the mode, group and access list of the file that it
+  replaces. One that had no such file gets those of codons.fasta, or of columns.tsv if that's gone.
+- A file that arrives in `--out` too late for the run to be refused is moved to the new `--out`. If
+  its name is taken there, or the run is killed first, it stays in the hidden folder, and each run
+  names it before the summary.
+- A stopped run's hidden folder is removed even if it has been copied or opened to others. If it has
+  to stay because of what's in it, new results inherit its default access list, even if that of the
+  folder above has changed since.
+- A hidden folder can't be used if it isn't a folder, belongs to another user or can't be written, or
+  if the disk has no locks to show that its run has ended. Nor can it if a legacy version, whose
+  entries begin with .partial-tree-, was killed while `--out` was missing, and it's still missing.
+  That version may have saved again since, so a run can't tell whether those results are the latest.
+- Results that a killed run had moved away never come back once a run has found another `--out`, as
+  after `mkdir -p out`. The next results in that empty folder get their permissions. They stay in the
+  hidden folder, and standard error says where, until a run with `--replace` saves.
+- A run without `--replace` also removes earlier results that a stopped `--replace` had already
+  replaced, since it only finishes that run's work.
