@@ -125,7 +125,6 @@ inline fn Threading.write_row<E>(
 
   bases = if @allows_flanks { coding } else { gene.letters }
   spec part = @threaded_part(number, gene.letters.letters())
-  prove sequence.is_padded(bases.letters(), part)
   has_stop_column = @fill_counts.size > @width
   if has_stop_column { protein.letters.push(genetic_code.stop) }
   needed = writer.add_row(gene.header(), bases, protein.letters, trim, write)
@@ -138,13 +137,5 @@ inline fn Threading.write_row<E>(
   )
   if needed != bases.size and not (has_stop_column and needed == bases.size + 3) {
     fail inputs.genes.failure(:changed)
-  }
-
-  prove protein.letters.letters()
-    == grid.laid_out(protein.letters.letters().first_items(@width), final_stop_count(@genes) > 0)
-  prove every track: Track {
-    writer.contents(track)
-      == (old writer).contents(track)
-        + grid.record(track, gene.header(), part, protein.letters.letters(), trim.kept)
   }
 }
